@@ -1,0 +1,106 @@
+import math { tau }
+import ./line { Line, Segment }
+import ./vector { Vector }
+
+// The corners go clockwise on the screen, so the inside is in front of every edge. Only `edges`,
+// `area` and `distance_to` make sense for a polygon that isn't convex.
+pub data Polygon { corners: List<Vector> }
+
+pub fn Polygon.new(take corners: List<Vector>) -> Polygon { Polygon { corners } }
+
+pub fn Polygon.box(left: F64, top: F64, right: F64, bottom: F64) -> Polygon {
+  Polygon([Vector(left, top), Vector(right, top), Vector(right, bottom), Vector(left, bottom)])
+}
+
+pub fn Polygon.regular(sides: Size, radius: F64) -> Polygon {
+  Polygon(List.filled_by(sides, i => Vector.at_angle(tau * (F64(i) + 0.5) / F64(sides)) * radius))
+}
+
+fn Polygon.edge(self, index: Int) -> Segment {
+  Segment { from: @corners[index], to: @corners[(index + 1) % @corners.size] }
+}
+
+pub fn Polygon.edges(self) -> List<Segment> { List.filled_by(@corners.size, i => @edge(i)) }
+
+// The signed area of the triangle between an edge and the origin.
+fn swept_area(edge: Segment) -> F64 { edge.from.turned_right().dot(edge.to) / 2.0 }
+
+pub fn Polygon.area(self) -> F64 { @edges().sum(swept_area) }
+
+// The point on which it would balance.
+pub fn Polygon.center(self) -> Vector {
+  var moment = Vector {}
+  for edge in @edges() { moment += (edge.from + edge.to) * swept_area(edge) }
+  moment / (3.0 * @area())
+}
+
+pub fn Polygon.contains(self, point: Vector) -> Bool {
+  for i in 0..@corners.size {
+    edge = @edge(i)
+    if (edge.to - edge.from).turned_right().dot(point - edge.from) < 0.0 { return false }
+  }
+
+  not @corners.is_empty()
+}
+
+// The distance to the nearest edge, from inside or outside.
+pub fn Polygon.distance_to(self, point: Vector) -> F64 {
+  var nearest = F64.infinity()
+  for i in 0..@corners.size { nearest = min(nearest, @edge(i).distance_to(point)) }
+  nearest
+}
+
+// Where its shadow on an axis starts and ends.
+pub fn Polygon.span(self, axis: Vector) -> (F64, F64) {
+  var low = F64.infinity(), high = -F64.infinity()
+  for corner in @corners {
+    low = min(low, axis.dot(corner))
+    high = max(high, axis.dot(corner))
+  }
+
+  (low, high)
+}
+
+// The line at right angles to an axis that crosses it this share of the way along.
+pub fn Polygon.line_across(self, axis: Vector, share: F64) -> Line {
+  (low, high) = @span(axis)
+  Line { normal: axis, offset: low + (high - low) * share }
+}
+
+// The segment between the two corners that are furthest apart.
+pub fn Polygon.diameter(self) -> Segment {
+  pairs = @corners.flat_map(from => @corners.map(to => Segment { from, to }))
+  pairs.max_by(pair => pair.length()) else panic("a polygon with no corners has no diameter")
+}
+
+fn crossing(edge: Segment, line: Line) -> Vector? {
+  (start, end) = (line.height_of(edge.from), line.height_of(edge.to))
+  if (start >= 0.0) == (end >= 0.0) { return none }
+  edge.from.toward(edge.to, start / (start - end))
+}
+
+// The part on one side of a line. Both sides get the very same corners where the line crosses.
+pub fn Polygon.clipped(self, line: Line, keeps_front: Bool = true) -> Polygon {
+  var corners = List<Vector>()
+  for i, corner in @corners {
+    if (line.height_of(corner) >= 0.0) == keeps_front { corners.push(corner) }
+    if crossing(@edge(i), line) is some(point) { corners.push(point) }
+  }
+
+  Polygon(corners)
+}
+
+// The part of a line that's inside, if any is.
+pub fn Polygon.chord(self, line: Line) -> Segment? {
+  ends = @edges().filter_map(edge => crossing(edge, line))
+  Segment { from: try ends.first(), to: try ends.last() }
+}
+
+pub fn Polygon.shared_with(self, other: Polygon) -> Polygon {
+  var shared = self
+  for edge in other.edges() {
+    if edge.length() > 1e-9 { shared = shared.clipped(edge.line()) }
+  }
+
+  shared
+}
