@@ -1,0 +1,71 @@
+// A patch of mortar. `set` is the only way to get a shard onto the bench.
+import ../geometry/pose { Pose }
+import ./footprint { Footprint }
+import ./piece { Piece }
+import ./plate { Plate }
+import ./serpent { Plot }
+
+// A shard in a place on the bench. The pose says where its whole plate would lie, pattern and all.
+pub data Tile { plate: Plate, pose: Pose, footprint: Footprint }
+
+pub fn Tile.new(piece: Piece, pose: Pose) -> Tile {
+  Tile { plate: piece.plate, pose, footprint: Footprint.under(pose.place(piece.outline)) }
+}
+
+pub type Refusal = hardened | no_room
+
+pub type Patch {
+  pub readonly plot: Plot,
+  pub readonly tiles: List<Tile>,
+  pub readonly wet_ms: Size,
+}
+  // No two tiles overlap.
+  claim every later in 0..@tiles.size {
+    every earlier in 0..later {
+      @tiles[earlier].footprint.is_clear_of(@tiles[later].footprint)
+    }
+  }
+  // No tile hangs over the edge.
+  claim every tile in @tiles {
+    every kerb in @plot.kerbs { kerb.is_clear_of(tile.footprint) }
+  }
+
+pub fn Patch.new(take plot: Plot, wet_ms: Size) -> Patch { Patch { plot, tiles: [], wet_ms } }
+
+pub fn Patch.is_hard(self) -> Bool { @wet_ms == 0 }
+
+pub fn Patch.has_room_for(self, tile: Tile) -> Bool {
+  @tiles.all(other => other.footprint.is_clear_of(tile.footprint))
+    and @plot.kerbs.all(kerb => kerb.is_clear_of(tile.footprint))
+}
+
+pub fn Patch.set(edit self, tile: Tile) fails Refusal {
+  claim succeeds == (old @wet_ms > 0 and old @has_room_for(tile))
+  claim if succeeds { identical(@tiles, old @tiles + [tile]) } else { identical(self, old self) }
+  claim @wet_ms == old @wet_ms and identical(@plot, old @plot)
+
+  // Nothing can be added to hardened mortar.
+  claim if old @is_hard() { identical(self, old self) }
+
+  if @is_hard() { fail Refusal.hardened }
+  if not @has_room_for(tile) { fail Refusal.no_room }
+  @tiles.push(tile)
+}
+
+pub fn Patch.dry(edit self, ms: Size) {
+  claim @wet_ms == max(old @wet_ms - ms, 0)
+  claim identical(@tiles, old @tiles) and identical(@plot, old @plot)
+
+  @wet_ms -= min(ms, @wet_ms)
+}
+
+// The share of the patch that's under tiles.
+pub fn Patch.covered(self) -> F64 {
+  @tiles.sum(tile => tile.footprint.polygon().area()) / @plot.rim.area()
+}
+
+// The share of the patch that's under the color that was asked for there.
+pub fn Patch.true_to_color(self) -> F64 {
+  @tiles.sum(tile => @plot.area_in_color(tile.footprint.polygon(), tile.plate.glaze))
+    / @plot.rim.area()
+}
