@@ -22,6 +22,11 @@ fn Polygon.edge(self, index: Int) -> Segment {
 
 pub fn Polygon.edges(self) -> List<Segment> { List.filled_by(@corners.size, i => @edge(i)) }
 
+// The lines of the edges, apart from any that are too short to have a direction.
+pub fn Polygon.walls(self) -> List<Line> {
+  @edges().filter(edge => edge.length() > 1e-6).map(edge => edge.line())
+}
+
 // The signed area of the triangle between an edge and the origin.
 fn swept_area(edge: Segment) -> F64 { edge.from.turned_right().dot(edge.to) / 2.0 }
 
@@ -98,9 +103,6 @@ pub fn Polygon.chord(self, line: Line) -> Segment? {
 
 pub fn Polygon.shared_with(self, other: Polygon) -> Polygon {
   var shared = self
-  for edge in other.edges() {
-    if edge.length() > 1e-9 { shared = shared.clipped(edge.line()) }
-  }
-
+  for wall in other.walls() { shared = shared.clipped(wall) }
   shared
 }
