@@ -40,6 +40,16 @@ pub fn Footprint.under(polygon: Polygon) -> Footprint {
 
 pub fn Footprint.polygon(self) -> Polygon { Polygon(@corners.map(corner => corner.vector())) }
 
+pub fn Footprint.covers(self, point: GridPoint) -> Bool {
+  var from = @corners.last() else return false
+  for to in @corners {
+    if side_of(from, to, point) < 0 { return false }
+    from = to
+  }
+
+  true
+}
+
 // Footprints that only touch aren't clear of each other.
 pub fn Footprint.is_clear_of(self, other: Footprint) -> Bool {
   @has_edge_against(other) or other.has_edge_against(self)
