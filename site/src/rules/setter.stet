@@ -1,0 +1,79 @@
+// A setter catches shards, turns each in order, and then sets it or hands it back.
+import ./fitting
+import ./gaps { Gap }
+import ./patch { Patch, Refusal, Tile }
+import ./shard { Shard, flight_ms }
+import ./wedging
+
+pub const turning_ms = 650
+
+// A setter doesn't ask for a gap with less area than this to be filled.
+const least_wish = 220.0
+
+// The tile is where the setter means to put the shard, or none if they can't find a place.
+pub type Stage = in_the_air | waiting | turning(Tile?)
+
+// `ms` is how long it has been at this stage.
+pub data Job { shard: Shard, stage: Stage = :in_the_air, ms: Int = 0 }
+
+pub type Outcome = set(Tile) | handed_back(Shard, Refusal)
+
+pub type Setter {
+  pub readonly patch: Patch,
+  pub readonly gaps: List<Gap>,
+  pub readonly jobs: List<Job> = [],
+}
+
+pub fn Setter.new(take patch: Patch) -> Setter { Setter { gaps: gaps.find(patch), patch } }
+
+// The gap that they'd most like to fill, which is the largest that's all of one color.
+pub fn Setter.wish(self) -> Gap? {
+  if @patch.is_hard() { return none }
+  @gaps.first_where(gap => gap.glaze is not none and gap.area >= least_wish)
+}
+
+pub fn Setter.place_for(self, shard: Shard) -> Tile? {
+  if @patch.is_hard() { none } else { fitting.place(shard.piece, @patch, @gaps) }
+}
+
+pub fn Setter.receive(edit self, take shard: Shard) { @jobs.push(Job { shard }) }
+
+// Lets time pass. At most one shard is dealt with, so keep the steps short.
+pub fn Setter.advance(edit self, ms: Size) -> Outcome? {
+  claim @patch.wet_ms == max(old @patch.wet_ms - ms, 0)
+  claim if result is some(:set(tile)) {
+    identical(@patch.tiles, old @patch.tiles + [tile])
+  } else {
+    identical(@patch.tiles, old @patch.tiles)
+  }
+
+  // Not even a shard that's already in the setter's hand goes in once the time is up.
+  claim if @patch.is_hard() { identical(@patch.tiles, old @patch.tiles) }
+
+  @patch.dry(ms)
+  for edit job in @jobs {
+    job.ms += ms
+    if job.stage is :in_the_air and job.ms >= flight_ms { job.stage = :waiting }
+  }
+
+  first = copy try @jobs.first()
+  match first.stage {
+    :waiting => @jobs[0] = Job { shard: first.shard, stage: :turning(@place_for(first.shard)) }
+    :turning(place) if first.ms >= turning_ms => return @finish(@jobs.remove(0).shard, place)
+    else => {}
+  }
+
+  none
+}
+
+fn Setter.finish(edit self, take shard: Shard, place: Tile?) -> Outcome {
+  if @patch.is_hard() { return :handed_back(shard, :hardened) }
+  tile = place else {
+    shard.chalk = wedging.chalk_line(shard.piece, @gaps)
+    return :handed_back(shard, :no_room)
+  }
+
+  @patch.set(tile) catch refusal { return :handed_back(shard, refusal) }
+  @gaps = gaps.find(@patch)
+  :set(tile)
+}
