@@ -1,0 +1,172 @@
+// A day's work. Four setters do the bench a stretch at a time, from the serpent's head to its tail.
+import random { Rng }
+import ../geometry/line { Segment }
+import ../geometry/vector { Vector }
+import ./cart
+import ./patch { Patch, Refusal, Tile }
+import ./serpent { Plot, plot_count }
+import ./setter { Setter }
+import ./shard { Flight, Shard }
+import ./tarp { Tarp }
+
+pub const crew_size = 4
+pub const admiring_ms = 2200
+pub const walking_ms = 3200
+const cart_trip_ms = 4000
+const longest_step_ms = 50
+
+// How long the first setter's mortar stays wet, and how much longer each of the others' does.
+pub table Pace | label: Str  | first_ms: Size | stagger_ms: Size {
+  unhurried    | "Unhurried" | 300_000        | 40_000
+  steady       | "Steady"    | 90_000         | 20_000
+  frantic      | "Frantic"   | 40_000         | 10_000
+}
+
+// The mortar only dries while they're `working`, which starts with the first stroke or toss.
+pub type Phase = ready | working | admiring(ms_left: Int) | walking(ms_left: Int) | finished
+
+// Something that has happened, for the page to show and sound. Setters are numbered from 0.
+pub type Event =
+  | cracked(Shard)
+  | tossed(setter: Int)
+  | set(setter: Int, tile: Tile)
+  | handed_back(setter: Int, refusal: Refusal, is_chalked: Bool)
+  | hardened(setter: Int)
+  | cart_came
+
+pub type Day {
+  pub readonly pace: Pace,
+  pub readonly phase: Phase = :ready,
+  // The patches of earlier stretches.
+  pub readonly done: List<Patch> = [],
+  pub readonly setters: List<Setter>,
+  pub readonly tarp: Tarp,
+  pub readonly cart_away_ms: Int = 0,
+  events: List<Event> = [],
+  rng: Rng,
+}
+
+pub fn Day.new(pace: Pace, tarp_size: Vector, seed: Int) -> Day {
+  var day = Day { pace, setters: crew(0, pace), tarp: Tarp(tarp_size), rng: random.new(seed) }
+  day.unload_cart()
+  day
+}
+
+fn crew(first_plot: Int, pace: Pace) -> List<Setter> {
+  List.filled_by(crew_size, i => Setter(Patch(Plot(first_plot + i), pace.wet_ms(i))))
+}
+
+pub fn Pace.wet_ms(self, setter: Int) -> Size { @first_ms + setter * @stagger_ms }
+
+// Every patch that has been spread so far, from the head on.
+pub fn Day.patches(self) -> List<Patch> { @done + @setters.map(setter => setter.patch) }
+
+pub fn Day.is_open(self) -> Bool { @phase is :ready | :working }
+
+pub fn Day.take_events(edit self) -> List<Event> { replace(edit @events, []) }
+
+pub fn Day.resize_tarp(edit self, size: Vector) { @tarp.size = size }
+
+pub fn Day.strike(edit self, stroke: Segment) {
+  if not @is_open() { return }
+  for shard in @tarp.strike(stroke, edit @rng) {
+    @phase = :working
+    @events.push(:cracked(shard))
+  }
+}
+
+// Nobody will catch a whole plate, so one of those stays where it is.
+pub fn Day.toss(edit self, id: Int, setter: Int) {
+  if not @is_open() or (@tarp.shard(id)?.piece.is_whole() else true) { return }
+  @setters[setter].receive(@tarp.lift(id) else panic("it's on the tarp"))
+  @phase = :working
+  @events.push(:tossed(setter))
+}
+
+pub fn Day.move_shard(edit self, id: Int, position: Vector) {
+  shard = @tarp.lift(id) else return
+  @tarp.put_back(Shard { ..shard, position })
+}
+
+pub fn Day.can_call_cart(self) -> Bool { @is_open() and @cart_away_ms == 0 }
+
+pub fn Day.call_cart(edit self) {
+  if not @can_call_cart() { return }
+  @tarp.make_room(cart.capacity / 2)
+  @unload_cart()
+}
+
+fn Day.unload_cart(edit self) {
+  count = min(cart.capacity, @tarp.room_for_plates())
+  if count == 0 { return }
+  plates = cart.load(count, @setters.map(setter => setter.patch), @tarp, edit @rng)
+  @tarp.unload(plates, edit @rng)
+  @cart_away_ms = cart_trip_ms
+  @events.push(:cart_came)
+}
+
+// Gives up on this stretch, and lets all of its mortar harden now.
+pub fn Day.move_on(edit self) {
+  if @phase is not :working { return }
+  for setter in 0..crew_size { @work(setter, @setters[setter].patch.wet_ms) }
+}
+
+pub fn Day.advance(edit self, ms: Size) {
+  for passed in 0..ms by longest_step_ms { @step(min(ms - passed, longest_step_ms)) }
+}
+
+fn Day.step(edit self, ms: Size) {
+  @tarp.advance(ms)
+  @cart_away_ms = max(@cart_away_ms - ms, 0)
+  match copy @phase {
+    :working => @work_together(ms)
+    :admiring(ms_left) if ms_left > ms => @phase = :admiring(ms_left - ms)
+    :admiring(_) => @leave_stretch()
+    :walking(ms_left) if ms_left > ms => @phase = :walking(ms_left - ms)
+    :walking(_) => {
+      @phase = :ready
+      @unload_cart()
+    }
+    :ready | :finished => {}
+  }
+}
+
+fn Day.work_together(edit self, ms: Size) {
+  for setter in 0..crew_size { @work(setter, ms) }
+  if @setters.all(setter => setter.patch.is_hard() and setter.jobs.is_empty()) {
+    @phase = :admiring(admiring_ms)
+  } else if @can_call_cart() and @has_run_out() {
+    @unload_cart()
+  }
+}
+
+// Whether a setter is asking for a color that there's none of.
+fn Day.has_run_out(self) -> Bool {
+  @setters.filter_map(setter => setter.wish()?.glaze).any(glaze => cart.stock(@tarp, glaze) == 0.0)
+}
+
+fn Day.work(edit self, setter: Int, ms: Size) {
+  was_hard = @setters[setter].patch.is_hard()
+  match @setters[setter].advance(ms) {
+    some(:set(tile)) => @events.push(:set(setter, tile))
+    some(:handed_back(shard, refusal)) => {
+      @events.push(:handed_back(setter, refusal, shard.chalk is not none))
+      @tarp.put_back(Shard { ..shard, flight: Flight { from: :setter(setter) } })
+    }
+    none => {}
+  }
+
+  if @setters[setter].patch.is_hard() and not was_hard { @events.push(:hardened(setter)) }
+}
+
+fn Day.leave_stretch(edit self) {
+  @tarp.clear()
+  if @done.size + crew_size == plot_count {
+    @phase = :finished
+    return
+  }
+
+  @done = @patches()
+  @setters = crew(@done.size, @pace)
+  @phase = :walking(walking_ms)
+}

@@ -1,0 +1,88 @@
+import ./apprentice { new_day, stroke_through, take_turn }
+import ./plate { Glaze }
+
+fn wet_seconds(day: Day) -> List<Int> { day.setters.map(setter => setter.patch.wet_ms / 1000) }
+
+test "the mortar waits for the first break, and then dries at four different times" {
+  var day = new_day(:steady)
+  day.advance(10_000)
+  expect wet_seconds(day) == [90, 110, 130, 150]
+  day.strike(stroke_through(day.tarp.shards[0]))
+  day.advance(100_000)
+  expect wet_seconds(day) == [0, 10, 30, 50]
+  expect day.take_events().filter(event => event is :hardened(_)) == [Event.hardened(0)]
+}
+
+test "the first cartload has every color of the first stretch, and no other" {
+  day = new_day(:steady, seed: each(0..5))
+  expect day.tarp.shards.size == 8
+  expect Glaze.all.filter(glaze => cart.stock(day.tarp, glaze) == 0.0) == [Glaze.plum]
+}
+
+test "the cart comes by itself when a color that's asked for runs out" {
+  var day = new_day(:steady)
+  day.strike(stroke_through(day.tarp.shards[0]))
+  for shard in copy day.tarp.shards {
+    if shard.piece.plate.glaze == :coral { _ = day.tarp.lift(shard.id) }
+  }
+
+  day.advance(cart_trip_ms)
+  expect cart.stock(day.tarp, :coral) > 0.0
+}
+
+test "calling the cart again and again never overfills the tarp" {
+  var day = new_day(:steady)
+  for _ in 0..20 {
+    day.call_cart()
+    day.advance(1000)
+  }
+
+  expect 8 < day.tarp.shards.size <= 11
+}
+
+test "a whole plate can't be tossed, and nor can one shard twice" {
+  var day = new_day(:steady)
+  day.toss(day.tarp.shards[0].id, 0)
+  expect day.tarp.shards.size == 8 and day.phase == :ready
+  day.strike(stroke_through(day.tarp.shards[0]))
+  id = day.tarp.shards.last()?.id else panic("there are shards")
+  day.toss(id, 1)
+  day.toss(id, 2)
+  expect day.setters.map(setter => setter.jobs.size) == [0, 1, 0, 0]
+}
+
+test "with all four at work, every shard that's tossed is either set or comes back" {
+  var day = new_day(:steady)
+  for plate in copy day.tarp.shards { day.strike(stroke_through(plate)) }
+  tossed = copy day.tarp.shards
+  for i, shard in tossed { day.toss(shard.id, i % crew_size) }
+  day.advance(3000)
+  day.move_on()
+  while day.phase is :working { day.advance(50) }
+  tiles = day.patches().sum(patch => patch.tiles.size)
+  expect tiles == 12
+  expect tiles + tossed.count(shard => day.tarp.shard(shard.id) is not none) == tossed.size
+}
+
+test "through a whole day, no hardened patch changes, and no two tiles on the bench overlap" {
+  var day = new_day(:frantic, seed: each(0..3))
+  var turn = 0
+  while day.phase is not :finished {
+    before = day.patches()
+    take_turn(edit day, turn)
+    if day.tarp.shards.last() is some(stray) and turn % 3 == 0 { day.toss(stray.id, 0) }
+    day.advance(500)
+    turn += 1
+    after = day.patches()
+    for i, patch in before {
+      expect after[i].tiles[..patch.tiles.size] == patch.tiles
+      if patch.is_hard() { expect after[i] == patch }
+    }
+  }
+
+  expect day.patches().count(patch => patch.is_hard() and patch.tiles.size > 3) == plot_count
+  shapes = day.patches().flat_map(patch => patch.tiles).map(tile => tile.footprint.polygon())
+  for i, shape in shapes {
+    expect shapes[..i].all(other => other.shared_with(shape).area() == 0.0)
+  }
+}
