@@ -30,12 +30,26 @@ fn side_of(from: GridPoint, to: GridPoint, point: GridPoint) -> Int {
   (to.x - from.x) * (point.y - from.y) - (to.y - from.y) * (point.x - from.x)
 }
 
-// It covers everything between its corners, which go clockwise. Two corners make a line.
+// It covers everything between its corners, which go clockwise.
 pub data Footprint { corners: List<GridPoint> }
 pub Footprint is Json
 
 pub fn Footprint.under(polygon: Polygon) -> Footprint {
-  Footprint { corners: polygon.corners.map(GridPoint.nearest) }
+  var corners = polygon.corners.map(GridPoint.nearest)
+
+  // Rounding can swing a very short edge right round, and the shape has to stay convex.
+  while first_dent(corners) is some(dent) { _ = corners.remove(dent) }
+  Footprint { corners }
+}
+
+fn first_dent(corners: [GridPoint]) -> Int? {
+  count = corners.size
+  if count <= 3 { return none }
+  for i, corner in corners {
+    if side_of(corners[(i + count - 1) % count], corner, corners[(i + 1) % count]) <= 0 { return i }
+  }
+
+  none
 }
 
 pub fn Footprint.polygon(self) -> Polygon { Polygon(@corners.map(corner => corner.vector())) }

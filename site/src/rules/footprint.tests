@@ -38,3 +38,13 @@ test "it agrees with clipping one shape by the other" (seed: u16) {
 fn touches(one: Footprint, other: Footprint) -> Bool {
   one.polygon().corners.any(corner => other.polygon().distance_to(corner) < 1e-6)
 }
+
+test "a tiny edge that rounding swings round doesn't dent a footprint" {
+  corners: List<Vector> = [
+    Vector(0.0, 0.0), Vector(40.0, 10.04), Vector(40.02, 10.06), Vector(60.0, 50.0),
+  ]
+  footprint = Footprint.under(Polygon(corners))
+  expect Polygon(corners).contains(Vector(45.0, 30.0))
+  expect footprint.polygon().contains(Vector(45.0, 30.0))
+  expect footprint.covers(GridPoint.nearest(Vector(45.0, 30.0)))
+}
