@@ -6,36 +6,24 @@ import ./tarp { Tarp, plate_area }
 
 pub const capacity = 8
 
-// A color that's wanted and isn't on the tarp at all comes before any other.
-const urgency = 1e6
-
 pub fn load(count: Int, patches: [Patch], tarp: Tarp, edit rng: Rng) -> List<Plate> {
+  designs = rng.sample(Design.all, Design.all.size)
   var plates = List<Plate>()
-  var designs = Design.all.map(design => design)
-  rng.shuffle(edit designs)
   for i in 0..count {
-    glaze = Glaze.all.max_by(glaze => {
-      loaded = plate_area * F64(plates.count(plate => plate.glaze == glaze))
-      lack(patches.sum(patch => wanted(patch, glaze)), stock(tarp, glaze) + loaded)
-    })
-
-    plates.push(Plate {
-      glaze: glaze else panic("there are glazes"),
-      design: designs[i % designs.size],
-    })
+    plates.push(Plate { glaze: scarcest(patches, tarp, plates), design: designs[i % designs.size] })
   }
 
   plates
 }
 
-fn lack(need: F64, supply: F64) -> F64 {
-  if need == 0.0 {
-    -urgency - supply
-  } else if supply == 0.0 {
-    urgency + need
-  } else {
-    need - supply
-  }
+// A color that's wanted, and that there's none of at all, comes far ahead of the others.
+fn scarcest(patches: [Patch], tarp: Tarp, loaded: [Plate]) -> Glaze {
+  found = Glaze.all.max_by(glaze => {
+    supply = stock(tarp, glaze) + plate_area * F64(loaded.count(plate => plate.glaze == glaze))
+    patches.sum(patch => wanted(patch, glaze)) / (supply + 1.0)
+  })
+
+  found else panic("there are glazes")
 }
 
 pub fn stock(tarp: Tarp, glaze: Glaze) -> F64 {

@@ -17,6 +17,7 @@ test "the first cartload has every color of the first stretch, and no other" {
   day = new_day(:steady, seed: each(0..5))
   expect day.tarp.shards.size == 8
   expect Glaze.all.filter(glaze => cart.stock(day.tarp, glaze) == 0.0) == [Glaze.plum]
+  expect Glaze.all.all(glaze => day.tarp.shards.count(it => it.piece.plate.glaze == glaze) <= 2)
 }
 
 test "the cart comes by itself when a color that's asked for runs out" {

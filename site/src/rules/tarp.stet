@@ -36,7 +36,7 @@ pub fn Tarp.room_for_plates(self) -> Int {
 // Throws plates from the cart, one after another, each to the emptiest of some random spots.
 pub fn Tarp.unload(edit self, plates: [Plate], edit rng: Rng) {
   for turn, plate in plates {
-    margin = plate.design.radius
+    margin = plate.design.radius + 6.0
     spread = @size - 2.0 * margin
     spots = List.filled_by(30, _ => Vector(spread.x * rng.float(), spread.y * rng.float()) + margin)
     shift = spots.max_by(spot => @elbow_room(spot)) else panic("there are spots")
@@ -50,7 +50,7 @@ pub fn Tarp.unload(edit self, plates: [Plate], edit rng: Rng) {
 fn Tarp.elbow_room(self, spot: Vector) -> F64 {
   to_edge = min(min(spot.x, @size.x - spot.x), min(spot.y, @size.y - spot.y))
   to_shard = @shards.map(shard => shard.position.distance_to(spot) - shard.reach).min() else 0.0
-  to_shard + to_edge / 2.0
+  min(to_shard, 2.0 * to_edge)
 }
 
 // Breaks everything that a stroke goes through, and returns those shards as they were.
