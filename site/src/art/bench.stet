@@ -1,0 +1,99 @@
+// The bench, whose winding back is the serpent's body.
+import ../geometry/vector { Vector }
+import ../rules/patch { Patch, Tile }
+import ../rules/serpent { half_height, plot_width, spine }
+import ./crockery
+import ./ends { End, stone, stone_shade }
+import ./park { View }
+import ./patterns { inks }
+import ./pen { Pen }
+
+// Mortar grows paler over this much of its last time.
+const paling_ms = 25_000.0
+
+const slab_width = 26.0
+
+// The seat goes on under the head and the tail.
+const seat_start = -156.0
+const seat_end = serpent.length + 286.0
+
+pub fn draw(pen: Pen, patches: [Patch], seen: View) {
+  seat(pen, joints(seen, seat_start, seat_end))
+  back(pen, joints(seen, 0.0, serpent.length))
+  for end in End.all { ends.draw(pen, end) }
+  for patch in patches {
+    if seen.left - plot_width < patch.plot.middle.x < seen.right + plot_width {
+      mortar(pen, patch)
+      for each_tile in patch.tiles { tile(pen, each_tile) }
+    }
+  }
+}
+
+// The x of each joint between slabs that's in view.
+fn joints(seen: View, start: F64, end: F64) -> List<F64> {
+  seen.numbers(slab_width).map(number => F64(number) * slab_width).filter(x => start <= x <= end)
+}
+
+// A curve that keeps this far below the spine.
+fn along(xs: [F64], drop: F64) -> List<Vector> { xs.map(x => Vector(x, spine(x) + drop)) }
+
+fn band(pen: Pen, xs: [F64], from: F64, to: F64, color: Str) {
+  pen.fill(along(xs, from) + along(xs, to).reversed(), color)
+}
+
+fn seat(pen: Pen, xs: [F64]) {
+  band(pen, xs, 110.0, 134.0, "rgb(110 70 25 / 0.2)")
+  band(pen, xs, 90.0, 124.0, "#b0936c")
+  band(pen, xs, 50.0, 107.0, "#dfcfae")
+  band(pen, xs, 50.0, 100.0, stone)
+  band(pen, xs, 50.0, 83.0, "rgb(110 70 25 / 0.12)")
+  for x in xs {
+    if x == seat_start or x == seat_end { continue }
+    front = x + 9.0 * (x * 1.7).sin()
+    pen.line([Vector(x, spine(x) + 76.0), Vector(front, spine(front) + 100.0)], "#d8c7a4", 1.2)
+  }
+}
+
+fn back(pen: Pen, xs: [F64]) {
+  band(pen, xs, -half_height - 10.0, half_height + 5.5, stone_shade)
+  band(pen, xs, -half_height - 8.5, half_height + 4.0, stone)
+  band(pen, xs, -half_height, half_height, "#c98f68")
+  for course in -2..=3 {
+    drop = 24.0 * F64(course)
+    pen.line(along(xs, drop), "#dcb592", 1.5)
+    for joint in along(xs.filter(x => (x / slab_width + F64(course)).floor_mod(2.0) == 0.0), drop) {
+      pen.line([joint, joint - Vector(0.0, 24.0)], "#dcb592", 1.5)
+    }
+  }
+}
+
+// The mortar is stained with the colors that the drawing asks for.
+fn mortar(pen: Pen, patch: Patch) {
+  plot = patch.plot
+  wetness = if patch.is_hard() {
+    0.0
+  } else {
+    0.35 + 0.65 * min(F64(patch.wet_ms) / paling_ms, 1.0)
+  }
+
+  for (zone, glaze) in [(plot.rim, plot.ground_glaze), (plot.diamond, plot.diamond_glaze)] {
+    pen.fill(zone.corners, "#efe6d2")
+    pen.faded(wetness, () => pen.fill(zone.corners, "#77726c"))
+    pen.faded(0.2 + 0.24 * wetness, () => pen.fill(zone.corners, inks(glaze).main))
+  }
+
+  for sweep in 0..14 {
+    x = plot.middle.x + 88.0 * (F64(sweep) * 2.4 + plot.middle.x).sin()
+    y = spine(x) + 8.0 * F64(sweep) - 48.0
+    pen.curve("M{x - 32.0} {y} q32 -14 64 -2", "rgb(255 255 255 / 0.07)", 7.0)
+  }
+
+  pen.outline(plot.rim.corners, "rgb(60 40 20 / {0.08 + 0.3 * wetness})", 1.0)
+}
+
+pub fn tile(pen: Pen, laid: Tile) {
+  outline = laid.footprint.polygon().corners
+  pen.fill(outline.map(corner => corner + Vector(0.5, 1.1)), "rgb(40 25 10 / 0.4)")
+  crockery.glaze(pen, outline, laid.plate, laid.pose)
+  pen.outline(outline, "rgb(255 250 235 / 0.55)", 0.7)
+}
