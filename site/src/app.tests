@@ -9,3 +9,10 @@ test "a cartload of plates is on the tarp" {
   colors = List.filled_by(20, i => tab.color_at(css("#stage"), 250.0 + 50.0 * F64(i), 540.0))
   expect colors.count(color => max(color.r, max(color.g, color.b)) > 140) >= 3
 }
+
+test "each setter's card says what they want, and how long they have" {
+  tab = open_tab("/")
+  expect tab.texts(css(".setter b")) == ["Núria", "Pau", "Amina", "Jordi"]
+  expect tab.texts(css(".wish")) == ["saffron", "coral", "saffron", "coral"]
+  expect tab.texts(css(".time")) == ["1:30", "1:50", "2:10", "2:30"]
+}

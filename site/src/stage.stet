@@ -1,7 +1,8 @@
 // The canvas on which the game is played, and the loop that runs it.
 import browser
 import ./art/pen { Pen }
-import ./art/scene
+import ./art/scene { Scene }
+import ./cards { Cards }
 import ./game
 import ./geometry/vector { Vector }
 
@@ -16,6 +17,7 @@ pub view Stage() {
       aria-label="A winding bench with four setters, and a tarp with crockery on it"
       on.mount={await animate(element)}
     ></canvas>
+    <Cards/>
   </div>
 }
 
@@ -31,7 +33,7 @@ fn animate(canvas: HTMLCanvasElement) {
       _ = Pen.fresh(canvas, game.layout.size, game.layout.scale * sharpness)
     }
 
-    scene.draw(Pen(canvas), game.day, game.layout)
+    Scene { pen: Pen(canvas), day: game.day, layout: game.layout, clock_ms: last_frame }.draw()
     now = (await Window.next_frame()).floor()
     game.advance((now - last_frame).to_int_clamped(low: 0, high: longest_frame_ms))
     last_frame = now

@@ -39,4 +39,10 @@ pub fn loose(pen: Pen, shard: Shard, place: Vector, height: F64 = 0.0, turn: F64
   pen.fill(outline.map(it => it + Vector(0.5, 2.2)), "#e9dcc0")
   glaze(pen, outline, shard.piece.plate, pose)
   pen.outline(outline, "rgb(255 250 235 / 0.7)", 0.9)
+  if shard.chalk is some(line) and shard.piece.outline.chord(line) is some(chord) {
+    overrun = chord.direction() * 6.0
+    mark = [pose.apply(chord.from - overrun), pose.apply(chord.to + overrun)]
+    pen.line(mark, "#231a24", 5.5)
+    pen.dashed(() => pen.line(mark, "white", 2.6))
+  }
 }

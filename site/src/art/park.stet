@@ -24,7 +24,7 @@ pub fn draw(pen: Pen, seen: View) {
   sky(pen, seen)
   for number in seen.numbers(370.0) { cloud(pen, number) }
   pen.box(seen.left, horizon, seen.right - seen.left, 200.0, "rgb(50 130 185 / 0.35)")
-  for x in [520.0, 2350.0] { pen.at(Vector(x, 170.0), () => basilica(pen)) }
+  for x in [800.0, 2340.0] { pen.at(Vector(x, 170.0), () => basilica(pen)) }
   for number in seen.numbers(21.0) { house(pen, number) }
   for number in seen.numbers(520.0) { palm(pen, number) }
   for number in seen.numbers(46.0) { bush(pen, number) }
@@ -86,7 +86,7 @@ fn house(pen: Pen, number: Int) {
 fn palm(pen: Pen, number: Int) {
   var rng = random.new(number)
   lean = rng.between(-22, 22)
-  pen.at(Vector(520.0 * F64(number) + 300.0, 30.0 + 36.0 * rng.float()), () => {
+  pen.at(Vector(520.0 * F64(number) + 12.0, 30.0 + 36.0 * rng.float()), () => {
     pen.curve("M0 0 Q{lean} 90 {lean} 220", "#b39873", 7.0)
     for frond in 0..9 {
       tip = Vector.at_angle(0.42 * F64(frond) - 3.25) * 58.0

@@ -1,41 +1,106 @@
 // Draws one frame of the day's work, from the back to the front.
+import math { pi, tau }
+import ../crew { Worker }
 import ../geometry/polygon { Polygon }
 import ../geometry/vector { Vector }
 import ../layout { Layout, Row }
-import ../rules/day { Day, crew_size, walking_ms }
+import ../rules/day { Day, cart_trip_ms, crew_size, walking_ms }
 import ../rules/serpent { plot_width }
+import ../rules/shard { Shard, Thrower, flight_ms }
 import ./bench
 import ./crockery
-import ./easing { eased }
+import ./easing { eased, progress }
 import ./park { View }
 import ./pen { Pen }
+import ./station { Station }
 import ./yard
 
-pub fn draw(pen: Pen, day: Day, layout: Layout) {
-  pen.box(0.0, 0.0, layout.size.x, layout.size.y, yard.sand)
-  for row in layout.rows {
-    frame = Polygon.box(0.0, row.top, layout.size.x, row.bottom)
-    pen.inside(frame.corners, () => draw_row(pen, day, row, layout.size.x))
+pub data Scene { pen: Pen, day: read Day, layout: read Layout, clock_ms: F64 }
+
+pub fn Scene.draw(self) {
+  @pen.box(0.0, 0.0, @layout.size.x, @layout.size.y, yard.sand)
+  for row in @layout.rows {
+    frame = Polygon.box(0.0, row.top, @layout.size.x, row.bottom)
+    @pen.inside(frame.corners, () => @pen.at(@park_origin(row), () => @draw_park(row)))
   }
 
-  pen.at(layout.cart, () => yard.cart(pen, 0.0))
-  pen.at(layout.tarp_origin, () => yard.tarp(pen, layout.tarp_size))
-  for shard in day.tarp.shards {
-    crockery.loose(pen, shard, layout.tarp_origin + shard.position)
+  @draw_cart()
+  @pen.at(@layout.tarp_origin, () => @draw_tarp())
+  @draw_flights()
+}
+
+// How much further the crew has to walk to their stretch. The view follows them.
+fn Scene.walk_left(self) -> F64 {
+  :walking(ms_left) = @day.phase else return 0.0
+  plot_width * F64(crew_size) * eased(ms_left, walking_ms)
+}
+
+fn Scene.park_origin(self, row: Row) -> Vector {
+  row.origin + Vector(@walk_left() - plot_width * F64(@day.done.size), 0.0)
+}
+
+fn Scene.draw_park(self, row: Row) {
+  left = -@park_origin(row).x
+  seen = View { left, right: left + @layout.size.x }
+  park.draw(@pen, seen)
+  for setter in 0..crew_size { @station(setter).draw_behind_bench(@pen) }
+  bench.draw(@pen, @day.patches(), seen)
+  for setter in 0..crew_size {
+    if @day.is_open() { @station(setter).draw_wish(@pen) }
+    @station(setter).draw_over_bench(@pen)
   }
 }
 
-fn draw_row(pen: Pen, day: Day, row: Row, width: F64) {
-  origin = row.origin - Vector(crew_x(day), 0.0)
-  seen = View { left: -origin.x, right: width - origin.x }
-  pen.at(origin, () => {
-    park.draw(pen, seen)
-    bench.draw(pen, day.patches(), seen)
-  })
+fn Scene.station(self, setter: Int) -> Station {
+  x = @day.setters[setter].patch.plot.middle.x - @walk_left()
+  breath = (@clock_ms / 520.0 + 2.0 * F64(setter)).sin()
+  Station {
+    worker: Worker.all[setter],
+    setter: @day.setters[setter],
+    spot: station.spot_at(x),
+    bob: breath + 5.0 * (@walk_left() / 24.0).sin().abs(),
+  }
 }
 
-// How far along the bench the crew has come. The view follows them as they walk.
-fn crew_x(day: Day) -> F64 {
-  to_go = if day.phase is :walking(ms_left) { eased(ms_left, walking_ms) } else { 0.0 }
-  plot_width * (F64(day.done.size) - F64(crew_size) * to_go)
+// Once it has been unloaded, the cart rolls off for more and comes back.
+fn Scene.draw_cart(self) {
+  away_ms = @day.cart_away_ms
+  share = min(eased(cart_trip_ms - 1200 - away_ms, 1200), eased(away_ms, 1200))
+  rolled = -max(@layout.cart.x + 100.0, 0.0) * share
+  @pen.at(@layout.cart + Vector(rolled, 0.0), () => yard.cart(@pen, rolled))
+}
+
+fn Scene.draw_tarp(self) {
+  yard.tarp(@pen, @layout.tarp_size)
+  for shard in @day.tarp.shards {
+    if shard.flight is none { crockery.loose(@pen, shard, shard.position) }
+  }
+}
+
+fn Scene.draw_flights(self) {
+  for shard in @day.tarp.shards {
+    if shard.flight is some(flight) and flight.ms_left <= flight_ms {
+      @draw_in_the_air(shard, flight.from, progress(flight.ms_left, flight_ms))
+    }
+  }
+
+  for number, setter in @day.setters {
+    for job in setter.jobs.filter(job => job.stage is :in_the_air) {
+      @draw_in_the_air(job.shard, :setter(number), progress(job.ms, flight_ms))
+    }
+  }
+}
+
+// Draws a shard this share of the way from its own position to someone's hands.
+fn Scene.draw_in_the_air(self, shard: Shard, hands: Thrower, share: F64) {
+  start = @layout.tarp_origin + shard.position
+  end = match hands {
+    :cart => @layout.cart - Vector(0.0, 130.0)
+    :setter(number) =>
+      @park_origin(@layout.row_of(number)) + station.catching_point(@day.setters[number])
+  }
+
+  height = (pi * share).sin() * (20.0 + start.distance_to(end) / 8.0)
+  place = start.toward(end, share) - Vector(0.0, height)
+  crockery.loose(@pen, shard, place, height: height / 2.0, turn: tau * share)
 }

@@ -12,7 +12,7 @@ import ./tarp { Tarp }
 pub const crew_size = 4
 pub const admiring_ms = 2200
 pub const walking_ms = 3200
-const cart_trip_ms = 4000
+pub const cart_trip_ms = 4000
 const longest_step_ms = 50
 
 // How long the first setter's mortar stays wet, and how much longer each of the others' does.

@@ -1,0 +1,47 @@
+// A card under each patch says what its setter wants, and how long the mortar has left.
+import ./art/patterns { inks }
+import ./art/station { hurry_ms }
+import ./crew
+import ./game
+import ./rules/day { crew_size }
+import ./words
+
+// How far below the middle of a patch its card is.
+const card_drop = 150.0
+
+pub view Cards() {
+  if game.day.phase is not :walking(_) {
+    for number in 0..crew_size { <Card number={number}/> }
+  }
+}
+
+view Card(number: Int) {
+  live setter = game.day.setters[number]
+  live wet_ms = @setter.patch.wet_ms
+  live glaze = @setter.wish()?.glaze
+
+  station = game.layout.station(number)
+  scale = game.layout.scale
+
+  <button
+    class="plain setter"
+    class.hurry={0 < @wet_ms <= hurry_ms}
+    class.hard={@wet_ms == 0}
+    style.left="{station.x * scale}px"
+    style.top="{(station.y + card_drop) * scale}px"
+    style.font-size="{max(14.0 * scale, 10.0)}px"
+    style.width="{244.0 * scale}px"
+  >
+    <b>{crew.name(number)}</b>
+    if @glaze is some(glaze) {
+      <span class="wish" style.color={inks(glaze).dark}>{glaze.name}</span>
+    } else {
+      <span class="wish">
+        if @wet_ms == 0 { "hardened" } else { "full!" }
+      </span>
+    }
+    <span class="covered">{words.percent(@setter.patch.covered())}</span>
+    <span class="time">{words.countdown(@wet_ms)}</span>
+    <span class="wetness" style.width="{@wet_ms * 100 / game.day.pace.wet_ms(number)}%"></span>
+  </button>
+}
