@@ -20,7 +20,9 @@ main > header { display: flex; gap: 4px; align-items: center; height: 48px; padd
 h1 { margin: 0; font-size: 1.3rem; white-space: nowrap; }
 
 .stage { position: relative; overflow: hidden; user-select: none; -webkit-user-select: none; }
-.stage > canvas { position: absolute; width: 100%; height: 100%; touch-action: none; }
+.stage > canvas { position: absolute; width: 100%; height: 100%; touch-action: none; cursor: crosshair; }
+.stage > .can-grab { cursor: grab; }
+.stage > .grabbing { cursor: grabbing; }
 
 .setter {
   position: absolute;

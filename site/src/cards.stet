@@ -3,6 +3,7 @@ import ./art/patterns { inks }
 import ./art/station { hurry_ms }
 import ./crew
 import ./game
+import ./hand
 import ./rules/day { crew_size }
 import ./words
 
@@ -31,6 +32,7 @@ view Card(number: Int) {
     style.top="{(station.y + card_drop) * scale}px"
     style.font-size="{max(14.0 * scale, 10.0)}px"
     style.width="{244.0 * scale}px"
+    on.click={hand.toss_chosen(number)}
   >
     <b>{crew.name(number)}</b>
     if @glaze is some(glaze) {

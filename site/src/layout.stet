@@ -19,8 +19,12 @@ pub data Layout {
 }
 
 const row_height = 412.0
+const bench_foot = 330.0
 const least_wide = Vector(1300.0, 730.0)
 const least_tall = Vector(540.0, 1190.0)
+
+// A flick that climbs less steeply than this only moves a shard along the tarp.
+const least_rise = 0.25
 
 // Picks whichever arrangement draws things larger, in a space of this many pixels.
 pub fn Layout.new(pixels: Vector) -> Layout {
@@ -69,4 +73,26 @@ pub fn Layout.row_of(self, setter: Int) -> Row { @rows[setter * @rows.size / cre
 // About where the middle of a setter's patch is.
 pub fn Layout.station(self, setter: Int) -> Vector {
   @row_of(setter).origin + Vector(plot_width * (F64(setter) + 0.5), 220.0)
+}
+
+// The setter whose part of the bench a point is over.
+pub fn Layout.setter_at(self, point: Vector) -> Int? {
+  if point.y >= @front_row().bottom { return none }
+  row = @rows.last_where(row => row.top <= point.y) else @rows[0]
+  @setters_in(row).first_where(setter => (@station(setter).x - point.x).abs() <= plot_width / 2.0)
+}
+
+// Who gets a shard that's let go at a point. If it's flicked up at the bench from below, that's
+// whoever it's heading for in the front row.
+pub fn Layout.catcher(self, point: Vector, flick: Vector?) -> Int? {
+  row = @front_row()
+  heading = flick?.unit() else return @setter_at(point)
+  if heading.y > -least_rise or point.y < row.origin.y + bench_foot { return @setter_at(point) }
+  @setters_in(row).max_by(setter => (@station(setter) - point).unit().dot(heading))
+}
+
+fn Layout.front_row(self) -> Row { @rows[@rows.size - 1] }
+
+fn Layout.setters_in(self, row: Row) -> List<Int> {
+  List.filled_by(crew_size, i => i).filter(setter => @row_of(setter) == row)
 }

@@ -13,3 +13,21 @@ test "a phone that's held upright gets two rows" {
   expect Layout(Vector(390.0, 750.0)).rows.size == 2
   expect Layout(Vector(750.0, 390.0)).rows.size == 1
 }
+
+test "a shard that's let go over a patch goes to its setter, however it was moving" {
+  layout = Layout(each(least_wide, least_tall))
+  flick: Vector? = each(none, Vector(-3.0, -1.0), Vector(0.0, 1.0))
+  for setter in 0..crew_size {
+    expect layout.catcher(layout.station(setter) + Vector(125.0, 80.0), flick) == setter
+  }
+}
+
+test "a shard that's let go over the tarp stays there, unless it's flicked at someone" {
+  layout = Layout(least_wide)
+  below_third = layout.station(2) + Vector(0.0, 300.0)
+  flicks: List<Vector?> = [none, Vector(1.0, -0.1), Vector(0.0, 1.0)]
+  expect flicks.all(flick => layout.catcher(below_third, flick) is none)
+  for setter, x in [-1.8, -0.8, 0.1, 0.9] {
+    expect layout.catcher(below_third, Vector(x, -1.0)) == setter
+  }
+}

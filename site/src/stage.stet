@@ -5,6 +5,7 @@ import ./art/scene { Scene }
 import ./cards { Cards }
 import ./game
 import ./geometry/vector { Vector }
+import ./hand
 
 // A hidden tab gets no frames, and its mortar shouldn't dry, so a long gap counts as a short one.
 const longest_frame_ms = 250
@@ -15,6 +16,13 @@ pub view Stage() {
       id="stage"
       role="img"
       aria-label="A winding bench with four setters, and a tarp with crockery on it"
+      class.can-grab={hand.hovered?.piece.is_whole() == false}
+      class.grabbing={hand.carried is not none}
+      on.pointerdown={hand.press(event)}
+      on.pointermove={hand.move(event)}
+      on.pointerup={hand.release(event)}
+      on.pointercancel={hand.interrupt(event)}
+      on.pointerleave={hand.leave()}
       on.mount={await animate(element)}
     ></canvas>
     <Cards/>

@@ -3,6 +3,7 @@ import math { pi, tau }
 import ../crew { Worker }
 import ../geometry/polygon { Polygon }
 import ../geometry/vector { Vector }
+import ../hand
 import ../layout { Layout, Row }
 import ../rules/day { Day, cart_trip_ms, crew_size, walking_ms }
 import ../rules/serpent { plot_width }
@@ -10,6 +11,7 @@ import ../rules/shard { Shard, Thrower, flight_ms }
 import ./bench
 import ./crockery
 import ./easing { eased, progress }
+import ./guides
 import ./park { View }
 import ./pen { Pen }
 import ./station { Station }
@@ -49,6 +51,10 @@ fn Scene.draw_park(self, row: Row) {
     if @day.is_open() { @station(setter).draw_wish(@pen) }
     @station(setter).draw_over_bench(@pen)
   }
+
+  if hand.offer is some(offer) {
+    guides.offer(@pen, @day.setters[offer.setter].patch, offer.place)
+  }
 }
 
 fn Scene.station(self, setter: Int) -> Station {
@@ -72,8 +78,15 @@ fn Scene.draw_cart(self) {
 
 fn Scene.draw_tarp(self) {
   yard.tarp(@pen, @layout.tarp_size)
-  for shard in @day.tarp.shards {
-    if shard.flight is none { crockery.loose(@pen, shard, shard.position) }
+  if hand.hovered is some(shard) { guides.halo(@pen, shard, 5.0) }
+  if hand.carried is none and hand.chosen is some(shard) { guides.halo(@pen, shard, 11.0) }
+  lying = @day.tarp.shards.filter(shard => shard.flight is none and shard.id != hand.carried?.id)
+  for shard in lying { crockery.loose(@pen, shard, shard.position) }
+  if hand.carried is some(shard) { crockery.loose(@pen, shard, shard.position, height: 10.0) }
+  if hand.stroke is some(path) {
+    guides.stroke(@pen, path, lying)
+  } else if not @day.has_begun() and lying.first() is some(plate) {
+    guides.demonstration(@pen, plate, @clock_ms)
   }
 }
 

@@ -61,6 +61,8 @@ pub fn Pace.wet_ms(self, setter: Int) -> Size { @first_ms + setter * @stagger_ms
 // Every patch that has been spread so far, from the head on.
 pub fn Day.patches(self) -> List<Patch> { @done + @setters.map(setter => setter.patch) }
 
+pub fn Day.has_begun(self) -> Bool { @phase is not :ready or not @done.is_empty() }
+
 pub fn Day.is_open(self) -> Bool { @phase is :ready | :working }
 
 pub fn Day.take_events(edit self) -> List<Event> { replace(edit @events, []) }
@@ -69,16 +71,22 @@ pub fn Day.resize_tarp(edit self, size: Vector) { @tarp.size = size }
 
 pub fn Day.strike(edit self, stroke: Segment) {
   if not @is_open() { return }
-  for shard in @tarp.strike(stroke, edit @rng) {
-    @phase = :working
-    @events.push(:cracked(shard))
-  }
+  for shard in @tarp.strike(stroke, edit @rng) { @note_crack(shard) }
+}
+
+pub fn Day.snap(edit self, id: Int) {
+  if @is_open() and @tarp.snap(id, edit @rng) is some(shard) { @note_crack(shard) }
+}
+
+fn Day.note_crack(edit self, shard: Shard) {
+  @phase = :working
+  @events.push(:cracked(shard))
 }
 
 // Nobody will catch a whole plate, so one of those stays where it is.
-pub fn Day.toss(edit self, id: Int, setter: Int) {
+pub fn Day.toss(edit self, id: Int, setter: Int, from: Vector? = none) {
   if not @is_open() or (@tarp.shard(id)?.piece.is_whole() else true) { return }
-  @setters[setter].receive(@tarp.lift(id) else panic("it's on the tarp"))
+  @setters[setter].receive(@tarp.lift(id) else panic("it's on the tarp"), from: from)
   @phase = :working
   @events.push(:tossed(setter))
 }

@@ -1,4 +1,5 @@
 // A setter catches shards, turns each in order, and then sets it or hands it back.
+import ../geometry/vector { Vector }
 import ./fitting
 import ./gaps { Gap }
 import ./patch { Patch, Refusal, Tile }
@@ -13,8 +14,8 @@ const least_wish = 220.0
 // The tile is where the setter means to put the shard, or none if they can't find a place.
 pub type Stage = in_the_air | waiting | turning(Tile?)
 
-// `ms` is how long it has been at this stage.
-pub data Job { shard: Shard, stage: Stage = :in_the_air, ms: Int = 0 }
+// `ms` is how long it has been at this stage. The shard keeps its place on the tarp, to go back to.
+pub data Job { shard: Shard, tossed_from: Vector, stage: Stage = :in_the_air, ms: Int = 0 }
 
 pub type Outcome = set(Tile) | handed_back(Shard, Refusal)
 
@@ -36,7 +37,9 @@ pub fn Setter.place_for(self, shard: Shard) -> Tile? {
   if @patch.is_hard() { none } else { fitting.place(shard.piece, @patch, @gaps) }
 }
 
-pub fn Setter.receive(edit self, take shard: Shard) { @jobs.push(Job { shard }) }
+pub fn Setter.receive(edit self, take shard: Shard, from: Vector? = none) {
+  @jobs.push(Job { tossed_from: from else shard.position, shard })
+}
 
 // Lets time pass. At most one shard is dealt with, so keep the steps short.
 pub fn Setter.advance(edit self, ms: Size) -> Outcome? {
@@ -58,7 +61,7 @@ pub fn Setter.advance(edit self, ms: Size) -> Outcome? {
 
   first = copy try @jobs.first()
   match first.stage {
-    :waiting => @jobs[0] = Job { shard: first.shard, stage: :turning(@place_for(first.shard)) }
+    :waiting => @jobs[0] = Job { ..first, stage: :turning(@place_for(first.shard)), ms: 0 }
     :turning(place) if first.ms >= turning_ms => return @finish(@jobs.remove(0).shard, place)
     else => {}
   }

@@ -3,7 +3,7 @@ import random { Rng }
 import ../geometry/line { Line, Segment }
 import ../geometry/pose { Pose }
 import ../geometry/vector { Vector }
-import ./piece { Piece, make_up }
+import ./piece { Piece, crack_across, make_up }
 import ./plate { Plate }
 import ./shard { Flight, Shard, flight_ms }
 import ./sliding
@@ -65,8 +65,16 @@ pub fn Tarp.strike(edit self, stroke: Segment, edit rng: Rng) -> List<Shard> {
   struck
 }
 
+// Breaks one shard without a stroke, on its chalk line or else across its middle.
+pub fn Tarp.snap(edit self, id: Int, edit rng: Rng) -> Shard? {
+  index = try @shards.find_where(shard => shard.id == id and shard.flight is none)
+  shard = copy @shards[index]
+  line = shard.chalk else crack_across(shard.piece.outline, edit rng)
+  if @crack(index, line, edit rng) { shard } else { none }
+}
+
 // Returns false if the line only grazes the shard, which is then left alone.
-pub fn Tarp.crack(edit self, index: Int, line: Line, edit rng: Rng) -> Bool {
+fn Tarp.crack(edit self, index: Int, line: Line, edit rng: Rng) -> Bool {
   require 0 <= index < @shards.size
 
   // The other shards stay as they were, and what's added after them makes up the one that's gone.

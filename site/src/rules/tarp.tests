@@ -52,6 +52,14 @@ test "a stroke near a chalk line follows it, and one further off doesn't" {
   expect areas_after(tarp, downward(85.0, 50.0, 150.0)) == [600.0, 1800.0]
 }
 
+test "a snap follows the chalk line too, and breaks nothing else" {
+  var tarp = with_slabs([100.0, 200.0]), rng = random.new(1)
+  tarp.shards[1].chalk = Line { normal: Vector(1.0, 0.0), offset: 20.0 }
+  expect tarp.snap(1, edit rng) is not none
+  expect tarp.snap(1, edit rng) is none
+  expect tarp.shards.map(shard => shard.area().round()) == [2400.0, 400.0, 2000.0]
+}
+
 test "a plate can't be touched until it has landed" {
   var tarp = Tarp(size), rng = random.new(1)
   tarp.unload([blue_plate], edit rng)
