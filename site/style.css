@@ -10,14 +10,30 @@
 
 main {
   display: grid;
-  grid-template: auto minmax(0, 1fr) / minmax(0, 1fr);
+  grid-template: 46px minmax(0, 1fr) 50px / minmax(0, 1fr);
   height: 100dvh;
   color: var(--ink);
   background: var(--cream);
 }
 
-main > header { display: flex; gap: 4px; align-items: center; height: 48px; padding: 0 8px 0 16px; }
+main > header, main > footer { display: flex; gap: 4px 8px; align-items: center; padding: 0 8px 0 16px; }
 h1 { margin: 0; font-size: 1.3rem; white-space: nowrap; }
+.stretch { margin: 2px auto 0 8px; white-space: nowrap; color: #74624f; }
+.coach { flex: 1; margin: 0; font-size: 1.05rem; font-weight: 500; line-height: 1.15; }
+
+.help { width: min(52rem, 100% - 2rem); max-width: none; background: var(--cream); }
+.help ol { display: grid; gap: 0.9rem; align-content: start; margin: 0; padding-inline-start: 1.3rem; }
+.help .columns { margin-top: 1rem; }
+
+@media (max-width: 640px) {
+  main { grid-template-rows: 44px minmax(0, 1fr) 88px; }
+  main > header { gap: 0; padding: 0 2px 0 10px; }
+  main > header > button { padding-inline: 8px; }
+  main > footer { flex-wrap: wrap; justify-content: center; align-content: center; padding: 0 10px; }
+  h1 { font-size: 1rem; }
+  .stretch { font-size: 0.7rem; }
+  .coach { flex-basis: 100%; height: 2.3em; align-content: center; font-size: 0.9rem; text-align: center; }
+}
 
 .stage { position: relative; overflow: hidden; user-select: none; -webkit-user-select: none; }
 .stage > canvas { position: absolute; width: 100%; height: 100%; touch-action: none; cursor: crosshair; }

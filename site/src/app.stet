@@ -1,8 +1,10 @@
-import ./stage { Stage }
+import widgets/dialog { ConfirmDialog }
+import ./keys
+import ./worksite { Worksite }
 
 view Page() {
-  <main class="light">
-    <header><h1>"Shards for the Serpent"</h1></header>
-    <Stage/>
+  <main class="light" on.keydown={keys.press(event)}>
+    <Worksite/>
+    <ConfirmDialog/>
   </main>
 }

@@ -1,12 +1,22 @@
 // The state of the game that's being played.
 import router
+import widgets/dialog
 import ./geometry/line { Segment }
 import ./geometry/vector { Vector }
 import ./layout { Layout }
-import ./rules/day { Day, Pace }
+import ./rules/day { Day, Event, Pace }
+
+// How long something that has happened is still shown or talked about.
+const news_ms = 3000
+
+pub data Recent { event: Event, age_ms: Int = 0 }
 
 pub var layout = Layout(Vector(1300.0, 730.0))
 pub var day = Day(:steady, @layout.tarp_size, seed())
+pub var recent: List<Recent> = []
+pub var is_paused = false
+
+pub live is_running = not @is_paused and not move_on.running
 
 // An address that ends in "?seed=7" always starts with the same cartload.
 fn seed() -> Int {
@@ -22,7 +32,26 @@ pub fn resize(pixels: Vector) {
   if @day.has_begun() { @day.resize_tarp(@layout.tarp_size) } else { start(@day.pace) }
 }
 
-pub fn advance(ms: Size) { @day.advance(ms) }
+pub fn advance(ms: Size) {
+  if not @is_running { return }
+  @day.advance(ms)
+  for edit it in @recent { it.age_ms += ms }
+  @recent.retain(it => it.age_ms < news_ms)
+  for event in @day.take_events() { @recent.push(Recent { event }) }
+}
+
+pub action move_on() {
+  skip if running
+
+  detail = "All four patches will stay just as they are, and nothing more can be added to them."
+  if await dialog.confirm("Finish this stretch?", detail: detail, accept: "Finish it") {
+    @day.move_on()
+  }
+}
+
+pub fn pause() { @is_paused = true }
+pub fn resume() { @is_paused = false }
+pub fn call_cart() { @day.call_cart() }
 pub fn strike(stroke: Segment) { @day.strike(stroke) }
 pub fn snap(id: Int) { @day.snap(id) }
 pub fn toss(id: Int, setter: Int, from: Vector? = none) { @day.toss(id, setter, from: from) }

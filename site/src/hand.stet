@@ -31,6 +31,9 @@ pub live carried = carried_by(@gesture)
 pub live chosen = game.day.tarp.shards.first_where(shard => shard.id == @chosen_id)
 pub live hovered = if @mouse is some(point) { game.day.tarp.shard_near(point, 0.0) } else { none }
 
+// The piece that a key acts on.
+pub live in_hand: Shard? = @carried else @hovered else @chosen
+
 live aimed_at = if @gesture is some(it) and @carried is not none {
   game.layout.setter_at(it.path.to + game.layout.tarp_origin)
 } else {
@@ -47,6 +50,13 @@ task weigh_offer {
   @offer = none
   (some(setter), some(shard)) = (@aimed_at, @carried) else return
   @offer = Offer { setter, place: game.day.setters[setter].place_for(shard) }
+}
+
+// A gesture doesn't outlast a pause, or the stretch in which it began.
+task drop_everything {
+  restart on game.is_running, game.day.is_open()
+
+  let_go()
 }
 
 // A carried shard stays on the tarp until it's let go, so an interrupted drag can't lose it.
@@ -96,7 +106,7 @@ pub fn move(event: PointerEvent) {
 pub fn release(event: PointerEvent) {
   if @gesture?.pointer_id != event.id { return }
   ended = @gesture.take() else return
-  if ended.is_tap { return tap(shard_under(event)?.id) }
+  if ended.is_tap { return tap(event) }
   @chosen_id = none
   if ended.hold is none { return game.strike(ended.path) }
   shard = carried_by(ended) else return
@@ -113,7 +123,7 @@ pub fn interrupt(event: PointerEvent) {
 
 pub fn leave() { @mouse = none }
 
-pub fn let_go() {
+fn let_go() {
   @gesture = none
   choose(none)
 }
@@ -123,8 +133,13 @@ pub fn choose(id: Int?) {
   @chosen_id = id
 }
 
-// One tap chooses a piece, and a second breaks it.
-fn tap(id: Int?) {
+// One tap chooses a piece. The next breaks it, or tosses it if it's on a setter's patch.
+fn tap(event: PointerEvent) {
+  if game.layout.setter_at(position(event) + game.layout.tarp_origin) is some(setter) {
+    return toss_chosen(setter)
+  }
+
+  id = shard_under(event)?.id
   if id is some(again) and id == @chosen_id { game.snap(again) } else { choose(id) }
 }
 

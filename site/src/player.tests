@@ -71,6 +71,14 @@ pub fn Player.smash(edit self, glaze: Glaze) -> List<Shard> {
   shards.sorted_by(shard => -shard.area())
 }
 
+pub fn Player.advice(self) -> Text { @tab.texts(css(".coach")).join("") }
+
+pub fn Player.finish_stretch(self) {
+  @tab.click("Let it harden")
+  wait(500ms)
+  @tab.click("Finish it")
+}
+
 pub fn Player.covered(self) -> List<Text> { @tab.texts(css(".covered")) }
 pub fn Player.times(self) -> List<Text> { @tab.texts(css(".time")) }
 

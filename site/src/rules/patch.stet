@@ -69,3 +69,8 @@ pub fn Patch.true_to_color(self) -> F64 {
   @tiles.sum(tile => @plot.area_in_color(tile.footprint.polygon(), tile.plate.glaze))
     / @plot.rim.area()
 }
+
+// Patches all have the same area, so this turns a share of each into a share of the lot.
+pub fn average(patches: [Patch], share: fn(Patch) -> F64) -> F64 {
+  patches.sum(share) / F64(patches.size)
+}

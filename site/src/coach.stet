@@ -1,0 +1,71 @@
+// The line at the foot of the page, which says whatever is most useful just now.
+import ./crew
+import ./game
+import ./hand { Offer }
+import ./rules/day { Event }
+import ./rules/patch
+import ./rules/shard { Shard }
+import ./words
+
+pub live advice = current()
+
+fn current() -> Text {
+  if not game.day.is_open() { return between_stretches() }
+  if hand.offer is some(offer) { return about_offer(offer) }
+  if game.recent.filter_map(it => about_event(it.event)).last() is some(news) { return news }
+  if hand.in_hand is some(shard) {
+    return if shard.id == hand.chosen?.id { about_chosen(shard) } else { about_hovered(shard) }
+  }
+
+  if game.day.phase is :ready {
+    return "Draw a stroke across a plate to break it. That starts the clock."
+  }
+
+  "Drag or flick each shard to a setter who has a gap of its color."
+}
+
+fn between_stretches() -> Text {
+  if game.day.phase is :walking(_) { return "On to the next stretch…" }
+  covered = patch.average(game.day.setters.map(it => it.patch), it => it.covered())
+  "This stretch has hardened, {words.percent(covered)} covered."
+}
+
+fn about_offer(offer: Offer) -> Text {
+  name = crew.name(offer.setter)
+  mortar = game.day.setters[offer.setter].patch
+  if mortar.is_hard() { return "{name}’s mortar has hardened." }
+  tile = offer.place else return "{name} has no gap that this fits. Snap it smaller."
+  shape = tile.footprint.polygon()
+  if mortar.plot.area_in_color(shape, tile.plate.glaze) < shape.area() / 2.0 {
+    return "{name} has room for it, but on the wrong color."
+  }
+
+  "{name} has just the place for it."
+}
+
+fn about_event(event: Event) -> Text? {
+  match event {
+    :handed_back(setter, :hardened, _) => "Too late: {crew.name(setter)}’s mortar has hardened."
+    :handed_back(setter, :no_room, true) =>
+      "{crew.name(setter)} can’t fit that. Snap it along the chalk line."
+    :handed_back(setter, :no_room, false) =>
+      "{crew.name(setter)} can’t fit that. Try a much smaller piece."
+    :hardened(setter) => "{crew.name(setter)}’s mortar has hardened."
+    else => none
+  }
+}
+
+fn about_chosen(shard: Shard) -> Text {
+  color = shard.piece.plate.glaze.name
+  if shard.piece.is_whole() {
+    return "A {color} plate. Tap it again or press B to break it."
+  }
+
+  "A {color} shard. Pick a setter, or tap it again or press B to snap it."
+}
+
+fn about_hovered(shard: Shard) -> Text {
+  color = shard.piece.plate.glaze.name
+  if shard.piece.is_whole() { return "A {color} plate. Draw a stroke across it." }
+  "A {color} shard. Drag it to a setter, or press 1 to 4. To snap it, start a stroke beside it."
+}

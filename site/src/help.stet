@@ -1,0 +1,33 @@
+import widgets/dialog { Dialog }
+import widgets/shortcuts
+import ./keys
+
+pub view Help(on.close) {
+  <Dialog class="help" aria-label="How to play" on.close={on.close()}>
+    <header class="row">
+      <h2>"The mortar can wait"</h2>
+      <button class="primary end" autofocus on.click={on.close()}>"Carry on"</button>
+    </header>
+    <div class="columns">
+      <ol class="wide">
+        <li><b>"Break. "</b>"Draw a stroke across a plate."</li>
+        <li>
+          <b>"Toss. "</b>
+          "Drag or flick a shard to a setter. Their bubble shows their largest gap, "
+          "and the mortar is stained with the colors that it’s meant to have."
+        </li>
+        <li>
+          <b>"Snap. "</b>
+          "A shard that won’t fit comes back, usually with a chalk line on it. "
+          "Start a stroke beside the shard, and follow the line."
+        </li>
+        <li>
+          <b>"Hurry. "</b>
+          "Hard mortar takes nothing more. Whatever you’ve done by then is part of the serpent, "
+          "bald spots and odd colors too."
+        </li>
+      </ol>
+      <shortcuts.Sheet commands={keys.commands}/>
+    </div>
+  </Dialog>
+}

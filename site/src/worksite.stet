@@ -1,0 +1,45 @@
+// The screen on which the game is played.
+import icons { Icon }
+import ./coach
+import ./game
+import ./help { Help }
+import ./rules/day { Pace, crew_size }
+import ./rules/serpent { plot_count }
+import ./stage { Stage }
+
+pub view Worksite() {
+  <header>
+    <h1>"Shards for the Serpent"</h1>
+    <p class="stretch">
+      "Stretch {game.day.done.size / crew_size + 1} of {plot_count / crew_size}"
+    </p>
+    <button class="ghost" aria-label="Pause and help" on.click={game.pause()}>
+      <Icon name={icons.pause}/><span class="wide-only">"Pause and help"</span>
+    </button>
+  </header>
+  <Stage/>
+  <Footer/>
+  if game.is_paused { <Help on.close={game.resume()}/> }
+}
+
+view Footer() {
+  <footer>
+    <p class="coach" role="status">{coach.advice}</p>
+    if game.day.has_begun() {
+      <button disabled={not game.day.can_call_cart()} on.click={game.call_cart()}>
+        <Icon name={icons.bell}/>"More plates"
+      </button>
+      <button disabled={game.day.phase is not :working} on.click={game.move_on()}>
+        "Let it harden"<Icon name={icons.arrow_right}/>
+      </button>
+    } else {
+      <div class="segmented" role="group" aria-label="Pace">
+        for pace in Pace.all {
+          <button aria-pressed={pace == game.day.pace} on.click={game.start(pace)}>
+            {pace.label}
+          </button>
+        }
+      </div>
+    }
+  </footer>
+}

@@ -1,0 +1,92 @@
+import test_tabs { becomes_true, css, wait }
+import ./player { Player, all_bare, share_of_patch }
+
+with test_tabs
+
+test "a plate can be chosen, broken and shared among all four setters with keys alone" {
+  player = Player()
+  leftmost = player.twin.tarp.shards.sorted_by(it => it.position.x)[0].piece.plate.glaze
+  for key in ["1", "b", "right", "1"] { player.tab.press(key) }
+  expect player.advice() == "A {leftmost.name} plate. Tap it again or press B to break it."
+  for key in ["b", "1", "2", "3", "4"] { player.tab.press(key) }
+  wait(1500ms)
+  expect not player.covered().has("0%")
+}
+
+test "a number tosses the shard that's under the mouse" {
+  var player = Player()
+  shard = player.smash(:cobalt)[0]
+  player.point_at(shard.position)
+  expect player.advice().starts_with("A cobalt shard.")
+  player.tab.press("3")
+  wait(1500ms)
+  expect player.covered() == ["0%", "0%", share_of_patch([shard]), "0%"]
+}
+
+test "holding a shard over a patch says whether its color is wanted there" {
+  var player = Player()
+  player.hold(player.smash(:green)[0].position, player.patch(0))
+  expect player.advice() == "Núria has just the place for it."
+  player.point_at(player.patch(1))
+  expect player.advice() == "Pau has room for it, but on the wrong color."
+}
+
+test "pausing stops the clock, and drops what was being carried" {
+  var player = Player()
+  player.hold(player.smash(:green)[0].position, player.patch(0))
+  player.tab.press("p")
+  before = player.times()
+  player.tab.pointer_up()
+  wait(2s)
+  expect player.times() == before
+  player.tab.click("Carry on")
+  wait(2s)
+  expect player.times() != before and player.covered() == all_bare
+}
+
+test "a shard that's tossed at hardened mortar comes back, while the others work on" {
+  set_time_limit(3m)
+  player = Player(width: 700, height: 500)
+  player.tab.click("Frantic")
+  expect player.times() == ["0:40", "0:50", "1:00", "1:10"]
+  wait(2s)
+  for key in ["right", "b"] { player.tab.press(key) }
+  wait(40s)
+  for key in ["1", "2"] { player.tab.press(key) }
+  wait(1500ms)
+  expect player.advice() == "Too late: Núria’s mortar has hardened."
+  expect player.tab.texts(css(".hard .wish")) == ["hardened"]
+  expect player.covered()[0] == "0%" and player.covered()[1] != "0%"
+}
+
+test "a setter who's given too much hands some back with a chalk line" {
+  set_time_limit(3m)
+  player = Player(width: 700, height: 500)
+  player.tab.press("right")
+  for _ in 0..30 {
+    if player.advice().contains(" plate.") { player.tab.press("b") }
+    player.tab.press("4")
+  }
+
+  expect becomes_true(
+    25s,
+    () => player.advice() == "Jordi can’t fit that. Snap it along the chalk line.",
+  )
+}
+
+test "letting a stretch harden asks first, and leads on to fresh mortar" {
+  var player = Player()
+  shard = player.smash(:green)[0]
+  player.drag(shard.position, player.patch(0))
+  player.tab.click("Let it harden")
+  wait(2s)
+  player.tab.press("escape")
+  wait(1250ms)
+  expect player.times()[0] == "1:28"
+  player.finish_stretch()
+  wait(1s)
+  share = shard.area() / (4.0 * 374.4)
+  expect player.advice() == "This stretch has hardened, {share.to_fixed(0)}% covered."
+  wait(5s)
+  expect player.tab.is_visible("Stretch 2 of 3") and player.covered() == all_bare
+}
