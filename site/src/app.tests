@@ -16,3 +16,11 @@ test "each setter's card says what they want, and how long they have" {
   expect tab.texts(css(".wish")) == ["saffron", "coral", "saffron", "coral"]
   expect tab.texts(css(".time")) == ["1:30", "1:50", "2:10", "2:30"]
 }
+
+test "sound that's turned off stays off" {
+  tab = open_tab("/")
+  expect tab.attribute("Sound", "aria-pressed") == "true"
+  tab.click("Sound")
+  tab.reload()
+  expect tab.attribute("Sound", "aria-pressed") == "false"
+}

@@ -5,6 +5,7 @@ import ./geometry/line { Segment }
 import ./geometry/vector { Vector }
 import ./layout { Layout }
 import ./rules/day { Day, Event, Pace }
+import ./sound
 
 // How long something that has happened is still shown or talked about.
 const news_ms = 3000
@@ -37,7 +38,10 @@ pub fn advance(ms: Size) {
   @day.advance(ms)
   for edit it in @recent { it.age_ms += ms }
   @recent.retain(it => it.age_ms < news_ms)
-  for event in @day.take_events() { @recent.push(Recent { event }) }
+  for event in @day.take_events() {
+    sound.play(event)
+    @recent.push(Recent { event })
+  }
 }
 
 pub action move_on() {

@@ -5,6 +5,7 @@ import ./game
 import ./help { Help }
 import ./rules/day { Pace, crew_size }
 import ./rules/serpent { plot_count }
+import ./sound
 import ./stage { Stage }
 
 pub view Worksite() {
@@ -13,6 +14,14 @@ pub view Worksite() {
     <p class="stretch">
       "Stretch {game.day.done.size / crew_size + 1} of {plot_count / crew_size}"
     </p>
+    <button
+      class="ghost icon"
+      aria-label="Sound"
+      aria-pressed={sound.is_on}
+      on.click={sound.toggle()}
+    >
+      <Icon name={if sound.is_on { icons.volume_2 } else { icons.volume_x }}/>
+    </button>
     <button class="ghost" aria-label="Pause and help" on.click={game.pause()}>
       <Icon name={icons.pause}/><span class="wide-only">"Pause and help"</span>
     </button>

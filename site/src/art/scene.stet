@@ -1,6 +1,7 @@
 // Draws one frame of the day's work, from the back to the front.
 import math { pi, tau }
 import ../crew { Worker }
+import ../game
 import ../geometry/polygon { Polygon }
 import ../geometry/vector { Vector }
 import ../hand
@@ -11,6 +12,7 @@ import ../rules/shard { Shard, Thrower, flight_ms }
 import ./bench
 import ./crockery
 import ./easing { eased, progress }
+import ./effects
 import ./guides
 import ./park { View }
 import ./pen { Pen }
@@ -52,8 +54,23 @@ fn Scene.draw_park(self, row: Row) {
     @station(setter).draw_over_bench(@pen)
   }
 
+  @draw_news()
   if hand.offer is some(offer) {
     guides.offer(@pen, @day.setters[offer.setter].patch, offer.place)
+  }
+}
+
+fn Scene.draw_news(self) {
+  for news in game.recent {
+    match news.event {
+      :set(_, tile) => effects.glint(@pen, tile, news.age_ms)
+      :hardened(setter) => effects.polish(@pen, @day.setters[setter].patch, news.age_ms)
+      :handed_back(setter, refusal, _) => {
+        words = if refusal is :hardened { "Too late!" } else { "Too big!" }
+        effects.shout(@pen, @station(setter).spot, words, news.age_ms)
+      }
+      else => {}
+    }
   }
 }
 
@@ -82,6 +99,10 @@ fn Scene.draw_tarp(self) {
   if hand.carried is none and hand.chosen is some(shard) { guides.halo(@pen, shard, 11.0) }
   lying = @day.tarp.shards.filter(shard => shard.flight is none and shard.id != hand.carried?.id)
   for shard in lying { crockery.loose(@pen, shard, shard.position) }
+  for news in game.recent {
+    if news.event is :cracked(shard) { effects.dust(@pen, shard, news.age_ms) }
+  }
+
   if hand.carried is some(shard) { crockery.loose(@pen, shard, shard.position, height: 10.0) }
   if hand.stroke is some(path) {
     guides.stroke(@pen, path, lying)
