@@ -68,3 +68,24 @@ h1 { margin: 0; font-size: 1.3rem; white-space: nowrap; }
   .setter.hurry { animation: fret 0.5s infinite alternate; }
 }
 @keyframes fret { to { background: #ffd3c2; } }
+
+.gallery { grid-row: 1 / -1; display: flex; flex-direction: column; overflow-y: auto; }
+.promenade { display: contents; }
+.close-up { flex: 1; min-height: 200px; position: relative; background: #e3c491; }
+.close-up > div { position: absolute; inset: 0; }
+
+/* The slider lies over the small picture, and its thumb frames the part that's in view. */
+.overview { position: relative; width: min(46rem, 100% - 24px); margin: 14px auto 0; }
+.overview canvas { display: block; width: 100%; aspect-ratio: 3800 / 470; border-radius: 8px; }
+.overview input { position: absolute; inset: 0; width: 100%; height: 100%; margin: 0; padding: 0; appearance: none; background: none; cursor: ew-resize; }
+.overview input::-webkit-slider-container, .overview input::-webkit-slider-runnable-track { height: 100%; background: none; }
+.overview input::-moz-range-track { background: none; }
+.overview input::-webkit-slider-thumb { appearance: none; width: var(--seen); height: 100%; margin: 0; background: none; box-shadow: none; border: 3px solid var(--ink); border-radius: 8px; }
+.overview input::-moz-range-thumb { box-sizing: border-box; width: var(--seen); height: 100%; background: none; box-shadow: none; border: 3px solid var(--ink); border-radius: 8px; }
+
+.plaque { display: flex; flex-wrap: wrap; gap: 14px 40px; align-items: center; justify-content: space-between; padding: 16px clamp(16px, 4vw, 56px) 22px; }
+.plaque h1 { font-size: clamp(1.6rem, 2.6vw, 2.2rem); }
+.plaque p, .plaque dt { margin: 0; font-size: 0.85rem; color: #74624f; }
+.plaque dl { display: flex; gap: 28px; margin: 0; }
+.plaque dl > div { display: block; }
+.plaque dd { margin: 0; font: 700 1.8rem var(--font-heading); }

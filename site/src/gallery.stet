@@ -1,0 +1,103 @@
+// The finished serpent, to scroll along and save.
+import browser
+import icons { Icon }
+import extra/zoomable { Zoom, Zoomable }
+import widgets/toasts
+import ./art/panorama
+import ./rules/patch { Patch, average }
+import ./words
+
+// The opening stroll from head to tail would take this long.
+const stroll_ms = 30_000.0
+
+// The children are more buttons.
+pub view Gallery(patches: [Patch], children: view()) {
+  live covered = average(patches, it => it.covered())
+  live true_to_color = average(patches, it => it.true_to_color())
+
+  <section class="gallery">
+    <Promenade patches={patches}/>
+    <div class="plaque">
+      <hgroup>
+        <p>"Your serpent"</p>
+        <h1>{words.verdict(@covered, @true_to_color)}</h1>
+      </hgroup>
+      <dl>
+        <div><dt>"Shards set"</dt><dd>{patches.sum(it => it.tiles.size)}</dd></div>
+        <div><dt>"Covered"</dt><dd>{words.percent(@covered)}</dd></div>
+        <div><dt>"Covered in the right color"</dt><dd>{words.percent(@true_to_color)}</dd></div>
+      </dl>
+      <div class="row">
+        <button class="primary" autofocus on.click={await save_picture()}>
+          <Icon name={icons.download}/>"Save the picture"
+        </button>
+        children()
+      </div>
+    </div>
+  </section>
+}
+
+fn save_picture() {
+  canvas = document.element("canvas#serpent")
+  match await canvas.blob("image/png") {
+    some(picture) => Files.download(File([picture], "serpent.png", type: "image/png"))
+    none => toasts.show("This browser couldn’t make the picture.", kind: :error)
+  }
+}
+
+// A close view of the serpent, above a small one of all of it that works as a scroll bar.
+view Promenade(patches: [Patch]) {
+  var zoom = Zoom.new()
+  var is_strolling = not Window.matches_media("(prefers-reduced-motion: reduce)")
+
+  // The share of the picture that's out of view, and how much of that is on the left.
+  live hidden = max(1.0 - 1.0 / @zoom.scale, 1e-6)
+  live along = (0.5 + (@zoom.x - 0.5) / @hidden).clamp(0.0, 1.0)
+
+  fn scroll_to(share: F64) {
+    x = 0.5 + (share.clamp(0.0, 1.0) - 0.5) * @hidden
+    @zoom = Zoom.new(scale: @zoom.scale, x: x, y: @zoom.y)
+  }
+
+  fn turn_wheel(event: PointerEvent) {
+    @is_strolling = false
+    if event.ctrl or event.meta { return }
+    event.prevent_default()
+    scroll_to(@along + event.dy / (event.width * @zoom.scale * @hidden))
+  }
+
+  fn stroll(frame: HTMLElement) {
+    shape = F64(frame.client_height) / F64(max(frame.client_width, 1))
+    @zoom = Zoom.new(scale: shape * panorama.size.x / panorama.size.y)
+    scroll_to(0.0)
+    start = await Window.next_frame()
+    while @along < 0.9999 {
+      now = await Window.next_frame()
+      if not @is_strolling { return }
+      scroll_to((now - start - 1500.0) / stroll_ms)
+    }
+  }
+
+  <div class="promenade" on.pointerdown={@is_strolling = false} on.keydown={@is_strolling = false}>
+    <div class="close-up" on.wheel={turn_wheel(event)} on.mount={await stroll(element)}>
+      <Zoomable label="The finished serpent" zoom={edit @zoom} fills={true} most={24.0}>
+        <canvas id="serpent" on.mount={panorama.paint(element, patches, 2.0)}></canvas>
+      </Zoomable>
+    </div>
+    <div class="overview" style.--seen="{100.0 / @zoom.scale}%">
+      <canvas aria-hidden="true" on.mount={panorama.paint(element, patches, 0.5)}></canvas>
+      <input
+        type="range"
+        aria-label="Scroll along the serpent"
+        min="0"
+        max="1"
+        step="any"
+        value={@along}
+        on.input={
+          @is_strolling = false
+          scroll_to(value)
+        }
+      />
+    </div>
+  </div>
+}
