@@ -63,7 +63,7 @@ view Promenade(patches: [Patch]) {
     @is_strolling = false
     if event.ctrl or event.meta { return }
     event.prevent_default()
-    scroll_to(@along + event.dy / (event.width * @zoom.scale * @hidden))
+    scroll_to(@along + (event.dx + event.dy) / (event.width * @zoom.scale * @hidden))
   }
 
   fn stroll(frame: HTMLElement) {

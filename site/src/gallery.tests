@@ -1,5 +1,10 @@
-import test_tabs { css, wait }
+import json
+import test_tabs { BrowserTab, css, open_blank_tab, wait }
+import ./geometry/vector { Vector }
 import ./player { Player, all_bare, full_times }
+import ./rules/record { PatchRecord, Record }
+import ./rules/samples { square_tile }
+import ./rules/serpent { Plot, plot_count, spine }
 
 with test_tabs
 
@@ -23,4 +28,72 @@ test "three stretches make a serpent that can be saved, and then another can be 
 
   tab.click("Make another")
   expect player.covered() == all_bare and player.times() == full_times
+  tab.reload()
+  expect player.covered() == all_bare
+  tab.click("Last serpent")
+  expect tab.texts(css("dd"))[0] == "6"
+  tab.click("Back to work")
+  expect player.times() == full_times
+}
+
+// Each patch of 37,440 has a square of 3,600 on its diamond, in the right color. It has another of
+// 1,600 in that same color at its right end, where it's wrong.
+fn sample_patch(number: Int) -> PatchRecord {
+  plot = Plot(number)
+  x = plot.middle.x + 109.0
+  tiles = [
+    square_tile(plot.diamond_glaze, 60.0, plot.middle),
+    square_tile(plot.diamond_glaze, 40.0, Vector(x, spine(x))),
+  ]
+  PatchRecord { tiles, wet_ms: 0 }
+}
+
+fn open_sample() -> BrowserTab {
+  record = Record { pace: :steady, patches: List.filled_by(plot_count, sample_patch) }
+  tab = open_blank_tab()
+  tab.store(:local, "current serpent", `{"record":` + json.encode(record) + "}")
+  tab.visit("/")
+  tab.set_frame_rate(4)
+  tab
+}
+
+test "the figures add up what was set" {
+  expect open_sample().texts(css("dd")) == ["24", "14%", "10%"]
+}
+
+test "each tile is in the picture where it was set, with its plate's own pattern" {
+  tab = open_sample()
+  canvas = css("#serpent")
+  scale = tab.bounding_box(canvas).width / 3800.0
+  seen = List.filled_by(3, number => {
+    // On a lattice plate, this point has the plain glaze, and the very middle has the dark one.
+    [Vector(6.5, 6.5), Vector {}]
+      .map(offset => {
+        pixel = (Plot(number).middle + offset + Vector(280.0, 50.0)) * scale
+        color = tab.color_at(canvas, pixel.x, pixel.y)
+        "#{color.r.hex(2)}{color.g.hex(2)}{color.b.hex(2)}"
+      })
+      .join(" ")
+  })
+
+  expect seen == ["#f8b719 #c9720a", "#e2462f #981f19", "#f8b719 #c9720a"]
+}
+
+fn scrolled(tab: BrowserTab) -> F64 { -tab.bounding_box(css("#serpent")).x }
+
+test "the view strolls from the head until the wheel or the slider takes over" {
+  tab = open_sample()
+  expect scrolled(tab).is_near(0.0, 1.0)
+  wait(4s)
+  strolled = scrolled(tab)
+  expect strolled > 200.0
+  tab.scroll_by(css(".close-up"), 0.0, 300.0)
+  wait(2s)
+  expect scrolled(tab).is_near(strolled + 300.0, 1.0)
+  tab.scroll_by(css(".close-up"), 200.0, 0.0)
+  wait(1s)
+  expect scrolled(tab).is_near(strolled + 500.0, 1.0)
+  tab.type("Scroll along the serpent", "1")
+  wait(1s)
+  expect scrolled(tab).is_near(tab.bounding_box(css("#serpent")).width - 1280.0, 1.0)
 }

@@ -5,6 +5,8 @@ import ./geometry/line { Segment }
 import ./geometry/vector { Vector }
 import ./layout { Layout }
 import ./rules/day { Day, Event, Pace }
+import ./rules/patch { Patch }
+import ./shelf
 import ./sound
 
 // How long something that has happened is still shown or talked about.
@@ -13,11 +15,22 @@ const news_ms = 3000
 pub data Recent { event: Event, age_ms: Int = 0 }
 
 pub var layout = Layout(Vector(1300.0, 730.0))
-pub var day = Day(:steady, @layout.tarp_size, seed())
+pub var day = first_day()
 pub var recent: List<Recent> = []
 pub var is_paused = false
 
-pub live is_running = not @is_paused and not move_on.running
+// An earlier serpent that the player has left their work to look at.
+pub var visited: List<Patch>? = none
+
+pub live is_running = not @is_paused and not move_on.running and @visited is none
+
+fn first_day() -> Day {
+  if shelf.current is some(record) and record.rebuilt() is some(patches) {
+    return Day.resume(record.pace, patches, @layout.tarp_size, seed())
+  }
+
+  Day(:steady, @layout.tarp_size, seed())
+}
 
 // An address that ends in "?seed=7" always starts with the same cartload.
 fn seed() -> Int {
@@ -38,7 +51,9 @@ pub fn advance(ms: Size) {
   @day.advance(ms)
   for edit it in @recent { it.age_ms += ms }
   @recent.retain(it => it.age_ms < news_ms)
-  for event in @day.take_events() {
+  events = @day.take_events()
+  if events.any(event => event is :set(_, _) | :hardened(_)) { shelf.keep(@day) }
+  for event in events {
     sound.play(event)
     @recent.push(Recent { event })
   }
@@ -53,8 +68,34 @@ pub action move_on() {
   }
 }
 
+pub action start_over() {
+  skip if running
+
+  detail = "The serpent that you’re working on will be lost."
+  if await dialog.confirm(
+    "Start a new serpent?",
+    detail: detail,
+    accept: "Start anew",
+    is_destructive: true,
+  ) {
+    make_another()
+  }
+}
+
+pub fn make_another() {
+  shelf.forget_current()
+  @recent = []
+  start(@day.pace)
+  resume()
+}
+
+pub fn resume() {
+  @is_paused = false
+  @visited = none
+}
+
 pub fn pause() { @is_paused = true }
-pub fn resume() { @is_paused = false }
+pub fn visit_last_serpent() { @visited = shelf.finished }
 pub fn call_cart() { @day.call_cart() }
 pub fn strike(stroke: Segment) { @day.strike(stroke) }
 pub fn snap(id: Int) { @day.snap(id) }

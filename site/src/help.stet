@@ -1,12 +1,13 @@
 import widgets/dialog { Dialog }
 import widgets/shortcuts
+import ./game
 import ./keys
 
-pub view Help(on.close) {
-  <Dialog class="help" aria-label="How to play" on.close={on.close()}>
+pub view Help() {
+  <Dialog class="help" aria-label="How to play" on.close={game.resume()}>
     <header class="row">
       <h2>"The mortar can wait"</h2>
-      <button class="primary end" autofocus on.click={on.close()}>"Carry on"</button>
+      <button class="primary end" autofocus on.click={game.resume()}>"Carry on"</button>
     </header>
     <div class="columns">
       <ol class="wide">
@@ -29,5 +30,6 @@ pub view Help(on.close) {
       </ol>
       <shortcuts.Sheet commands={keys.commands}/>
     </div>
+    if game.day.has_begun() { <button on.click={game.start_over()}>"Start over"</button> }
   </Dialog>
 }

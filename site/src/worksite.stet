@@ -5,6 +5,7 @@ import ./game
 import ./help { Help }
 import ./rules/day { Pace, crew_size }
 import ./rules/serpent { plot_count }
+import ./shelf
 import ./sound
 import ./stage { Stage }
 
@@ -14,6 +15,11 @@ pub view Worksite() {
     <p class="stretch">
       "Stretch {game.day.done.size / crew_size + 1} of {plot_count / crew_size}"
     </p>
+    if shelf.finished is not none {
+      <button class="ghost" aria-label="Last serpent" on.click={game.visit_last_serpent()}>
+        <Icon name={icons.image}/><span class="wide-only">"Last serpent"</span>
+      </button>
+    }
     <button
       class="ghost icon"
       aria-label="Sound"
@@ -28,7 +34,7 @@ pub view Worksite() {
   </header>
   <Stage/>
   <Footer/>
-  if game.is_paused { <Help on.close={game.resume()}/> }
+  if game.is_paused { <Help/> }
 }
 
 view Footer() {

@@ -27,4 +27,6 @@ pub fn paint(canvas: HTMLCanvasElement, patches: [Patch], sharpness: F64) {
 }
 
 // The crew pose together by the tail.
-fn spot(worker: Worker) -> Vector { station.spot_at(serpent.length - 370.0 + 105.0 * F64(Int(worker))) }
+fn spot(worker: Worker) -> Vector {
+  station.spot_at(serpent.length - 370.0 + 105.0 * F64(Int(worker)))
+}

@@ -1,8 +1,9 @@
+import json { Json }
 import ./polygon { Polygon }
 import ./vector { Vector }
 
 // Where something lies: it's turned about its own origin, and then shifted.
-pub data Pose { angle: F64 = 0.0, shift: Vector = Vector {} }
+pub data Pose is Json { angle: F64 = 0.0, shift: Vector = Vector {} }
 
 // The pose, at this angle, that takes `pivot` to `place`.
 pub fn Pose.putting(pivot: Vector, place: Vector, angle: F64) -> Pose {

@@ -1,4 +1,5 @@
 // A day's work. Four setters do the bench a stretch at a time, from the serpent's head to its tail.
+import json { Json }
 import random { Rng }
 import ../geometry/line { Segment }
 import ../geometry/vector { Vector }
@@ -21,6 +22,8 @@ pub table Pace | label: Str  | first_ms: Size | stagger_ms: Size {
   steady       | "Steady"    | 90_000         | 20_000
   frantic      | "Frantic"   | 40_000         | 10_000
 }
+
+pub Pace is Json
 
 // The mortar only dries while they're `working`, which starts with the first stroke or toss.
 pub type Phase = ready | working | admiring(ms_left: Int) | walking(ms_left: Int) | finished
@@ -52,6 +55,22 @@ pub fn Day.new(pace: Pace, tarp_size: Vector, seed: Int) -> Day {
   day
 }
 
+// Takes up the work where it was left. The last four patches are the current stretch.
+pub fn Day.resume(pace: Pace, patches: [Patch], tarp_size: Vector, seed: Int) -> Day {
+  start = patches.size - crew_size
+  setters = patches[start..].map(it => Setter(it))
+  var day = Day {
+    pace,
+    done: patches[..start],
+    setters,
+    tarp: Tarp(tarp_size),
+    rng: random.new(seed),
+  }
+
+  if patches.all(it => it.is_hard()) { day.leave_stretch() } else { day.unload_cart() }
+  day
+}
+
 fn crew(first_plot: Int, pace: Pace) -> List<Setter> {
   List.filled_by(crew_size, i => Setter(Patch(Plot(first_plot + i), pace.wet_ms(i))))
 }
@@ -61,7 +80,9 @@ pub fn Pace.wet_ms(self, setter: Int) -> Size { @first_ms + setter * @stagger_ms
 // Every patch that has been spread so far, from the head on.
 pub fn Day.patches(self) -> List<Patch> { @done + @setters.map(setter => setter.patch) }
 
-pub fn Day.has_begun(self) -> Bool { @phase is not :ready or not @done.is_empty() }
+pub fn Day.has_begun(self) -> Bool {
+  @phase is not :ready or not @done.is_empty() or @setters[0].patch.wet_ms < @pace.wet_ms(0)
+}
 
 pub fn Day.is_open(self) -> Bool { @phase is :ready | :working }
 

@@ -64,6 +64,10 @@ pub fn Footprint.covers(self, point: GridPoint) -> Bool {
   true
 }
 
+pub fn Footprint.is_convex(self) -> Bool {
+  @polygon().area() > 0.0 and @corners.all(corner => @covers(corner))
+}
+
 // Footprints that only touch aren't clear of each other.
 pub fn Footprint.is_clear_of(self, other: Footprint) -> Bool {
   @has_edge_against(other) or other.has_edge_against(self)

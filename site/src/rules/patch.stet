@@ -1,4 +1,5 @@
 // A patch of mortar. `set` is the only way to get a shard onto the bench.
+import json { Json }
 import ../geometry/pose { Pose }
 import ./footprint { Footprint }
 import ./piece { Piece }
@@ -6,7 +7,7 @@ import ./plate { Plate }
 import ./serpent { Plot }
 
 // A shard in a place on the bench. The pose says where its whole plate would lie, pattern and all.
-pub data Tile { plate: Plate, pose: Pose, footprint: Footprint }
+pub data Tile is Json { plate: Plate, pose: Pose, footprint: Footprint }
 
 pub fn Tile.new(piece: Piece, pose: Pose) -> Tile {
   Tile { plate: piece.plate, pose, footprint: Footprint.under(pose.place(piece.outline)) }

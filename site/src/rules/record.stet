@@ -1,0 +1,41 @@
+// What's kept of a day's work. The loose crockery isn't, since the cart can always bring more.
+import json { Json }
+import ./day { Day, Pace, crew_size }
+import ./patch { Patch, Tile }
+import ./serpent { Plot, plot_count }
+
+pub data Record is Json { pace: Pace, patches: List<PatchRecord> }
+pub data PatchRecord is Json { tiles: List<Tile>, wet_ms: Size }
+
+pub fn Record.new(day: Day) -> Record {
+  patches = day.patches().map(it => PatchRecord { tiles: it.tiles, wet_ms: it.wet_ms })
+  Record { pace: day.pace, patches }
+}
+
+pub fn Record.is_complete(self) -> Bool { @patches.count(it => it.wet_ms == 0) == plot_count }
+
+// Every tile is set again under the same rules, so this is none for a record that breaks them.
+pub fn Record.rebuilt(self) -> List<Patch>? {
+  count = @patches.size
+  if count == 0 or count > plot_count or count % crew_size != 0 { return none }
+  var patches = List<Patch>()
+  for number, kept in @patches {
+    wettest = if number < count - crew_size { 0 } else { @pace.wet_ms(number % crew_size) }
+    if kept.wet_ms > wettest { return none }
+    patches.push(try kept.rebuilt(Plot(number)))
+  }
+
+  patches
+}
+
+fn PatchRecord.rebuilt(self, plot: Plot) -> Patch? {
+  // The extra millisecond lets the tiles go in before the patch is as dry as it was.
+  var patch = Patch(plot, @wet_ms + 1)
+  for tile in @tiles {
+    if not tile.footprint.is_convex() { return none }
+    patch.set(tile) catch :no_room | :hardened { return none }
+  }
+
+  patch.dry(1)
+  patch
+}
