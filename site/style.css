@@ -17,12 +17,16 @@ main {
 }
 
 main > header, main > footer { display: flex; gap: 4px 8px; align-items: center; padding: 0 8px 0 16px; }
+button:not(.primary, .danger, .ghost, .plain, .segmented > *), .segmented { background: #eee0c0; }
+button:not(.primary, .danger, .plain, .segmented > *):hover { background: #e4d2aa; }
+.ghost[aria-pressed] { color: inherit; background: none; }
 h1 { margin: 0; font-size: 1.3rem; white-space: nowrap; }
 .stretch { margin: 2px auto 0 8px; white-space: nowrap; color: #74624f; }
 .coach { flex: 1; margin: 0; font-size: 1.05rem; font-weight: 500; line-height: 1.15; }
 
 .help { width: min(52rem, 100% - 2rem); max-width: none; background: var(--cream); }
-.help ol { display: grid; gap: 0.9rem; align-content: start; margin: 0; padding-inline-start: 1.3rem; }
+.help h2 { font: 700 1.6rem var(--font-heading); }
+.help ol { display: grid; gap: 1rem; font-size: 1.05rem; align-content: start; margin: 0; padding-inline-start: 1.3rem; }
 .help .columns { margin-top: 1rem; }
 
 @media (max-width: 640px) {
@@ -57,7 +61,10 @@ h1 { margin: 0; font-size: 1.3rem; white-space: nowrap; }
   border-radius: 0.6em;
   box-shadow: 0 2px 5px rgb(70 40 10 / 0.3);
 }
-.setter .wish { flex: 1; min-width: 0; overflow: hidden; text-align: start; font-weight: 600; }
+.setter .wish { flex: 1; min-width: 0; overflow: hidden; text-align: start; font-weight: 600; filter: brightness(0.8); }
+.setter .key { padding: 0 0.35em; font-size: 0.85em; border: 1px solid #b99f78; border-radius: 0.3em; }
+.setter.cramped { gap: 0.3em; padding-inline: 0.4em; letter-spacing: -0.02em; }
+.setter.cramped .key { display: none; }
 .setter .time { font-weight: 700; }
 .setter .wetness { position: absolute; inset: auto auto 0 0; height: 0.3em; background: #6f7f8c; }
 .setter.hurry .time { color: #c22a17; }

@@ -24,3 +24,10 @@ test "sound that's turned off stays off" {
   tab.reload()
   expect tab.attribute("Sound", "aria-pressed") == "false"
 }
+
+test "nothing is cut off on a phone" {
+  tab = open_tab("/")
+  tab.resize(390, 760)
+  wait(100ms)
+  expect not tab.overflows_horizontally(css("html, header, footer, .setter, .wish"))
+}

@@ -27,6 +27,7 @@ view Card(number: Int) {
   <button
     class="plain setter"
     class.hurry={0 < @wet_ms <= hurry_ms}
+    class.cramped={scale < 0.7}
     class.hard={@wet_ms == 0}
     style.left="{station.x * scale}px"
     style.top="{(station.y + card_drop) * scale}px"
@@ -34,6 +35,7 @@ view Card(number: Int) {
     style.width="{244.0 * scale}px"
     on.click={hand.toss_chosen(number)}
   >
+    <span class="key">{number + 1}</span>
     <b>{crew.name(number)}</b>
     if @glaze is some(glaze) {
       <span class="wish" style.color={inks(glaze).dark}>{glaze.name}</span>

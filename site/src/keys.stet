@@ -8,8 +8,8 @@ import ./rules/shard { Shard }
 pub type Order = next | previous | snap | toss(Int) | cart | pause
 
 pub const commands: List<Command<Order>> = [
-  Command { id: Order.next, label: "Choose the next piece", keys: "right" },
-  Command { id: Order.previous, label: "Choose the previous piece", keys: "left" },
+  Command { id: Order.next, label: "Next piece", keys: "right" },
+  Command { id: Order.previous, label: "Previous piece", keys: "left" },
   Command { id: Order.snap, label: "Break it", keys: "b" },
   Command { id: Order.toss(0), label: "Toss it to {crew.name(0)}", keys: "1" },
   Command { id: Order.toss(1), label: "Toss it to {crew.name(1)}", keys: "2" },

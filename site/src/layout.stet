@@ -21,7 +21,7 @@ pub data Layout {
 const row_height = 412.0
 const bench_foot = 330.0
 const least_wide = Vector(1300.0, 730.0)
-const least_tall = Vector(540.0, 1190.0)
+const least_tall = Vector(540.0, 1140.0)
 
 // A flick that climbs less steeply than this only moves a shard along the tarp.
 const least_rise = 0.25
@@ -93,6 +93,6 @@ pub fn Layout.catcher(self, point: Vector, flick: Vector?) -> Int? {
 
 fn Layout.front_row(self) -> Row { @rows[@rows.size - 1] }
 
-fn Layout.setters_in(self, row: Row) -> List<Int> {
+pub fn Layout.setters_in(self, row: Row) -> List<Int> {
   List.filled_by(crew_size, i => i).filter(setter => @row_of(setter) == row)
 }

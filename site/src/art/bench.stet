@@ -15,7 +15,7 @@ const slab_width = 26.0
 
 // The seat goes on under the head and the tail.
 const seat_start = -156.0
-const seat_end = serpent.length + 286.0
+const seat_end = serpent.length + 234.0
 
 pub fn draw(pen: Pen, patches: [Patch], seen: View) {
   seat(pen, joints(seen, seat_start, seat_end))
@@ -41,14 +41,17 @@ fn band(pen: Pen, xs: [F64], from: F64, to: F64, color: Str) {
   pen.fill(along(xs, from) + along(xs, to).reversed(), color)
 }
 
+fn rounded_band(pen: Pen, xs: [F64], drop: F64, height: F64, color: Str) {
+  pen.line(along(xs, drop), color, height)
+}
+
 fn seat(pen: Pen, xs: [F64]) {
-  band(pen, xs, 110.0, 134.0, "rgb(110 70 25 / 0.2)")
-  band(pen, xs, 90.0, 124.0, "#b0936c")
-  band(pen, xs, 50.0, 107.0, "#dfcfae")
-  band(pen, xs, 50.0, 100.0, stone)
-  band(pen, xs, 50.0, 83.0, "rgb(110 70 25 / 0.12)")
+  rounded_band(pen, xs, 116.0, 36.0, "rgb(110 70 25 / 0.2)")
+  rounded_band(pen, xs, 104.0, 40.0, "#b0936c")
+  rounded_band(pen, xs, 82.0, 50.0, "#dfcfae")
+  rounded_band(pen, xs, 75.0, 50.0, stone)
+  rounded_band(pen, xs, 68.0, 30.0, "rgb(110 70 25 / 0.12)")
   for x in xs {
-    if x == seat_start or x == seat_end { continue }
     front = x + 9.0 * (x * 1.7).sin()
     pen.line([Vector(x, spine(x) + 76.0), Vector(front, spine(front) + 100.0)], "#d8c7a4", 1.2)
   }

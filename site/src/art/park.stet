@@ -52,7 +52,7 @@ fn sky(pen: Pen, seen: View) {
 
 fn cloud(pen: Pen, number: Int) {
   var rng = random.new(number)
-  place = Vector(370.0 * F64(number) + 160.0 * rng.float(), 75.0 - 110.0 * rng.float())
+  place = Vector(370.0 * F64(number) + 160.0 * rng.float(), 85.0 - 55.0 * rng.float())
   pen.at(place, scale: 0.7 + 0.7 * rng.float(), () => {
     pen.shape(
       "M-60 0 a14 14 0 0 1 18 -15 a24 24 0 0 1 44 -9 a18 18 0 0 1 30 9 a15 15 0 0 1 22 15Z",

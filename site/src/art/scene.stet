@@ -47,9 +47,9 @@ fn Scene.draw_park(self, row: Row) {
   left = -@park_origin(row).x
   seen = View { left, right: left + @layout.size.x }
   park.draw(@pen, seen)
-  for setter in 0..crew_size { @station(setter).draw_behind_bench(@pen) }
+  for setter in @layout.setters_in(row) { @station(setter).draw_behind_bench(@pen) }
   bench.draw(@pen, @day.patches(), seen)
-  for setter in 0..crew_size {
+  for setter in @layout.setters_in(row) {
     if @day.is_open() { @station(setter).draw_wish(@pen) }
     @station(setter).draw_over_bench(@pen)
   }
