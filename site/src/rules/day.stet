@@ -88,7 +88,7 @@ pub fn Day.is_open(self) -> Bool { @phase is :ready | :working }
 
 pub fn Day.take_events(edit self) -> List<Event> { replace(edit @events, []) }
 
-pub fn Day.resize_tarp(edit self, size: Vector) { @tarp.size = size }
+pub fn Day.resize_tarp(edit self, size: Vector) { @tarp.resize(size) }
 
 pub fn Day.strike(edit self, stroke: Segment) {
   if not @is_open() { return }

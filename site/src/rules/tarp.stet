@@ -16,9 +16,19 @@ pub const plate_area = 11_300.0
 
 const ms_between_plates = 110
 
-pub type Tarp { pub size: Vector, pub readonly shards: List<Shard> = [], next_id: Int = 0 }
+pub type Tarp { pub readonly size: Vector, pub readonly shards: List<Shard> = [], next_id: Int = 0 }
 
 pub fn Tarp.new(size: Vector) -> Tarp { Tarp { size } }
+
+// The shards keep their places in proportion, so that they don't pile up along an edge.
+pub fn Tarp.resize(edit self, size: Vector) {
+  stretch = Vector(size.x / @size.x, size.y / @size.y)
+  for edit shard in @shards {
+    shard.position = Vector(shard.position.x * stretch.x, shard.position.y * stretch.y)
+  }
+
+  @size = size
+}
 
 pub fn Tarp.shard(self, id: Int) -> Shard? { @shards.first_where(shard => shard.id == id) }
 

@@ -95,3 +95,9 @@ test "making room throws out the oldest, and no more than it has to" {
   tarp.make_room(4)
   expect tarp.shards.map(shard => shard.id) == [3, 4, 5, 6, 7, 8, 9]
 }
+
+test "shards stay spread out when the tarp changes shape" {
+  var tarp = with_slabs([100.0, 900.0])
+  tarp.resize(Vector(500.0, 600.0))
+  expect tarp.shards.map(shard => shard.position) == [Vector(50.0, 200.0), Vector(450.0, 200.0)]
+}
