@@ -21,6 +21,10 @@ fn current() -> Text {
     return "Draw a stroke across a plate to break it. That starts the clock."
   }
 
+  if game.day.can_call_cart() and game.day.missing_glaze() is some(glaze) {
+    return "You’re out of {glaze.name}. Call for more plates, and the oldest pieces will make way."
+  }
+
   "Drag or flick each shard to a setter who has a gap of its color."
 }
 

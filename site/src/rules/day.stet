@@ -5,6 +5,7 @@ import ../geometry/line { Segment }
 import ../geometry/vector { Vector }
 import ./cart
 import ./patch { Patch, Refusal, Tile }
+import ./plate { Glaze }
 import ./serpent { Plot, plot_count }
 import ./setter { Setter }
 import ./shard { Flight, Shard }
@@ -119,6 +120,7 @@ pub fn Day.move_shard(edit self, id: Int, position: Vector) {
 
 pub fn Day.can_call_cart(self) -> Bool { @is_open() and @cart_away_ms == 0 }
 
+// A cart that comes by itself never throws anything out, but one that's called for makes room.
 pub fn Day.call_cart(edit self) {
   if not @can_call_cart() { return }
   @tarp.make_room(cart.capacity / 2)
@@ -164,14 +166,15 @@ fn Day.work_together(edit self, ms: Size) {
   for setter in 0..crew_size { @work(setter, ms) }
   if @setters.all(setter => setter.patch.is_hard() and setter.jobs.is_empty()) {
     @phase = :admiring(admiring_ms)
-  } else if @can_call_cart() and @has_run_out() {
+  } else if @can_call_cart() and @missing_glaze() is not none {
     @unload_cart()
   }
 }
 
-// Whether a setter is asking for a color that there's none of.
-fn Day.has_run_out(self) -> Bool {
-  @setters.filter_map(setter => setter.wish()?.glaze).any(glaze => cart.stock(@tarp, glaze) == 0.0)
+// A color that a setter is asking for, and that there's none of.
+pub fn Day.missing_glaze(self) -> Glaze? {
+  wishes = @setters.filter_map(setter => setter.wish()?.glaze)
+  wishes.first_where(glaze => cart.stock(@tarp, glaze) == 0.0)
 }
 
 fn Day.work(edit self, setter: Int, ms: Size) {

@@ -1,5 +1,5 @@
 import ./apprentice { new_day, stroke_through, take_turn }
-import ./plate { Glaze }
+import ./plate { Glaze, Plate }
 
 fn wet_seconds(day: Day) -> List<Int> { day.setters.map(setter => setter.patch.wet_ms / 1000) }
 
@@ -29,6 +29,18 @@ test "the cart comes by itself when a color that's asked for runs out" {
 
   day.advance(cart_trip_ms)
   expect cart.stock(day.tarp, :coral) > 0.0
+}
+
+test "a tarp that's full of an unwanted color is only cleared when the cart is called" {
+  var day = new_day(:steady)
+  day.tarp.clear()
+  day.tarp.unload(List.filled(11, Plate { glaze: :plum, design: :star }), edit day.rng)
+  day.advance(cart_trip_ms)
+  day.strike(stroke_through(day.tarp.shards[0]))
+  day.advance(100)
+  expect day.missing_glaze() == :saffron
+  day.call_cart()
+  expect day.missing_glaze() is none
 }
 
 test "calling the cart again and again never overfills the tarp" {
