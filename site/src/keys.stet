@@ -46,7 +46,7 @@ fn use_piece(act: fn(Shard)) {
   was_chosen = shard.id == hand.chosen?.id
   act(shard)
   if not was_chosen { return }
-  nearest = game.day.tarp.shards.min_by(other => {
+  nearest: read Shard? = game.day.tarp.shards.min_by(other => {
     is_unlike = other.piece.plate.glaze != shard.piece.plate.glaze
     (is_unlike, other.position.distance_to(shard.position))
   })

@@ -1,5 +1,7 @@
 import test_tabs { becomes_true, css, wait }
+import ./geometry/vector { Vector }
 import ./player { Player, all_bare, share_of_patch }
+import ./rules/serpent { Plot, top }
 
 with test_tabs
 
@@ -89,4 +91,27 @@ test "letting a stretch harden asks first, and leads on to fresh mortar" {
   expect player.advice() == "This stretch has hardened, {share.to_fixed(0)}% covered."
   wait(5s)
   expect player.tab.is_visible("Stretch 2 of 3") and player.covered() == all_bare
+}
+
+fn bubble_color(player: Player, setter: Int) -> (Int, Int, Int) {
+  on_stage = player.layout.rows[0].origin + top(Plot(setter).middle.x) + Vector(80.0, -76.0)
+  color = player.color_at(on_stage - player.layout.tarp_origin)
+  (color.r, color.g, color.b)
+}
+
+test "a setter's bubble and card both turn to the color of their next gap" {
+  var player = Player()
+  expect bubble_color(player, 0) == (0xf8, 0xb7, 0x19)
+  for shard in player.smash(:saffron)[..4] { player.drag(shard.position, player.patch(0)) }
+  wait(3s)
+  expect player.tab.texts(css(".wish")) == ["green", "coral", "saffron", "coral"]
+  expect bubble_color(player, 0) == (0x3c, 0x96, 0x32)
+  expect bubble_color(player, 1) == (0xe2, 0x46, 0x2f)
+}
+
+test "pressing things at random never breaks the page" {
+  set_time_limit(5m)
+  player = Player(width: 900, height: 600)
+  for key in ["right", "b"] { player.tab.press(key) }
+  player.tab.run_random_steps(40)
 }

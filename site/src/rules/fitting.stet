@@ -12,6 +12,11 @@ const feeler_spacing = 8.0
 
 // Where a setter would put this piece, or none if they'd hand it back.
 pub fn place(piece: Piece, patch: Patch, gaps: [Gap]) -> Tile? {
+  // What's put down is this very piece, only turned and moved.
+  claim if result is some(tile) {
+    patch.has_room_for(tile) and identical(tile, Tile(piece, tile.pose))
+  }
+
   poses = gaps.flat_map(gap => wedging.poses(piece.outline, gap))
   best_of(poses.map(pose => Tile(piece, pose)), patch)
 }
