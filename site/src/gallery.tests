@@ -1,9 +1,11 @@
 import json
 import test_tabs { BrowserTab, css, open_blank_tab, wait }
+import ./geometry/pose { Pose }
 import ./geometry/vector { Vector }
 import ./player { Player, all_bare, full_times }
+import ./rules/patch { Tile }
 import ./rules/record { PatchRecord, Record }
-import ./rules/samples { square_tile }
+import ./rules/samples { slab, square_tile }
 import ./rules/serpent { Plot, plot_count, spine }
 
 with test_tabs
@@ -36,13 +38,15 @@ test "three stretches make a serpent that can be saved, and then another can be 
   expect player.times() == full_times
 }
 
+const tilt = 0.4
+
 // Each patch of 37,440 has a square of 3,600 on its diamond, in the right color. It has another of
 // 1,600 in that same color at its right end, where it's wrong.
 fn sample_patch(number: Int) -> PatchRecord {
   plot = Plot(number)
   x = plot.middle.x + 109.0
   tiles = [
-    square_tile(plot.diamond_glaze, 60.0, plot.middle),
+    Tile(slab(plot.diamond_glaze, 60.0, 60.0), Pose { angle: tilt, shift: plot.middle }),
     square_tile(plot.diamond_glaze, 40.0, Vector(x, spine(x))),
   ]
   PatchRecord { tiles, wet_ms: 0 }
@@ -61,22 +65,21 @@ test "the figures add up what was set" {
   expect open_sample().texts(css("dd")) == ["24", "14%", "10%"]
 }
 
-test "each tile is in the picture where it was set, with its plate's own pattern" {
-  tab = open_sample()
-  canvas = css("#serpent")
-  scale = tab.bounding_box(canvas).width / 3800.0
-  seen = List.filled_by(3, number => {
-    // On a lattice plate, this point has the plain glaze, and the very middle has the dark one.
-    [Vector(6.5, 6.5), Vector {}]
-      .map(offset => {
-        pixel = (Plot(number).middle + offset + Vector(280.0, 50.0)) * scale
-        color = tab.color_at(canvas, pixel.x, pixel.y)
-        "#{color.r.hex(2)}{color.g.hex(2)}{color.b.hex(2)}"
-      })
-      .join(" ")
-  })
+// The color in the picture of this point of the plate that a patch's middle tile came from.
+fn paint_at(tab: BrowserTab, patch: Int, on_plate: Vector) -> Text {
+  scale = tab.bounding_box(css("#serpent")).width / 3800.0
+  pixel = (Plot(patch).middle + on_plate.turned(tilt) + Vector(280.0, 50.0)) * scale
+  color = tab.color_at(css("#serpent"), pixel.x, pixel.y)
+  "#{color.r.hex(2)}{color.g.hex(2)}{color.b.hex(2)}"
+}
 
-  expect seen == ["#f8b719 #c9720a", "#e2462f #981f19", "#f8b719 #c9720a"]
+test "each tile is in the picture where it was set, and its pattern has turned with it" {
+  tab = open_sample()
+
+  // On a lattice plate, these are a flower's heart, one of its petals, plain glaze and a leaf.
+  points = [Vector {}, Vector(5.0, 0.0), Vector(9.0, 9.0), Vector(17.2, 3.0)]
+  expect points.map(it => paint_at(tab, 0, it)) == ["#c9720a", "#fdf6e3", "#f8b719", "#ffe486"]
+  expect points.map(it => paint_at(tab, 1, it)) == ["#981f19", "#fdf6e3", "#e2462f", "#fba384"]
 }
 
 fn scrolled(tab: BrowserTab) -> F64 { -tab.bounding_box(css("#serpent")).x }
