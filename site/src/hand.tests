@@ -1,4 +1,4 @@
-import test_tabs { css, wait }
+import test_tabs { TestColor, css, wait }
 import ./player { Player, all_bare, full_times, share_of_patch, stage }
 
 with test_tabs
@@ -6,8 +6,19 @@ with test_tabs
 test "a stroke breaks a plate, and a shard that's dragged to a setter is set in their mortar" {
   var player = Player()
   shard = player.smash(:coral)[0]
+  tile = player.twin.setters[1].place_for(shard) else panic("there's room")
+
+  // This plate's main glaze is one that no mortar has.
+  spots = tile.footprint.polygon().corners.map(corner => {
+    on_bench = corner.toward(tile.footprint.polygon().center(), 0.6)
+    on_bench + player.layout.rows[0].origin - player.layout.tarp_origin
+  })
+
+  glaze = TestColor { r: 0xe2, g: 0x46, b: 0x2f, a: 255 }
+  expect not spots.any(spot => player.color_at(spot) == glaze)
   player.drag(shard.position, player.patch(1))
   wait(2s)
+  expect spots.any(spot => player.color_at(spot) == glaze)
   expect player.covered() == ["0%", share_of_patch([shard]), "0%", "0%"]
   expect player.sees_bare_tarp(shard.position)
 }

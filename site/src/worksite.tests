@@ -31,6 +31,8 @@ test "holding a shard over a patch says whether its color is wanted there" {
   expect player.advice() == "Núria has just the place for it."
   player.point_at(player.patch(1))
   expect player.advice() == "Pau has room for it, but on the wrong color."
+  player.point_at(Vector(500.0, 200.0))
+  expect player.advice().starts_with("A green shard.")
 }
 
 test "pausing stops the clock, and drops what was being carried" {
