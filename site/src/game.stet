@@ -48,15 +48,31 @@ pub fn resize(pixels: Vector) {
 
 pub fn advance(ms: Size) {
   if not @is_running { return }
+  clocks_before = clocks()
   @day.advance(ms)
   for edit it in @recent { it.age_ms += ms }
   @recent.retain(it => it.age_ms < news_ms)
   events = @day.take_events()
-  if events.any(event => event is :set(_, _) | :hardened(_)) { shelf.keep(@day) }
   for event in events {
     sound.play(event)
     @recent.push(Recent { event })
   }
+
+  if clocks() != clocks_before or events.any(event => event is :set(_, _) | :hardened(_)) { keep() }
+}
+
+// The seconds that the setters' cards show. Saving in every frame would be too slow.
+fn clocks() -> List<Int> { @day.setters.map(setter => setter.patch.wet_ms.ceil_div(1000)) }
+
+task keep_on_leaving {
+  loop {
+    await Window.wait_for(["pagehide", "visibilitychange"])
+    keep()
+  }
+}
+
+fn keep() {
+  if @day.has_begun() { shelf.keep(@day) }
 }
 
 pub action move_on() {
