@@ -29,8 +29,11 @@ A few things that the brief left open:
   the oldest pieces if it has to. Loose pieces are left behind at the end of a stretch.
 - The pace is chosen before the first break. Mortar doesn't dry during a pause or in a hidden tab.
 - The head and the tail come ready tiled.
-- The browser keeps the bench whenever a shard is set or a patch hardens, and keeps the last finished
-  serpent too. It doesn't keep loose pieces. With two tabs, it keeps whichever saved last.
+- The browser keeps the bench whenever a shard is set, the clocks tick or the page is left, and keeps
+  the last finished serpent too. It doesn't keep loose pieces, even those in a setter's hands.
+- All of a browser's tabs work on the one serpent, each with its own tarp, and the mortar dries while
+  any of them is being played. A tab that's out of step with what's kept starts again from that, as
+  if it had been reloaded.
 - `?seed=7`, or any other number, gives the same first cartload each time.
 
 ## The rules, and how they're kept

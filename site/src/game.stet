@@ -15,29 +15,28 @@ const news_ms = 3000
 pub data Recent { event: Event, age_ms: Int = 0 }
 
 pub var layout = Layout(Vector(1300.0, 730.0))
-pub var day = first_day()
+pub var day = shelf.current.day(:steady, @layout.tarp_size, seed())
 pub var recent: List<Recent> = []
 pub var is_paused = false
+
+// Time since the last frame that another tab has already taken off the clocks.
+var ms_counted_elsewhere = 0
 
 // An earlier serpent that the player has left their work to look at.
 pub var visited: List<Patch>? = none
 
 pub live is_running = not @is_paused and not move_on.running and @visited is none
 
-fn first_day() -> Day {
-  if shelf.current is some(record) and record.rebuilt() is some(patches) {
-    return Day.resume(record.pace, patches, @layout.tarp_size, seed())
-  }
-
-  Day(:steady, @layout.tarp_size, seed())
-}
-
 // An address that ends in "?seed=7" always starts with the same cartload.
 fn seed() -> Int {
   router.query("seed")?.to_int() else Random.below(1_000_000_000)
 }
 
-pub fn start(pace: Pace) { @day = Day(pace, @layout.tarp_size, seed()) }
+// Takes up whatever work is kept, or else starts at this pace.
+pub fn start(pace: Pace) {
+  @day = shelf.current.day(pace, @layout.tarp_size, seed())
+  @recent = []
+}
 
 pub fn resize(pixels: Vector) {
   @layout = Layout(pixels)
@@ -49,7 +48,8 @@ pub fn resize(pixels: Vector) {
 pub fn advance(ms: Size) {
   if not @is_running { return }
   clocks_before = clocks()
-  @day.advance(ms)
+  @day.advance(ms - min(ms, @ms_counted_elsewhere))
+  @ms_counted_elsewhere = 0
   for edit it in @recent { it.age_ms += ms }
   @recent.retain(it => it.age_ms < news_ms)
   events = @day.take_events()
@@ -62,7 +62,9 @@ pub fn advance(ms: Size) {
 }
 
 // The seconds that the setters' cards show. Saving in every frame would be too slow.
-fn clocks() -> List<Int> { @day.setters.map(setter => setter.patch.wet_ms.ceil_div(1000)) }
+fn clocks() -> List<Int> {
+  @day.setters.map(setter => setter.patch.wet_ms.ceil_div(1000))
+}
 
 task keep_on_leaving {
   loop {
@@ -72,7 +74,26 @@ task keep_on_leaving {
 }
 
 fn keep() {
-  if @day.has_begun() { shelf.keep(@day) }
+  if not @day.has_dried_at_all() or shelf.keep(@day) { return }
+  if catch_up() { _ = shelf.keep(@day) }
+}
+
+task follow_other_tabs {
+  restart on shelf.outside_changes
+
+  _ = catch_up()
+}
+
+// Returns false if this tab's day had to be given up for the one that's kept.
+fn catch_up() -> Bool {
+  ms_left = @day.ms_left()
+  if not shelf.current.update(edit @day) {
+    start(@day.pace)
+    return false
+  }
+
+  if @is_running and @day.phase is :working { @ms_counted_elsewhere += ms_left - @day.ms_left() }
+  true
 }
 
 pub action move_on() {
@@ -99,8 +120,7 @@ pub action start_over() {
 }
 
 pub fn make_another() {
-  shelf.forget_current()
-  @recent = []
+  shelf.start_anew()
   start(@day.pace)
   resume()
 }

@@ -1,8 +1,16 @@
 import json
 import test_tabs { css, open_tab, wait }
 import ./player { Player, all_bare, full_times, share_of_patch }
+import ./rules/record { PatchRecord, Record }
 
 with test_tabs
+
+fn start_over(player: Player) {
+  for button in ["Pause and help", "Start over", "Start anew"] {
+    player.tab.click(button)
+    wait(500ms)
+  }
+}
 
 test "work survives a reload, until the player starts over" {
   var player = Player()
@@ -12,11 +20,7 @@ test "work survives a reload, until the player starts over" {
   player.tab.reload()
   expect player.covered() == [share_of_patch([shard]), "0%", "0%", "0%"]
   expect player.times()[0] == "1:28"
-  for button in ["Pause and help", "Start over", "Start anew"] {
-    player.tab.click(button)
-    wait(500ms)
-  }
-
+  start_over(player)
   player.tab.reload()
   expect player.covered() == all_bare and player.times() == full_times
 }
@@ -47,10 +51,11 @@ test "the clocks are kept while they run, even before a shard is set" {
   expect open_tab("/").texts(css(".time")) == ["1:27", "1:47", "2:07", "2:27"]
 }
 
-fn kept_wet_ms(player: Player) -> Int? {
-  kept = try json.try_decode<Kept>(try player.tab.stored(:local, "current serpent"))
-  (try kept.record).patches[0].wet_ms
+fn kept_record(player: Player) -> Record? {
+  json.try_decode<Kept>(try player.tab.stored(:local, "current serpent"))?.record
 }
+
+fn kept_wet_ms(player: Player) -> Int? { (try kept_record(player)).patches[0].wet_ms }
 
 test "not even part of a second is won back by leaving the page" {
   var player = Player()
@@ -73,4 +78,65 @@ test "what can't be read back gives a fresh bench" {
   for key in ["current serpent", "finished serpent"] { player.tab.store(:local, key, damaged) }
   player.tab.reload()
   expect player.times() == full_times
+}
+
+fn set_a_shard(player: Player, key: Str) {
+  for each_key in ["right", "b", key] { player.tab.press(each_key) }
+  wait(1500ms)
+}
+
+test "a stretch that hardens in one tab is over in another too" {
+  set_time_limit(3m)
+  var first = Player(width: 700, height: 500)
+  second = Player(width: 700, height: 500)
+  _ = first.smash(:green)
+  first.finish_stretch()
+  wait(500ms)
+  set_a_shard(second, "1")
+  expect second.tab.count(css(".setter.hard")) == 4 and second.covered() == all_bare
+  first.tab.reload()
+  wait(4s)
+  expect first.tab.is_visible("Stretch 2 of 3") and first.covered() == all_bare
+}
+
+test "a tab that never heard of the hardening can't add a shard either" {
+  player = Player()
+  hard = PatchRecord { tiles: [], wet_ms: 0 }
+  record = Record { pace: :steady, patches: List.filled(4, hard) }
+  text = `{"record":` + json.encode(record) + "}"
+  for key in ["right", "b", "1"] { player.tab.press(key) }
+  wait(1s)
+  player.tab.store(:local, "current serpent", text, is_heard: false)
+  wait(4s)
+  expect player.tab.is_visible("Stretch 2 of 3") and player.covered() == all_bare
+  expect kept_record(player) == record
+}
+
+test "two tabs that are played at once share one bench, and one set of clocks" {
+  set_time_limit(3m)
+  var first = Player(width: 700, height: 500), second = Player(width: 700, height: 500)
+  (green, coral) = (first.smash(:green)[0], second.smash(:coral)[0])
+  first.drag(green.position, first.patch(0))
+  second.drag(coral.position, second.patch(1))
+  wait(2s)
+  for player in [first, second] {
+    expect player.covered() == [share_of_patch([green]), share_of_patch([coral]), "0%", "0%"]
+    expect player.times()[0] == "1:26"
+  }
+
+  start_over(first)
+  wait(2s)
+  expect [first, second].all(it => it.covered() == all_bare and it.times() == full_times)
+}
+
+test "the game can be played and started over when nothing more can be saved" {
+  player = Player()
+  set_a_shard(player, "1")
+  player.tab.set_storage_full(true)
+  set_a_shard(player, "2")
+  expect player.covered().map(it => it != "0%") == [true, true, false, false]
+  start_over(player)
+  wait(2s)
+  set_a_shard(player, "3")
+  expect player.covered().map(it => it != "0%") == [false, false, true, false]
 }

@@ -39,6 +39,8 @@ pub type Event =
   | cart_came
 
 pub type Day {
+  // Which of the browser's serpents this is.
+  pub readonly serpent: Int,
   pub readonly pace: Pace,
   pub readonly phase: Phase = :ready,
   // The patches of earlier stretches.
@@ -50,17 +52,31 @@ pub type Day {
   rng: Rng,
 }
 
-pub fn Day.new(pace: Pace, tarp_size: Vector, seed: Int) -> Day {
-  var day = Day { pace, setters: crew(0, pace), tarp: Tarp(tarp_size), rng: random.new(seed) }
+pub fn Day.new(pace: Pace, tarp_size: Vector, seed: Int, serpent: Int = 0) -> Day {
+  var day = Day {
+    serpent,
+    pace,
+    setters: crew(0, pace),
+    tarp: Tarp(tarp_size),
+    rng: random.new(seed),
+  }
+
   day.unload_cart()
   day
 }
 
 // Takes up the work where it was left. The last four patches are the current stretch.
-pub fn Day.resume(pace: Pace, patches: [Patch], tarp_size: Vector, seed: Int) -> Day {
+pub fn Day.resume(
+  pace: Pace,
+  patches: [Patch],
+  tarp_size: Vector,
+  seed: Int,
+  serpent: Int = 0,
+) -> Day {
   start = patches.size - crew_size
   setters = patches[start..].map(it => Setter(it))
   var day = Day {
+    serpent,
     pace,
     done: patches[..start],
     setters,
@@ -81,9 +97,14 @@ pub fn Pace.wet_ms(self, setter: Int) -> Size { @first_ms + setter * @stagger_ms
 // Every patch that has been spread so far, from the head on.
 pub fn Day.patches(self) -> List<Patch> { @done + @setters.map(setter => setter.patch) }
 
-pub fn Day.has_begun(self) -> Bool {
-  @phase is not :ready or not @done.is_empty() or @setters[0].patch.wet_ms < @pace.wet_ms(0)
+pub fn Day.has_begun(self) -> Bool { @phase is not :ready or @has_dried_at_all() }
+
+pub fn Day.has_dried_at_all(self) -> Bool {
+  not @done.is_empty() or @setters[0].patch.wet_ms < @pace.wet_ms(0)
 }
+
+// How long it is until all of this stretch is hard.
+pub fn Day.ms_left(self) -> Int { @setters.map(setter => setter.patch.wet_ms).max() else 0 }
 
 pub fn Day.is_open(self) -> Bool { @phase is :ready | :working }
 
@@ -142,6 +163,13 @@ pub fn Day.move_on(edit self) {
   for setter in 0..crew_size { @work(setter, @setters[setter].patch.wet_ms) }
 }
 
+// Takes in what another tab has done to this stretch, given all of that tab's patches.
+pub fn Day.catch_up(edit self, patches: [Patch]) {
+  for setter in 0..crew_size {
+    if patches.get(@done.size + setter) is some(patch) { @setters[setter].catch_up(patch) }
+  }
+}
+
 pub fn Day.advance(edit self, ms: Size) {
   for passed in 0..ms by longest_step_ms { @step(min(ms - passed, longest_step_ms)) }
 }
@@ -158,17 +186,22 @@ fn Day.step(edit self, ms: Size) {
       @phase = :ready
       @unload_cart()
     }
+    :ready if @is_stretch_over() => @phase = :admiring(admiring_ms)
     :ready | :finished => {}
   }
 }
 
 fn Day.work_together(edit self, ms: Size) {
   for setter in 0..crew_size { @work(setter, ms) }
-  if @setters.all(setter => setter.patch.is_hard() and setter.jobs.is_empty()) {
+  if @is_stretch_over() {
     @phase = :admiring(admiring_ms)
   } else if @can_call_cart() and @missing_glaze() is not none {
     @unload_cart()
   }
+}
+
+fn Day.is_stretch_over(self) -> Bool {
+  @setters.all(setter => setter.patch.is_hard() and setter.jobs.is_empty())
 }
 
 // A color that a setter is asking for, and that there's none of.

@@ -60,6 +60,15 @@ pub fn Patch.dry(edit self, ms: Size) {
   @wet_ms -= min(ms, @wet_ms)
 }
 
+// Sets the tiles that another copy of this patch has gained, and gets as dry as that one.
+pub fn Patch.catch_up(edit self, other: Patch) {
+  for tile in other.tiles[min(@tiles.size, other.tiles.size)..] {
+    @set(tile) catch :no_room | :hardened { break }
+  }
+
+  @dry(max(@wet_ms - other.wet_ms, 0))
+}
+
 // The share of the patch that's under tiles.
 pub fn Patch.covered(self) -> F64 {
   @tiles.sum(tile => tile.footprint.polygon().area()) / @plot.rim.area()

@@ -14,6 +14,20 @@ pub fn Record.new(day: Day) -> Record {
 
 pub fn Record.is_complete(self) -> Bool { @patches.count(it => it.wet_ms == 0) == plot_count }
 
+// Whether more work and more time could have turned an earlier record into this one.
+pub fn Record.follows(self, earlier: Record) -> Bool {
+  @pace == earlier.pace
+    and @patches.size >= earlier.patches.size
+    and every i, patch in earlier.patches { @patches[i].follows(patch) }
+}
+
+fn PatchRecord.follows(self, earlier: PatchRecord) -> Bool {
+  count = earlier.tiles.size
+  @wet_ms <= earlier.wet_ms
+    and (@tiles.size == count or (@tiles.size > count and earlier.wet_ms > 0))
+    and @tiles[..count] == earlier.tiles
+}
+
 // Every tile is set again under the same rules, so this is none for a record that breaks them.
 pub fn Record.rebuilt(self) -> List<Patch>? {
   count = @patches.size

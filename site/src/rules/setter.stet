@@ -41,6 +41,16 @@ pub fn Setter.receive(edit self, take shard: Shard, from: Vector? = none) {
   @jobs.push(Job { tossed_from: from else shard.position, shard })
 }
 
+pub fn Setter.catch_up(edit self, other: Patch) {
+  count = @patch.tiles.size
+  @patch.catch_up(other)
+  if @patch.tiles.size == count { return }
+  @gaps = gaps.find(@patch)
+
+  // The place that they had in mind may have been taken.
+  if @jobs.first()?.stage is some(:turning(_)) { @jobs[0].stage = :waiting }
+}
+
 // Lets time pass. At most one shard is dealt with, so keep the steps short.
 pub fn Setter.advance(edit self, ms: Size) -> Outcome? {
   claim @patch.wet_ms == max(old @patch.wet_ms - ms, 0)

@@ -1,0 +1,94 @@
+import random
+import ./apprentice { new_day, play, stroke_through }
+import ./day { crew_size }
+import ./patch { Patch }
+
+const tarp_size = Vector(1050.0, 280.0)
+
+fn tile_counts(day: Day) -> List<Int> { day.patches().map(patch => patch.tiles.size) }
+
+// Breaks the oldest piece, and tosses the newest.
+fn feed(edit day: Day, setter: Int) {
+  if day.tarp.shards.first() is some(piece) { day.strike(stroke_through(piece)) }
+  if day.tarp.shards.last() is some(shard) { day.toss(shard.id, setter) }
+}
+
+test "a tab that's behind is refused, and then adds the other's work to its own" {
+  var kept = Kept(), one = new_day(:steady), other = new_day(:steady, seed: 2)
+  feed(edit one, 0)
+  one.advance(5000)
+  feed(edit other, 1)
+  other.advance(2000)
+  loose = other.tarp.shards
+  expect kept.keep(one) and not kept.keep(other)
+  expect kept.update(edit other) and kept.keep(other)
+  expect tile_counts(other) == [1, 1, 0, 0] and other.tarp.shards == loose
+  expect other.setters[0].patch.wet_ms == 85_000
+}
+
+test "a setter finds another place if a second tab takes the one that they had in mind" {
+  var kept = Kept(), one = new_day(:steady)
+  feed(edit one, 0)
+  var other = copy one
+  one.advance(2000)
+  other.advance(800)
+  expect kept.keep(one) and kept.update(edit other)
+  other.advance(1000)
+  expect tile_counts(other) == [2, 0, 0, 0]
+}
+
+test "a day is given up if it set a shard in mortar that another tab had let harden" {
+  var kept = Kept(), one = new_day(:steady)
+  feed(edit one, 0)
+  var other = copy one
+  one.move_on()
+  other.advance(2000)
+  expect kept.keep(one)
+  expect not kept.update(edit other) and not kept.keep(other)
+}
+
+test "an old serpent doesn't come back, whether or not the new one has been begun" {
+  var kept = Kept(), stale = new_day(:steady)
+  play(edit stale, 8)
+  expect kept.keep(stale)
+  kept.start_anew()
+  if each(true, false) { expect kept.keep(kept.day(:steady, tarp_size, 1)) }
+  expect not kept.update(edit stale) and not kept.keep(stale)
+}
+
+test "a record that breaks the rules doesn't stop new work from being kept" {
+  var kept = Kept { record: Record { pace: :frantic, patches: [] } }
+  expect kept.keep(kept.day(:steady, tarp_size, 1))
+}
+
+fn expect_only_added_to(before: [Patch], after: [Patch]) {
+  for i, patch in before {
+    expect after[i].wet_ms <= patch.wet_ms and after[i].tiles[..patch.tiles.size] == patch.tiles
+    if patch.is_hard() { expect after[i] == patch }
+  }
+}
+
+// A tab may hear of another's save late, or never.
+test "however three tabs take turns, nothing that has been kept is undone" (seed: u16) {
+  set_time_limit(2m)
+  var rng = random.new(seed), kept = Kept()
+  var days = List.filled_by(3, i => new_day(:frantic, seed: i))
+  for _ in 0..40 {
+    before = kept.record?.rebuilt() else []
+    edit day = days[rng.below(days.size)]
+    match rng.below(14) {
+      0..=3 => feed(edit day, rng.below(crew_size))
+      4..=7 => day.advance(1500)
+      8..=10 => _ = kept.keep(day)
+      11 => day.move_on()
+      else => {
+        if not kept.update(edit day) { day = kept.day(:frantic, tarp_size, seed) }
+        expect_only_added_to(before, day.patches())
+        expect kept.keep(day)
+      }
+    }
+
+    kept = json.decode<Kept>(json.encode(kept))
+    expect_only_added_to(before, kept.record?.rebuilt() else [])
+  }
+}
