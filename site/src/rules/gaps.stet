@@ -3,7 +3,7 @@
 import ../geometry/line { Line }
 import ../geometry/polygon { Polygon }
 import ../geometry/vector { Vector }
-import ./patch { Patch }
+import ./patch { Patch, Tile }
 import ./plate { Glaze }
 import ./serpent { Plot, plot_width }
 
@@ -21,9 +21,11 @@ const plot_reach = 110.0
 pub data Gap { outline: Polygon, area: F64, glaze: Glaze? }
 
 // The largest comes first.
-pub fn find(patch: Patch) -> List<Gap> {
-  plot = patch.plot
-  obstacles = (patch.tiles.map(tile => tile.footprint) + plot.kerbs).map(it => it.polygon())
+pub fn find(patch: Patch) -> List<Gap> { find_among(patch.tiles, patch.plot) }
+
+// This isn't given the patch, so that a proof can see that drying doesn't change the gaps.
+fn find_among(tiles: [Tile], plot: Plot) -> List<Gap> {
+  obstacles = (tiles.map(tile => tile.footprint) + plot.kerbs).map(it => it.polygon())
   open = spaces_among(obstacles, plot)
   on_ground = spaces_among(obstacles + [plot.diamond], plot)
   gaps = open.map(space => gap(space, none))

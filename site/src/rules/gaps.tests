@@ -1,6 +1,5 @@
 import random
 import ../geometry/pose { Pose }
-import ./patch { Tile }
 import ./samples { slab, square_tile }
 import ./serpent { plot_count }
 

@@ -1,6 +1,6 @@
 // A setter catches shards, turns each in order, and then sets it or hands it back.
 import ../geometry/vector { Vector }
-import ./fitting
+import ./fitting { has_no_place, is_best_place }
 import ./gaps { Gap }
 import ./patch { Patch, Refusal, Tile }
 import ./shard { Shard, flight_ms }
@@ -19,11 +19,31 @@ pub data Job { shard: Shard, tossed_from: Vector, stage: Stage = :in_the_air, ms
 
 pub type Outcome = set(Tile) | handed_back(Shard, Refusal)
 
+pub spec fn Outcome.is_due_to(self, shard: Shard, patch: Patch, is_too_late: Bool) -> Bool {
+  match self {
+    :set(tile) => not is_too_late and is_best_place(tile, shard.piece, patch, gaps.find(patch))
+    :handed_back(back, :hardened) => is_too_late and identical(back, shard)
+    :handed_back(back, :no_room) => not is_too_late
+      and has_no_place(shard.piece, patch, gaps.find(patch))
+      and identical(back, Shard { ..shard, chalk: back.chalk })
+  }
+}
+
 pub type Setter {
   pub readonly patch: Patch,
   pub readonly gaps: List<Gap>,
   pub readonly jobs: List<Job> = [],
 }
+  // The gaps that they go by are never out of date.
+  claim identical(@gaps, gaps.find(@patch))
+  // They only turn the first shard, and the place that they have in mind for it is still the best.
+  claim every i in 1..@jobs.size { @jobs[i].stage is not :turning(_) }
+  claim if not @patch.is_hard() and @jobs.size > 0 and @jobs[0].stage is :turning(place) {
+    match place {
+      some(tile) => is_best_place(tile, @jobs[0].shard.piece, @patch, @gaps)
+      none => has_no_place(@jobs[0].shard.piece, @patch, @gaps)
+    }
+  }
 
 pub fn Setter.new(take patch: Patch) -> Setter { Setter { gaps: gaps.find(patch), patch } }
 
@@ -34,6 +54,9 @@ pub fn Setter.wish(self) -> Gap? {
 }
 
 pub fn Setter.place_for(self, shard: Shard) -> Tile? {
+  claim (result is none) == (@patch.is_hard() or has_no_place(shard.piece, @patch, @gaps))
+  claim if result is some(tile) { is_best_place(tile, shard.piece, @patch, @gaps) }
+
   if @patch.is_hard() { none } else { fitting.place(shard.piece, @patch, @gaps) }
 }
 
@@ -63,6 +86,13 @@ pub fn Setter.advance(edit self, ms: Size) -> Outcome? {
   // Not even a shard that's already in the setter's hand goes in once the time is up.
   claim if @patch.is_hard() { identical(@patch.tiles, old @patch.tiles) }
 
+  // What's set is the first shard in line, in the best place for it. A shard only comes back if it
+  // has no place, or the mortar is hard.
+  claim if result is some(outcome) {
+    (old @jobs).size > 0
+      and outcome.is_due_to((old @jobs)[0].shard, old @patch, is_too_late: @patch.is_hard())
+  }
+
   @patch.dry(ms)
   for edit job in @jobs {
     job.ms += ms
@@ -80,6 +110,8 @@ pub fn Setter.advance(edit self, ms: Size) -> Outcome? {
 }
 
 fn Setter.finish(edit self, take shard: Shard, place: Tile?) -> Outcome {
+  proved require every job in @jobs { job.stage is not :turning(_) }
+
   if @patch.is_hard() { return :handed_back(shard, :hardened) }
   tile = place else {
     shard.chalk = wedging.chalk_line(shard.piece, @gaps)

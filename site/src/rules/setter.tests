@@ -49,3 +49,15 @@ test "a setter asks for the diamond first, and for the ground once that's the la
   _ = work(edit setter, 5000)
   expect setter.wish()?.glaze == :green
 }
+
+test "each shard goes to the best place that the one before has left" {
+  var setter = Setter(Patch(Plot(0), 60_000)), expected = Patch(Plot(0), 60_000)
+  for id, size in [50.0, 20.0, 35.0] {
+    setter.receive(square(id, size))
+    best = fitting.place(square(id, size).piece, expected, gaps.find(expected))
+    expected.set(best else panic("there's room"))
+  }
+
+  _ = work(edit setter, 5000)
+  expect setter.patch.tiles == expected.tiles
+}
