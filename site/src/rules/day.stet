@@ -51,6 +51,24 @@ pub type Day {
   events: List<Event> = [],
   rng: Rng,
 }
+  claim is_bench(@patches(), @pace) and @setters.size == crew_size
+  // The crew only leave a stretch once all of it is hard, and their hands are empty.
+  claim if @phase is :admiring(_) | :finished { @is_stretch_over() }
+  // Whatever is done, no patch is lost, gets wetter or loses a tile, and a hard one doesn't change.
+  claim every method {
+    @patches().size >= (old @patches()).size
+      and every i, earlier in old @patches() { @patches()[i].follows(earlier) }
+  }
+  claim every method { @serpent == old @serpent and @pace == old @pace }
+
+// These are whole stretches, from the head on, and only the last of them can still be wet.
+pub spec fn is_bench(patches: [Patch], pace: Pace) -> Bool {
+  0 < patches.size <= plot_count and patches.size % crew_size == 0 and every i, patch in patches {
+    identical(patch.plot, Plot(i))
+      and patch.wet_ms <= pace.wet_ms(i % crew_size)
+      and if i < patches.size - crew_size { patch.is_hard() }
+  }
+}
 
 pub fn Day.new(pace: Pace, tarp_size: Vector, seed: Int, serpent: Int = 0) -> Day {
   var day = Day {
@@ -73,6 +91,11 @@ pub fn Day.resume(
   seed: Int,
   serpent: Int = 0,
 ) -> Day {
+  proved require is_bench(patches, pace)
+  claim result.patches().size >= patches.size
+    and identical(result.patches()[..patches.size], patches)
+  claim result.pace == pace and result.serpent == serpent
+
   start = patches.size - crew_size
   setters = patches[start..].map(it => Setter(it))
   var day = Day {
@@ -159,6 +182,8 @@ fn Day.unload_cart(edit self) {
 
 // Gives up on this stretch, and lets all of its mortar harden now.
 pub fn Day.move_on(edit self) {
+  claim if old @phase is :working { @setters.all(setter => setter.patch.is_hard()) }
+
   if @phase is not :working { return }
   for setter in 0..crew_size { @work(setter, @setters[setter].patch.wet_ms) }
 }
@@ -175,6 +200,13 @@ pub fn Day.advance(edit self, ms: Size) {
 }
 
 fn Day.step(edit self, ms: Size) {
+  // The mortar does dry, and all four patches at the same rate.
+  claim if old @phase is :working {
+    every i, earlier in old @setters {
+      @setters[i].patch.wet_ms == max(earlier.patch.wet_ms - ms, 0)
+    }
+  }
+
   @tarp.advance(ms)
   @cart_away_ms = max(@cart_away_ms - ms, 0)
   match copy @phase {
@@ -192,7 +224,14 @@ fn Day.step(edit self, ms: Size) {
 }
 
 fn Day.work_together(edit self, ms: Size) {
-  for setter in 0..crew_size { @work(setter, ms) }
+  for setter in 0..crew_size {
+    invariant every i, earlier in old @setters {
+      @setters[i].patch.wet_ms == max(earlier.patch.wet_ms - if i < setter { ms } else { 0 }, 0)
+    }
+
+    @work(setter, ms)
+  }
+
   if @is_stretch_over() {
     @phase = :admiring(admiring_ms)
   } else if @can_call_cart() and @missing_glaze() is not none {
@@ -225,6 +264,8 @@ fn Day.work(edit self, setter: Int, ms: Size) {
 }
 
 fn Day.leave_stretch(edit self) {
+  proved require @is_stretch_over()
+
   @tarp.clear()
   if @done.size + crew_size == plot_count {
     @phase = :finished

@@ -30,6 +30,16 @@ pub type Patch {
   claim every tile in @tiles {
     every kerb in @plot.kerbs { kerb.is_clear_of(tile.footprint) }
   }
+  claim every method { @follows(old self) }
+
+// All that can ever happen to a patch is that it dries, and that it gains tiles while it's wet.
+pub spec fn Patch.follows(self, earlier: Patch) -> Bool {
+  identical(@plot, earlier.plot)
+    and @wet_ms <= earlier.wet_ms
+    and @tiles.size >= earlier.tiles.size
+    and identical(@tiles[..earlier.tiles.size], earlier.tiles)
+    and if earlier.is_hard() { identical(self, earlier) }
+}
 
 pub fn Patch.new(take plot: Plot, wet_ms: Size) -> Patch { Patch { plot, tiles: [], wet_ms } }
 

@@ -1,13 +1,24 @@
 // What's kept of a day's work. The loose crockery isn't, since the cart can always bring more.
 import json { Json }
-import ./day { Day, Pace, crew_size }
+import ./day { Day, Pace, crew_size, is_bench }
 import ./patch { Patch, Tile }
 import ./serpent { Plot, plot_count }
 
 pub data Record is Json { pace: Pace, patches: List<PatchRecord> }
 pub data PatchRecord is Json { tiles: List<Tile>, wet_ms: Size }
 
+// It has just these patches' tiles, and just the time that they have left.
+pub spec fn Record.describes(self, patches: [Patch]) -> Bool {
+  @patches.size == patches.size and every i, patch in patches { @patches[i].describes(patch) }
+}
+
+spec fn PatchRecord.describes(self, patch: Patch) -> Bool {
+  identical(@tiles, patch.tiles) and @wet_ms == patch.wet_ms
+}
+
 pub fn Record.new(day: Day) -> Record {
+  claim result.describes(day.patches()) and result.pace == day.pace
+
   patches = day.patches().map(it => PatchRecord { tiles: it.tiles, wet_ms: it.wet_ms })
   Record { pace: day.pace, patches }
 }
@@ -30,6 +41,8 @@ fn PatchRecord.follows(self, earlier: PatchRecord) -> Bool {
 
 // Every tile is set again under the same rules, so this is none for a record that breaks them.
 pub fn Record.rebuilt(self) -> List<Patch>? {
+  claim if result is some(patches) { @describes(patches) and is_bench(patches, @pace) }
+
   count = @patches.size
   if count == 0 or count > plot_count or count % crew_size != 0 { return none }
   var patches = List<Patch>()
@@ -43,6 +56,8 @@ pub fn Record.rebuilt(self) -> List<Patch>? {
 }
 
 fn PatchRecord.rebuilt(self, plot: Plot) -> Patch? {
+  claim if result is some(patch) { @describes(patch) and identical(patch.plot, plot) }
+
   // The extra millisecond lets the tiles go in before the patch is as dry as it was.
   var patch = Patch(plot, @wet_ms + 1)
   for tile in @tiles {

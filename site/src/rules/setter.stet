@@ -34,6 +34,7 @@ pub type Setter {
   pub readonly gaps: List<Gap>,
   pub readonly jobs: List<Job> = [],
 }
+  claim every method { @patch.follows(old @patch) }
   // The gaps that they go by are never out of date.
   claim identical(@gaps, gaps.find(@patch))
   // They only turn the first shard, and the place that they have in mind for it is still the best.
