@@ -6,6 +6,14 @@ import ./record { Record }
 
 // Serpents are numbered, so that a tab which is still showing an old one can't bring it back.
 pub type Kept { pub readonly serpent: Int = 0, pub readonly record: Record? = none }
+  // Until another serpent is started, nothing that's been kept is undone, whichever tab is saving.
+  claim every method { @serpent >= old @serpent }
+  claim every method {
+    if @serpent == old @serpent and old @record is some(was) and was.rebuilt() is not none {
+      @record is some(now) and (identical(now, was) or now.undoes_nothing_in(was))
+    }
+  }
+
 pub Kept is Json
 
 pub fn Kept.new() -> Kept { Kept {} }
@@ -18,6 +26,15 @@ fn Kept.accepts(self, day: Day) -> Bool {
 }
 
 pub fn Kept.keep(edit self, day: Day) -> Bool {
+  claim result == old @accepts(day)
+  claim if result {
+    @record is some(now) and now.describes(day.patches())
+  } else {
+    identical(self, old self)
+  }
+
+  claim @serpent == old @serpent and if result { day.serpent == @serpent }
+
   if not @accepts(day) { return false }
   @record = Record(day)
   true
@@ -30,6 +47,12 @@ pub fn Kept.start_anew(edit self) {
 
 // The day that a page opens with. The pace only matters if there's no work to take up.
 pub fn Kept.day(self, pace: Pace, tarp_size: Vector, seed: Int) -> Day {
+  claim result.serpent == @serpent
+  claim if @record is some(record) and record.rebuilt() is not none {
+    result.patches().size >= record.patches.size
+      and record.describes(result.patches()[..record.patches.size])
+  }
+
   if @record is some(record) and record.rebuilt() is some(patches) {
     return Day.resume(record.pace, patches, tarp_size, seed, serpent: @serpent)
   }
@@ -40,6 +63,10 @@ pub fn Kept.day(self, pace: Pace, tarp_size: Vector, seed: Int) -> Day {
 // Adds what other tabs have done to a day. Returns false if that's not enough, since they've gone
 // on to another stretch or serpent, or the day has a tile that came too late. It's then given up.
 pub fn Kept.update(self, edit day: Day) -> Bool {
+  claim if result and @record is some(record) and record.rebuilt() is not none {
+    Record(day).undoes_nothing_in(record)
+  }
+
   if day.serpent != @serpent { return false }
   if @record?.rebuilt() is some(patches) { day.catch_up(patches) }
   @accepts(day)

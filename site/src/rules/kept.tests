@@ -92,3 +92,13 @@ test "however three tabs take turns, nothing that has been kept is undone" (seed
     expect_only_added_to(before, kept.record?.rebuilt() else [])
   }
 }
+
+test "a tab that's by itself is never refused, from the first break to the last" {
+  var kept = Kept(), day = new_day(:frantic)
+  while day.phase is not :finished {
+    play(edit day, crew_size)
+    expect kept.keep(day)
+    kept = json.decode<Kept>(json.encode(kept))
+    expect kept.record?.rebuilt() == day.patches()
+  }
+}

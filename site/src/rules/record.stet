@@ -16,6 +16,8 @@ spec fn PatchRecord.describes(self, patch: Patch) -> Bool {
   identical(@tiles, patch.tiles) and @wet_ms == patch.wet_ms
 }
 
+spec fn PatchRecord.is_convex(self) -> Bool { @tiles.all(tile => tile.footprint.is_convex()) }
+
 pub fn Record.new(day: Day) -> Record {
   claim result.describes(day.patches()) and result.pace == day.pace
 
@@ -25,8 +27,20 @@ pub fn Record.new(day: Day) -> Record {
 
 pub fn Record.is_complete(self) -> Bool { @patches.count(it => it.wet_ms == 0) == plot_count }
 
+// No patch has gone, got wetter or lost a tile, and none that was hard has gained one.
+pub spec fn Record.undoes_nothing_in(self, earlier: Record) -> Bool {
+  every i, was in earlier.patches {
+    @patches.get(i) is some(now)
+      and now.wet_ms <= was.wet_ms
+      and (every k, tile in was.tiles { now.tiles.get(k) == tile })
+      and if was.wet_ms == 0 { now.tiles.size == was.tiles.size }
+  }
+}
+
 // Whether more work and more time could have turned an earlier record into this one.
 pub fn Record.follows(self, earlier: Record) -> Bool {
+  claim if result { @undoes_nothing_in(earlier) }
+
   @pace == earlier.pace
     and @patches.size >= earlier.patches.size
     and every i, patch in earlier.patches { @patches[i].follows(patch) }
@@ -43,6 +57,13 @@ fn PatchRecord.follows(self, earlier: PatchRecord) -> Bool {
 pub fn Record.rebuilt(self) -> List<Patch>? {
   claim if result is some(patches) { @describes(patches) and is_bench(patches, @pace) }
 
+  // A true record isn't refused, which would put a fresh bench in place of the hardened one.
+  claim every patches: List<Patch> {
+    if @describes(patches) and is_bench(patches, @pace) and @patches.all(it => it.is_convex()) {
+      result is not none
+    }
+  }
+
   count = @patches.size
   if count == 0 or count > plot_count or count % crew_size != 0 { return none }
   var patches = List<Patch>()
@@ -57,6 +78,9 @@ pub fn Record.rebuilt(self) -> List<Patch>? {
 
 fn PatchRecord.rebuilt(self, plot: Plot) -> Patch? {
   claim if result is some(patch) { @describes(patch) and identical(patch.plot, plot) }
+  claim every patch: Patch {
+    if @describes(patch) and identical(patch.plot, plot) and @is_convex() { result is not none }
+  }
 
   // The extra millisecond lets the tiles go in before the patch is as dry as it was.
   var patch = Patch(plot, @wet_ms + 1)
