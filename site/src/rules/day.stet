@@ -7,7 +7,7 @@ import ./cart
 import ./patch { Patch, Refusal, Tile }
 import ./plate { Glaze }
 import ./serpent { Plot, plot_count }
-import ./setter { Setter }
+import ./setter { Outcome, Setter }
 import ./shard { Flight, Shard }
 import ./tarp { Tarp }
 
@@ -50,10 +50,22 @@ pub type Day {
   pub readonly cart_away_ms: Int = 0,
   events: List<Event> = [],
   rng: Rng,
+  // These have a setter's number and a shard's id for each toss, and for each setting or return.
+  tossed: ProofOnly<List<(Int, Int)>> = proof_only([]),
+  dealt_with: ProofOnly<List<(Int, Int)>> = proof_only([]),
 }
   claim is_bench(@patches(), @pace) and @setters.size == crew_size
   // The crew only leave a stretch once all of it is hard, and their hands are empty.
   claim if @phase is :admiring(_) | :finished { @is_stretch_over() }
+  // Each shard that's been tossed has either been dealt with exactly once, or is still in line.
+  claim every number, setter in @setters {
+    every id: Int {
+      @tossed.count(it => it == (number, id))
+        == @dealt_with.count(it => it == (number, id)) + setter.line().count(it => it.id == id)
+    }
+  }
+  // Nobody has a shard in line unless they're at work, so none is left waiting.
+  claim @phase is :working or @setters.all(setter => setter.jobs.is_empty())
   // Whatever is done, no patch is lost, gets wetter or loses a tile, and a hard one doesn't change.
   claim every method {
     @patches().size >= (old @patches()).size
@@ -151,10 +163,19 @@ fn Day.note_crack(edit self, shard: Shard) {
 
 // Nobody will catch a whole plate, so one of those stays where it is.
 pub fn Day.toss(edit self, id: Int, setter: Int, from: Vector? = none) {
+  claim if old @is_open() and old @tarp.shard(id) is some(shard) and not shard.piece.is_whole() {
+    identical(@setters[setter].line(), (old @setters)[setter].line() + [shard])
+      and @tarp.is_without(shard, old @tarp)
+      and @tossed == old @tossed + [(setter, id)]
+  } else {
+    identical(self, old self)
+  }
+
   if not @is_open() or (@tarp.shard(id)?.piece.is_whole() else true) { return }
   @setters[setter].receive(@tarp.lift(id) else panic("it's on the tarp"), from: from)
   @phase = :working
   @events.push(:tossed(setter))
+  @tossed = proof_only(@tossed + [(setter, id)])
 }
 
 pub fn Day.move_shard(edit self, id: Int, position: Vector) {
@@ -250,8 +271,23 @@ pub fn Day.missing_glaze(self) -> Glaze? {
 }
 
 fn Day.work(edit self, setter: Int, ms: Size) {
+  // A shard that counts as dealt with is now either in the mortar or on the tarp, and not in both.
+  spec was = (old @setters)[setter]
+  claim if @dealt_with == old @dealt_with {
+    identical(@setters[setter].patch.tiles, was.patch.tiles) and identical(@tarp, old @tarp)
+  } else {
+    was.line().first() is some(shard)
+      and @dealt_with == old @dealt_with + [(setter, shard.id)]
+      and (@has_set(shard, setter, old self) or @has_handed_back(shard, setter, old self))
+  }
+
   was_hard = @setters[setter].patch.is_hard()
-  match @setters[setter].advance(ms) {
+  outcome = @setters[setter].advance(ms)
+  if outcome is not none {
+    @dealt_with = proof_only(@dealt_with + [(setter, (old @setters)[setter].jobs[0].shard.id)])
+  }
+
+  match outcome {
     some(:set(tile)) => @events.push(:set(setter, tile))
     some(:handed_back(shard, refusal)) => {
       @events.push(:handed_back(setter, refusal, shard.chalk is not none))
@@ -261,6 +297,26 @@ fn Day.work(edit self, setter: Int, ms: Size) {
   }
 
   if @setters[setter].patch.is_hard() and not was_hard { @events.push(:hardened(setter)) }
+}
+
+spec fn Day.has_set(self, shard: Shard, setter: Int, before: Day) -> Bool {
+  require 0 <= setter < crew_size
+
+  (was, now) = (before.setters[setter].patch, @setters[setter].patch)
+  identical(@tarp, before.tarp)
+    and now.tiles.last() is some(tile)
+    and identical(now.tiles, was.tiles + [tile])
+    and Outcome.set(tile).is_due_to(shard, was, now.is_hard())
+}
+
+spec fn Day.has_handed_back(self, shard: Shard, setter: Int, before: Day) -> Bool {
+  require 0 <= setter < crew_size
+
+  identical(@setters[setter].patch.tiles, before.setters[setter].patch.tiles)
+    and @tarp.shards.last() is some(back)
+    and identical(@tarp.shards, before.tarp.shards + [back])
+    and back.id == shard.id
+    and identical(back.piece, shard.piece)
 }
 
 fn Day.leave_stretch(edit self) {

@@ -77,6 +77,36 @@ test "with all four at work, every shard that's tossed is either set or comes ba
   expect tiles + tossed.count(shard => day.tarp.shard(shard.id) is not none) == tossed.size
 }
 
+test "whatever is done, no shard is in two places, and the page hears once of each toss's end" (
+  seed: u16,
+) {
+  set_time_limit(2m)
+  var day = new_day(:frantic, seed: seed), rng = random.new(seed), owed = [0; 4]
+  for _ in 0..60 {
+    if not day.tarp.shards.is_empty() {
+      shard = copy day.tarp.shards[rng.below(day.tarp.shards.size)]
+      match rng.below(24) {
+        0 => day.move_on()
+        1 => day.call_cart()
+        2 => day.move_shard(shard.id, Vector(500.0, 100.0))
+        3..=5 => day.snap(shard.id)
+        6..=8 => day.strike(stroke_through(shard))
+        else => day.toss(shard.id, rng.below(crew_size))
+      }
+    }
+
+    day.advance(rng.below(600))
+    for event in day.take_events() {
+      if event is :tossed(setter) { owed[setter] += 1 }
+      if event is :set(setter, _) | :handed_back(setter, _, _) { owed[setter] -= 1 }
+    }
+
+    expect day.setters.map(setter => setter.jobs.size) == owed
+    loose = day.tarp.shards + day.setters.flat_map(setter => setter.jobs.map(job => job.shard))
+    expect Set.of(loose.map(shard => shard.id)).size == loose.size
+  }
+}
+
 test "through a whole day, no hardened patch changes, and no two tiles on the bench overlap" {
   var day = new_day(:frantic, seed: each(0..3))
   var turn = 0

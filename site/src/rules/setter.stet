@@ -17,6 +17,15 @@ pub type Stage = in_the_air | waiting | turning(Tile?)
 // `ms` is how long it has been at this stage. The shard keeps its place on the tarp, to go back to.
 pub data Job { shard: Shard, tossed_from: Vector, stage: Stage = :in_the_air, ms: Int = 0 }
 
+// At most how many more steps it takes, once it's first in line.
+spec fn Job.wait_left(self) -> Int {
+  match @stage {
+    :in_the_air => max(flight_ms - @ms, 0) + turning_ms + 1
+    :waiting => turning_ms + 1
+    :turning(_) => max(turning_ms - @ms, 0)
+  }
+}
+
 pub type Outcome = set(Tile) | handed_back(Shard, Refusal)
 
 pub spec fn Outcome.is_due_to(self, shard: Shard, patch: Patch, is_too_late: Bool) -> Bool {
@@ -46,6 +55,9 @@ pub type Setter {
     }
   }
 
+// The shards that are in their hands or on the way there, in the order that they were tossed.
+pub spec fn Setter.line(self) -> List<Shard> { @jobs.map(job => job.shard) }
+
 pub fn Setter.new(take patch: Patch) -> Setter { Setter { gaps: gaps.find(patch), patch } }
 
 // The gap that they'd most like to fill, which is the largest that's all of one color.
@@ -62,10 +74,14 @@ pub fn Setter.place_for(self, shard: Shard) -> Tile? {
 }
 
 pub fn Setter.receive(edit self, take shard: Shard, from: Vector? = none) {
+  claim identical(@line(), old @line() + [shard])
+
   @jobs.push(Job { tossed_from: from else shard.position, shard })
 }
 
 pub fn Setter.catch_up(edit self, other: Patch) {
+  claim identical(@line(), old @line())
+
   count = @patch.tiles.size
   @patch.catch_up(other)
   if @patch.tiles.size == count { return }
@@ -92,6 +108,14 @@ pub fn Setter.advance(edit self, ms: Size) -> Outcome? {
   claim if result is some(outcome) {
     (old @jobs).size > 0
       and outcome.is_due_to((old @jobs)[0].shard, old @patch, is_too_late: @patch.is_hard())
+  }
+
+  // That shard then leaves the line, so it's dealt with once. No other shard leaves it.
+  claim identical(@line(), (old @line())[if result is none { 0 } else { 1 }..])
+
+  // Nor does it wait forever.
+  claim if ms > 0 and result is none and (old @jobs).size > 0 {
+    0 <= @jobs[0].wait_left() < (old @jobs)[0].wait_left()
   }
 
   @patch.dry(ms)

@@ -120,7 +120,17 @@ fn scattered(pieces: [Piece], parent: Shard, first_id: Int, edit rng: Rng) -> Li
   parts
 }
 
+// It has lost this shard, and no other.
+pub spec fn Tarp.is_without(self, shard: Shard, before: Tarp) -> Bool {
+  any i, gone in before.shards {
+    identical(gone, shard) and identical(@shards, before.shards[..i] + before.shards[i + 1..])
+  }
+}
+
 pub fn Tarp.lift(edit self, id: Int) -> Shard? {
+  claim identical(result, old @shard(id))
+  claim if result is some(shard) { @is_without(shard, old self) } else { identical(self, old self) }
+
   @shards.remove(try @shards.find_where(shard => shard.id == id))
 }
 
