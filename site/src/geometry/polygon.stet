@@ -2,6 +2,8 @@ import math { tau }
 import ./line { Line, Segment }
 import ./vector { Vector }
 
+part polygon_lemmas
+
 // The corners go clockwise on the screen, so the inside is in front of every edge. Only `edges`,
 // `area` and `distance_to` make sense for a polygon that isn't convex.
 pub data Polygon { corners: List<Vector> }
@@ -39,10 +41,12 @@ pub fn Polygon.center(self) -> Vector {
   moment / (3.0 * @area())
 }
 
+// A cut through a corner can leave an edge that's all rounding error, and points any way at all.
+// The small allowance stops that from counting.
 pub fn Polygon.contains(self, point: Vector) -> Bool {
   for i in 0..@corners.size {
     edge = @edge(i)
-    if (edge.to - edge.from).turned_right().dot(point - edge.from) < 0.0 { return false }
+    if (edge.to - edge.from).turned_right().dot(point - edge.from) < -1e-9 { return false }
   }
 
   not @corners.is_empty()
@@ -78,14 +82,79 @@ pub fn Polygon.diameter(self) -> Segment {
   pairs.max_by(pair => pair.length()) else panic("a polygon with no corners has no diameter")
 }
 
+spec fn is_plate_sized(edge: Segment, line: Line) -> Bool {
+  edge.from.x.abs() <= 100.0
+    and edge.from.y.abs() <= 100.0
+    and edge.to.x.abs() <= 100.0
+    and edge.to.y.abs() <= 100.0
+    and line.normal.x.abs() <= 2.0
+    and line.normal.y.abs() <= 2.0
+    and line.offset.abs() <= 200.0
+}
+
+spec fn is_between(value: F64, one: F64, other: F64) -> Bool {
+  if one <= other {
+    one - 1e-9 <= value <= other + 1e-9
+  } else {
+    other - 1e-9 <= value <= one + 1e-9
+  }
+}
+
 fn crossing(edge: Segment, line: Line) -> Vector? {
+  // At the size of a plate, rounding leaves it on both the line and the edge, to within a hair.
+  claim if result is some(point) and is_plate_sized(edge, line) {
+    line.height_of(point).abs() <= 1e-9
+      and (edge.to - edge.from).turned_right().dot(point - edge.from).abs() <= 1e-9
+      and is_between(point.x, edge.from.x, edge.to.x)
+      and is_between(point.y, edge.from.y, edge.to.y)
+  }
+
   (start, end) = (line.height_of(edge.from), line.height_of(edge.to))
   if (start >= 0.0) == (end >= 0.0) { return none }
-  edge.from.toward(edge.to, start / (start - end))
+  share = start / (start - end)
+  proof if is_plate_sized(edge, line) {
+    share_is_at_zero(start, end)
+    height_is_linear(edge, line, share)
+    stays_on_edge(edge, line, share)
+    stays_between(edge.from.x, edge.to.x, share)
+    stays_between(edge.from.y, edge.to.y, share)
+  }
+
+  edge.from.toward(edge.to, share)
+}
+
+// Going once round, these are the corners on one side of a line, and the points where it's crossed.
+pub spec fn corners_beside(corners: [Vector], line: Line, is_front: Bool) -> [Vector] {
+  range_list(0, corners.size).flat_map(i => {
+    stops_along(Segment { from: corners[i], to: corners[(i + 1) % corners.size] }, line, is_front)
+  })
+}
+
+spec fn stops_along(edge: Segment, line: Line, is_front: Bool) -> [Vector] {
+  start: [Vector] = if (line.height_of(edge.from) >= 0.0) == is_front { [edge.from] } else { [] }
+  if crossing(edge, line) is some(point) { start + [point] } else { start }
+}
+
+pub spec fn Polygon.has_corner(self, point: Vector) -> Bool {
+  any corner in @corners { identical(corner, point) }
 }
 
 // The part on one side of a line. Both sides get the very same corners where the line crosses.
 pub fn Polygon.clipped(self, line: Line, keeps_front: Bool = true) -> Polygon {
+  claim identical(result.corners, corners_beside(@corners, line, keeps_front))
+  claim every corner in @corners {
+    if (line.height_of(corner) >= 0.0) == keeps_front { result.has_corner(corner) }
+  }
+
+  claim every i in 0..@corners.size {
+    if crossing(@edge(i), line) is some(point) { result.has_corner(point) }
+  }
+
+  claim every corner in result.corners {
+    @has_corner(corner)
+      or any i in 0..@corners.size { identical(crossing(@edge(i), line), some(corner)) }
+  }
+
   var corners = List<Vector>()
   for i, corner in @corners {
     if (line.height_of(corner) >= 0.0) == keeps_front { corners.push(corner) }

@@ -39,3 +39,11 @@ test "a pose turns clockwise about its pivot, and can be undone" {
   expect pose.apply(slab.corners[0]).distance_to(corner) < 1e-9
   expect pose.undo(corner).length() < 1e-9
 }
+
+test "a speck of an edge that points backward doesn't shut out the inside" {
+  wedge = Polygon([
+    Vector(5.881028419773607, 0.0), Vector(5.881028419773606, 0.0), Vector(50.0, 0.0),
+    Vector(50.0, 30.0),
+  ])
+  expect wedge.contains(Vector(40.0, 10.0)) and not wedge.contains(Vector(40.0, -0.001))
+}

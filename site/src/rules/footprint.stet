@@ -19,6 +19,8 @@ pub fn GridPoint.nearest(point: Vector) -> GridPoint {
 }
 
 fn to_steps(length: F64) -> Coordinate {
+  claim (F64(result) - length * 10.0).abs() <= 0.501
+
   (length * steps_per_unit).round().to_int(low: -100_000, high: 100_000)
     else panic("the point is nowhere near the bench")
 }
@@ -35,6 +37,10 @@ pub data Footprint { corners: List<GridPoint> }
 pub Footprint is Json
 
 pub fn Footprint.under(polygon: Polygon) -> Footprint {
+  claim every corner in result.corners {
+    any exact in polygon.corners { corner == GridPoint.nearest(exact) }
+  }
+
   var corners = polygon.corners.map(GridPoint.nearest)
 
   // Rounding can swing a very short edge right round, and the shape has to stay convex.

@@ -1,7 +1,7 @@
 // A patch of mortar. `set` is the only way to get a shard onto the bench.
 import json { Json }
 import ../geometry/pose { Pose }
-import ./footprint { Footprint }
+import ./footprint { Footprint, GridPoint }
 import ./piece { Piece }
 import ./plate { Plate }
 import ./serpent { Plot }
@@ -10,6 +10,12 @@ import ./serpent { Plot }
 pub data Tile is Json { plate: Plate, pose: Pose, footprint: Footprint }
 
 pub fn Tile.new(piece: Piece, pose: Pose) -> Tile {
+  // It has the piece's pattern, and its corners are those of the piece's outline, on the grid.
+  claim result.plate == piece.plate and identical(result.pose, pose)
+  claim every corner in result.footprint.corners {
+    any exact in pose.place(piece.outline).corners { corner == GridPoint.nearest(exact) }
+  }
+
   Tile { plate: piece.plate, pose, footprint: Footprint.under(pose.place(piece.outline)) }
 }
 

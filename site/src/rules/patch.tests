@@ -1,3 +1,4 @@
+import random
 import ../geometry/vector { Vector }
 import ./plate { Glaze }
 import ./samples { square_tile }
@@ -38,4 +39,28 @@ test "every tile counts as cover, but only those in the right place count for co
   patch.set(beside_middle(:plum, -110.0, 0.0))
   expect patch.covered().is_near(5.0 * 900.0 / 37440.0, 1e-9)
   expect patch.true_to_color().is_near(2.0 * 900.0 / 37440.0, 1e-9)
+}
+
+// A kept bench is only read back if all of its tiles are convex. Half the diagonal of a square of
+// the grid is 0.071.
+test "even a sliver's tile is convex, and has the shard's outline" (plate: Plate, seed: u16) {
+  var rng = random.new(seed)
+  var pieces: List<Piece> = [Piece.whole(plate)]
+  for _ in 0..4 {
+    pieces = pieces.flat_map(piece => {
+      across = piece.outline.diameter().direction().turned_right()
+      piece.broken(piece.outline.line_across(across, 0.3 * rng.float()), edit rng)
+    })
+  }
+
+  for piece in pieces {
+    pose = Pose { angle: 7.0 * rng.float(), shift: Vector(3000.0 * rng.float(), 236.0) }
+    (exact, footprint) = (pose.place(piece.outline), Tile(piece, pose).footprint)
+    expect footprint.is_convex()
+    expect footprint.polygon().corners.all(corner => exact.distance_to(corner) < 0.071)
+
+    // A corner that rounding would dent is left out, so the other way round it goes by area.
+    perimeter = exact.edges().sum(edge => edge.length())
+    expect footprint.polygon().area().is_near(exact.area(), 0.071 * perimeter)
+  }
 }

@@ -2,7 +2,7 @@
 // coordinates for good, so each of its points keeps the paint that it had on the whole plate.
 import random { Rng }
 import ../geometry/line { Line }
-import ../geometry/polygon { Polygon }
+import ../geometry/polygon { Polygon, corners_beside }
 import ../geometry/vector { Vector }
 import ./plate { Plate }
 
@@ -17,6 +17,14 @@ type Cut { line: Line, keeps_front: Bool }
 fn Cut.keeps(self, point: Vector) -> Bool { (@line.height_of(point) >= 0.0) == @keeps_front }
 
 pub type Piece { pub readonly plate: Plate, cuts: List<Cut>, pub readonly outline: Polygon }
+  // What's drawn, fitted and set is the plate's rim, trimmed by just the cuts that `covers` goes
+  // by.
+  claim identical(@outline.corners, trimmed(@plate.rim().corners, @cuts))
+
+spec fn trimmed(rim: [Vector], cuts: [Cut]) -> [Vector] {
+  last = cuts.last() else return rim
+  corners_beside(trimmed(rim, cuts[..cuts.size - 1]), last.line, last.keeps_front)
+}
 
 pub fn Piece.whole(plate: Plate) -> Piece { Piece { plate, cuts: [], outline: plate.rim() } }
 
@@ -28,11 +36,22 @@ pub fn Piece.covers(self, point: Vector) -> Bool {
 }
 
 // The parts all have the piece's pattern. Each of its points is in exactly one of them, and no
-// other point is in any.
+// other point is in any. Every corner of its outline is still a corner of one of theirs.
 pub spec fn make_up(parts: [Piece], piece: Piece) -> Bool {
-  parts.all(part => part.plate == piece.plate) and every point: Vector {
-    parts.count(part => part.covers(point)) == if piece.covers(point) { 1 } else { 0 }
-  }
+  parts.all(part => part.plate == piece.plate)
+    and (every point: Vector {
+      parts.count(part => part.covers(point)) == if piece.covers(point) { 1 } else { 0 }
+    })
+    and every corner in piece.outline.corners {
+      any part in parts { part.outline.has_corner(corner) }
+    }
+}
+
+// No corner of the whole is lost, and the two have the very same new corners, to the last bit.
+spec fn fit_together(one: Polygon, other: Polygon, whole: Polygon) -> Bool {
+  (every corner in whole.corners { one.has_corner(corner) or other.has_corner(corner) })
+    and (every corner in one.corners { whole.has_corner(corner) or other.has_corner(corner) })
+    and every corner in other.corners { whole.has_corner(corner) or one.has_corner(corner) }
 }
 
 fn Piece.after(self, cut: Cut) -> Piece {
@@ -43,6 +62,7 @@ fn Piece.after(self, cut: Cut) -> Piece {
 // The parts in front of a line and behind it, or none if either would be a mere crumb.
 pub fn Piece.snapped(self, line: Line) -> (Piece, Piece)? {
   claim if result is some((front, back)) { make_up([front, back], self) }
+  claim if result is some((front, back)) { fit_together(front.outline, back.outline, @outline) }
 
   ahead = @after(Cut { line, keeps_front: true })
   behind = @after(Cut { line, keeps_front: false })

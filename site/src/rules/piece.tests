@@ -1,4 +1,5 @@
 import random
+import ../geometry/line { Segment }
 
 const square = Piece.whole(Plate { glaze: :cobalt, design: :lattice })
 
@@ -44,5 +45,23 @@ test "after many breaks, the outlines that are drawn still tile the plate" (
   for _ in 0..40 {
     point = Vector(rng.float() - 0.5, rng.float() - 0.5) * 140.0
     expect pieces.all(piece => piece.outline.contains(point) == piece.covers(point))
+  }
+}
+
+test "a crack that runs right through corners leaves sound outlines" (plate: Plate, seed: u16) {
+  var rng = random.new(seed)
+  var pieces: List<Piece> = [Piece.whole(plate)]
+  for _ in 0..3 {
+    pieces = pieces.flat_map(piece => {
+      ends = rng.sample(piece.outline.corners, 2)
+      piece.broken(Segment { from: ends[0], to: ends[1] }.line(), edit rng)
+    })
+  }
+
+  expect pieces.sum(piece => piece.outline.area()).is_near(plate.rim().area(), 1e-8)
+  for piece in pieces {
+    middle = piece.outline.center()
+    expect piece.covers(middle) and piece.outline.contains(middle)
+    expect pieces.count(other => other.outline.contains(middle)) == 1
   }
 }
