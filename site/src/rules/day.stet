@@ -148,11 +148,15 @@ pub fn Day.take_events(edit self) -> List<Event> { replace(edit @events, []) }
 pub fn Day.resize_tarp(edit self, size: Vector) { @tarp.resize(size) }
 
 pub fn Day.strike(edit self, stroke: Segment) {
+  claim if old @is_open() { @tarp.is_struck(old @tarp, stroke) } else { identical(self, old self) }
+
   if not @is_open() { return }
   for shard in @tarp.strike(stroke, edit @rng) { @note_crack(shard) }
 }
 
 pub fn Day.snap(edit self, id: Int) {
+  claim @tarp.is_snapped(old @tarp, id) or identical(@tarp, old @tarp)
+
   if @is_open() and @tarp.snap(id, edit @rng) is some(shard) { @note_crack(shard) }
 }
 

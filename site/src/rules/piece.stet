@@ -63,6 +63,9 @@ fn Piece.after(self, cut: Cut) -> Piece {
 pub fn Piece.snapped(self, line: Line) -> (Piece, Piece)? {
   claim if result is some((front, back)) { make_up([front, back], self) }
   claim if result is some((front, back)) { fit_together(front.outline, back.outline, @outline) }
+  claim (result is none)
+    == (min(@outline.clipped(line).area(), @outline.clipped(line, keeps_front: false).area())
+      < smallest_shard)
 
   ahead = @after(Cut { line, keeps_front: true })
   behind = @after(Cut { line, keeps_front: false })
@@ -74,13 +77,14 @@ pub fn Piece.snapped(self, line: Line) -> (Piece, Piece)? {
 // further. A stroke that misses or only grazes it leaves the piece itself.
 pub fn Piece.broken(self, line: Line, edit rng: Rng) -> List<Piece> {
   claim make_up(result, self)
+  claim (result.size >= 2) == (@snapped(line) is not none) and result.size >= 1
 
   (front, back) = @snapped(line) else return [self]
   front.shattered(edit rng) + back.shattered(edit rng)
 }
 
 fn Piece.shattered(self, edit rng: Rng) -> List<Piece> {
-  claim make_up(result, self)
+  claim make_up(result, self) and result.size >= 1
 
   if @outline.area() <= largest_shard { return [self] }
   @broken(crack_across(@outline, edit rng), edit rng)

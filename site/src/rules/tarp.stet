@@ -63,10 +63,52 @@ fn Tarp.elbow_room(self, spot: Vector) -> F64 {
   min(to_shard, 2.0 * to_edge)
 }
 
+spec fn is_broken_by(shard: Shard, stroke: Segment) -> Bool {
+  shard.crack_from(stroke) is some(line) and shard.piece.snapped(line) is not none
+}
+
+// The parts come in runs of two or more, and each run makes up the next of the broken shards.
+spec fn are_parts_of(parts: [Shard], broken: [Shard]) -> Bool {
+  last = broken.last() else return parts.is_empty()
+  any start in 0..parts.size - 1 {
+    make_up(parts[start..].map(part => part.piece), last.piece)
+      and are_parts_of(parts[..start], broken[..broken.size - 1])
+  }
+}
+
+// It has the spared shards just as they were, the parts of the broken ones, and nothing else.
+spec fn Tarp.has_just(self, spared: [Shard], broken: [Shard]) -> Bool {
+  @shards.size >= spared.size
+    and identical(@shards[..spared.size], spared)
+    and are_parts_of(@shards[spared.size..], broken)
+}
+
+pub spec fn Tarp.is_struck(self, before: Tarp, stroke: Segment) -> Bool {
+  spared = before.shards.filter(it => not is_broken_by(it, stroke))
+  @has_just(spared, before.shards.filter(it => is_broken_by(it, stroke)).reversed())
+}
+
+pub spec fn Tarp.is_snapped(self, before: Tarp, id: Int) -> Bool {
+  any i, shard in before.shards {
+    shard.id == id and @has_just(before.shards[..i] + before.shards[i + 1..], [shard])
+  }
+}
+
 // Breaks everything that a stroke goes through, and returns those shards as they were.
 pub fn Tarp.strike(edit self, stroke: Segment, edit rng: Rng) -> List<Shard> {
+  claim @is_struck(old self, stroke)
+  claim identical(result, (old @shards).filter(it => is_broken_by(it, stroke)).reversed())
+
   var struck = List<Shard>()
   for index in reverse 0..@shards.size {
+    spec passed = (old @shards)[index..]
+
+    invariant identical(struck, passed.filter(it => is_broken_by(it, stroke)).reversed())
+    invariant @has_just(
+      (old @shards)[..index] + passed.filter(it => not is_broken_by(it, stroke)),
+      struck,
+    )
+
     shard = copy @shards[index]
     line = shard.crack_from(stroke) else continue
     if @crack(index, line, edit rng) { struck.push(shard) }
@@ -77,6 +119,11 @@ pub fn Tarp.strike(edit self, stroke: Segment, edit rng: Rng) -> List<Shard> {
 
 // Breaks one shard without a stroke, on its chalk line or else across its middle.
 pub fn Tarp.snap(edit self, id: Int, edit rng: Rng) -> Shard? {
+  claim if result is none { identical(self, old self) } else { @is_snapped(old self, id) }
+  claim if old @shard(id) is some(it) and it.flight is none and it.chalk is some(chalk) {
+    (result is none) == (it.piece.snapped(chalk) is none)
+  }
+
   index = try @shards.find_where(shard => shard.id == id and shard.flight is none)
   shard = copy @shards[index]
   line = shard.chalk else crack_across(shard.piece.outline, edit rng)

@@ -60,6 +60,20 @@ test "a snap follows the chalk line too, and breaks nothing else" {
   expect tarp.shards.map(shard => shard.area().round()) == [2400.0, 400.0, 2000.0]
 }
 
+test "the parts of a turned plate start just where they were in it" (plate: Plate, seed: u16) {
+  var rng = random.new(seed)
+  pose = Pose { angle: 7.0 * rng.float(), shift: Vector(300.0, 150.0) }
+  var tarp = Tarp { size, shards: [Shard(0, Piece.whole(plate), pose)], next_id: 1 }
+  expect tarp.strike(downward(310.0, 0.0, 300.0), edit rng).size == 1
+  expect tarp.snap(1, edit rng) is not none
+  expect tarp.shards.sum(shard => shard.area()).is_near(plate.rim().area(), 1e-8)
+  for shard in tarp.shards {
+    expect shard.angle == pose.angle and shard.pose().shift.distance_to(pose.shift) < 1e-9
+    (left, right) = shard.outline().span(Vector(1.0, 0.0))
+    expect right < 310.0 + 1e-9 or left > 310.0 - 1e-9
+  }
+}
+
 test "a plate can't be touched until it has landed" {
   var tarp = Tarp(size), rng = random.new(1)
   tarp.unload([blue_plate], edit rng)
