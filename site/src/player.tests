@@ -1,11 +1,14 @@
 // Plays the page as a person would. To know where things lie on the canvas, it keeps a twin of the
 // day that starts from the same seed.
+import json
 import test_tabs { BrowserTab, TestColor, css, open_blank_tab, wait }
 import ./geometry/vector { Vector }
 import ./layout { Layout }
 import ./rules/apprentice { stroke_through }
 import ./rules/day { Day }
+import ./rules/kept { Kept }
 import ./rules/plate { Glaze }
+import ./rules/record { Record }
 import ./rules/shard { Shard }
 
 pub data Player { tab: BrowserTab, layout: Layout, twin: Day }
@@ -77,6 +80,10 @@ pub fn Player.finish_stretch(self) {
   @tab.click("Let it harden")
   wait(500ms)
   @tab.click("Finish it")
+}
+
+pub fn Player.kept_record(self) -> Record? {
+  json.try_decode<Kept>(try @tab.stored(:local, "current serpent"))?.record
 }
 
 pub fn Player.covered(self) -> List<Text> { @tab.texts(css(".covered")) }

@@ -51,11 +51,7 @@ test "the clocks are kept while they run, even before a shard is set" {
   expect open_tab("/").texts(css(".time")) == ["1:27", "1:47", "2:07", "2:27"]
 }
 
-fn kept_record(player: Player) -> Record? {
-  json.try_decode<Kept>(try player.tab.stored(:local, "current serpent"))?.record
-}
-
-fn kept_wet_ms(player: Player) -> Int? { (try kept_record(player)).patches[0].wet_ms }
+fn kept_wet_ms(player: Player) -> Int? { (try player.kept_record()).patches[0].wet_ms }
 
 test "not even part of a second is won back by leaving the page" {
   var player = Player()
@@ -109,7 +105,7 @@ test "a tab that never heard of the hardening can't add a shard either" {
   player.tab.store(:local, "current serpent", text, is_heard: false)
   wait(4s)
   expect player.tab.is_visible("Stretch 2 of 3") and player.covered() == all_bare
-  expect kept_record(player) == record
+  expect player.kept_record() == record
 }
 
 test "two tabs that are played at once share one bench, and one set of clocks" {

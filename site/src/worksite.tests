@@ -78,6 +78,34 @@ test "a setter who's given too much hands some back with a chalk line" {
   )
 }
 
+test "the player is told when a color has run out and the cart has no room, until they call it" {
+  set_time_limit(2m)
+  var player = Player()
+
+  // A phone's tarp is too small for this cartload, so the cart won't come by itself.
+  _ = player.smash(:coral)
+  player.point_at(Vector(0.0, -5.0))
+  player.tab.resize(340, 850)
+  wait(3s)
+  usual = "Drag or flick each shard to a setter who has a gap of its color."
+  expect player.advice() == usual
+
+  for _ in 0..60 {
+    if player.advice().starts_with("A coral plate") { player.tab.press("b") }
+    player.tab.press(if player.advice().starts_with("A coral shard") { "1" } else { "right" })
+  }
+
+  // A pause lets go of the chosen piece.
+  player.tab.press("p")
+  player.tab.click("Carry on")
+  wait(500ms)
+  expect player.advice()
+    == "You’re out of coral. Call for more plates, and the oldest pieces will make way."
+  player.tab.click("More plates")
+  wait(5s)
+  expect player.advice() == usual
+}
+
 test "letting a stretch harden asks first, and leads on to fresh mortar" {
   var player = Player()
   shard = player.smash(:green)[0]
