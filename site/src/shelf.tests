@@ -85,9 +85,11 @@ test "a stretch that hardens in one tab is over in another too" {
   set_time_limit(3m)
   var first = Player(width: 700, height: 500)
   second = Player(width: 700, height: 500)
+  if each(false, true) { second.tab.hide() }
   _ = first.smash(:green)
   first.finish_stretch()
   wait(500ms)
+  second.tab.show()
   set_a_shard(second, "1")
   expect second.tab.count(css(".setter.hard")) == 4 and second.covered() == all_bare
   first.tab.reload()

@@ -101,6 +101,8 @@ spec fn is_between(value: F64, one: F64, other: F64) -> Bool {
 }
 
 fn crossing(edge: Segment, line: Line) -> Vector? {
+  claim (result is none) == ((line.height_of(edge.from) >= 0.0) == (line.height_of(edge.to) >= 0.0))
+
   // At the size of a plate, rounding leaves it on both the line and the edge, to within a hair.
   claim if result is some(point) and is_plate_sized(edge, line) {
     line.height_of(point).abs() <= 1e-9
@@ -117,7 +119,7 @@ fn crossing(edge: Segment, line: Line) -> Vector? {
     height_is_linear(edge, line, share)
     stays_on_edge(edge, line, share)
     stays_between(edge.from.x, edge.to.x, share)
-    stays_between(edge.from.y, edge.to.y, share)
+    stays_between(edge.from.y, edge.to.y, share)  // The same goes for y as for x.
   }
 
   edge.from.toward(edge.to, share)

@@ -64,6 +64,8 @@ pub type Day {
         == @dealt_with.count(it => it == (number, id)) + setter.line().count(it => it.id == id)
     }
   }
+  claim every method except [toss] { @tossed == old @tossed }
+  claim every pub method except [advance, move_on] { @dealt_with == old @dealt_with }
   // Nobody has a shard in line unless they're at work, so none is left waiting.
   claim @phase is :working or @setters.all(setter => setter.jobs.is_empty())
   // Whatever is done, no patch is lost, gets wetter or loses a tile, and a hard one doesn't change.

@@ -26,7 +26,11 @@ fn Kept.accepts(self, day: Day) -> Bool {
 }
 
 pub fn Kept.keep(edit self, day: Day) -> Bool {
-  claim result == old @accepts(day)
+  spec is_up_to_date = if old @record is some(was) {
+    day.pace == was.pace and Record(day).undoes_nothing_in(was)
+  }
+
+  claim if day.serpent == @serpent and is_up_to_date { result }
   claim if result {
     @record is some(now) and now.describes(day.patches())
   } else {

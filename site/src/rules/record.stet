@@ -39,7 +39,7 @@ pub spec fn Record.undoes_nothing_in(self, earlier: Record) -> Bool {
 
 // Whether more work and more time could have turned an earlier record into this one.
 pub fn Record.follows(self, earlier: Record) -> Bool {
-  claim if result { @undoes_nothing_in(earlier) }
+  claim result == (@pace == earlier.pace and @undoes_nothing_in(earlier))
 
   @pace == earlier.pace
     and @patches.size >= earlier.patches.size
