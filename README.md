@@ -38,36 +38,69 @@ A few things that the brief left open:
 
 ## The rules, and how they're kept
 
+The proofs are about site/src/rules and site/src/geometry, and about calls that return. Nothing
+proves that the page never panics, and all that it draws is only tested.
+
 **A break replaces one piece with pieces that together have its exact outline and pattern.** A piece
 is a plate and the straight cuts that led to it.
 
-- *Proved:* each point of a broken piece is in exactly one of its parts, and no other point is in
-  any. Every part keeps the same plate, in that plate's coordinates. Cracking a shard on the tarp
-  swaps it for just those parts, and changes no other shard.
-- *Only tested:* that the outline that's drawn, whose corners are floats, agrees with those cuts;
-  that the pattern is painted in the right place; and which pieces a stroke reaches.
+- *Proved of the cuts:* each point of a broken piece is in exactly one of its parts, and no other
+  point is in any. Every part keeps the same plate, in that plate's coordinates. A stroke or a snap
+  swaps each shard that it breaks for two or more such parts, and changes no other shard. A stroke
+  breaks every shard that it reaches, unless that would leave a crumb.
+- *Proved of the outline that's drawn, fitted and set:* it's always the plate's rim, trimmed by just
+  those cuts. A break loses none of its corners, and both sides of a crack get the very same new
+  ones. At the size of a plate, each new corner is on the crack and on the old edge, to within
+  rounding. Each corner of a set shard is one of its outline's, rounded to the grid.
+- *Only tested:* that rounding doesn't add up over many breaks, so the areas still make a whole
+  plate; that a set shard keeps its area; which pieces a stroke reaches, and that the crack follows
+  it; that a snap with no chalk line breaks anything; that the parts start where they were; and that
+  the pattern is painted in the right place, on the tarp and on the bench.
 
 **Setters choose the best fit among the placements they try, and hand back anything that would
 overlap.** A set shard's corners are rounded to a grid of 1/1200 of a round plate's width, where the
 test for overlap is exact.
 
-- *Proved:* the chosen placement is one of those tried, has room, and scores at least as well as any
-  other that has room. None is chosen only if none has room. It's the piece that was given, turned
-  and moved. No two shards in a patch share a point, and none touches the kerbs around the patch.
-- *Only tested:* finding gaps and placements; that the score favors the right color and a snug fit;
-  that the test for overlap accepts shapes that are apart; the rounding; that the kerbs cover all
-  that's outside a patch, so that neighboring patches can't overlap; that a refused shard returns to
-  the tarp; and that a chalk line leaves a part that fits.
+- *Proved:* what a setter sets is the first shard in their line, turned and moved to one of the
+  placements that they try in the gaps as they are just then. It has room, and scores at least as well
+  as any other of those that has room. They hand a shard back exactly when none has room, or the
+  mortar is hard. No two shards in a patch share a point, and none touches the kerbs around the patch.
+- *Only tested:* finding gaps and placements, so a setter who thought of none would keep the proof;
+  that the score favors the right color and a snug fit; that the test for overlap accepts shapes that
+  are apart; that the kerbs cover all that's outside a patch, so that neighboring patches can't
+  overlap; and that a chalk line leaves a part that fits.
+
+**Each tossed shard is set or handed back, exactly once.** A reload or a new start is the exception,
+since loose pieces aren't kept.
+
+- *Proved:* a toss moves one shard from the tarp to the end of a setter's line. It only leaves that
+  line by going into the mortar or back to the tarp, and never both. Each step of a setter's time
+  brings their first shard nearer to that, and a stretch doesn't end while anyone has a shard in line.
+- *Only tested:* that no two loose shards have the same id, and that the page hears once of each.
 
 **Nothing can be added to hardened mortar.**
 
-- *Proved:* a patch takes a shard exactly when it's wet and has room, and is otherwise unchanged.
-  Drying never makes it wetter or moves a shard. Not even a shard that's already in a setter's hand
-  goes in once the time is up.
-- *Only tested:* that a reload brings back the same patches, with the hard ones still hard.
+- *Proved of a day:* a patch takes a shard exactly when it's wet and has room. Whatever is done to a
+  day, including the move to the next stretch and taking in another tab's work, no patch is lost, gets
+  wetter, or loses or moves a shard, and a hard one doesn't change at all. Each step of work dries all
+  four patches by that long, "Let it harden" hardens them all, and earlier stretches are always hard.
+- *Proved of what's kept:* a record has just the day's shards and times, and each of its patches
+  comes back exactly as it was kept. A true record is never refused, provided that its shards are
+  convex. A day that's up to date is never refused a save. The compiler checks that the page only
+  starts and saves a day by way of rules/kept and the shelf.
+- *Checked on every save:* that it's the same serpent, and that no kept patch would get wetter, lose
+  a shard, or gain one once it's hard. It's proved that a save which fails that check changes nothing.
+  A record is also checked as it's read, and one that breaks the rules gives way to a fresh bench.
+- *Only tested:* that frames are turned into steps of the right length; that the page saves when it
+  should, and takes in other tabs' work; that JSON gives back what it was given; and that set shards
+  are convex.
+- *Not promised:* a tab that crashes can win back up to a second. A browser that's killed, or whose
+  storage is full, goes back to the last save that reached its disk. Browsers have no lock on that
+  storage, so if two tabs save within a few milliseconds, one of those saves can be lost.
 
-The gestures, keys, clocks, figures and saved picture have page tests. The sounds are run by those
-tests, but nothing checks how they sound.
+Page tests read back the gestures, keys, clocks, figures, advice, chalk line, the ghost of a held
+shard, and the saved picture, and play two tabs at once. They run the sounds, but nothing checks how
+those sound.
 
 ## The code
 
@@ -76,7 +109,7 @@ Everything is in site/src.
 | Where | What |
 |-|-|
 | geometry/ | Vectors, lines, convex polygons and poses |
-| rules/ | The whole game, with no page in it. Start with piece, patch and fitting, which have the three rules |
+| rules/ | The whole game, with no page in it. Start with piece, patch and fitting, which have the three rules. setter, day and kept carry them through a day and a reload |
 | art/ | The drawing. scene is one frame of the game, and panorama is the finished serpent |
 | game, hand, keys, shelf | The page's state, its input, and what the browser keeps |
 | app, worksite, stage, cards, help, gallery | The views |
