@@ -43,6 +43,21 @@ test "a tarp that's full of an unwanted color is only cleared when the cart is c
   expect day.missing_glaze() is none
 }
 
+// A day that has just got to this stretch, counting from 0.
+fn at_stretch(stretch: Int, tarp_size: Vector, seed: Int) -> Day {
+  done = stretch * crew_size
+  patches = List.filled_by(done + crew_size, i => Patch(Plot(i), if i < done { 0 } else { 90_000 }))
+  Day.resume(:steady, patches, tarp_size, seed)
+}
+
+test "on a phone, the cart brings the turquoise that the second stretch asks for" {
+  var day = at_stretch(1, Vector(504.0, 300.0), 1)
+  expect day.setters[2].wish()?.glaze == :turquoise
+  day.advance(cart_trip_ms)
+  day.call_cart()
+  expect cart.stock(day.tarp, :turquoise) > 0.0
+}
+
 test "calling the cart again and again never overfills the tarp" {
   var day = new_day(:steady)
   for _ in 0..20 {
