@@ -1,4 +1,4 @@
-import ./apprentice { new_day, stroke_through, take_turn }
+import ./apprentice { new_day, play, stroke_through, take_turn }
 import ./plate { Glaze, Plate }
 
 fn wet_seconds(day: Day) -> List<Int> { day.setters.map(setter => setter.patch.wet_ms / 1000) }
@@ -56,6 +56,21 @@ test "on a phone, the cart brings the turquoise that the second stretch asks for
   day.advance(cart_trip_ms)
   day.call_cart()
   expect cart.stock(day.tarp, :turquoise) > 0.0
+}
+
+test "on any tarp, a call for the cart leaves some of each color that's asked for" (seed: u16) {
+  set_time_limit(2m)
+  var rng = random.new(seed)
+  tarp_size = Vector(504.0 + F64(rng.below(3)) * 270.0 * rng.float(), 300.0)
+  var day = at_stretch(rng.below(3), tarp_size, seed)
+  for _ in 0..3 {
+    play(edit day, rng.below(16))
+    while not day.can_call_cart() and day.is_open() { day.advance(500) }
+    day.call_cart()
+    for wish in day.setters.filter_map(setter => setter.wish()) {
+      expect day.tarp.shards.any(shard => shard.piece.plate.glaze == wish.glaze)
+    }
+  }
 }
 
 test "calling the cart again and again never overfills the tarp" {
