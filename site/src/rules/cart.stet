@@ -6,19 +6,23 @@ import ./tarp { Tarp, plate_area }
 
 pub const capacity = 8
 
-pub fn load(count: Int, patches: [Patch], tarp: Tarp, edit rng: Rng) -> List<Plate> {
+// The last places are held for any `missing` colors that haven't been loaded by then.
+pub fn load(count: Int, missing: [Glaze], patches: [Patch], tarp: Tarp, edit rng: Rng) -> List<Plate> {
   designs = rng.sample(Design.all, Design.all.size)
   var plates = List<Plate>()
   for i in 0..count {
-    plates.push(Plate { glaze: scarcest(patches, tarp, plates), design: designs[i % designs.size] })
+    owed = missing.filter(glaze => plates.all(plate => plate.glaze != glaze))
+    choices: [Glaze] = if owed.size >= count - i { owed } else { Glaze.all }
+    glaze = scarcest(choices, patches, tarp, plates)
+    plates.push(Plate { glaze, design: designs[i % designs.size] })
   }
 
   plates
 }
 
 // A color that's wanted, and that there's none of at all, comes far ahead of the others.
-fn scarcest(patches: [Patch], tarp: Tarp, loaded: [Plate]) -> Glaze {
-  found = Glaze.all.max_by(glaze => {
+fn scarcest(choices: [Glaze], patches: [Patch], tarp: Tarp, loaded: [Plate]) -> Glaze {
+  found = choices.max_by(glaze => {
     supply = stock(tarp, glaze) + plate_area * F64(loaded.count(plate => plate.glaze == glaze))
     patches.sum(patch => wanted(patch, glaze)) / (supply + 1.0)
   })

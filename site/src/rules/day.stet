@@ -201,7 +201,8 @@ pub fn Day.call_cart(edit self) {
 fn Day.unload_cart(edit self) {
   count = min(cart.capacity, @tarp.room_for_plates())
   if count == 0 { return }
-  plates = cart.load(count, @setters.map(setter => setter.patch), @tarp, edit @rng)
+  patches = @setters.map(setter => setter.patch)
+  plates = cart.load(count, @missing_glazes(), patches, @tarp, edit @rng)
   @tarp.unload(plates, edit @rng)
   @cart_away_ms = cart_trip_ms
   @events.push(:cart_came)
@@ -270,10 +271,12 @@ fn Day.is_stretch_over(self) -> Bool {
   @setters.all(setter => setter.patch.is_hard() and setter.jobs.is_empty())
 }
 
-// A color that a setter is asking for, and that there's none of.
-pub fn Day.missing_glaze(self) -> Glaze? {
+pub fn Day.missing_glaze(self) -> Glaze? { @missing_glazes().first() }
+
+// The colors that setters are asking for, and that there's none of.
+fn Day.missing_glazes(self) -> List<Glaze> {
   wishes = @setters.filter_map(setter => setter.wish()?.glaze)
-  wishes.first_where(glaze => cart.stock(@tarp, glaze) == 0.0)
+  Glaze.all.filter(glaze => wishes.has(glaze) and cart.stock(@tarp, glaze) == 0.0)
 }
 
 fn Day.work(edit self, setter: Int, ms: Size) {
