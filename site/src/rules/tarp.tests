@@ -60,6 +60,12 @@ test "a snap follows the chalk line too, and breaks nothing else" {
   expect tarp.shards.map(shard => shard.area().round()) == [2400.0, 400.0, 2000.0]
 }
 
+test "a small shard snaps at the first try" {
+  shard = Shard(0, slab(:green, 15.0, 10.0), Pose {})
+  var tarp = Tarp { size, shards: [shard], next_id: 1 }, rng = random.new(each(0..5))
+  expect tarp.snap(0, edit rng) is not none
+}
+
 test "the parts of a turned plate start just where they were in it" (plate: Plate, seed: u16) {
   var rng = random.new(seed)
   pose = Pose { angle: 7.0 * rng.float(), shift: Vector(300.0, 150.0) }
