@@ -1,4 +1,5 @@
 import random
+import ./piece { smallest_shard }
 import ./samples { slab }
 
 const size = Vector(1000.0, 300.0)
@@ -64,6 +65,15 @@ test "a small shard snaps at the first try" {
   shard = Shard(0, slab(:green, 15.0, 10.0), Pose {})
   var tarp = Tarp { size, shards: [shard], next_id: 1 }, rng = random.new(each(0..5))
   expect tarp.snap(0, edit rng) is not none
+}
+
+test "a snap breaks every piece that has enough in it for two shards" (plate: Plate, seed: u16) {
+  var tarp = Tarp { size, shards: [Shard(0, Piece.whole(plate), Pose {})], next_id: 1 }
+  var rng = random.new(seed), id = 0
+  while tarp.shard(id) is some(shard) {
+    expect (tarp.snap(id, edit rng) is not none) == (shard.area() > 2.0 * smallest_shard)
+    id += 1
+  }
 }
 
 test "the parts of a turned plate start just where they were in it" (plate: Plate, seed: u16) {
