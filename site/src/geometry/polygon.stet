@@ -76,6 +76,17 @@ pub fn Polygon.line_across(self, axis: Vector, share: F64) -> Line {
   Line { normal: axis, offset: low + (high - low) * share }
 }
 
+// The line at right angles to an axis that has half of the area on each side.
+pub fn Polygon.line_halving(self, axis: Vector) -> Line {
+  var share = 0.5, step = 0.25
+  while step > 1e-15 {
+    share += if @clipped(@line_across(axis, share)).area() > @area() / 2.0 { step } else { -step }
+    step /= 2.0
+  }
+
+  @line_across(axis, share)
+}
+
 // The segment between the two corners that are furthest apart.
 pub fn Polygon.diameter(self) -> Segment {
   pairs = @corners.flat_map(from => @corners.map(to => Segment { from, to }))

@@ -90,6 +90,12 @@ fn Piece.shattered(self, edit rng: Rng) -> List<Piece> {
   @broken(crack_across(@outline, edit rng), edit rng)
 }
 
+// Where it gives way without a stroke. A small piece goes in halves, rather than leave a crumb.
+pub fn Piece.weak_line(self, edit rng: Rng) -> Line {
+  line = crack_across(@outline, edit rng)
+  if @snapped(line) is none { @outline.line_halving(line.normal) } else { line }
+}
+
 // Crockery gives way somewhere near its middle, and roughly across its length.
 pub fn crack_across(outline: Polygon, edit rng: Rng) -> Line {
   axis = outline.diameter().direction().turned(rng.float() - 0.5)

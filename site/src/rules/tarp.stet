@@ -3,7 +3,7 @@ import random { Rng }
 import ../geometry/line { Line, Segment }
 import ../geometry/pose { Pose }
 import ../geometry/vector { Vector }
-import ./piece { Piece, crack_across, make_up }
+import ./piece { Piece, make_up }
 import ./plate { Plate }
 import ./shard { Flight, Shard, flight_ms }
 import ./sliding
@@ -126,7 +126,7 @@ pub fn Tarp.snap(edit self, id: Int, edit rng: Rng) -> Shard? {
 
   index = try @shards.find_where(shard => shard.id == id and shard.flight is none)
   shard = copy @shards[index]
-  line = shard.chalk else crack_across(shard.piece.outline, edit rng)
+  line = shard.chalk else shard.piece.weak_line(edit rng)
   if @crack(index, line, edit rng) { shard } else { none }
 }
 
