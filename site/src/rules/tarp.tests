@@ -53,6 +53,13 @@ test "a stroke near a chalk line follows it, and one further off doesn't" {
   expect areas_after(tarp, downward(85.0, 50.0, 150.0)) == [600.0, 1800.0]
 }
 
+test "a stroke at right angles to a short chalk line isn't pulled onto it" {
+  var shard = Shard(0, slab(:green, 20.0, 90.0), Pose {})
+  shard.chalk = Line { normal: Vector(0.0, 1.0), offset: 15.0 }
+  tarp = Tarp { size, shards: [shard], next_id: 1 }
+  expect areas_after(tarp, downward(0.0, -60.0, 60.0)) == [900.0, 900.0]
+}
+
 test "a snap follows the chalk line too, and breaks nothing else" {
   var tarp = with_slabs([100.0, 200.0]), rng = random.new(1)
   tarp.shards[1].chalk = Line { normal: Vector(1.0, 0.0), offset: 20.0 }
