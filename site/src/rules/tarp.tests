@@ -60,6 +60,17 @@ test "a stroke at right angles to a short chalk line isn't pulled onto it" {
   expect areas_after(tarp, downward(0.0, -60.0, 60.0)) == [900.0, 900.0]
 }
 
+test "a crack runs the way that its stroke went, wherever the chalk is" (seed: u16) {
+  var rng = random.new(seed)
+  piece = slab(:green, 15.0 + 40.0 * rng.float(), 15.0 + 40.0 * rng.float())
+  var shard = Shard(0, piece, Pose { angle: 7.0 * rng.float() })
+  shard.chalk = piece.outline.line_across(Vector.at_angle(7.0 * rng.float()), 0.55)
+  way = Vector.at_angle(7.0 * rng.float())
+  crack = shard.crack_from(Segment { from: way * -60.0, to: way * 60.0 }) else panic("it's reached")
+  across = crack.normal.turned(shard.angle)
+  expect across.dot(way).abs() <= across.dot(way.turned_right()).abs()
+}
+
 test "a snap follows the chalk line too, and breaks nothing else" {
   var tarp = with_slabs([100.0, 200.0]), rng = random.new(1)
   tarp.shards[1].chalk = Line { normal: Vector(1.0, 0.0), offset: 20.0 }
