@@ -55,12 +55,17 @@ pub fn Shard.crack_from(self, stroke: Segment) -> Line? {
   chord = try @piece.outline.chord(own.line())
   if bite(own, chord) <= least_bite * chord.length() { return none }
   if @chalk is some(chalk) and @piece.outline.chord(chalk) is some(mark) {
-    if [mark.from, mark.to].all(end => own.line().height_of(end).abs() <= chalk_pull) {
-      return chalk
-    }
+    if runs_along(own, mark) { return chalk }
   }
 
   own.line()
+}
+
+// Both ends of a short mark are close even to a stroke that goes across it, so the way counts too.
+fn runs_along(stroke: Segment, mark: Segment) -> Bool {
+  (line, way) = (stroke.line(), mark.direction())
+  way.dot(stroke.direction()).abs() > way.dot(line.normal).abs()
+    and [mark.from, mark.to].all(end => line.height_of(end).abs() <= chalk_pull)
 }
 
 // The length that two segments on one line have in common.
