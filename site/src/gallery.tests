@@ -1,8 +1,8 @@
 import json
-import test_tabs { BrowserTab, css, open_blank_tab, wait }
+import test_tabs { BrowserTab, css, wait }
 import ./geometry/pose { Pose }
 import ./geometry/vector { Vector }
-import ./player { Player, all_bare, full_times }
+import ./player { Player, all_bare, full_times, open_kept }
 import ./rules/patch { Tile }
 import ./rules/record { PatchRecord, Record }
 import ./rules/samples { slab, square_tile }
@@ -54,11 +54,7 @@ fn sample_patch(number: Int) -> PatchRecord {
 
 fn open_sample() -> BrowserTab {
   record = Record { pace: :steady, patches: List.filled_by(plot_count, sample_patch) }
-  tab = open_blank_tab()
-  tab.store(:local, "current serpent", `{"record":` + json.encode(record) + "}")
-  tab.visit("/")
-  tab.set_frame_rate(4)
-  tab
+  open_kept(`{"record":` + json.encode(record) + "}")
 }
 
 test "the figures add up what was set" {

@@ -5,10 +5,12 @@ import test_tabs { BrowserTab, TestColor, css, open_blank_tab, wait }
 import ./geometry/vector { Vector }
 import ./layout { Layout }
 import ./rules/apprentice { stroke_through }
-import ./rules/day { Day }
+import ./rules/day { Day, crew_size }
 import ./rules/kept { Kept }
 import ./rules/plate { Glaze }
-import ./rules/record { Record }
+import ./rules/record { PatchRecord, Record }
+import ./rules/samples { square_tile }
+import ./rules/serpent { Plot }
 import ./rules/shard { Shard }
 
 pub data Player { tab: BrowserTab, layout: Layout, twin: Day }
@@ -80,6 +82,23 @@ pub fn Player.finish_stretch(self) {
   @tab.click("Let it harden")
   wait(500ms)
   @tab.click("Finish it")
+}
+
+// What's kept of a serpent with this many hard stretches, and one square in each patch.
+pub fn kept_text(serpent: Int, stretches: Int, glaze: Glaze = :plum) -> Text {
+  patches = List.filled_by(stretches * crew_size, i => {
+    PatchRecord { tiles: [square_tile(glaze, 60.0, Plot(i).middle)], wet_ms: 0 }
+  })
+
+  "\{\"serpent\":{serpent},\"record\":{json.encode(Record { pace: :steady, patches })}}"
+}
+
+pub fn open_kept(text: Str) -> BrowserTab {
+  tab = open_blank_tab()
+  tab.store(:local, "current serpent", text)
+  tab.visit("/")
+  tab.set_frame_rate(4)
+  tab
 }
 
 pub fn Player.kept_record(self) -> Record? {

@@ -1,6 +1,6 @@
 import json
 import test_tabs { css, open_tab, wait }
-import ./player { Player, all_bare, full_times, share_of_patch }
+import ./player { Player, all_bare, full_times, kept_text, open_kept, share_of_patch }
 import ./rules/record { PatchRecord, Record }
 
 with test_tabs
@@ -137,4 +137,11 @@ test "the game can be played and started over when nothing more can be saved" {
   wait(2s)
   set_a_shard(player, "3")
   expect player.covered().map(it => it != "0%") == [false, false, true, false]
+}
+
+test "Make another, in a tab that's behind, doesn't erase the serpent that's now under way" {
+  tab = open_kept(kept_text(0, 3))
+  tab.store(:local, "current serpent", kept_text(1, 2), is_heard: false)
+  tab.click("Make another")
+  expect tab.texts(css(".stretch")) == ["Stretch 3 of 3"]
 }
