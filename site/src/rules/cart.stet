@@ -7,7 +7,13 @@ import ./tarp { Tarp, plate_area }
 pub const capacity = 8
 
 // The last places are held for any `missing` colors that haven't been loaded by then.
-pub fn load(count: Int, missing: [Glaze], patches: [Patch], tarp: Tarp, edit rng: Rng) -> List<Plate> {
+pub fn load(
+  count: Int,
+  missing: [Glaze],
+  patches: [Patch],
+  tarp: Tarp,
+  edit rng: Rng,
+) -> List<Plate> {
   designs = rng.sample(Design.all, Design.all.size)
   var plates = List<Plate>()
   for i in 0..count {
