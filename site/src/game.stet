@@ -120,7 +120,7 @@ pub action start_over() {
 }
 
 pub fn make_another() {
-  shelf.start_anew()
+  shelf.start_anew(@day)
   start(@day.pace)
   resume()
 }

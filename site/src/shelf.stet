@@ -21,4 +21,4 @@ pub fn keep(day: Day) -> Bool {
   true
 }
 
-pub fn start_anew() { @current_slot.change(kept => kept.start_anew()) }
+pub fn start_anew(shown: Day) { @current_slot.change(kept => kept.start_anew(shown)) }

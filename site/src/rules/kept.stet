@@ -44,7 +44,14 @@ pub fn Kept.keep(edit self, day: Day) -> Bool {
   true
 }
 
-pub fn Kept.start_anew(edit self) {
+// A tab can only end the serpent that it's showing, and not one that was started since.
+pub fn Kept.start_anew(edit self, shown: Day) {
+  claim if shown.serpent == old @serpent {
+    @serpent > old @serpent and @record is none
+  } else {
+    identical(self, old self)
+  }
+
   @serpent += 1
   @record = none
 }

@@ -51,7 +51,7 @@ test "an old serpent doesn't come back, whether or not the new one has been begu
   var kept = Kept(), stale = new_day(:steady)
   play(edit stale, 8)
   expect kept.keep(stale)
-  kept.start_anew()
+  kept.start_anew(stale)
   if each(true, false) { expect kept.keep(kept.day(:steady, tarp_size, 1)) }
   expect not kept.update(edit stale) and not kept.keep(stale)
 }
