@@ -52,6 +52,7 @@ pub fn Kept.start_anew(edit self, shown: Day) {
     identical(self, old self)
   }
 
+  if shown.serpent != @serpent { return }
   @serpent += 1
   @record = none
 }
