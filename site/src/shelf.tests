@@ -1,5 +1,5 @@
 import json
-import test_tabs { css, open_tab, wait }
+import test_tabs { BrowserTab, css, open_tab, wait }
 import ./player { Player, all_bare, full_times, kept_text, open_kept, share_of_patch }
 import ./rules/record { PatchRecord, Record }
 
@@ -144,4 +144,31 @@ test "Make another, in a tab that's behind, doesn't erase the serpent that's now
   tab.store(:local, "current serpent", kept_text(1, 2), is_heard: false)
   tab.click("Make another")
   expect tab.texts(css(".stretch")) == ["Stretch 3 of 3"]
+}
+
+// Storage is full from one step of finishing a serpent and starting the next, until a later step.
+fn finish_while_full(from: Int, until: Int) -> BrowserTab {
+  tab = open_kept(kept_text(0, 2))
+  wait(3500ms)
+  for step in 0..=3 {
+    tab.set_storage_full(from <= step < until)
+    match step {
+      1 => for button in ["Let it harden", "Finish it"] { tab.click(button) }
+      2 => tab.click("Make another")
+      else => {
+        wait(1500ms)
+        for key in ["right", "b"] { tab.press(key) }
+      }
+    }
+
+    wait(if step == 1 { 3s } else { 1500ms })
+  }
+
+  tab.reload()
+  tab
+}
+
+test "a serpent that was finished while storage was full isn't lost when the next is started" {
+  set_time_limit(3m)
+  expect finish_while_full(1, 2).is_visible("Last serpent")
 }
