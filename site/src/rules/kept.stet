@@ -13,10 +13,16 @@ pub type Kept { pub readonly serpent: Int = 0, pub readonly record: Record? = no
       @record is some(now) and (identical(now, was) or now.undoes_nothing_in(was))
     }
   }
+  // Only more work can take the place of the last finished serpent. A new start doesn't.
+  claim every method except [keep] { identical(@last_finished(), old @last_finished()) }
 
 pub Kept is Json
 
 pub fn Kept.new() -> Kept { Kept {} }
+
+pub fn Kept.last_finished(self) -> Record? {
+  if @record is some(it) and it.is_complete() and it.rebuilt() is not none { it } else { none }
+}
 
 // A day is refused if it's behind what's kept. A record that breaks the rules counts as none.
 fn Kept.accepts(self, day: Day) -> Bool {
