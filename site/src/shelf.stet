@@ -9,16 +9,16 @@ pub var outside_changes = 0
 live current_slot =
   storage.slot("current serpent", Kept(), on.outside_change: @outside_changes += 1)
 
-live finished_slot = storage.slot("finished serpent", Kept())
+// Earlier versions of the page saved here. It's only read.
+live old_finished_slot = storage.slot("finished serpent", Kept())
 
 pub live current = @current_slot.value
-pub live finished = @finished_slot.value.record?.rebuilt()
+
+// This is a step of its own so that the serpent isn't rebuilt at every save.
+live finished_record = @current.last_finished() else @old_finished_slot.value.record
+pub live finished = @finished_record?.rebuilt()
 
 // Returns false, and keeps what was there, if another tab has got ahead of this day.
-pub fn keep(day: Day) -> Bool {
-  if not @current_slot.change(kept => kept.keep(day)) { return false }
-  if @current.record?.is_complete() == true { @finished_slot.set(@current) }
-  true
-}
+pub fn keep(day: Day) -> Bool { @current_slot.change(kept => kept.keep(day)) }
 
 pub fn start_anew(shown: Day) { @current_slot.change(kept => kept.start_anew(shown)) }

@@ -170,5 +170,13 @@ fn finish_while_full(from: Int, until: Int) -> BrowserTab {
 
 test "a serpent that was finished while storage was full isn't lost when the next is started" {
   set_time_limit(3m)
-  expect finish_while_full(1, 2).is_visible("Last serpent")
+  expect finish_while_full(1, each(2, 3)).is_visible("Last serpent")
+}
+
+test "a finished serpent that an earlier version kept can still be visited" {
+  tab = open_kept(kept_text(1, 1))
+  tab.store(:local, "finished serpent", kept_text(0, 3))
+  tab.reload()
+  tab.click("Last serpent")
+  expect tab.texts(css("dd"))[0] == "12"
 }

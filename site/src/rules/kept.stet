@@ -5,7 +5,12 @@ import ./day { Day, Pace }
 import ./record { Record }
 
 // Serpents are numbered, so that a tab which is still showing an old one can't bring it back.
-pub type Kept { pub readonly serpent: Int = 0, pub readonly record: Record? = none }
+pub type Kept {
+  pub readonly serpent: Int = 0,
+  pub readonly record: Record? = none,
+  // The last serpent to be finished before this one was started.
+  earlier: Record? = none,
+}
   // Until another serpent is started, nothing that's been kept is undone, whichever tab is saving.
   claim every method { @serpent >= old @serpent }
   claim every method {
@@ -21,7 +26,7 @@ pub Kept is Json
 pub fn Kept.new() -> Kept { Kept {} }
 
 pub fn Kept.last_finished(self) -> Record? {
-  if @record is some(it) and it.is_complete() and it.rebuilt() is not none { it } else { none }
+  if @record is some(it) and it.is_complete() and it.rebuilt() is not none { it } else { @earlier }
 }
 
 // A day is refused if it's behind what's kept. A record that breaks the rules counts as none.
@@ -44,6 +49,7 @@ pub fn Kept.keep(edit self, day: Day) -> Bool {
   }
 
   claim @serpent == old @serpent and if result { day.serpent == @serpent }
+  claim identical(@earlier, old @earlier)
 
   if not @accepts(day) { return false }
   @record = Record(day)
@@ -59,6 +65,7 @@ pub fn Kept.start_anew(edit self, shown: Day) {
   }
 
   if shown.serpent != @serpent { return }
+  @earlier = @last_finished()
   @serpent += 1
   @record = none
 }

@@ -56,6 +56,25 @@ test "an old serpent doesn't come back, whether or not the new one has been begu
   expect not kept.update(edit stale) and not kept.keep(stale)
 }
 
+test "the last finished serpent outlasts those that are given up, until another is finished" {
+  var kept = Kept(), expected: Record? = none
+  for seed, stretches in [1, 3, 2, 0, 3, 1] {
+    var day = kept.day(:frantic, tarp_size, seed)
+    for _ in 0..stretches {
+      day.advance(8000)
+      feed(edit day, 0)
+      day.advance(2000)
+      day.move_on()
+      expect kept.keep(day)
+    }
+
+    if stretches == 3 { expected = Record(day) }
+    expect kept.last_finished() == expected
+    kept.start_anew(day)
+    expect json.decode<Kept>(json.encode(kept)).last_finished() == expected
+  }
+}
+
 test "a record that breaks the rules doesn't stop new work from being kept" {
   var kept = Kept { record: Record { pace: :frantic, patches: [] } }
   expect kept.keep(kept.day(:steady, tarp_size, 1))
