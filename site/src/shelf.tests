@@ -1,6 +1,7 @@
 import json
 import test_tabs { BrowserTab, css, open_tab, wait }
 import ./player { Player, all_bare, full_times, kept_text, open_kept, share_of_patch }
+import ./rules/kept { Kept }
 import ./rules/record { PatchRecord, Record }
 
 with test_tabs
@@ -179,4 +180,15 @@ test "a finished serpent that an earlier version kept can still be visited" {
   tab.reload()
   tab.click("Last serpent")
   expect tab.texts(css("dd"))[0] == "12"
+}
+
+// A test can't kill its browser, but this area is the one that Stet brings back after that.
+test "hardened mortar is kept where it outlasts a browser that's killed" {
+  player = Player()
+  set_a_shard(player, "1")
+  player.finish_stretch()
+  wait(250ms)
+  text = player.tab.stored(:unsent, "current serpent") else ""
+  expect json.try_decode<Kept>(text)?.record?.patches.map(it => (it.tiles.size, it.wet_ms))
+    == [(1, 0), (0, 0), (0, 0), (0, 0)]
 }
