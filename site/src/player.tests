@@ -1,7 +1,7 @@
 // Plays the page as a person would. To know where things lie on the canvas, it keeps a twin of the
 // day that starts from the same seed.
 import json
-import test_tabs { BrowserTab, TestColor, css, open_blank_tab, wait }
+import test_tabs { BrowserTab, TestColor, css, open_blank_tab, open_tab, wait }
 import ./geometry/vector { Vector }
 import ./layout { Layout }
 import ./rules/apprentice { stroke_through }
@@ -94,15 +94,15 @@ pub fn kept_text(serpent: Int, stretches: Int, glaze: Glaze = :plum) -> Text {
 }
 
 pub fn open_kept(text: Str) -> BrowserTab {
-  tab = open_blank_tab()
-  tab.store(:local, "current serpent", text)
-  tab.visit("/")
+  tab = open_tab("/")
+  tab.store(:unsent, "current serpent", text, is_heard: false)
+  tab.reload()
   tab.set_frame_rate(4)
   tab
 }
 
 pub fn Player.kept_record(self) -> Record? {
-  json.try_decode<Kept>(try @tab.stored(:local, "current serpent"))?.record
+  json.try_decode<Kept>(try @tab.stored(:unsent, "current serpent"))?.record
 }
 
 pub fn Player.covered(self) -> List<Text> { @tab.texts(css(".covered")) }

@@ -6,11 +6,17 @@ import ./rules/kept { Kept }
 // How many times another tab has changed the serpent that's under way.
 pub var outside_changes = 0
 
-live current_slot =
-  storage.slot("current serpent", Kept(), on.outside_change: @outside_changes += 1)
-
-// Earlier versions of the page saved here. It's only read.
+// Earlier versions of the page saved in these two, which are now only read.
+live old_current_slot = storage.slot("current serpent", Kept())
 live old_finished_slot = storage.slot("finished serpent", Kept())
+
+// This area outlasts a browser that's killed, where the usual one can lose a minute of saves.
+live current_slot = storage.slot(
+  "current serpent",
+  @old_current_slot.value,
+  area: :unsent,
+  on.outside_change: @outside_changes += 1,
+)
 
 pub live current = @current_slot.value
 

@@ -73,6 +73,7 @@ test "what can't be read back gives a fresh bench" {
   player = Player()
   damaged = each("\{", `{"record":{"pace":"steady","patches":[]}}`)
   for key in ["current serpent", "finished serpent"] { player.tab.store(:local, key, damaged) }
+  if each(true, false) { player.tab.store(:unsent, "current serpent", damaged) }
   player.tab.reload()
   expect player.times() == full_times
 }
@@ -105,7 +106,7 @@ test "a tab that never heard of the hardening can't add a shard either" {
   text = `{"record":` + json.encode(record) + "}"
   for key in ["right", "b", "1"] { player.tab.press(key) }
   wait(1s)
-  player.tab.store(:local, "current serpent", text, is_heard: false)
+  player.tab.store(:unsent, "current serpent", text, is_heard: false)
   wait(4s)
   expect player.tab.is_visible("Stretch 2 of 3") and player.covered() == all_bare
   expect player.kept_record() == record
@@ -142,7 +143,7 @@ test "the game can be played and started over when nothing more can be saved" {
 
 test "Make another, in a tab that's behind, doesn't erase the serpent that's now under way" {
   tab = open_kept(kept_text(0, 3))
-  tab.store(:local, "current serpent", kept_text(1, 2), is_heard: false)
+  tab.store(:unsent, "current serpent", kept_text(1, 2), is_heard: false)
   tab.click("Make another")
   expect tab.texts(css(".stretch")) == ["Stretch 3 of 3"]
 }
@@ -191,4 +192,14 @@ test "hardened mortar is kept where it outlasts a browser that's killed" {
   text = player.tab.stored(:unsent, "current serpent") else ""
   expect json.try_decode<Kept>(text)?.record?.patches.map(it => (it.tiles.size, it.wet_ms))
     == [(1, 0), (0, 0), (0, 0), (0, 0)]
+}
+
+test "a bench that an earlier version kept is taken up, and doesn't come back once it's given up" {
+  player = Player()
+  player.tab.store(:local, "current serpent", kept_text(4, 1))
+  player.tab.reload()
+  expect player.tab.is_visible("Stretch 2 of 3")
+  start_over(player)
+  player.tab.reload()
+  expect player.tab.is_visible("Stretch 1 of 3")
 }

@@ -22,7 +22,8 @@ fn set_elsewhere(edit player: Player, tile: Tile) {
   var patches = player.twin.patches()
   patches[0].set(tile)
   player.twin.catch_up(patches)
-  player.tab.store(:local, "current serpent", `{"record":` + json.encode(Record(player.twin)) + "}")
+  text = `{"record":` + json.encode(Record(player.twin)) + "}"
+  player.tab.store(:unsent, "current serpent", text)
   wait(250ms)
   player.twin.advance(250)
 }
