@@ -203,3 +203,15 @@ test "a bench that an earlier version kept is taken up, and doesn't come back on
   player.tab.reload()
   expect player.tab.is_visible("Stretch 1 of 3")
 }
+
+fn saved_text(player: Player) -> Text? { player.tab.stored(:unsent, "current serpent") }
+
+test "hardening is saved again if another tab's save of the same moment overwrites it" {
+  player = Player(width: 700, height: 500)
+  set_a_shard(player, "1")
+  stale = saved_text(player)
+  player.finish_stretch()
+  wait(250ms)
+  player.tab.store(:unsent, "current serpent", stale)
+  expect kept_wet_ms(player) == 0
+}
