@@ -215,3 +215,20 @@ test "hardening is saved again if another tab's save of the same moment overwrit
   player.tab.store(:unsent, "current serpent", stale)
   expect kept_wet_ms(player) == 0
 }
+
+test "whichever older save comes back, the shards and the hardening that it lacks are put back" {
+  set_time_limit(2m)
+  player = Player(width: 700, height: 500)
+  var saves = List<Text?>()
+  for step in 0..4 {
+    if step < 3 { set_a_shard(player, "{1 + step % 2}") } else { player.finish_stretch() }
+    wait(250ms)
+    work = player.kept_record()?.patches.map(it => (it.tiles, it.wet_ms == 0))
+    for stale in saves {
+      player.tab.store(:unsent, "current serpent", stale)
+      expect player.kept_record()?.patches.map(it => (it.tiles, it.wet_ms == 0)) == work
+    }
+
+    saves.push(saved_text(player))
+  }
+}
