@@ -81,7 +81,8 @@ fn keep() {
 task follow_other_tabs {
   restart on shelf.outside_changes
 
-  _ = catch_up()
+  // Storage has no lock, so the other tab's save may have overwritten one of this tab's.
+  if catch_up() and shelf.current.lacks_work_of(@day) { keep() }
 }
 
 // Returns false if this tab's day had to be given up for the one that's kept.

@@ -56,6 +56,10 @@ pub fn Kept.keep(edit self, day: Day) -> Bool {
   true
 }
 
+pub fn Kept.lacks_work_of(self, day: Day) -> Bool {
+  Record(day).work_done() > (@record?.work_done() else 0)
+}
+
 // A tab can only end the serpent that it's showing, and not one that was started since.
 pub fn Kept.start_anew(edit self, shown: Day) {
   claim if shown.serpent == old @serpent {

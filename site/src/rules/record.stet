@@ -27,6 +27,11 @@ pub fn Record.new(day: Day) -> Record {
 
 pub fn Record.is_complete(self) -> Bool { @patches.count(it => it.wet_ms == 0) == plot_count }
 
+// This goes up with each tile that's set and each patch that hardens, but not as the clocks run.
+pub fn Record.work_done(self) -> Int {
+  @patches.sum(it => it.tiles.size) + @patches.count(it => it.wet_ms == 0)
+}
+
 // No patch has gone, got wetter or lost a tile, and none that was hard has gained one.
 pub spec fn Record.undoes_nothing_in(self, earlier: Record) -> Bool {
   every i, was in earlier.patches {
