@@ -2,7 +2,7 @@ import json
 import test_tabs { BrowserTab, css, wait }
 import ./geometry/pose { Pose }
 import ./geometry/vector { Vector }
-import ./player { Player, all_bare, full_times, open_kept }
+import ./player { Player, all_bare, full_times, kept_text, open_kept }
 import ./rules/patch { Tile }
 import ./rules/record { PatchRecord, Record }
 import ./rules/samples { slab, square_tile }
@@ -76,6 +76,16 @@ test "each tile is in the picture where it was set, and its pattern has turned w
   points = [Vector {}, Vector(5.0, 0.0), Vector(9.0, 9.0), Vector(17.2, 3.0)]
   expect points.map(it => paint_at(tab, 0, it)) == ["#c9720a", "#fdf6e3", "#f8b719", "#ffe486"]
   expect points.map(it => paint_at(tab, 1, it)) == ["#981f19", "#fdf6e3", "#e2462f", "#fba384"]
+}
+
+test "a tab that slept while the next serpent was made shows that one's picture" {
+  tab = open_kept(kept_text(0, 3, glaze: :saffron))
+  expect paint_at(tab, 0, Vector {}) == "#c9720a"
+  tab.hide()
+  tab.store(:unsent, "current serpent", kept_text(1, 3, glaze: :coral), is_heard: false)
+  tab.show()
+  wait(500ms)
+  expect paint_at(tab, 0, Vector {}) == "#981f19"
 }
 
 fn scrolled(tab: BrowserTab) -> F64 { -tab.bounding_box(css("#serpent")).x }
