@@ -1,9 +1,11 @@
 import json
 import test_tabs { BrowserTab, css, wait }
+import ./art/patterns { inks }
 import ./geometry/pose { Pose }
 import ./geometry/vector { Vector }
 import ./player { Player, all_bare, full_times, kept_text, open_kept }
 import ./rules/patch { Tile }
+import ./rules/plate { Glaze }
 import ./rules/record { PatchRecord, Record }
 import ./rules/samples { slab, square_tile }
 import ./rules/serpent { Plot, plot_count, spine }
@@ -86,6 +88,15 @@ test "a tab that slept while the next serpent was made shows that one's picture"
   tab.show()
   wait(500ms)
   expect paint_at(tab, 0, Vector {}) == "#981f19"
+}
+
+test "the picture is always of the serpent that's kept, whether or not its number changes" {
+  set_time_limit(2m)
+  tab = open_sample()
+  for turn, glaze in Glaze.all {
+    tab.store(:unsent, "current serpent", kept_text(turn / 2, 3, glaze: glaze))
+    expect paint_at(tab, 0, Vector {}) == inks(glaze).dark
+  }
 }
 
 fn scrolled(tab: BrowserTab) -> F64 { -tab.bounding_box(css("#serpent")).x }
