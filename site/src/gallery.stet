@@ -54,6 +54,14 @@ view Promenade(patches: [Patch]) {
   live hidden = max(1.0 - 1.0 / @zoom.scale, 1e-6)
   live along = (0.5 + (@zoom.x - 0.5) / @hidden).clamp(0.0, 1.0)
 
+  task paint {
+    restart on patches
+
+    await next_draw()
+    panorama.paint(document.element("canvas#serpent"), patches, 2.0)
+    panorama.paint(document.element("canvas#overview"), patches, 0.5)
+  }
+
   fn scroll_to(share: F64) {
     x = 0.5 + (share.clamp(0.0, 1.0) - 0.5) * @hidden
     @zoom = Zoom.new(scale: @zoom.scale, x: x, y: @zoom.y)
@@ -81,11 +89,11 @@ view Promenade(patches: [Patch]) {
   <div class="promenade" on.pointerdown={@is_strolling = false} on.keydown={@is_strolling = false}>
     <div class="close-up" on.wheel={turn_wheel(event)} on.mount={await stroll(element)}>
       <Zoomable label="The finished serpent" zoom={edit @zoom} fills={true} most={24.0}>
-        <canvas id="serpent" on.mount={panorama.paint(element, patches, 2.0)}></canvas>
+        <canvas id="serpent"></canvas>
       </Zoomable>
     </div>
     <div class="overview" style.--seen="{100.0 / @zoom.scale}%">
-      <canvas aria-hidden="true" on.mount={panorama.paint(element, patches, 0.5)}></canvas>
+      <canvas id="overview" aria-hidden="true"></canvas>
       <input
         type="range"
         aria-label="Scroll along the serpent"
