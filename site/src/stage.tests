@@ -1,6 +1,6 @@
 // Reads back the marks on the canvas that a player goes by.
 import json
-import test_tabs { TestColor, wait }
+import test_tabs { BrowserTab, TestColor, wait }
 import ./geometry/line { Segment }
 import ./geometry/pose { Pose }
 import ./player { Player }
@@ -169,4 +169,28 @@ test "a plate's pattern goes with its shards" {
   }
 
   expect compared.size >= 2
+}
+
+// No mortar or scenery has a cobalt plate's main glaze.
+fn shows_cobalt_near(player: Player, point: Vector) -> Bool {
+  cobalt = TestColor { r: 0x1f, g: 0x4f, b: 0xc0, a: 255 }
+  around = List.filled_by(9, i => point + Vector(F64(i % 3 - 1), F64(i / 3 - 1)) * 6.0)
+  around.any(spot => player.color_at(spot) == cobalt)
+}
+
+// Carries a shard to a point and lets go of it. Returns whether it's still there a frame later.
+fn starts_from(edit player: Player, point: Vector, let_go: fn(BrowserTab)) -> Bool {
+  player.hold(player.smash(:cobalt)[0].position, point)
+  player.tab.set_frame_rate(60)
+  wait(300ms)
+  let_go(player.tab)
+  wait(20ms)
+  shows_cobalt_near(player, point)
+}
+
+test "a shard that's dragged to a setter doesn't jump back to the tarp" {
+  var player = Player()
+  point = player.patch(3)
+  expect not shows_cobalt_near(player, point)
+  expect starts_from(edit player, point, tab => tab.pointer_up())
 }
