@@ -194,3 +194,13 @@ test "a shard that's dragged to a setter doesn't jump back to the tarp" {
   expect not shows_cobalt_near(player, point)
   expect starts_from(edit player, point, tab => tab.pointer_up())
 }
+
+test "however and wherever a carried shard is let go, it moves on from there" {
+  set_time_limit(3m)
+  var player = Player()
+  point = each(player.patch(0), Vector(970.0, 70.0))
+  is_by_key = each(false, true)
+  expect starts_from(edit player, point, tab => {
+    if is_by_key { tab.press("2") } else { tab.pointer_up() }
+  })
+}
