@@ -181,10 +181,15 @@ fn shows_cobalt_near(player: Player, point: Vector) -> Bool {
 // Carries a shard to a point and lets go of it. Returns whether it's still there a frame later.
 fn starts_from(edit player: Player, point: Vector, let_go: fn(BrowserTab)) -> Bool {
   player.hold(player.smash(:cobalt)[0].position, point)
-  player.tab.set_frame_rate(60)
-  wait(300ms)
+
+  // A long toss covers a shard's width in one ordinary frame. A new rate starts at the next frame.
+  for (rate, time) in [(20, 250ms), (240, 50ms)] {
+    player.tab.set_frame_rate(rate)
+    wait(time)
+  }
+
   let_go(player.tab)
-  wait(20ms)
+  wait(5ms)
   shows_cobalt_near(player, point)
 }
 

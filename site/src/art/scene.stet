@@ -120,7 +120,8 @@ fn Scene.draw_flights(self) {
 
   for number, setter in @day.setters {
     for job in setter.jobs.filter(job => job.stage is :in_the_air) {
-      @draw_in_the_air(job.shard, :setter(number), progress(job.ms, flight_ms))
+      shard = Shard { ..job.shard, position: job.tossed_from }
+      @draw_in_the_air(shard, :setter(number), progress(job.ms, flight_ms))
     }
   }
 }
