@@ -35,6 +35,18 @@ test "holding a shard over a patch says whether its color is wanted there" {
   expect player.advice().starts_with("A green shard.")
 }
 
+test "tabbing to a setter's card says whether the chosen shard's color is wanted there" {
+  var player = Player()
+  shard = player.smash(:green)[0]
+  player.drag(shard.position, shard.position)
+  player.tab.focus(css(".setter", showing: "Núria"))
+  expect player.advice() == "Núria has just the place for it."
+  player.tab.press("tab")
+  expect player.advice() == "Pau has room for it, but on the wrong color."
+  player.tab.focus("Sound")
+  expect player.advice().starts_with("A green shard.")
+}
+
 test "pausing stops the clock, and drops what was being carried" {
   var player = Player()
   player.hold(player.smash(:green)[0].position, player.patch(0))
