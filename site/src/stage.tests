@@ -1,6 +1,7 @@
 // Reads back the marks on the canvas that a player goes by.
 import json
-import test_tabs { BrowserTab, TestColor, wait }
+import test_tabs { BrowserTab, TestColor, css, wait }
+import ./crew
 import ./geometry/line { Segment }
 import ./geometry/pose { Pose }
 import ./player { Player }
@@ -81,6 +82,29 @@ test "a held shard's ghost follows it from patch to patch, and is where it's the
   wait(3s)
   expect not shows_ghost(player, with_pau) and rim_color(player, 1) != gold
   expect kept_footprints(player, 1) == [with_pau.footprint]
+}
+
+test "each setter's card shows the ghost of whichever shard is chosen, where it's then set" {
+  set_time_limit(2m)
+  var player = Player()
+  shards = player.smash(:coral)
+  row = player.twin.tarp.shards.sorted_by(it => it.position.x)
+  for setter in 0..4 {
+    player.tab.focus(css(".setter", showing: crew.name(setter)))
+    for piece in row {
+      player.tab.press("right")
+      expect player.advice().starts_with(crew.name(setter)) == not piece.piece.is_whole()
+      if piece.id != shards[0].id { continue }
+      wait(250ms)
+      expect shows_ghost(player, place_for(player, piece, setter))
+      if setter == 3 { break }
+    }
+  }
+
+  player.tab.press("enter")
+  wait(2s)
+  expect kept_footprints(player, 3) == [place_for(player, shards[0], 3).footprint]
+  expect rim_color(player, 3) != gold
 }
 
 test "a ghost moves if its place is taken while the shard is held" {
