@@ -19,7 +19,8 @@ It's written in Stet, whose pages are experimental. It has only been tried in Ch
   line, and a stroke near that line follows it exactly.
 - **Without dragging,** tap a piece to choose it. Then tap it again to break it, or tap a setter.
 - **With keys,** ← and → choose, B breaks, 1 to 4 toss, C calls the cart and P pauses. B and the
-  numbers also work on the piece that's under the mouse.
+  numbers also work on the piece that's under the mouse. Tabbing to a setter's card shows where the
+  chosen shard would go.
 
 A few things that the brief left open:
 

@@ -34,6 +34,10 @@ view Card(number: Int) {
     style.font-size="{max(14.0 * scale, 10.0)}px"
     style.width="{244.0 * scale}px"
     on.click={hand.toss_chosen(number)}
+    on.focus={hand.face(number)}
+    on.blur={hand.face(none)}
+    // A card that had the focus as the last stretch ended got no blur.
+    on.mount={hand.face(none)}
   >
     <span class="key">{number + 1}</span>
     <b>{crew.name(number)}</b>

@@ -26,6 +26,9 @@ var mouse: Vector? = none
 var chosen_id: Int? = none
 pub var offer: Offer? = none
 
+// The setter whose card has the focus.
+var faced: Int? = none
+
 pub live stroke: Segment? = if @gesture is some(it) and it.hold is none { it.path } else { none }
 pub live carried = carried_by(@gesture)
 pub live chosen = game.day.tarp.shards.first_where(shard => shard.id == @chosen_id)
@@ -37,18 +40,20 @@ pub live in_hand: Shard? = @carried else @hovered else @chosen
 live aimed_at = if @gesture is some(it) and @carried is not none {
   game.layout.setter_at(it.path.to + game.layout.tarp_origin)
 } else {
-  none
+  @faced
 }
 
+pub live held_out: Shard? = @carried else @chosen
 live aimed_patch = @aimed_at.map(setter => game.day.setters[setter].patch)
 
 // Finding a place is too slow to repeat in every frame, so it's only done when the answer may
 // change.
 task weigh_offer {
-  restart on @aimed_at, @aimed_patch?.tiles.size, @aimed_patch?.is_hard()
+  restart on @held_out?.id, @aimed_at, @aimed_patch?.tiles.size, @aimed_patch?.is_hard()
 
   @offer = none
-  (some(setter), some(shard)) = (@aimed_at, @carried) else return
+  (some(setter), some(shard)) = (@aimed_at, @held_out) else return
+  if shard.piece.is_whole() { return }
   @offer = Offer { setter, place: game.day.setters[setter].place_for(shard) }
 }
 
@@ -122,6 +127,7 @@ pub fn interrupt(event: PointerEvent) {
 }
 
 pub fn leave() { @mouse = none }
+pub fn face(setter: Int?) { @faced = setter }
 
 fn let_go() {
   @gesture = none

@@ -15,7 +15,8 @@ pub view Help() {
         <li>
           <b>"Toss. "</b>
           "Drag or flick a shard to a setter. Their bubble shows their largest gap, "
-          "and the mortar is stained with the colors that it’s meant to have."
+          "and the mortar is stained with the colors that it’s meant to have. "
+          "With keys, tab to a setter’s card to see where the chosen shard would go."
         </li>
         <li>
           <b>"Snap. "</b>
