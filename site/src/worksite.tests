@@ -15,6 +15,13 @@ test "a plate can be chosen, broken and shared among all four setters with keys 
   expect not player.covered().has("0%")
 }
 
+test "the player isn't told to snap a chip that can't be snapped" {
+  player = Player()
+  player.tab.press("right")
+  for _ in 0..15 { player.tab.press("b") }
+  expect player.advice() == "A turquoise shard. Pick a setter. It’s too small to snap."
+}
+
 test "a number tosses the shard that's under the mouse" {
   var player = Player()
   shard = player.smash(:cobalt)[0]
