@@ -7,6 +7,8 @@ import ./rules/patch
 import ./rules/shard { Shard }
 import ./words
 
+const too_small = "It’s too small to snap."
+
 pub live advice = current()
 
 fn current() -> Text {
@@ -38,7 +40,11 @@ fn about_offer(offer: Offer) -> Text {
   name = crew.name(offer.setter)
   mortar = game.day.setters[offer.setter].patch
   if mortar.is_hard() { return "{name}’s mortar has hardened." }
-  tile = offer.place else return "{name} has no gap that this fits. Snap it smaller."
+  tile = offer.place else {
+    is_chip = hand.held_out?.piece.is_too_small_to_break() == true
+    return "{name} has no gap that this fits. {if is_chip { too_small } else { "Snap it smaller." }}"
+  }
+
   shape = tile.footprint.polygon()
   if mortar.plot.area_in_color(shape, tile.plate.glaze) < shape.area() / 2.0 {
     return "{name} has room for it, but on the wrong color."
@@ -65,11 +71,16 @@ fn about_chosen(shard: Shard) -> Text {
     return "A {color} plate. Tap it again or press B to break it."
   }
 
+  if shard.piece.is_too_small_to_break() { return "A {color} shard. Pick a setter. {too_small}" }
   "A {color} shard. Pick a setter, or tap it again or press B to snap it."
 }
 
 fn about_hovered(shard: Shard) -> Text {
   color = shard.piece.plate.glaze.name
   if shard.piece.is_whole() { return "A {color} plate. Draw a stroke across it." }
+  if shard.piece.is_too_small_to_break() {
+    return "A {color} shard. Drag it to a setter, or press 1 to 4. {too_small}"
+  }
+
   "A {color} shard. Drag it to a setter, or press 1 to 4. To snap it, start a stroke beside it."
 }

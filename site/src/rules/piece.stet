@@ -30,6 +30,8 @@ pub fn Piece.whole(plate: Plate) -> Piece { Piece { plate, cuts: [], outline: pl
 
 pub fn Piece.is_whole(self) -> Bool { @cuts.is_empty() }
 
+pub fn Piece.is_too_small_to_break(self) -> Bool { @outline.area() <= 2.0 * smallest_shard }
+
 // Whether this point of the plate is in this piece. A point on a cut belongs to just one side.
 pub fn Piece.covers(self, point: Vector) -> Bool {
   @plate.rim().contains(point) and @cuts.all(cut => cut.keeps(point))
