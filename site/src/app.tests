@@ -31,3 +31,10 @@ test "nothing is cut off on a phone" {
   wait(100ms)
   expect not tab.overflows_horizontally(css("html, header, footer, .setter, .wish"))
 }
+
+test "a phone on its side shows the color that each setter wants" {
+  tab = open_tab("/")
+  tab.resize(844, 390)
+  wait(100ms)
+  expect not tab.overflows_horizontally(css(".wish"))
+}
