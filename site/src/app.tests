@@ -1,4 +1,5 @@
 import test_tabs { css, open_tab, wait }
+import ./player { kept_text, open_kept }
 
 with test_tabs
 
@@ -37,4 +38,22 @@ test "a phone on its side shows the color that each setter wants" {
   tab.resize(844, 390)
   wait(100ms)
   expect not tab.overflows_horizontally(css(".wish"))
+}
+
+// In the second stretch, Amina asks for turquoise. A finished serpent adds a button to the header.
+test "the longest words and every button fit, in any window from a small phone's up" {
+  set_time_limit(3m)
+  tab = open_kept(kept_text(1, 1))
+  tab.store(:local, "finished serpent", kept_text(0, 3))
+  wait(3500ms)
+  expect tab.texts(css(".wish"))[2] == "turquoise" and tab.is_visible("Last serpent")
+  for short in [320, 360, 390, 430, 500, 600] {
+    for long in [568, 650, 740, 844, 940] {
+      for (width, height) in [(short, long), (long, short)] {
+        tab.resize(width, height)
+        wait(250ms)
+        expect not tab.overflows_horizontally(css("html, header, footer, .setter, .wish"))
+      }
+    }
+  }
 }
