@@ -35,7 +35,7 @@ h1 { margin: 0; font-size: 1.3rem; white-space: nowrap; }
   main > header > button { padding-inline: 8px; }
   main > footer { flex-wrap: wrap; justify-content: center; align-content: center; padding: 0 10px; }
   h1 { font-size: 1rem; }
-  .stretch { font-size: 0.7rem; }
+  .stretch { font-size: 0.7rem; line-height: 1.1; white-space: normal; }
   .coach { flex-basis: 100%; height: 2.3em; align-content: center; font-size: 0.9rem; text-align: center; }
 }
 

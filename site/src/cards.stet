@@ -31,7 +31,7 @@ view Card(number: Int) {
     class.hard={@wet_ms == 0}
     style.left="{station.x * scale}px"
     style.top="{(station.y + card_drop) * scale}px"
-    style.font-size="{max(14.0 * scale, 10.0)}px"
+    style.font-size="{max(14.0 * scale, min(27.0 * scale, 10.0))}px"
     style.width="{244.0 * scale}px"
     on.click={hand.toss_chosen(number)}
     on.focus={hand.face(number)}
@@ -40,7 +40,8 @@ view Card(number: Int) {
     on.mount={hand.face(none)}
   >
     <span class="key">{number + 1}</span>
-    <b>{crew.name(number)}</b>
+    // On a small card, the name and then the cover make way for the color and the time.
+    <b class.sr-only={scale < 0.58}>{crew.name(number)}</b>
     if @glaze is some(glaze) {
       <span class="wish" style.color={inks(glaze).dark}>{glaze.name}</span>
     } else {
@@ -48,7 +49,9 @@ view Card(number: Int) {
         if @wet_ms == 0 { "hardened" } else { "full!" }
       </span>
     }
-    <span class="covered">{words.percent(@setter.patch.covered())}</span>
+    <span class="covered" class.sr-only={scale < 0.45}>
+      {words.percent(@setter.patch.covered())}
+    </span>
     <span class="time">{words.countdown(@wet_ms)}</span>
     <span class="wetness" style.width="{@wet_ms * 100 / game.day.pace.wet_ms(number)}%"></span>
   </button>
