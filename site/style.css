@@ -17,8 +17,8 @@ main {
 }
 
 main > header, main > footer { display: flex; gap: 4px 8px; align-items: center; padding: 0 8px 0 16px; }
-button:not(.primary, .danger, .ghost, .plain, .segmented > *), .segmented { background: #eee0c0; }
-button:not(.primary, .danger, .plain, .segmented > *):hover { background: #e4d2aa; }
+:where(main) button:not(.primary, .danger, .ghost, .plain, .segmented > *), .segmented { background: #eee0c0; }
+:where(main) button:not(.primary, .danger, .plain, .segmented > *):hover { background: #e4d2aa; }
 .ghost[aria-pressed] { color: inherit; background: none; }
 h1 { margin: 0; font-size: 1.3rem; white-space: nowrap; }
 .stretch { margin: 2px auto 0 8px; white-space: nowrap; color: #74624f; }
