@@ -185,6 +185,15 @@ pub fn Day.toss(edit self, id: Int, setter: Int, from: Vector? = none) {
 }
 
 pub fn Day.move_shard(edit self, id: Int, position: Vector) {
+  claim if old @tarp.shard(id) is some(moved) {
+    any i, shard in old @tarp.shards {
+      others = (old @tarp.shards)[..i] + (old @tarp.shards)[i + 1..]
+      identical(shard, moved) and identical(@tarp.shards, others + [Shard { ..moved, position }])
+    }
+  } else {
+    identical(self, old self)
+  }
+
   shard = @tarp.lift(id) else return
   @tarp.put_back(Shard { ..shard, position })
 }

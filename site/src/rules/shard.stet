@@ -38,6 +38,12 @@ pub fn Shard.new(id: Int, take piece: Piece, pose: Pose) -> Shard {
   Shard { id, piece, center, reach, position: pose.apply(center), angle: pose.angle }
 }
 
+// These are the very same pieces, though they may lie elsewhere.
+pub spec fn are_same_pieces(now: [Shard], before: [Shard]) -> Bool {
+  now.size == before.size
+    and every i, was in before { now[i].id == was.id and identical(now[i].piece, was.piece) }
+}
+
 pub fn Shard.pose(self) -> Pose { Pose.putting(@center, @position, @angle) }
 pub fn Shard.outline(self) -> Polygon { @pose().place(@piece.outline) }
 pub fn Shard.area(self) -> F64 { @piece.outline.area() }

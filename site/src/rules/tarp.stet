@@ -5,7 +5,7 @@ import ../geometry/pose { Pose }
 import ../geometry/vector { Vector }
 import ./piece { Piece, make_up }
 import ./plate { Plate }
-import ./shard { Flight, Shard, flight_ms }
+import ./shard { Flight, Shard, are_same_pieces, flight_ms }
 import ./sliding
 
 // The tarp is full once this share of it is under crockery.
@@ -22,6 +22,8 @@ pub fn Tarp.new(size: Vector) -> Tarp { Tarp { size } }
 
 // The shards keep their places in proportion, so that they don't pile up along an edge.
 pub fn Tarp.resize(edit self, size: Vector) {
+  claim are_same_pieces(@shards, old @shards)
+
   stretch = Vector(size.x / @size.x, size.y / @size.y)
   for edit shard in @shards {
     shard.position = Vector(shard.position.x * stretch.x, shard.position.y * stretch.y)
@@ -191,6 +193,8 @@ pub fn Tarp.make_room(edit self, plates: Int) {
 pub fn Tarp.clear(edit self) { @shards.clear() }
 
 pub fn Tarp.advance(edit self, ms: Size) {
+  claim are_same_pieces(@shards, old @shards)
+
   for edit shard in @shards {
     if shard.flight is some(flight) {
       ms_left = flight.ms_left - ms
