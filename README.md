@@ -10,13 +10,26 @@ serpent, which you can scroll along and save as a picture.
 
 It's written in Stet, whose pages are experimental. It has only been tried in Chromium.
 
+## Questions for the owner
+
+The brief doesn't settle these, and the first three can lose something that a player made.
+
+- Should every finished serpent be kept? Today the next one to be finished takes its place, with no
+  warning, and only a saved picture remains. The alternative is a gallery of them.
+- Should loose pieces outlast a reload? Today the tarp and the setters' hands are emptied, and the
+  clocks wait for the next break. The alternative is to save them with the bench.
+- Should a damaged save be salvaged? Today one bad tile gives a fresh bench, and the next save
+  replaces the old one. The alternative is to leave out just that tile.
+- Should keys be able to aim a break, or move a shard about the tarp? Today only a pointer can, and
+  B breaks on the chalk line or near the middle. The alternative is a line that the arrows steer.
+
 ## How to play
 
 - **Break** a plate by drawing a stroke across it. The first break of each stretch starts its clock.
 - **Toss** a shard by dragging or flicking it to a setter. Their bubble shows their largest gap of
   one color, and holding a shard over their patch shows where it would go.
 - **Snap** a shard with a stroke that starts beside it. One that's handed back usually has a chalk
-  line, and a stroke near that line follows it exactly.
+  line, and a stroke roughly along that line follows it exactly.
 - **Without dragging,** tap a piece to choose it. Then tap it again to break it, or tap a setter.
 - **With keys,** ← and → choose, B breaks, 1 to 4 toss, C calls the cart and P pauses. B and the
   numbers also work on the piece that's under the mouse. Tabbing to a setter's card shows where the
@@ -27,7 +40,8 @@ A few things that the brief left open:
 - A setter takes a shard of the wrong color if it fits. It counts as cover, but not for color.
 - Whole plates can't be tossed, and a break that would only chip off a crumb doesn't happen.
 - The cart comes by itself when a wanted color runs out and the tarp has room. Calling it throws out
-  the oldest pieces if it has to. Loose pieces are left behind at the end of a stretch.
+  the oldest pieces if it has to, and leaves some of each color that's asked for. Loose pieces are
+  left behind at the end of a stretch.
 - The pace is chosen before the first break. Mortar doesn't dry during a pause or in a hidden tab.
 - The head and the tail come ready tiled.
 - The browser keeps the bench whenever a shard is set, the clocks tick or the page is left, and keeps
@@ -35,6 +49,7 @@ A few things that the brief left open:
 - All of a browser's tabs work on the one serpent, each with its own tarp, and the mortar dries while
   any of them is being played. A tab that's out of step with what's kept starts again from that, as
   if it had been reloaded.
+- On a small screen, a setter's card leaves out their name, and then how much they've covered.
 - `?seed=7`, or any other number, gives the same first cartload each time.
 
 ## The rules, and how they're kept
@@ -48,15 +63,16 @@ is a plate and the straight cuts that led to it.
 - *Proved of the cuts:* each point of a broken piece is in exactly one of its parts, and no other
   point is in any. Every part keeps the same plate, in that plate's coordinates. A stroke or a snap
   swaps each shard that it breaks for two or more such parts, and changes no other shard. A stroke
-  breaks every shard that it reaches, unless that would leave a crumb.
+  breaks every shard that it reaches, unless that would leave a crumb. Sliding, being dragged and a
+  change in the tarp's size lose no piece, and change none.
 - *Proved of the outline that's drawn, fitted and set:* it's always the plate's rim, trimmed by just
   those cuts. A break loses none of its corners, and both sides of a crack get the very same new
   ones. At the size of a plate, each new corner is on the crack and on the old edge, to within
   rounding. Each corner of a set shard is one of its outline's, rounded to the grid.
 - *Only tested:* that rounding doesn't add up over many breaks, so the areas still make a whole
   plate; that a set shard keeps its area; which pieces a stroke reaches, and that the crack follows
-  it; that a snap with no chalk line breaks anything; that the parts start where they were; and that
-  the pattern is painted in the right place, on the tarp and on the bench.
+  it; that a snap with no chalk line breaks any piece that's large enough; that the parts start
+  where they were; and that the pattern is painted in the right place, on the tarp and on the bench.
 
 **Setters choose the best fit among the placements they try, and hand back anything that would
 overlap.** A set shard's corners are rounded to a grid of 1/1200 of a round plate's width, where the
@@ -87,17 +103,20 @@ since loose pieces aren't kept.
   four patches by that long, "Let it harden" hardens them all, and earlier stretches are always hard.
 - *Proved of what's kept:* a record has just the day's shards and times, and each of its patches
   comes back exactly as it was kept. A true record is never refused, provided that its shards are
-  convex. A day that's up to date is never refused a save. The compiler checks that the page only
-  starts and saves a day by way of rules/kept and the shelf.
+  convex. A day that's up to date is never refused a save. A new start only ends the serpent that
+  it's asked to, and keeps the last finished one. The compiler checks that the page only starts
+  and saves a day by way of rules/kept and the shelf.
 - *Checked on every save:* that it's the same serpent, and that no kept patch would get wetter, lose
   a shard, or gain one once it's hard. It's proved that a save which fails that check changes nothing.
   A record is also checked as it's read, and one that breaks the rules gives way to a fresh bench.
 - *Only tested:* that frames are turned into steps of the right length; that the page saves when it
-  should, and takes in other tabs' work; that JSON gives back what it was given; and that set shards
-  are convex.
-- *Not promised:* a tab that crashes can win back up to a second. A browser that's killed, or whose
-  storage is full, goes back to the last save that reached its disk. Browsers have no lock on that
-  storage, so if two tabs save within a few milliseconds, one of those saves can be lost.
+  should, takes in other tabs' work, and asks before it ends an unfinished serpent; that what earlier
+  versions kept is taken up; that JSON gives back what it was given; and that set shards are convex.
+- *Tried by hand:* that the bench outlasts a killed browser. A test only checks where it's kept.
+- *Not promised:* a crash can lose the last second or so. If storage is full, the page says so, and
+  a reload goes back to the last good save. Browsers have no lock on that storage, so one tab's save
+  can overwrite another's of the same moment. That other tab then saves its shards and hardening
+  again, unless it has closed or the two disagree.
 
 Page tests read back the gestures, keys, clocks, figures, advice, chalk line, the ghost of a held
 shard, and the saved picture, and play two tabs at once. They run the sounds, but nothing checks how
