@@ -1,5 +1,5 @@
 import json
-import test_tabs { BrowserTab, css, wait }
+import test_tabs { BrowserTab, becomes_true, css, wait }
 import ./art/patterns { inks }
 import ./geometry/pose { Pose }
 import ./geometry/vector { Vector }
@@ -25,7 +25,9 @@ test "three stretches make a serpent that can be saved, and then another can be 
 
   expect tab.texts(css("dd"))[0] == "6" and tab.is_visible("Caught shedding its skin")
   tab.click("Save the picture")
-  wait(1s)
+
+  // The browser encodes it in real time, which a wait on the page's clock skips.
+  expect becomes_true(30s, () => not tab.downloads().is_empty())
   [picture] = tab.downloads() else panic("one picture should be saved")
   expect picture.name == "serpent.png" and picture.body[1..4] == "PNG".bytes
   expect picture.body.be32(16) == 7600 and picture.body.be32(20) == 940
