@@ -13,8 +13,14 @@ pub live advice = current()
 
 fn current() -> Text {
   if not game.day.is_open() { return between_stretches() }
-  if hand.offer is some(offer) { return about_offer(offer) }
-  if game.recent.filter_map(it => about_event(it.event)).last() is some(news) { return news }
+  news = game.recent.filter_map(it => about_event(it.event)).last()
+
+  // A card can keep the focus all through a stretch, so only a carried shard comes before the news.
+  if hand.offer is some(offer) and (hand.carried is not none or news is none) {
+    return about_offer(offer)
+  }
+
+  if news is some(latest) { return latest }
   if hand.in_hand is some(shard) {
     return if shard.id == hand.chosen?.id { about_chosen(shard) } else { about_hovered(shard) }
   }

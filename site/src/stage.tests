@@ -124,6 +124,17 @@ test "a patch that has no room for the held shard is ringed in red" {
   expect player.advice() == "Núria has no gap that this fits. Snap it smaller."
 }
 
+test "a card that has the focus doesn't hide the news that a shard was handed back" {
+  var player = Player()
+  leave_a_strip(edit player)
+  shard = player.smash(:green)[0]
+  player.drag(shard.position, shard.position)
+  player.tab.focus(css(".setter", showing: "Pau"))
+  player.tab.press("1")
+  wait(1500ms)
+  expect player.advice() == "Núria can’t fit that. Snap it along the chalk line."
+}
+
 fn colors_along(player: Player, path: Segment, aside: F64 = 0.0) -> List<TestColor> {
   shift = path.line().normal * aside
   List.filled_by(24, i => player.color_at(path.from.toward(path.to, F64(i) / 23.0) + shift))
