@@ -1,6 +1,8 @@
-import test_tabs { becomes_true, css, wait }
+import json
+import test_tabs { BrowserTab, becomes_true, css, wait }
 import ./geometry/vector { Vector }
-import ./player { Player, all_bare, share_of_patch }
+import ./player { Player, all_bare, open_kept, share_of_patch }
+import ./rules/record { PatchRecord, Record }
 import ./rules/serpent { Plot, top }
 
 with test_tabs
@@ -80,6 +82,27 @@ test "a shard that's tossed at hardened mortar comes back, while the others work
   expect player.advice() == "Too late: Núria’s mortar has hardened."
   expect player.tab.texts(css(".hard .wish")) == ["hardened"]
   expect player.covered()[0] == "0%" and player.covered()[1] != "0%"
+}
+
+fn open_stretch(patches: [PatchRecord]) -> BrowserTab {
+  tab = open_kept(`{"record":` + json.encode(Record { pace: :steady, patches }) + "}")
+  wait(2s)
+  tab
+}
+
+test "a stretch that has hardened ends, though the player goes on tossing" {
+  set_time_limit(2m)
+  tab = open_stretch([0, 0, 0, 2000].map(wet_ms => PatchRecord { tiles: [], wet_ms }))
+  tab.press("right")
+  for turn in 0..20 {
+    for key in ["b", "1"] { tab.press(key) }
+    wait(500ms)
+    if turn == 2 {
+      expect tab.texts(css(".coach")) == ["Too late: Núria’s mortar has hardened."]
+    }
+  }
+
+  expect tab.texts(css(".stretch")) == ["Stretch 2 of 3"]
 }
 
 test "a setter who's given too much hands some back with a chalk line" {
