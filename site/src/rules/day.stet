@@ -65,6 +65,10 @@ pub type Day {
     }
   }
   claim every method except [toss] { @tossed == old @tossed }
+  // Once all of a stretch is hard, no line gets longer, so nothing can keep the crew there.
+  claim every method {
+    if old @is_stretch_hard() { @tossed == old @tossed }
+  }
   claim every pub method except [advance, move_on] { @dealt_with == old @dealt_with }
   // Nobody has a shard in line unless they're at work, so none is left waiting.
   claim @phase is :working or @setters.all(setter => setter.jobs.is_empty())
@@ -244,6 +248,9 @@ fn Day.step(edit self, ms: Size) {
     }
   }
 
+  // The work ends as soon as the mortar is hard and the last shard has been dealt with.
+  claim if old @phase is :working { (@phase is :admiring(_)) == @is_stretch_over() }
+
   @tarp.advance(ms)
   @cart_away_ms = max(@cart_away_ms - ms, 0)
   match copy @phase {
@@ -275,6 +282,8 @@ fn Day.work_together(edit self, ms: Size) {
     @unload_cart()
   }
 }
+
+fn Day.is_stretch_hard(self) -> Bool { @setters.all(setter => setter.patch.is_hard()) }
 
 fn Day.is_stretch_over(self) -> Bool {
   @setters.all(setter => setter.patch.is_hard() and setter.jobs.is_empty())
