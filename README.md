@@ -39,6 +39,7 @@ A few things that the brief left open:
 
 - A setter takes a shard of the wrong color if it fits. It counts as cover, but not for color.
 - Whole plates can't be tossed, and a break that would only chip off a crumb doesn't happen.
+- A shard that's tossed at a hard patch comes back. Once all four are hard, it stays on the tarp.
 - The cart comes by itself when a wanted color runs out and the tarp has room. Calling it throws out
   the oldest pieces if it has to, and leaves some of each color that's asked for. Loose pieces are
   left behind at the end of a stretch.
@@ -93,6 +94,7 @@ since loose pieces aren't kept.
 - *Proved:* a toss moves one shard from the tarp to the end of a setter's line. It only leaves that
   line by going into the mortar or back to the tarp, and never both. Each step of a setter's time
   brings their first shard nearer to that, and a stretch doesn't end while anyone has a shard in line.
+  Once all four patches are hard, no shard joins a line, and the work ends when the lines are empty.
 - *Only tested:* that no two loose shards have the same id, and that the page hears once of each.
 
 **Nothing can be added to hardened mortar.**

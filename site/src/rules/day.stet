@@ -171,9 +171,10 @@ fn Day.note_crack(edit self, shard: Shard) {
   @events.push(:cracked(shard))
 }
 
-// Nobody will catch a whole plate, so one of those stays where it is.
+// Nobody will catch a whole plate, or anything once all four patches are hard. It stays where it is.
 pub fn Day.toss(edit self, id: Int, setter: Int, from: Vector? = none) {
-  claim if old @is_open() and old @tarp.shard(id) is some(shard) and not shard.piece.is_whole() {
+  spec is_in_time = old @is_open() and any it in old @setters { not it.patch.is_hard() }
+  claim if is_in_time and old @tarp.shard(id) is some(shard) and not shard.piece.is_whole() {
     identical(@setters[setter].line(), (old @setters)[setter].line() + [shard])
       and @tarp.is_without(shard, old @tarp)
       and @tossed == old @tossed + [(setter, id)]
@@ -181,7 +182,7 @@ pub fn Day.toss(edit self, id: Int, setter: Int, from: Vector? = none) {
     identical(self, old self)
   }
 
-  if not @is_open() or (@tarp.shard(id)?.piece.is_whole() else true) { return }
+  if not @is_open() or @is_stretch_hard() or (@tarp.shard(id)?.piece.is_whole() else true) { return }
   @setters[setter].receive(@tarp.lift(id) else panic("it's on the tarp"), from: from)
   @phase = :working
   @events.push(:tossed(setter))

@@ -94,6 +94,22 @@ test "a whole plate can't be tossed, and nor can one shard twice" {
   expect day.setters.map(setter => setter.jobs.size) == [0, 1, 0, 0]
 }
 
+test "tosses are taken until the last patch is hard, and after that the shards stay on the tarp" {
+  patches = List.filled_by(crew_size, i => Patch(Plot(i), if i < 3 { 0 } else { 2000 }))
+  var day = Day.resume(:steady, patches, Vector(1050.0, 280.0), 1)
+  day.advance(2000)
+  for plate in copy day.tarp.shards { day.strike(stroke_through(plate)) }
+  shards = copy day.tarp.shards
+  for turn in 0..8 {
+    day.toss(shards[turn].id, 0)
+    expect (day.tarp.shard(shards[turn].id) is none) == (turn < 4)
+    day.advance(500)
+  }
+
+  expect day.take_events().count(event => event is :handed_back(0, :hardened, _)) == 4
+  expect day.tarp.shards.size == shards.size and day.phase is :admiring(_)
+}
+
 test "with all four at work, every shard that's tossed is either set or comes back" {
   var day = new_day(:steady)
   for plate in copy day.tarp.shards { day.strike(stroke_through(plate)) }
