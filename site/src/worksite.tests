@@ -3,6 +3,7 @@ import test_tabs { BrowserTab, becomes_true, css, wait }
 import ./geometry/vector { Vector }
 import ./player { Player, all_bare, open_kept, share_of_patch }
 import ./rules/record { PatchRecord, Record }
+import ./rules/samples { strips }
 import ./rules/serpent { Plot, top }
 
 with test_tabs
@@ -118,6 +119,27 @@ test "a setter who's given too much hands some back with a chalk line" {
     25s,
     () => player.advice() == "Jordi can’t fit that. Snap it along the chalk line.",
   )
+}
+
+// A patch that isn't full has only a slit left, which is too narrow for any chalk line to help.
+fn open_crowded(is_full: [Bool]) -> BrowserTab {
+  open_stretch(List.filled_by(4, i => {
+    PatchRecord { tiles: strips(Plot(i), if is_full[i] { 0.0 } else { 10.0 }), wet_ms: 60_000 }
+  }))
+}
+
+fn advice_on_handing_back(tab: BrowserTab, setter: Int) -> Text {
+  tab.press("{setter + 1}")
+  wait(1500ms)
+  tab.texts(css(".coach")).join("")
+}
+
+test "a setter whose patch is full says so, and one who has a gap asks for a smaller piece" {
+  tab = open_crowded([false, false, false, true])
+  expect tab.texts(css(".wish")) == ["saffron", "coral", "saffron", "full!"]
+  for key in ["right", "b"] { tab.press(key) }
+  expect advice_on_handing_back(tab, 1) == "Pau can’t fit that. Try a much smaller piece."
+  expect advice_on_handing_back(tab, 3) == "Jordi’s patch is full."
 }
 
 test "the player is told when a color has run out and the cart has no room, until they call it" {

@@ -1,10 +1,13 @@
 // Shards of known sizes, for the other tests.
 import ../geometry/line { Line }
+import ../geometry/polygon { Polygon }
 import ../geometry/pose { Pose }
 import ../geometry/vector { Vector }
+import ./footprint { Footprint }
 import ./patch { Tile }
 import ./piece { Piece }
 import ./plate { Glaze, Plate }
+import ./serpent { Plot, bottom, plot_width, top }
 
 // A rectangle that has been snapped out of the middle of a square plate.
 pub fn slab(glaze: Glaze, width: F64, height: F64) -> Piece {
@@ -25,4 +28,21 @@ pub fn slab(glaze: Glaze, width: F64, height: F64) -> Piece {
 
 pub fn square_tile(glaze: Glaze, size: F64, middle: Vector) -> Tile {
   Tile(slab(glaze, size, size), Pose { shift: middle })
+}
+
+// Upright strips that cover a plot, but for a slit of about this width down its middle.
+pub fn strips(plot: Plot, slit: F64) -> List<Tile> {
+  (width, joint) = (plot_width / 6.0, Vector(0.0, 1.0))
+  List.filled_by(6, i => {
+    start = plot.middle.x + width * F64(i - 3)
+    left = start + 0.5 + if i == 3 { slit / 2.0 } else { 0.0 }
+    right = start + width - 0.5 - if i == 2 { slit / 2.0 } else { 0.0 }
+    outline =
+      Polygon([top(left) + joint, top(right) + joint, bottom(right) - joint, bottom(left) - joint])
+    Tile {
+      plate: Plate { glaze: :plum, design: :lattice },
+      pose: Pose { shift: outline.center() },
+      footprint: Footprint.under(outline),
+    }
+  })
 }
