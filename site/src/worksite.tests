@@ -1,7 +1,10 @@
 import json
 import test_tabs { BrowserTab, becomes_true, css, wait }
+import ./geometry/polygon { Polygon }
 import ./geometry/vector { Vector }
 import ./player { Player, all_bare, open_kept, share_of_patch }
+import ./rules/footprint { Footprint }
+import ./rules/patch { Tile }
 import ./rules/record { PatchRecord, Record }
 import ./rules/samples { strips }
 import ./rules/serpent { Plot, top }
@@ -140,6 +143,39 @@ test "a setter whose patch is full says so, and one who has a gap asks for a sma
   for key in ["right", "b"] { tab.press(key) }
   expect advice_on_handing_back(tab, 1) == "Pau can’t fit that. Try a much smaller piece."
   expect advice_on_handing_back(tab, 3) == "Jordi’s patch is full."
+}
+
+test "whoever hands back a shard with no chalk line, the advice agrees with their card" {
+  set_time_limit(2m)
+  parity = each(0, 1)
+  tab = open_crowded(List.filled_by(4, i => i % 2 == parity))
+  for key in ["right", "b"] { tab.press(key) }
+  for setter, name in tab.texts(css(".setter b")) {
+    advice = advice_on_handing_back(tab, setter)
+    if tab.texts(css(".wish"))[setter] == "full!" {
+      expect advice == "{name}’s patch is full."
+    } else {
+      expect advice == "{name} can’t fit that. Try a much smaller piece."
+    }
+  }
+}
+
+test "the advice follows the card, if the patch fills up just after a shard has come back" {
+  tab = open_crowded([false, false, false, false])
+  for key in ["right", "b"] { tab.press(key) }
+  expect advice_on_handing_back(tab, 3) == "Jordi can’t fit that. Try a much smaller piece."
+  var kept =
+    json.parse(tab.stored(:unsent, "current serpent") else "").at("record").decode<Record>()
+  edit tiles = kept.patches[3].tiles
+  (x, y) = (Plot(3).middle.x, Plot(3).middle.y)
+  tiles.push(Tile {
+    ..tiles[0],
+    footprint: Footprint.under(Polygon.box(x - 4.0, y - 68.0, x + 4.0, y + 68.0)),
+  })
+
+  tab.store(:unsent, "current serpent", `{"record":` + json.encode(kept) + "}")
+  expect tab.texts(css(".wish"))[3] == "full!"
+  expect tab.texts(css(".coach")) == ["Jordi’s patch is full."]
 }
 
 test "the player is told when a color has run out and the cart has no room, until they call it" {
