@@ -40,6 +40,8 @@ A few things that the brief left open:
 - A setter takes a shard of the wrong color if it fits. It counts as cover, but not for color.
 - Whole plates can't be tossed, and a break that would only chip off a crumb doesn't happen.
 - A shard that's tossed at a hard patch comes back. Once all four are hard, it stays on the tarp.
+- A card says "full!" when no gap is worth asking for. That setter still sets whatever fits, and if
+  they hand a shard back with no chalk line, the advice says that their patch is full.
 - The cart comes by itself when a wanted color runs out and the tarp has room. Calling it throws out
   the oldest pieces if it has to, and leaves some of each color that's asked for. Loose pieces are
   left behind at the end of a stretch.

@@ -46,7 +46,7 @@ view Card(number: Int) {
       <span class="wish" style.color={inks(glaze).dark}>{glaze.name}</span>
     } else {
       <span class="wish">
-        if @wet_ms == 0 { "hardened" } else { "full!" }
+        if @setter.is_full() { "full!" } else { "hardened" }
       </span>
     }
     <span class="covered" class.sr-only={scale < 0.45}>

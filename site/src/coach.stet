@@ -64,6 +64,8 @@ fn about_event(event: Event) -> Text? {
     :handed_back(setter, :hardened, _) => "Too late: {crew.name(setter)}’s mortar has hardened."
     :handed_back(setter, :no_room, true) =>
       "{crew.name(setter)} can’t fit that. Snap it along the chalk line."
+    :handed_back(setter, :no_room, false) if game.day.setters[setter].is_full() =>
+      "{crew.name(setter)}’s patch is full."
     :handed_back(setter, :no_room, false) =>
       "{crew.name(setter)} can’t fit that. Try a much smaller piece."
     :hardened(setter) => "{crew.name(setter)}’s mortar has hardened."

@@ -66,6 +66,9 @@ pub fn Setter.wish(self) -> Gap? {
   @gaps.first_where(gap => gap.glaze is not none and gap.area >= least_wish)
 }
 
+// Their mortar is wet, but has no gap that's worth asking for. They still set whatever fits.
+pub fn Setter.is_full(self) -> Bool { not @patch.is_hard() and @wish() is none }
+
 pub fn Setter.place_for(self, shard: Shard) -> Tile? {
   claim (result is none) == (@patch.is_hard() or has_no_place(shard.piece, @patch, @gaps))
   claim if result is some(tile) { is_best_place(tile, shard.piece, @patch, @gaps) }

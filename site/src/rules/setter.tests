@@ -1,5 +1,7 @@
+import ../geometry/polygon { Polygon }
 import ../geometry/pose { Pose }
-import ./samples { slab }
+import ./footprint { Footprint }
+import ./samples { slab, strips }
 import ./serpent { Plot }
 
 fn square(id: Int, size: F64) -> Shard { Shard(id, slab(:green, size, size), Pose {}) }
@@ -48,6 +50,21 @@ test "a setter asks for the diamond first, and for the ground once that's the la
 
   _ = work(edit setter, 5000)
   expect setter.wish()?.glaze == :green
+}
+
+test "a setter whose patch is full still sets a chip that fits" {
+  var patch = Patch(Plot(0), 60_000)
+  (x, y) = (patch.plot.middle.x, patch.plot.middle.y)
+  for tile in strips(patch.plot, 15.0) { patch.set(tile) }
+  for (from, to) in [(y - 68.0, y - 8.0), (y + 8.0, y + 68.0)] {
+    footprint = Footprint.under(Polygon.box(x - 7.0, from, x + 7.0, to))
+    patch.set(Tile { ..patch.tiles[0], footprint })
+  }
+
+  var setter = Setter(patch)
+  expect setter.is_full()
+  setter.receive(square(1, 11.0))
+  expect work(edit setter, 1500) is [:set(_)]
 }
 
 test "each shard goes to the best place that the one before has left" {
