@@ -119,3 +119,47 @@ test "the view strolls from the head until the wheel or the slider takes over" {
   wait(1s)
   expect scrolled(tab).is_near(tab.bounding_box(css("#serpent")).width - 1280.0, 1.0)
 }
+
+fn turn(tab: BrowserTab, width: Int, height: Int) {
+  tab.resize(width, height)
+  wait(500ms)
+}
+
+// Opens the sample in a window of this size, and scrolls this share of the way along it.
+fn open_sample_at(width: Int, height: Int, share: Str) -> BrowserTab {
+  tab = open_sample()
+  tab.resize(width, height)
+  tab.reload()
+  tab.type("Scroll along the serpent", share)
+  wait(500ms)
+  tab
+}
+
+// How far along the picture the middle of the view is, from 0 to 1.
+fn spot(tab: BrowserTab) -> F64 {
+  (frame, picture) = (tab.bounding_box(css(".close-up")), tab.bounding_box(css("#serpent")))
+  (frame.x + frame.width / 2.0 - picture.x) / picture.width
+}
+
+fn expect_filled(tab: BrowserTab) {
+  (frame, picture) = (tab.bounding_box(css(".close-up")), tab.bounding_box(css("#serpent")))
+  expect picture.y.is_near(frame.y, 1.0) and picture.height.is_near(frame.height, 1.0)
+  expect picture.x <= frame.x + 1.0 and picture.x + picture.width >= frame.x + frame.width - 1.0
+}
+
+fn expect_all_in_view(tab: BrowserTab, width: Int, height: Int) {
+  for box in tab.bounding_boxes(css(".close-up, .overview, .plaque, .gallery button")) {
+    expect box.x >= 0.0 and box.x + box.width <= F64(width) + 0.5
+    expect box.y >= 0.0 and box.y + box.height <= F64(height) + 0.5
+  }
+}
+
+test "a phone that's turned and turned back keeps the middle of the serpent, and every button" {
+  tab = open_sample_at(390, 844, "0.5")
+  for (width, height) in [(844, 390), (390, 844)] {
+    turn(tab, width, height)
+    expect_filled(tab)
+    expect spot(tab).is_near(0.5, 0.001)
+    expect_all_in_view(tab, width, height)
+  }
+}
