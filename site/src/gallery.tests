@@ -163,3 +163,44 @@ test "a phone that's turned and turned back keeps the middle of the serpent, and
     expect_all_in_view(tab, width, height)
   }
 }
+
+fn window_sizes() -> List<(Int, Int)> {
+  var sizes: List<(Int, Int)> = [(1280, 800), (390, 800), (1920, 1080), (768, 1024), (1024, 768)]
+  for short in [320, 360, 390, 430, 500, 600] {
+    for long in [568, 650, 740, 844, 940] { sizes.extend([(short, long), (long, short)]) }
+  }
+
+  sizes
+}
+
+test "after any change of size, the picture fills the view, as near as it can to the same spot" {
+  set_time_limit(3m)
+  tab = open_sample_at(390, 844, each("0", "0.3", "1"))
+  start = spot(tab)
+  for (width, height) in window_sizes() {
+    turn(tab, width, height)
+    expect_filled(tab)
+    margin = F64(width) / 2.0 / tab.bounding_box(css("#serpent")).width
+    expect spot(tab).is_near(start.clamp(margin, 1.0 - margin), 0.001)
+  }
+}
+
+test "the picture and every button are in view, in any window from a small phone's up" {
+  set_time_limit(3m)
+  tab = open_sample()
+  for (width, height) in window_sizes() {
+    turn(tab, width, height)
+    expect_all_in_view(tab, width, height)
+    expect tab.bounding_box(css(".close-up")).height >= F64(height) / 3.0
+  }
+}
+
+test "a change of size leaves alone a picture that the player has zoomed" {
+  tab = open_sample_at(1280, 800, "0.3")
+  tab.click(each("Zoom in", "Zoom out"))
+  wait(500ms)
+  (start, width) = (spot(tab), tab.bounding_box(css("#serpent")).width)
+  turn(tab, 1280, 600)
+  expect spot(tab).is_near(start, 0.001)
+  expect tab.bounding_box(css("#serpent")).width.is_near(width, 1.0)
+}
