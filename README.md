@@ -53,6 +53,8 @@ A few things that the brief left open:
   any of them is being played. A tab that's out of step with what's kept starts again from that, as
   if it had been reloaded.
 - On a small screen, a setter's card leaves out their name, and then how much they've covered.
+- After a change of size, a finished serpent fills its view's height again, around the same spot,
+  unless the player has zoomed it.
 - `?seed=7`, or any other whole number, gives the same first cartload each time.
 
 ## The rules, and how they're kept

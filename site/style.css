@@ -96,3 +96,18 @@ h1 { margin: 0; font-size: 1.3rem; white-space: nowrap; }
 .plaque dl { display: flex; gap: 28px; margin: 0; }
 .plaque dl > div { display: block; }
 .plaque dd { margin: 0; font: 700 1.8rem var(--font-heading); }
+
+@media (max-width: 640px), (max-height: 500px) {
+  .plaque { gap: 10px 24px; padding: 12px 16px; }
+  .plaque h1 { font-size: 1.3rem; white-space: normal; }
+  .plaque dl { gap: 16px; }
+  .plaque dd { font-size: 1.3rem; }
+}
+
+/* A phone on its side has no room below the picture, so the plaque goes beside it. */
+@media (max-height: 500px) and (orientation: landscape) {
+  .gallery { display: grid; grid-template: minmax(0, 1fr) auto / minmax(0, 1fr) 19rem; }
+  .close-up { min-height: 0; }
+  .overview { margin-block: 8px; }
+  .plaque { grid-area: 1 / 2 / -1; align-content: safe center; }
+}

@@ -48,11 +48,19 @@ fn save_picture() {
 // A close view of the serpent, above a small one of all of it that works as a scroll bar.
 view Promenade(patches: [Patch]) {
   var zoom = Zoom.new()
+
+  // The scale at which the picture last filled the view's height. Any other is the player's choice.
+  var fitted_scale = @zoom.scale
+
+  // What a change of size keeps in the middle, or as near to it as the picture's ends allow.
+  var spot = @zoom.x
   var is_strolling = not Window.matches_media("(prefers-reduced-motion: reduce)")
 
   // The share of the picture that's out of view, and how much of that is on the left.
   live hidden = max(1.0 - 1.0 / @zoom.scale, 1e-6)
-  live along = (0.5 + (@zoom.x - 0.5) / @hidden).clamp(0.0, 1.0)
+  live along = share_at(@zoom.x)
+
+  fn share_at(x: F64) -> F64 { (0.5 + (x - 0.5) / @hidden).clamp(0.0, 1.0) }
 
   task paint {
     restart on patches
@@ -74,9 +82,18 @@ view Promenade(patches: [Patch]) {
     scroll_to(@along + (event.dx + event.dy) / (event.width * @zoom.scale * @hidden))
   }
 
-  fn stroll(frame: HTMLElement) {
+  fn fit(frame: HTMLElement) {
+    if @zoom.scale != @fitted_scale { return }
+    if not share_at(@spot).is_near(@along, 0.001) { @spot = @zoom.x }
     shape = F64(frame.client_height) / F64(max(frame.client_width, 1))
     @zoom = Zoom.new(scale: shape * panorama.size.x / panorama.size.y)
+    @fitted_scale = @zoom.scale
+    scroll_to(share_at(@spot))
+  }
+
+  fn stroll(frame: HTMLElement) {
+    fit(frame)
+    ResizeObserver(_ => fit(frame)).observe(frame)
     scroll_to(0.0)
     start = await Window.next_frame()
     while @along < 0.9999 {

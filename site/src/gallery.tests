@@ -130,7 +130,9 @@ fn open_sample_at(width: Int, height: Int, share: Str) -> BrowserTab {
   tab = open_sample()
   tab.resize(width, height)
   tab.reload()
-  tab.type("Scroll along the serpent", share)
+
+  // Leaving the slider at the head wouldn't stop the stroll.
+  for it in ["0.9", share] { tab.type("Scroll along the serpent", it) }
   wait(500ms)
   tab
 }
@@ -144,7 +146,10 @@ fn spot(tab: BrowserTab) -> F64 {
 fn expect_filled(tab: BrowserTab) {
   (frame, picture) = (tab.bounding_box(css(".close-up")), tab.bounding_box(css("#serpent")))
   expect picture.y.is_near(frame.y, 1.0) and picture.height.is_near(frame.height, 1.0)
-  expect picture.x <= frame.x + 1.0 and picture.x + picture.width >= frame.x + frame.width - 1.0
+
+  // The browser rounds the picture's height to 1/64 of a pixel before it's enlarged.
+  slack = picture.width / frame.width * (3800.0 / 470.0) / 64.0
+  expect picture.x <= frame.x + slack and picture.x + picture.width >= frame.x + frame.width - slack
 }
 
 fn expect_all_in_view(tab: BrowserTab, width: Int, height: Int) {
@@ -180,7 +185,8 @@ test "after any change of size, the picture fills the view, as near as it can to
   for (width, height) in window_sizes() {
     turn(tab, width, height)
     expect_filled(tab)
-    margin = F64(width) / 2.0 / tab.bounding_box(css("#serpent")).width
+    margin =
+      tab.bounding_box(css(".close-up")).width / 2.0 / tab.bounding_box(css("#serpent")).width
     expect spot(tab).is_near(start.clamp(margin, 1.0 - margin), 0.001)
   }
 }
@@ -193,6 +199,20 @@ test "the picture and every button are in view, in any window from a small phone
     expect_all_in_view(tab, width, height)
     expect tab.bounding_box(css(".close-up")).height >= F64(height) / 3.0
   }
+}
+
+test "dragging the picture along doesn't count as zooming it" {
+  tab = open_sample_at(390, 844, "0.3")
+  tab.point_at(css(".close-up"), 300.0, 200.0)
+  tab.pointer_down()
+  tab.point_at(css(".close-up"), 100.0, 230.0)
+  wait(500ms)
+  tab.pointer_up()
+  wait(1s)
+  start = spot(tab)
+  turn(tab, 844, 390)
+  expect_filled(tab)
+  expect start > 0.35 and spot(tab).is_near(start, 0.001)
 }
 
 test "a change of size leaves alone a picture that the player has zoomed" {
