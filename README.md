@@ -10,19 +10,6 @@ serpent, which you can scroll along and save as a picture.
 
 It's written in Stet, whose pages are experimental. It has only been tried in Chromium.
 
-## Questions for the owner
-
-The brief doesn't settle these, and the first three can lose something that a player made.
-
-- Should every finished serpent be kept? Today the next one to be finished takes its place, with no
-  warning, and only a saved picture remains. The alternative is a gallery of them.
-- Should loose pieces outlast a reload? Today the tarp and the setters' hands are emptied, and the
-  clocks wait for the next break. The alternative is to save them with the bench.
-- Should a damaged save be salvaged? Today one bad tile gives a fresh bench, and the next save
-  replaces the old one. The alternative is to leave out just that tile.
-- Should keys be able to aim a break, or move a shard about the tarp? Today only a pointer can, and
-  B breaks on the chalk line or near the middle. The alternative is a line that the arrows steer.
-
 ## How to play
 
 - **Break** a plate by drawing a stroke across it. The first break of each stretch starts its clock.
@@ -33,7 +20,8 @@ The brief doesn't settle these, and the first three can lose something that a pl
 - **Without dragging,** tap a piece to choose it. Then tap it again to break it, or tap a setter.
 - **With keys,** ← and → choose, B breaks, 1 to 4 toss, C calls the cart and P pauses. B and the
   numbers also work on the piece that's under the mouse. Tabbing to a setter's card shows where the
-  chosen shard would go.
+  chosen shard would go. Keys don't aim a break or move a shard, so B breaks on the chalk line or
+  near the middle.
 
 A few things that the brief left open:
 
@@ -47,15 +35,27 @@ A few things that the brief left open:
   left behind at the end of a stretch.
 - The pace is chosen before the first break. Mortar doesn't dry during a pause or in a hidden tab.
 - The head and the tail come ready tiled.
-- The browser keeps the bench whenever a shard is set, the clocks tick or the page is left, and keeps
-  the last finished serpent too. It doesn't keep loose pieces, even those in a setter's hands.
+- The browser keeps the bench whenever a shard is set, the clocks tick or the page is left. Loose
+  pieces don't outlast a reload, even those in a setter's hands.
 - All of a browser's tabs work on the one serpent, each with its own tarp, and the mortar dries while
   any of them is being played. A tab that's out of step with what's kept starts again from that, as
-  if it had been reloaded.
+  if it had been reloaded. So "Start over" in one tab starts over in all.
 - On a small screen, a setter's card leaves out their name, and then how much they've covered.
-- After a change of size, a finished serpent fills its view's height again, around the same spot,
-  unless the player has zoomed it.
 - `?seed=7`, or any other whole number, gives the same first cartload each time.
+
+## Finished serpents
+
+- Every serpent is kept from when its last patch hardens, once only, however many tabs are open.
+  Those that earlier versions of the page still hold are kept too, in their order.
+- "Last serpent" opens the newest, and "Earlier" and "Later" go through them, counting from the
+  oldest. The mortar waits during a visit.
+- "Remove" asks first, and removes only the one shown. The view goes to the one before it, or else
+  the one after it, or else back to the bench. No other tab or reload brings it back.
+- If storage is full, the page says so. It never drops a serpent to make room.
+- A damaged save isn't salvaged. The page says "A saved serpent couldn’t be read.", and only that
+  serpent is lost, whether it's finished or under way. The others are numbered without it.
+- After a change of size, the picture fills its view's height again, around the same spot, unless
+  the player has zoomed it.
 
 ## The rules, and how they're kept
 
