@@ -3,10 +3,13 @@ import ../geometry/line { Line }
 import ../geometry/polygon { Polygon }
 import ../geometry/pose { Pose }
 import ../geometry/vector { Vector }
+import ./cabinet { Finished }
+import ./day { crew_size }
 import ./footprint { Footprint }
 import ./patch { Tile }
 import ./piece { Piece }
 import ./plate { Glaze, Plate }
+import ./record { PatchRecord, Record }
 import ./serpent { Plot, bottom, plot_width, top }
 
 // A rectangle that has been snapped out of the middle of a square plate.
@@ -46,3 +49,17 @@ pub fn strips(plot: Plot, slit: F64) -> List<Tile> {
     }
   })
 }
+
+// This many hard stretches, with a square in each of the first few patches.
+pub fn hard_record(stretches: Int, shards: Int, glaze: Glaze = :plum) -> Record {
+  patches = List.filled_by(stretches * crew_size, i => {
+    tiles = List.filled(if i < shards { 1 } else { 0 }, square_tile(glaze, 60.0, Plot(i).middle))
+    PatchRecord { tiles, wet_ms: 0 }
+  })
+
+  Record { pace: :steady, patches }
+}
+
+pub fn finished(shards: Int) -> Finished { hard_record(3, shards) }
+
+pub fn shard_count(record: Record) -> Int { record.patches.sum(patch => patch.tiles.size) }
