@@ -79,7 +79,7 @@ fn keep() {
 }
 
 task follow_other_tabs {
-  restart on shelf.outside_changes
+  restart on shelf.outside_changes, shelf.is_loading
 
   // Storage has no lock, so the other tab's save may have overwritten one of this tab's.
   if catch_up() and shelf.current.lacks_work_of(@day) { keep() }
@@ -132,7 +132,7 @@ pub fn resume() {
 }
 
 pub fn pause() { @is_paused = true }
-pub fn visit_last_serpent() { @visited = shelf.finished }
+pub fn visit_last_serpent() { @visited = shelf.patches(shelf.numbers.last() else return) }
 pub fn call_cart() { @day.call_cart() }
 pub fn strike(stroke: Segment) { @day.strike(stroke) }
 pub fn snap(id: Int) { @day.snap(id) }

@@ -1,9 +1,11 @@
-// What the browser keeps: the serpent that's under way, and the last one that was finished.
+// What the browser keeps: the serpent that's under way, and all those that have been finished.
 import storage
+import ./rules/cabinet { Cabinet, Finished, Serpents }
 import ./rules/day { Day }
 import ./rules/kept { Kept }
+import ./rules/patch { Patch }
 
-// How many times another tab has changed the serpent that's under way.
+// How many times another tab has changed what's kept.
 pub var outside_changes = 0
 
 // Earlier versions of the page saved in these two, which are now only read.
@@ -18,13 +20,61 @@ live current_slot = storage.slot(
   on.outside_change: @outside_changes += 1,
 )
 
-pub live current = @current_slot.value
+// The slot is saved every second, and is small, so each finished serpent gets a record of its own.
+live filed = storage.records<Finished>("serpents", on.outside_change: @outside_changes += 1)
 
-// This is a step of its own so that the serpent isn't rebuilt at every save.
-live finished_record = @current.last_finished() else @old_finished_slot.value.record
-pub live finished = @finished_record?.rebuilt()
+pub live is_loading = @filed.is_loading
+
+live cabinet = Cabinet { filed: by_number(@filed.all), is_saved: @filed.is_saved }
+live inherited = kept.inherited(@old_current_slot.value, @old_finished_slot.value)
+
+pub live current = settled(@current_slot.value)
+
+// This is a step of its own so that nothing below it is worked out again at every save.
+live finished_in_slot = @current.finished()
+live held = merged(@inherited, @finished_in_slot)
+
+// The numbers of the finished serpents, from the oldest.
+pub live numbers: List<Int> = if @is_loading { [] } else { @cabinet.numbers(@held) }
+
+pub fn patches(number: Int) -> List<Patch>? { @cabinet.find(number, @held)?.rebuilt() }
+
+fn by_number(records: Map<Text, Finished>) -> Serpents {
+  var serpents = Serpents()
+  for key, serpent in records { serpents[key.to_int() else continue] = serpent }
+  serpents
+}
+
+fn merged(take serpents: Serpents, more: Serpents) -> Serpents {
+  for number, serpent in more { serpents[number] = serpent }
+  serpents
+}
+
+fn settled(take saved: Kept) -> Kept {
+  saved.settle(@cabinet, @inherited)
+  saved
+}
 
 // Returns false, and keeps what was there, if another tab has got ahead of this day.
-pub fn keep(day: Day) -> Bool { @current_slot.change(kept => kept.keep(day)) }
+pub fn keep(day: Day) -> Bool { change(it => it.keep(day)) }
 
-pub fn start_anew(shown: Day) { @current_slot.change(kept => kept.start_anew(shown)) }
+pub fn start_anew(shown: Day) { change(it => it.start_anew(shown)) }
+
+fn change<R: Owned>(make_change: pure fn(edit Kept) -> R) -> R {
+  cabinet_now = @cabinet
+  inherited_now = @inherited
+  @current_slot.change(it => {
+    it.settle(cabinet_now, inherited_now)
+    make_change(edit it)
+  })
+}
+
+// Every tab does this, and they all use the same key for a serpent, so it's filed only once.
+task keep_cabinet {
+  run while not @is_loading
+  restart on @held
+
+  for number, serpent in copy @held {
+    if not @cabinet.filed.has(number) { @filed.set("{number}", serpent) }
+  }
+}

@@ -15,7 +15,7 @@ pub view Worksite() {
     <p class="stretch">
       "Stretch {game.day.done.size / crew_size + 1} of {plot_count / crew_size}"
     </p>
-    if shelf.finished is not none {
+    if not shelf.numbers.is_empty() {
       <button class="ghost" aria-label="Last serpent" on.click={game.visit_last_serpent()}>
         <Icon name={icons.image}/><span class="wide-only">"Last serpent"</span>
       </button>

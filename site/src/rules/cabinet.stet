@@ -14,6 +14,18 @@ pub data Cabinet {
   removed: Set<Int> = Set(),
 }
 
+// Whether any other copy of this serpent can be let go.
+pub fn Cabinet.is_done_with(self, number: Int) -> Bool {
+  @removed.has(number) or (@is_saved and @filed.has(number))
+}
+
+pub fn Cabinet.last_number(self) -> Int? { (@filed.keys() + @removed.keys()).max() }
+
+// A serpent with this number would come after all that have ever been filed.
+pub spec fn Cabinet.is_unused(self, number: Int) -> Bool {
+  (every used, _ in @filed { used < number }) and every used in @removed { used < number }
+}
+
 // `held` has the serpents that are saved elsewhere, and may not have been filed yet.
 pub fn Cabinet.find(self, number: Int, held: Serpents) -> Finished? {
   claim (result is none) == (@removed.has(number) or not (@filed.has(number) or held.has(number)))
@@ -32,7 +44,10 @@ pub fn Cabinet.numbers(self, held: Serpents) -> List<Int> {
   known = @filed.keys() + held.keys()
   var numbers = List<Int>()
   for at, number in known {
-    invariant every it: Int { numbers.has(it) == (known[..at].has(it) and not @removed.has(it)) }
+    invariant every it: Int {
+      numbers.has(it) == (known[..at].has(it) and not @removed.has(it))
+    }
+
     invariant every i in 1..numbers.size { numbers[i - 1] < numbers[i] }
 
     if @removed.has(number) or numbers.has(number) { continue }

@@ -171,7 +171,8 @@ fn Day.note_crack(edit self, shard: Shard) {
   @events.push(:cracked(shard))
 }
 
-// Nobody will catch a whole plate, or anything once all four patches are hard. It stays where it is.
+// Nobody will catch a whole plate, or anything once all four patches are hard. It stays where it
+// is.
 pub fn Day.toss(edit self, id: Int, setter: Int, from: Vector? = none) {
   spec is_in_time = old @is_open() and any it in old @setters { not it.patch.is_hard() }
   claim if is_in_time and old @tarp.shard(id) is some(shard) and not shard.piece.is_whole() {
@@ -182,7 +183,10 @@ pub fn Day.toss(edit self, id: Int, setter: Int, from: Vector? = none) {
     identical(self, old self)
   }
 
-  if not @is_open() or @is_stretch_hard() or (@tarp.shard(id)?.piece.is_whole() else true) { return }
+  if not @is_open() or @is_stretch_hard() or (@tarp.shard(id)?.piece.is_whole() else true) {
+    return
+  }
+
   @setters[setter].receive(@tarp.lift(id) else panic("it's on the tarp"), from: from)
   @phase = :working
   @events.push(:tossed(setter))

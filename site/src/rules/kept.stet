@@ -1,6 +1,7 @@
 // The one copy of the bench that all of a browser's tabs share.
 import json { Json }
 import ../geometry/vector { Vector }
+import ./cabinet { Cabinet, Finished, Serpents }
 import ./day { Day, Pace }
 import ./record { Record }
 
@@ -8,7 +9,9 @@ import ./record { Record }
 pub type Kept {
   pub readonly serpent: Int = 0,
   pub readonly record: Record? = none,
-  // The last serpent to be finished before this one was started.
+  // Earlier serpents wait here until they're safely in the cabinet, since that's saved separately.
+  waiting: Serpents = Map(),
+  // An earlier version kept the last finished serpent here, without its number.
   earlier: Record? = none,
 }
   // Until another serpent is started, nothing that's been kept is undone, whichever tab is saving.
@@ -18,15 +21,82 @@ pub type Kept {
       @record is some(now) and (identical(now, was) or now.undoes_nothing_in(was))
     }
   }
-  // Only more work can take the place of the last finished serpent. A new start doesn't.
-  claim every method except [keep] { identical(@last_finished(), old @last_finished()) }
+  // Neither more work nor a new start loses a finished serpent, or changes it.
+  claim every pub method except [settle] {
+    every number, serpent in old @finished() { @finished().get(number) == serpent }
+  }
 
 pub Kept is Json
 
 pub fn Kept.new() -> Kept { Kept {} }
 
-pub fn Kept.last_finished(self) -> Record? {
-  if @record is some(it) and it.is_complete() and it.rebuilt() is not none { it } else { @earlier }
+pub fn Kept.finished(self) -> Serpents {
+  var serpents = copy @waiting
+  if @record is some(record) and Finished.of(record) is some(it) and not serpents.has(@serpent) {
+    serpents[@serpent] = it
+  }
+
+  serpents
+}
+
+// The finished serpents in the two places where the first versions of the page saved.
+pub fn inherited(take current: Kept, last_finished: Kept) -> Serpents {
+  is_a_copy = last_finished.record == current.earlier
+    or (last_finished.record == current.record and last_finished.serpent == current.serpent)
+  current.number_earlier([])
+  var serpents = current.finished()
+
+  // That's before any other number, since the very first version called every serpent 0.
+  if not is_a_copy and last_finished.record is some(record) and Finished.of(record) is some(it) {
+    serpents[-2] = it
+  }
+
+  serpents
+}
+
+fn Kept.number_earlier(edit self, known: [Serpents]) {
+  earlier = Finished.of(@earlier.take() else return) else return
+  if known.any(serpents => serpents.any((_, it) => it == earlier)) { return }
+  _ = @waiting.get_or_insert(@serpent - 1, earlier)
+}
+
+// Brings this into line with the cabinet, which is ahead of it if a save was lost or damaged.
+pub fn Kept.settle(edit self, cabinet: Cabinet, inherited: Serpents) {
+  // A finished serpent is only let go once the cabinet has it on disk, or the player has removed
+  // it.
+  claim every number, serpent in old @finished() {
+    @finished().get(number) == serpent or cabinet.is_done_with(number)
+  }
+
+  // No work goes on under a number that's been used, so no filed serpent can be added to.
+  claim cabinet.is_unused(@serpent) or (@is_complete() and not cabinet.removed.has(@serpent))
+
+  // Work on a serpent that has never been finished is left alone.
+  claim if cabinet.is_unused(old @serpent) {
+    @serpent == old @serpent and identical(@record, old @record)
+  }
+
+  if @earlier is not none { @number_earlier([inherited, cabinet.filed]) }
+  if cabinet.filed.get(@serpent) is some(filed) and @record is some(record) {
+    if not record.is_complete() and filed.follows(record) { @record = filed }
+  }
+
+  if cabinet.last_number() is some(last) and @serpent <= last {
+    is_on_show = @serpent == last and @is_complete() and not cabinet.removed.has(last)
+    if not is_on_show { @go_on_to(last + 1) }
+  }
+
+  @waiting.retain((number, _) => not cabinet.is_done_with(number))
+}
+
+fn Kept.is_complete(self) -> Bool { @record?.is_complete() == true }
+
+fn Kept.go_on_to(edit self, serpent: Int) {
+  proved require serpent > @serpent
+
+  @waiting = @finished()
+  @serpent = serpent
+  @record = none
 }
 
 // A day is refused if it's behind what's kept. A record that breaks the rules counts as none.
@@ -49,7 +119,7 @@ pub fn Kept.keep(edit self, day: Day) -> Bool {
   }
 
   claim @serpent == old @serpent and if result { day.serpent == @serpent }
-  claim identical(@earlier, old @earlier)
+  claim identical(@waiting, old @waiting) and identical(@earlier, old @earlier)
 
   if not @accepts(day) { return false }
   @record = Record(day)
@@ -68,10 +138,7 @@ pub fn Kept.start_anew(edit self, shown: Day) {
     identical(self, old self)
   }
 
-  if shown.serpent != @serpent { return }
-  @earlier = @last_finished()
-  @serpent += 1
-  @record = none
+  if shown.serpent == @serpent { @go_on_to(@serpent + 1) }
 }
 
 // The day that a page opens with. The pace only matters if there's no work to take up.

@@ -2,6 +2,7 @@ import random
 import ./apprentice { new_day, play, stroke_through }
 import ./day { crew_size }
 import ./patch { Patch }
+import ./samples { finished, hard_record, shard_count }
 
 const tarp_size = Vector(1050.0, 280.0)
 
@@ -56,8 +57,8 @@ test "an old serpent doesn't come back, whether or not the new one has been begu
   expect not kept.update(edit stale) and not kept.keep(stale)
 }
 
-test "the last finished serpent outlasts those that are given up, until another is finished" {
-  var kept = Kept(), expected: Record? = none
+test "every finished serpent outlasts those that come after it, even if none can be filed" {
+  var kept = Kept(), expected = Serpents()
   for seed, stretches in [1, 3, 2, 0, 3, 1] {
     var day = kept.day(:frantic, tarp_size, seed)
     for _ in 0..stretches {
@@ -68,11 +69,64 @@ test "the last finished serpent outlasts those that are given up, until another 
       expect kept.keep(day)
     }
 
-    if stretches == 3 { expected = Record(day) }
-    expect kept.last_finished() == expected
+    if stretches == 3 { expected[seed] = Record(day) }
+    expect kept.finished() == expected
     kept.start_anew(day)
-    expect json.decode<Kept>(json.encode(kept)).last_finished() == expected
+    expect json.decode<Kept>(json.encode(kept)).finished() == expected
   }
+}
+
+// Each serpent's number, and how many shards it has.
+fn summary(serpents: Serpents) -> List<(Int, Int)> {
+  serpents.map((number, serpent) => (number, shard_count(serpent))).sorted()
+}
+
+fn cabinet_with(number: Int, shards: Int) -> Cabinet {
+  Cabinet { filed: Map.of([number], it => (it, finished(shards))) }
+}
+
+test "a finished serpent only stops waiting once the cabinet has it on disk" {
+  var kept = Kept { record: finished(3) }
+  kept.start_anew(kept.day(:steady, tarp_size, 1))
+  kept.settle(Cabinet { ..cabinet_with(0, 3), is_saved: false }, Map())
+  expect summary(kept.finished()) == [(0, 3)]
+  kept.settle(cabinet_with(0, 3), Map())
+  expect kept == Kept { serpent: 1 }
+}
+
+test "a save from before a serpent was finished can't make its mortar wet again" {
+  var kept = Kept { serpent: 4, record: hard_record(2, 5) }
+  kept.settle(cabinet_with(4, 5), Map())
+  expect kept == Kept { serpent: 4, record: finished(5) }
+}
+
+test "a save that has lost count goes on after the last serpent that was filed" {
+  var kept = Kept { serpent: each(0, 4) }
+  kept.settle(cabinet_with(4, 5), Map())
+  expect kept == Kept { serpent: 5 }
+}
+
+test "the first versions' serpents come in their order, and each only once" {
+  last = Kept { record: finished(1) }
+  expect summary(inherited(last, last)) == [(0, 1)]
+  expect summary(inherited(Kept { record: hard_record(1, 2) }, last)) == [(-2, 1)]
+  expect summary(inherited(Kept { serpent: 3, earlier: finished(1) }, last)) == [(2, 1)]
+  expect summary(inherited(Kept { serpent: 3, record: finished(3), earlier: finished(2) }, last))
+    == [(-2, 1), (2, 2), (3, 3)]
+}
+
+test "the last version's earlier serpent isn't kept twice if an older version has it too" {
+  older = inherited(Kept { serpent: 1, record: finished(1) }, Kept())
+  shards = each(1, 2)
+  var kept = Kept { serpent: 5, earlier: finished(shards) }
+  kept.settle(Cabinet {}, older)
+  expect summary(kept.finished()) == if shards == 1 { [] } else { [(4, 2)] }
+}
+
+test "two serpents that are just alike are both kept" {
+  var kept = Kept { serpent: 1, record: finished(0), earlier: finished(0) }
+  kept.settle(Cabinet {}, Map())
+  expect summary(kept.finished()) == [(0, 0), (1, 0)]
 }
 
 test "a record that breaks the rules doesn't stop new work from being kept" {
