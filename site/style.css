@@ -96,6 +96,7 @@ h1 { margin: 0; font-size: 1.3rem; white-space: nowrap; }
 .plaque dl { display: flex; gap: 28px; margin: 0; }
 .plaque dl > div { display: block; }
 .plaque dd { margin: 0; font: 700 1.8rem var(--font-heading); }
+.pager { flex-wrap: nowrap; white-space: nowrap; font-variant-numeric: tabular-nums; }
 
 @media (max-width: 640px), (max-height: 500px) {
   .plaque { gap: 10px 24px; padding: 12px 16px; }

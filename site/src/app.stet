@@ -15,21 +15,12 @@ claim never uses Day.resume except [Kept.day]
 claim never uses Storage.set except [shelf.keep, shelf.start_anew, Storage.set_file, sound.toggle]
 claim never uses Kept.start_anew except [game.make_another]
 
-live is_finished = game.day.phase is :finished
-live is_at_work = not @is_finished and game.visited is none
-
 view Page() {
-  <main class="light" on.keydown={if @is_at_work { keys.press(event) }}>
-    if game.visited is some(patches) {
-      <Gallery patches={patches}>
-        <button on.click={game.resume()}>"Back to work"</button>
-      </Gallery>
-    } else if @is_finished {
-      <Gallery patches={game.day.patches()}>
-        <button on.click={game.make_another()}>"Make another"</button>
-      </Gallery>
-    } else {
+  <main class="light" on.keydown={if game.is_at_work { keys.press(event) }}>
+    if game.is_at_work {
       <Worksite/>
+    } else if game.place_on_show is some(place) {
+      <Gallery place={place}/>
     }
     <ConfirmDialog/>
     <ToastList/>

@@ -1,37 +1,48 @@
-// The finished serpent, to scroll along and save.
+// The finished serpents, one at a time, to scroll along and save.
 import browser
 import icons { Icon }
 import extra/zoomable { Zoom, Zoomable }
 import widgets/toasts
 import ./art/panorama
+import ./game
 import ./rules/patch { Patch, average }
+import ./shelf
 import ./words
 
 // The opening stroll from head to tail would take this long.
 const stroll_ms = 30_000.0
 
-// The children are more buttons.
-pub view Gallery(patches: [Patch], children: view()) {
-  live covered = average(patches, it => it.covered())
-  live true_to_color = average(patches, it => it.true_to_color())
+// `place` counts from the oldest serpent, which is 0.
+pub view Gallery(place: Int) {
+  live count = shelf.numbers.size
+  live patches = shelf.patches(shelf.numbers[place])
+  live covered = average(@patches, it => it.covered())
+  live true_to_color = average(@patches, it => it.true_to_color())
 
   <section class="gallery">
-    <Promenade patches={patches}/>
+    <Promenade patches={@patches}/>
     <div class="plaque">
       <hgroup>
         <p>"Your serpent"</p>
         <h1>{words.verdict(@covered, @true_to_color)}</h1>
       </hgroup>
       <dl>
-        <div><dt>"Shards set"</dt><dd>{patches.sum(it => it.tiles.size)}</dd></div>
+        <div><dt>"Shards set"</dt><dd>{@patches.sum(it => it.tiles.size)}</dd></div>
         <div><dt>"Covered"</dt><dd>{words.percent(@covered)}</dd></div>
         <div><dt>"Covered in the right color"</dt><dd>{words.percent(@true_to_color)}</dd></div>
       </dl>
+      <div class="row pager">
+        <button disabled={place == 0} on.click={game.show_serpent(place - 1)}>"Earlier"</button>
+        <span role="status">"Serpent {place + 1} of {@count}"</span>
+        <button disabled={place == @count - 1} on.click={game.show_serpent(place + 1)}>"Later"</button>
+      </div>
       <div class="row">
         <button class="primary" autofocus on.click={await save_picture()}>
           <Icon name={icons.download}/>"Save the picture"
         </button>
-        children()
+        <button on.click={game.leave_gallery()}>
+          if game.has_left_work { "Back to work" } else { "Make another" }
+        </button>
       </div>
     </div>
   </section>

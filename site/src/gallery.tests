@@ -92,12 +92,12 @@ test "a tab that slept while the next serpent was made shows that one's picture"
   expect paint_at(tab, 0, Vector {}) == "#981f19"
 }
 
-test "the picture is always of the serpent that's kept, whether or not its number changes" {
+test "the picture is always of the newest serpent, which no later save under its number changes" {
   set_time_limit(2m)
   tab = open_sample()
   for turn, glaze in Glaze.all {
-    tab.store(:unsent, "current serpent", kept_text(turn / 2, 3, glaze: glaze))
-    expect paint_at(tab, 0, Vector {}) == inks(glaze).dark
+    tab.store(:unsent, "current serpent", kept_text(1 + turn / 2, 3, glaze: glaze))
+    expect paint_at(tab, 0, Vector {}) == inks(Glaze.all[turn - turn % 2]).dark
   }
 }
 

@@ -4,8 +4,8 @@ import widgets/dialog
 import ./geometry/line { Segment }
 import ./geometry/vector { Vector }
 import ./layout { Layout }
+import ./rules/cabinet
 import ./rules/day { Day, Event, Pace }
-import ./rules/patch { Patch }
 import ./shelf
 import ./sound
 
@@ -22,8 +22,18 @@ pub var is_paused = false
 // Time since the last frame that another tab has already taken off the clocks.
 var ms_counted_elsewhere = 0
 
-// An earlier serpent that the player has left their work to look at.
-pub var visited: List<Patch>? = none
+// The number of the finished serpent that the player has asked to see.
+var visited: Int? = none
+
+// Whether they left their work to do that, rather than coming to the end of it.
+pub var has_left_work = false
+
+// The serpent that's wanted on show, or none while the player is at the bench.
+live wanted: Int? = @visited else if @day.phase is :finished { @day.serpent } else { none }
+pub live is_at_work = @wanted is none
+
+// Where the one that's on show comes among those that are kept, counting from 0.
+pub live place_on_show = cabinet.nearest(shelf.numbers, try @wanted)
 
 pub live is_running = not @is_paused and not move_on.running and @visited is none
 
@@ -120,7 +130,7 @@ pub action start_over() {
   }
 }
 
-pub fn make_another() {
+fn make_another() {
   shelf.start_anew(@day)
   start(@day.pace)
   resume()
@@ -129,10 +139,22 @@ pub fn make_another() {
 pub fn resume() {
   @is_paused = false
   @visited = none
+  @has_left_work = false
+}
+
+pub fn visit_last_serpent() {
+  @visited = shelf.numbers.last()
+  @has_left_work = true
+}
+
+pub fn show_serpent(place: Int) { @visited = shelf.numbers[place] }
+
+// The next serpent may have been started while the player was looking at earlier ones.
+pub fn leave_gallery() {
+  if @day.phase is :finished and not @has_left_work { make_another() } else { resume() }
 }
 
 pub fn pause() { @is_paused = true }
-pub fn visit_last_serpent() { @visited = shelf.patches(shelf.numbers.last() else return) }
 pub fn call_cart() { @day.call_cart() }
 pub fn strike(stroke: Segment) { @day.strike(stroke) }
 pub fn snap(id: Int) { @day.snap(id) }

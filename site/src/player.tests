@@ -93,6 +93,10 @@ pub fn kept_text(serpent: Int, stretches: Int, glaze: Glaze = :plum) -> Text {
   "\{\"serpent\":{serpent},\"record\":{json.encode(Record { pace: :steady, patches })}}"
 }
 
+pub fn save_of(serpent: Int, record: Record) -> Text {
+  json.fill(`{"serpent": ?, "record": ?}`, serpent, record)
+}
+
 pub fn open_kept(text: Str) -> BrowserTab {
   tab = open_tab("/")
   tab.store(:unsent, "current serpent", text, is_heard: false)

@@ -37,7 +37,9 @@ live held = merged(@inherited, @finished_in_slot)
 // The numbers of the finished serpents, from the oldest.
 pub live numbers: List<Int> = if @is_loading { [] } else { @cabinet.numbers(@held) }
 
-pub fn patches(number: Int) -> List<Patch>? { @cabinet.find(number, @held)?.rebuilt() }
+pub fn patches(number: Int) -> List<Patch> {
+  @cabinet.find(number, @held)?.rebuilt() else panic("it's one of the finished serpents")
+}
 
 fn by_number(records: Map<Text, Finished>) -> Serpents {
   var serpents = Serpents()

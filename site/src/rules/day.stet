@@ -171,8 +171,7 @@ fn Day.note_crack(edit self, shard: Shard) {
   @events.push(:cracked(shard))
 }
 
-// Nobody will catch a whole plate, or anything once all four patches are hard. It stays where it
-// is.
+// Nobody will catch a whole plate, or anything once all four patches are hard, so it stays put.
 pub fn Day.toss(edit self, id: Int, setter: Int, from: Vector? = none) {
   spec is_in_time = old @is_open() and any it in old @setters { not it.patch.is_hard() }
   claim if is_in_time and old @tarp.shard(id) is some(shard) and not shard.piece.is_whole() {

@@ -1,0 +1,172 @@
+import json
+import test_tabs { BrowserTab, becomes_true, css, open_blank_tab, wait }
+import ./player { open_kept, save_of }
+import ./rules/record { PatchRecord, Record }
+import ./rules/samples { finished, hard_record }
+
+with test_tabs
+
+// Which serpent is on show, and how many shards it has.
+fn on_show(tab: BrowserTab) -> Text {
+  "{tab.texts(css(".pager span")).join("")}: {tab.texts(css("dd")).first() else "none"}"
+}
+
+fn small_tab() -> BrowserTab {
+  tab = open_blank_tab()
+  tab.resize(700, 500)
+  tab.visit("/?seed=7")
+  tab.set_frame_rate(4)
+  tab
+}
+
+fn set_shards(tab: BrowserTab, count: Int) {
+  wait(2s)
+  for key in ["right", "b"] { tab.press(key) }
+  for setter in 1..=count { tab.press("{setter}") }
+  wait(1500ms)
+}
+
+fn let_harden(tab: BrowserTab) {
+  for button in ["Let it harden", "Finish it"] { tab.click(button) }
+}
+
+// Plays only the last stretch of a serpent, whose first two are bare.
+fn finish(tab: BrowserTab, serpent: Int, shards: Int) {
+  wet = List.filled(4, PatchRecord { tiles: [], wet_ms: 60_000 })
+  record = Record { pace: :steady, patches: hard_record(2, 0).patches + wet }
+  tab.store(:unsent, "current serpent", save_of(serpent, record))
+  set_shards(tab, shards)
+  let_harden(tab)
+  wait(3s)
+}
+
+// Three finished serpents, with one, two and three shards, of which the last is on show.
+fn open_three() -> BrowserTab {
+  tab = small_tab()
+  for serpent in 0..3 {
+    tab.store(:unsent, "current serpent", save_of(serpent, finished(serpent + 1)))
+  }
+
+  tab
+}
+
+fn saved_picture(tab: BrowserTab) -> List<u8> {
+  count = tab.downloads().size
+  tab.click("Save the picture")
+  expect becomes_true(30s, () => tab.downloads().size > count)
+  tab.downloads()[count].body
+}
+
+test "three serpents are all kept, and each has its own figures and picture" {
+  set_time_limit(4m)
+  tab = small_tab()
+  finish(tab, 0, 1)
+  first = saved_picture(tab)
+  for serpent in 1..3 {
+    tab.click("Make another")
+    finish(tab, serpent, serpent + 1)
+  }
+
+  expect on_show(tab) == "Serpent 3 of 3: 3" and tab.is_disabled("Later")
+  tab.reload()
+  tab.set_frame_rate(4)
+  expect saved_picture(tab) != first
+  for _ in 0..2 { tab.click("Earlier") }
+  expect on_show(tab) == "Serpent 1 of 3: 1"
+  expect tab.is_disabled("Earlier") and tab.is_enabled("Later")
+  expect saved_picture(tab) == first
+}
+
+test "Last serpent opens the newest, and the mortar waits however many are visited" {
+  set_time_limit(2m)
+  tab = open_three()
+  tab.click("Earlier")
+  tab.click("Make another")
+  set_shards(tab, 1)
+  bench = tab.texts(css(".setter"))
+  tab.click("Last serpent")
+  expect on_show(tab) == "Serpent 3 of 3: 3"
+  tab.click("Earlier")
+  wait(3s)
+  tab.click("Back to work")
+  expect tab.texts(css(".setter")) == bench
+}
+
+test "a serpent is kept as soon as its last patch hardens, and once, though two tabs are playing" {
+  set_time_limit(2m)
+  (first, second) = (small_tab(), small_tab())
+  wet = List.filled(4, PatchRecord { tiles: [], wet_ms: 5000 })
+  record = Record { pace: :steady, patches: hard_record(2, 0).patches + wet }
+  first.store(:unsent, "current serpent", save_of(0, record))
+  for tab in [first, second] { set_shards(tab, 0) }
+  expect becomes_true(2s, () => first.stored_file("serpents/0") is not none)
+  expect first.is_visible("Stretch 3 of 3")
+  wait(3s)
+  expect [first, second].map(on_show) == ["Serpent 1 of 1: 0", "Serpent 1 of 1: 0"]
+}
+
+// An earlier version's save, with a serpent of this many shards on show, and the one before it.
+fn old_save(serpent: Int, shards: Int, earlier: Int) -> Text {
+  json.fill(
+    `{"serpent": ?, "record": ?, "earlier": ?}`,
+    serpent,
+    finished(shards),
+    finished(earlier),
+  )
+}
+
+test "the last version's two serpents are kept, and one that's given up isn't added to them" {
+  set_time_limit(2m)
+  tab = open_kept(old_save(3, 5, 4))
+  expect on_show(tab) == "Serpent 2 of 2: 5"
+  tab.click("Earlier")
+  expect on_show(tab) == "Serpent 1 of 2: 4"
+  tab.click("Make another")
+  set_shards(tab, 0)
+  for button in ["Pause and help", "Start over", "Start anew"] { tab.click(button) }
+  if each(false, true) { tab.reload() }
+  tab.click("Last serpent")
+  expect on_show(tab) == "Serpent 2 of 2: 5"
+  tab.click("Earlier")
+  expect on_show(tab) == "Serpent 1 of 2: 4"
+}
+
+// Each of three earlier versions has left serpents in a place of its own.
+fn open_inheritance() -> BrowserTab {
+  tab = small_tab()
+  tab.store(:local, "finished serpent", save_of(0, finished(1)), is_heard: false)
+  tab.store(:local, "current serpent", old_save(2, 3, 2), is_heard: false)
+  tab.store(:unsent, "current serpent", old_save(6, 5, 4), is_heard: false)
+  tab.reload()
+  tab.set_frame_rate(4)
+  tab
+}
+
+test "what every earlier version still holds is kept, in its order" {
+  set_time_limit(2m)
+  tab = open_inheritance()
+  for place in reverse 1..=5 {
+    expect on_show(tab) == "Serpent {place} of 5: {place}"
+    if place > 1 { tab.click("Earlier") }
+  }
+}
+
+test "if storage is full, the page says so, drops no serpent, and keeps the new one once it can" {
+  set_time_limit(3m)
+  tab = open_three()
+  tab.click("Make another")
+  tab.store(:unsent, "current serpent", save_of(3, hard_record(2, 4)))
+  wait(2s)
+  tab.set_storage_full(true)
+  set_shards(tab, 0)
+  let_harden(tab)
+  wait(3s)
+  expect on_show(tab) == "Serpent 4 of 4: 4"
+  expect tab.is_visible("Your changes couldn't be saved on this device.")
+  tab.click("Dismiss")
+  tab.set_storage_full(false)
+  tab.click("Make another")
+  tab.reload()
+  tab.click("Last serpent")
+  expect on_show(tab) == "Serpent 4 of 4: 4" and tab.stored_file("serpents/3") is not none
+}
