@@ -96,18 +96,25 @@ h1 { margin: 0; font-size: 1.3rem; white-space: nowrap; }
 .plaque dl { display: flex; gap: 28px; margin: 0; }
 .plaque dl > div { display: block; }
 .plaque dd { margin: 0; font: 700 1.8rem var(--font-heading); }
-.pager { flex-wrap: nowrap; white-space: nowrap; font-variant-numeric: tabular-nums; }
+
+/* These keep to the corner, so that they stay under the pointer as the verdict changes. */
+.controls { display: grid; gap: 8px; margin-inline-start: auto; }
+.pager { flex-wrap: nowrap; justify-content: space-between; white-space: nowrap; font-variant-numeric: tabular-nums; }
 
 @media (max-width: 640px), (max-height: 500px) {
   .plaque { gap: 10px 24px; padding: 12px 16px; }
   .plaque h1 { font-size: 1.3rem; white-space: normal; }
-  .plaque dl { gap: 16px; }
+  .plaque dl { gap: 12px; }
+  .plaque dt { font-size: 0.75rem; }
   .plaque dd { font-size: 1.3rem; }
+  .controls { width: 100%; }
+  .controls button { padding-inline: 9px; font-size: 0.9rem; }
+  .controls > :not(.pager) > button { flex: auto; }
 }
 
 /* A phone on its side has no room below the picture, so the plaque goes beside it. */
 @media (max-height: 500px) and (orientation: landscape) {
-  .gallery { display: grid; grid-template: minmax(0, 1fr) auto / minmax(0, 1fr) 19rem; }
+  .gallery { display: grid; grid-template: minmax(0, 1fr) auto / minmax(0, 1fr) clamp(19rem, 55%, 23.5rem); }
   .close-up { min-height: 0; }
   .overview { margin-block: 8px; }
   .plaque { grid-area: 1 / 2 / -1; align-content: safe center; }

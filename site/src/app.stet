@@ -12,8 +12,11 @@ import ./worksite { Worksite }
 // No handler can get fresh mortar by going round what's kept, or by saving over it.
 claim never uses Day.new except [Kept.day]
 claim never uses Day.resume except [Kept.day]
-claim never uses Storage.set except [shelf.keep, shelf.start_anew, Storage.set_file, sound.toggle]
+claim never uses Storage.set except [shelf.keep, shelf.start_anew, shelf.remove, Storage.set_file, sound.toggle]
 claim never uses Kept.start_anew except [game.make_another]
+
+// A finished serpent only goes if the player says so.
+claim before shelf.remove(_) { last dialog.confirm returned true }
 
 view Page() {
   <main class="light" on.keydown={if game.is_at_work { keys.press(event) }}>

@@ -31,18 +31,23 @@ pub view Gallery(place: Int) {
         <div><dt>"Covered"</dt><dd>{words.percent(@covered)}</dd></div>
         <div><dt>"Covered in the right color"</dt><dd>{words.percent(@true_to_color)}</dd></div>
       </dl>
-      <div class="row pager">
-        <button disabled={place == 0} on.click={game.show_serpent(place - 1)}>"Earlier"</button>
-        <span role="status">"Serpent {place + 1} of {@count}"</span>
-        <button disabled={place == @count - 1} on.click={game.show_serpent(place + 1)}>"Later"</button>
-      </div>
-      <div class="row">
-        <button class="primary" autofocus on.click={await save_picture()}>
-          <Icon name={icons.download}/>"Save the picture"
-        </button>
-        <button on.click={game.leave_gallery()}>
-          if game.has_left_work { "Back to work" } else { "Make another" }
-        </button>
+      <div class="controls">
+        <div class="row pager">
+          <button disabled={place == 0} on.click={game.show_serpent(place - 1)}>"Earlier"</button>
+          <span role="status">"Serpent {place + 1} of {@count}"</span>
+          <button disabled={place == @count - 1} on.click={game.show_serpent(place + 1)}>
+            "Later"
+          </button>
+        </div>
+        <div class="row">
+          <button class="primary" autofocus on.click={await save_picture()}>
+            <Icon name={icons.download}/>"Save the picture"
+          </button>
+          <button on.click={game.remove_serpent(place)}>"Remove"</button>
+          <button on.click={game.leave_gallery()}>
+            if game.has_left_work { "Back to work" } else { "Make another" }
+          </button>
+        </div>
       </div>
     </div>
   </section>
@@ -96,7 +101,8 @@ view Promenade(patches: [Patch]) {
   fn fit(frame: HTMLElement) {
     if @zoom.scale != @fitted_scale { return }
     if not share_at(@spot).is_near(@along, 0.001) { @spot = @zoom.x }
-    shape = F64(frame.client_height) / F64(max(frame.client_width, 1))
+    box = frame.get_bounding_client_rect()
+    shape = box.height / max(box.width, 1.0)
     @zoom = Zoom.new(scale: shape * panorama.size.x / panorama.size.y)
     @fitted_scale = @zoom.scale
     scroll_to(share_at(@spot))

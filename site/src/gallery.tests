@@ -1,5 +1,5 @@
 import json
-import test_tabs { BrowserTab, becomes_true, css, wait }
+import test_tabs { BrowserTab, becomes_true, css, open_blank_tab, wait }
 import ./art/patterns { inks }
 import ./geometry/pose { Pose }
 import ./geometry/vector { Vector }
@@ -193,7 +193,13 @@ test "after any change of size, the picture fills the view, as near as it can to
 
 test "the picture and every button are in view, in any window from a small phone's up" {
   set_time_limit(3m)
-  tab = open_sample()
+
+  // A touch screen has larger buttons.
+  tab = open_blank_tab()
+  if each(false, true) { tab.add_touch_screen() }
+  tab.visit("/")
+  tab.store(:unsent, "current serpent", kept_text(0, 3))
+  tab.set_frame_rate(4)
   for (width, height) in window_sizes() {
     turn(tab, width, height)
     expect_all_in_view(tab, width, height)

@@ -89,7 +89,7 @@ fn keep() {
 }
 
 task follow_other_tabs {
-  restart on shelf.outside_changes, shelf.is_loading
+  restart on shelf.outside_changes, shelf.is_loading, shelf.current.serpent
 
   // Storage has no lock, so the other tab's save may have overwritten one of this tab's.
   if catch_up() and shelf.current.lacks_work_of(@day) { keep() }
@@ -148,6 +148,29 @@ pub fn visit_last_serpent() {
 }
 
 pub fn show_serpent(place: Int) { @visited = shelf.numbers[place] }
+
+pub action remove_serpent(place: Int) {
+  skip if running
+
+  // Another tab may change its place while the player decides.
+  number = shelf.numbers[place]
+  detail = "It will be gone for good. Your other serpents will stay."
+  if await dialog.confirm(
+    "Remove this serpent?",
+    detail: detail,
+    accept: "Remove it",
+    is_destructive: true,
+  ) {
+    if not @is_at_work { @visited = number }
+    shelf.remove(number)
+  }
+}
+
+task leave_empty_gallery {
+  run while not @is_at_work and not shelf.is_loading and @place_on_show is none
+
+  leave_gallery()
+}
 
 // The next serpent may have been started while the player was looking at earlier ones.
 pub fn leave_gallery() {

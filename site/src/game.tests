@@ -1,6 +1,6 @@
 import json
 import test_tabs { BrowserTab, becomes_true, css, open_blank_tab, wait }
-import ./player { open_kept, save_of }
+import ./player { full_times, open_kept, save_of }
 import ./rules/record { PatchRecord, Record }
 import ./rules/samples { finished, hard_record }
 
@@ -169,4 +169,112 @@ test "if storage is full, the page says so, drops no serpent, and keeps the new 
   tab.reload()
   tab.click("Last serpent")
   expect on_show(tab) == "Serpent 4 of 4: 4" and tab.stored_file("serpents/3") is not none
+}
+
+fn remove(tab: BrowserTab) {
+  for button in ["Remove", "Remove it"] { tab.click(button) }
+}
+
+fn expect_fresh_bench(tab: BrowserTab) {
+  expect tab.is_visible("Stretch 1 of 3") and tab.texts(css(".time")) == full_times
+  expect not tab.is_visible("Last serpent")
+}
+
+test "Remove asks first, and leaves the other serpents and the work under way alone" {
+  set_time_limit(2m)
+  tab = open_three()
+  tab.click("Make another")
+  set_shards(tab, 1)
+  bench = tab.texts(css(".setter"))
+  for button in ["Last serpent", "Earlier", "Remove", "Cancel"] { tab.click(button) }
+  expect on_show(tab) == "Serpent 2 of 3: 2"
+  remove(tab)
+  expect on_show(tab) == "Serpent 1 of 2: 1" and tab.stored_file("serpents/1") is none
+  tab.click("Later")
+  expect on_show(tab) == "Serpent 2 of 2: 3"
+  wait(2s)
+  tab.click("Back to work")
+  expect tab.texts(css(".setter")) == bench
+
+  tab.click("Last serpent")
+  for _ in 0..2 { remove(tab) }
+  expect tab.texts(css(".setter")) == bench and not tab.is_visible("Last serpent")
+}
+
+test "after a removal, the view goes to the one before, or else after, or else to a fresh bench" {
+  set_time_limit(2m)
+  tab = open_three()
+  remove(tab)
+  expect on_show(tab) == "Serpent 2 of 2: 2" and tab.is_visible("Make another")
+  tab.click("Earlier")
+  remove(tab)
+  expect on_show(tab) == "Serpent 1 of 1: 2"
+  remove(tab)
+  expect_fresh_bench(tab)
+}
+
+test "Make another, after the newest is removed, joins the work that another tab has begun" {
+  set_time_limit(2m)
+  tab = open_three()
+  remove(tab)
+  tab.store(:unsent, "current serpent", save_of(3, hard_record(1, 2)))
+  tab.click("Make another")
+  expect tab.texts(css(".covered")) == ["10%", "10%", "0%", "0%"]
+}
+
+test "a serpent that's removed in one tab isn't brought back by the other, or by a reload" {
+  set_time_limit(2m)
+  (first, second) = (small_tab(), small_tab())
+  finish(first, 0, 1)
+  expect [first, second].map(on_show) == ["Serpent 1 of 1: 1", "Serpent 1 of 1: 1"]
+  remove(first)
+  expect_fresh_bench(first)
+  set_shards(second, 1)
+  for tab in [first, second] {
+    tab.reload()
+    expect not tab.is_visible("Last serpent") and tab.texts(css(".covered"))[0] != "0%"
+  }
+}
+
+test "whatever copy of a removed serpent turns up, it stays removed" {
+  set_time_limit(2m)
+  tab = open_inheritance()
+  for _ in 0..5 { remove(tab) }
+  match each(0..3) {
+    0 => tab.store(:unsent, "current serpent", old_save(6, 5, 4))
+    1 => tab.store(:unsent, "current serpent", none)
+    else => tab.store_file("serpents/6", json.encode(finished(5)).bytes)
+  }
+
+  expect_fresh_bench(tab)
+  tab.reload()
+  expect_fresh_bench(tab)
+  expect tab.stored_file("serpents/6") is none
+}
+
+test "the serpent that's removed is the one that was asked about, whatever another tab does" {
+  set_time_limit(2m)
+  first = open_three()
+  second = small_tab()
+  for button in ["Earlier", "Remove"] { first.click(button) }
+  second.click("Earlier")
+  is_same = each(true, false)
+  if not is_same { second.click("Earlier") }
+  remove(second)
+  first.click("Remove it")
+  for tab in [first, second] {
+    expect on_show(tab) == if is_same { "Serpent 1 of 2: 1" } else { "Serpent 1 of 1: 3" }
+  }
+}
+
+test "a serpent can be removed to make room, while another can't be filed" {
+  set_time_limit(2m)
+  tab = open_three()
+  tab.set_storage_full(true)
+  tab.store(:unsent, "current serpent", save_of(3, finished(4)))
+  for button in ["Dismiss", "Earlier"] { tab.click(button) }
+  remove(tab)
+  expect tab.stored_file("serpents/2") is none and tab.stored_file("serpents/3") is none
+  tab.reload()
+  expect on_show(tab) == "Serpent 3 of 3: 4"
 }

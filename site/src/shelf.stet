@@ -23,9 +23,17 @@ live current_slot = storage.slot(
 // The slot is saved every second, and is small, so each finished serpent gets a record of its own.
 live filed = storage.records<Finished>("serpents", on.outside_change: @outside_changes += 1)
 
-pub live is_loading = @filed.is_loading
+// These are kept apart, so that a tab which files a serpent late can't overwrite its removal.
+live removals = storage.records<Bool>("removed serpents", on.outside_change: @outside_changes += 1)
 
-live cabinet = Cabinet { filed: by_number(@filed.all), is_saved: @filed.is_saved }
+pub live is_loading = @filed.is_loading or @removals.is_loading
+
+live cabinet = Cabinet {
+  filed: by_number(@filed.all),
+  is_saved: @filed.is_saved,
+  removed: Set.of((@removals.all.keys() + @removals.unreadable).filter_map(key => key.to_int())),
+}
+
 live inherited = kept.inherited(@old_current_slot.value, @old_finished_slot.value)
 
 pub live current = settled(@current_slot.value)
@@ -62,6 +70,11 @@ pub fn keep(day: Day) -> Bool { change(it => it.keep(day)) }
 
 pub fn start_anew(shown: Day) { change(it => it.start_anew(shown)) }
 
+pub fn remove(number: Int) {
+  @removals.set("{number}", true)
+  change(_ => {})
+}
+
 fn change<R: Owned>(make_change: pure fn(edit Kept) -> R) -> R {
   cabinet_now = @cabinet
   inherited_now = @inherited
@@ -74,9 +87,21 @@ fn change<R: Owned>(make_change: pure fn(edit Kept) -> R) -> R {
 // Every tab does this, and they all use the same key for a serpent, so it's filed only once.
 task keep_cabinet {
   run while not @is_loading
-  restart on @held
+  restart on @held, @cabinet.removed
 
   for number, serpent in copy @held {
-    if not @cabinet.filed.has(number) { @filed.set("{number}", serpent) }
+    if not @cabinet.filed.has(number) and not @cabinet.removed.has(number) {
+      @filed.set("{number}", serpent)
+    }
   }
+
+  for number in @cabinet.filed.keys().filter(it => @cabinet.removed.has(it)) { await erase(number) }
+}
+
+// Records are saved all or none, so the file goes by itself, to make room for any that didn't fit.
+// The other two calls then try those again.
+fn erase(number: Int) {
+  _ = await Storage.set_file("serpents/{number}", none)
+  @filed.remove("{number}")
+  @removals.set("{number}", true)
 }
