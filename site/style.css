@@ -24,6 +24,9 @@ h1 { margin: 0; font-size: 1.3rem; white-space: nowrap; }
 .stretch { margin: 2px auto 0 8px; white-space: nowrap; color: #74624f; }
 .coach { flex: 1; margin: 0; font-size: 1.05rem; font-weight: 500; line-height: 1.15; }
 
+/* The buttons are at the foot of the window and in the header, so a notice goes between them. */
+.toasts { --toasts-inset: 54px 1rem auto auto; }
+
 .help { width: min(52rem, 100% - 2rem); max-width: none; background: var(--cream); }
 .help h2 { font: 700 1.6rem var(--font-heading); }
 .help ol { display: grid; gap: 1rem; font-size: 1.05rem; align-content: start; margin: 0; padding-inline-start: 1.3rem; }

@@ -12,7 +12,16 @@ import ./worksite { Worksite }
 // No handler can get fresh mortar by going round what's kept, or by saving over it.
 claim never uses Day.new except [Kept.day]
 claim never uses Day.resume except [Kept.day]
-claim never uses Storage.set except [shelf.keep, shelf.start_anew, shelf.remove, Storage.set_file, sound.toggle]
+
+claim never uses Storage.set except [
+  shelf.keep,
+  shelf.start_anew,
+  shelf.remove,
+  shelf.forget_damage,
+  Storage.set_file,
+  sound.toggle,
+]
+
 claim never uses Kept.start_anew except [game.make_another]
 
 // A finished serpent only goes if the player says so.

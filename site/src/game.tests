@@ -278,3 +278,81 @@ test "a serpent can be removed to make room, while another can't be filed" {
   tab.reload()
   expect on_show(tab) == "Serpent 3 of 3: 4"
 }
+
+const damage_notice = "A saved serpent couldn’t be read."
+
+fn with_first_tile_twice(take record: Record) -> Record {
+  record.patches[0].tiles.push(copy record.patches[0].tiles[0])
+  record
+}
+
+fn expect_notice_until_read(tab: BrowserTab) {
+  for _ in 0..2 {
+    expect tab.is_visible(damage_notice)
+    tab.reload()
+  }
+
+  tab.click("OK")
+  tab.reload()
+  expect not tab.is_visible(damage_notice)
+}
+
+test "a damaged finished serpent is reported, and the others are numbered without it" {
+  set_time_limit(2m)
+  tab = open_three()
+  tab.click("Make another")
+  set_shards(tab, 1)
+  bench = tab.texts(css(".setter"))
+  expect not tab.is_visible(damage_notice)
+  damaged = each(json.encode(with_first_tile_twice(finished(2))), "\{")
+  tab.store_file("serpents/1", damaged.bytes)
+  tab.reload()
+  expect tab.is_visible(damage_notice) and tab.texts(css(".setter")) == bench
+  tab.click("Last serpent")
+  expect on_show(tab) == "Serpent 2 of 2: 3"
+  tab.click("Earlier")
+  expect on_show(tab) == "Serpent 1 of 2: 1"
+  expect_notice_until_read(tab)
+}
+
+test "damaged work is reported, and the finished serpents stay, with the next one after them" {
+  set_time_limit(3m)
+  tab = open_three()
+  damaged = each(save_of(3, with_first_tile_twice(hard_record(1, 1))), "\{")
+  tab.store(:unsent, "current serpent", damaged, is_heard: false)
+  tab.reload()
+  expect_notice_until_read(tab)
+  tab.set_frame_rate(4)
+  expect tab.is_visible("Stretch 1 of 3") and tab.texts(css(".time")) == full_times
+  for _ in 0..3 {
+    set_shards(tab, 0)
+    let_harden(tab)
+    wait(5s)
+  }
+
+  expect on_show(tab) == "Serpent 4 of 4: 0"
+  for _ in 0..3 { tab.click("Earlier") }
+  expect on_show(tab) == "Serpent 1 of 4: 1"
+}
+
+test "damage to one of an earlier version's two serpents is reported, and doesn't lose the other" {
+  set_time_limit(2m)
+  good = finished(5)
+  bad = each(
+    json.encode(with_first_tile_twice(finished(4))),
+    json.encode(finished(4)).replace("plum", "mud"),
+  )
+
+  tab = small_tab()
+  if each(true, false) {
+    text = "\{\"serpent\":1,\"record\":{json.encode(good)},\"earlier\":{bad}}"
+    tab.store(:unsent, "current serpent", text, is_heard: false)
+  } else {
+    tab.store(:local, "finished serpent", "\{\"record\":{bad}}", is_heard: false)
+    tab.store(:local, "current serpent", save_of(1, good), is_heard: false)
+  }
+
+  tab.reload()
+  expect_notice_until_read(tab)
+  expect on_show(tab) == "Serpent 1 of 1: 5"
+}

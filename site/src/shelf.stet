@@ -1,5 +1,7 @@
 // What the browser keeps: the serpent that's under way, and all those that have been finished.
+import json { Json }
 import storage
+import widgets/toasts
 import ./rules/cabinet { Cabinet, Finished, Serpents }
 import ./rules/day { Day }
 import ./rules/kept { Kept }
@@ -9,13 +11,14 @@ import ./rules/patch { Patch }
 pub var outside_changes = 0
 
 // Earlier versions of the page saved in these two, which are now only read.
-live old_current_slot = storage.slot("current serpent", Kept())
-live old_finished_slot = storage.slot("finished serpent", Kept())
+live old_current_slot = storage.slot("current serpent", Kept(), from_text: kept.read)
+live old_finished_slot = storage.slot("finished serpent", Kept(), from_text: kept.read)
 
 // This area outlasts a browser that's killed, where the usual one can lose a minute of saves.
 live current_slot = storage.slot(
   "current serpent",
   @old_current_slot.value,
+  from_text: kept.read,
   area: :unsent,
   on.outside_change: @outside_changes += 1,
 )
@@ -104,4 +107,33 @@ fn erase(number: Int) {
   _ = await Storage.set_file("serpents/{number}", none)
   @filed.remove("{number}")
   @removals.set("{number}", true)
+}
+
+// A damaged record or old save is left where it is, so this names those that the player knows of.
+data Reported is Json { names: List<Text> = [] }
+
+live reported = storage.slot("reported damage", Reported {})
+
+// A record isn't lost if there's another copy of its serpent.
+live lost_records = @filed.unreadable.filter(key => {
+  key.to_int() is some(number) and not @numbers.has(number) and not @cabinet.removed.has(number)
+})
+
+live is_old_save_damaged = @old_current_slot.value.is_damaged or @old_finished_slot.value.is_damaged
+live losses: List<Text> = @lost_records + if @is_old_save_damaged { ["old save"] } else { [] }
+live unreported = @losses.filter(name => not @reported.value.names.has(name))
+
+// The notice stays until it's been read, even over a reload.
+task report_damage {
+  run while not @is_loading and (@current.is_damaged or not @unreported.is_empty())
+
+  notice = "A saved serpent couldn’t be read."
+  _ = await toasts.show_with_button(notice, "OK", kind: :warning, duration: 0s)
+  forget_damage()
+}
+
+pub fn forget_damage() {
+  names = copy @unreported
+  @reported.change(it => it.names.extend(names))
+  change(it => it.forget_damage())
 }

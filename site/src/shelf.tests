@@ -76,6 +76,7 @@ test "what can't be read back gives a fresh bench" {
   if each(true, false) { player.tab.store(:unsent, "current serpent", damaged) }
   player.tab.reload()
   expect player.times() == full_times
+  expect player.tab.is_visible("A saved serpent couldn’t be read.")
 }
 
 fn set_a_shard(player: Player, key: Str) {

@@ -1,5 +1,5 @@
 // The one copy of the bench that all of a browser's tabs share.
-import json { Json }
+import json { Json, RawJson }
 import ../geometry/vector { Vector }
 import ./cabinet { Cabinet, Finished, Serpents }
 import ./day { Day, Pace }
@@ -13,6 +13,8 @@ pub type Kept {
   waiting: Serpents = Map(),
   // An earlier version kept the last finished serpent here, without its number.
   earlier: Record? = none,
+  // Whether a serpent had to be left out as this was read, and the player has yet to hear of it.
+  pub readonly is_damaged: Bool = false,
 }
   // Until another serpent is started, nothing that's been kept is undone, whichever tab is saving.
   claim every method { @serpent >= old @serpent }
@@ -29,6 +31,42 @@ pub type Kept {
 pub Kept is Json
 
 pub fn Kept.new() -> Kept { Kept {} }
+
+// A saved Kept, with its serpents still to be read.
+data Parts is Json {
+  serpent: Int = 0,
+  record: RawJson? = none,
+  waiting: Map<Int, RawJson> = Map(),
+  earlier: RawJson? = none,
+}
+
+// A serpent that can't be read, or breaks the rules, is left out. It takes no other with it.
+pub fn read(text: Str) -> Kept? {
+  var kept = json.try_decode<Kept>(text) else read_in_parts(text)
+  if kept.record is some(record) and record.rebuilt() is none {
+    kept = Kept { ..kept, record: none, is_damaged: true }
+  }
+
+  if kept.earlier is some(earlier) and Finished.of(earlier) is none {
+    kept = Kept { ..kept, earlier: none, is_damaged: true }
+  }
+
+  kept
+}
+
+fn read_in_parts(text: Str) -> Kept {
+  parts = json.try_decode<Parts>(text) else Parts {}
+  var kept = Kept { serpent: parts.serpent, is_damaged: true }
+  if parts.record is some(it) { kept.record = json.try_decode<Record>(it.text()) }
+  if parts.earlier is some(it) { kept.earlier = json.try_decode<Record>(it.text()) }
+  for number, it in parts.waiting {
+    kept.waiting[number] = json.try_decode<Finished>(it.text()) else continue
+  }
+
+  kept
+}
+
+pub fn Kept.forget_damage(edit self) { @is_damaged = false }
 
 pub fn Kept.finished(self) -> Serpents {
   var serpents = copy @waiting

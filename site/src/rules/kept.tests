@@ -2,6 +2,7 @@ import random
 import ./apprentice { new_day, play, stroke_through }
 import ./day { crew_size }
 import ./patch { Patch }
+import ./plate { Glaze }
 import ./samples { finished, hard_record, shard_count }
 
 const tarp_size = Vector(1050.0, 280.0)
@@ -127,6 +128,27 @@ test "two serpents that are just alike are both kept" {
   var kept = Kept { serpent: 1, record: finished(0), earlier: finished(0) }
   kept.settle(Cabinet {}, Map())
   expect summary(kept.finished()) == [(0, 0), (1, 0)]
+}
+
+test "one serpent that can't be read is the only one that a save loses" {
+  glazes = [Glaze.cobalt, Glaze.green, Glaze.coral, Glaze.plum]
+  whole = Kept {
+    serpent: 4,
+    record: hard_record(1, 1, glaze: glazes[0]),
+    waiting: Map.of([1, 2], it => (it, hard_record(3, it, glaze: glazes[it]))),
+    earlier: hard_record(3, 3, glaze: glazes[3]),
+  }
+
+  expect read(json.encode(whole)) == whole
+  damaged = each(0..4)
+  var expected = Kept { ..whole, is_damaged: true }
+  match damaged {
+    0 => expected.record = none
+    3 => expected.earlier = none
+    else => expected.waiting.retain((number, _) => number != damaged)
+  }
+
+  expect read(json.encode(whole).replace(glazes[damaged].name, "mud")) == expected
 }
 
 test "a record that breaks the rules doesn't stop new work from being kept" {
