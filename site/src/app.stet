@@ -24,8 +24,8 @@ claim never uses Storage.set except [
 
 claim never uses Kept.start_anew except [game.make_another]
 
-// A finished serpent only goes if the player says so.
-claim before shelf.remove(_) { last dialog.confirm returned true }
+// Only the action that asks first can remove a finished serpent.
+claim never uses shelf.remove except [game.remove_serpent]
 
 view Page() {
   <main class="light" on.keydown={if game.is_at_work { keys.press(event) }}>

@@ -25,7 +25,9 @@ pub type Kept {
   }
   // Neither more work nor a new start loses a finished serpent, or changes it.
   claim every pub method except [settle] {
-    every number, serpent in old @finished() { @finished().get(number) == serpent }
+    every number: Int {
+      old @find(number) is none or identical(@find(number), old @find(number))
+    }
   }
 
 pub Kept is Json
@@ -68,12 +70,18 @@ fn read_in_parts(text: Str) -> Kept {
 
 pub fn Kept.forget_damage(edit self) { @is_damaged = false }
 
-pub fn Kept.finished(self) -> Serpents {
-  var serpents = copy @waiting
-  if @record is some(record) and Finished.of(record) is some(it) and not serpents.has(@serpent) {
-    serpents[@serpent] = it
-  }
+// The serpent that was under way, once it's been finished.
+fn Kept.on_show(self) -> Finished? { Finished.of(try @record) }
 
+spec fn Kept.find(self, number: Int) -> Finished? {
+  @waiting.get(number) else if number == @serpent { @on_show() } else { none }
+}
+
+pub fn Kept.finished(self) -> Serpents {
+  claim every number: Int { identical(result.get(number), @find(number)) }
+
+  var serpents = copy @waiting
+  if @on_show() is some(it) and not serpents.has(@serpent) { serpents[@serpent] = it }
   serpents
 }
 
@@ -100,10 +108,11 @@ fn Kept.number_earlier(edit self, known: [Serpents]) {
 
 // Brings this into line with the cabinet, which is ahead of it if a save was lost or damaged.
 pub fn Kept.settle(edit self, cabinet: Cabinet, inherited: Serpents) {
-  // A finished serpent is only let go once the cabinet has it on disk, or the player has removed
-  // it.
-  claim every number, serpent in old @finished() {
-    @finished().get(number) == serpent or cabinet.is_done_with(number)
+  // A finished serpent is only let go once it's filed and on disk, or the player has removed it.
+  claim every number: Int {
+    old @find(number) is none
+      or identical(@find(number), old @find(number))
+      or cabinet.is_done_with(number)
   }
 
   // No work goes on under a number that's been used, so no filed serpent can be added to.
@@ -151,7 +160,12 @@ pub fn Kept.keep(edit self, day: Day) -> Bool {
 
   claim if day.serpent == @serpent and is_up_to_date { result }
   claim if result {
-    @record is some(now) and now.describes(day.patches())
+    @record is some(now)
+      and if old @on_show() is none {
+        now.describes(day.patches())
+      } else {
+        identical(self, old self) and Record(day).undoes_nothing_in(now)
+      }
   } else {
     identical(self, old self)
   }
@@ -160,7 +174,7 @@ pub fn Kept.keep(edit self, day: Day) -> Bool {
   claim identical(@waiting, old @waiting) and identical(@earlier, old @earlier)
 
   if not @accepts(day) { return false }
-  @record = Record(day)
+  if @on_show() is none { @record = Record(day) }
   true
 }
 
