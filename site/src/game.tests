@@ -166,9 +166,41 @@ test "if storage is full, the page says so, drops no serpent, and keeps the new 
   tab.click("Dismiss")
   tab.set_storage_full(false)
   tab.click("Make another")
+  expect tab.stored_file("serpents/3") is not none
   tab.reload()
   tab.click("Last serpent")
-  expect on_show(tab) == "Serpent 4 of 4: 4" and tab.stored_file("serpents/3") is not none
+  expect on_show(tab) == "Serpent 4 of 4: 4"
+}
+
+test "with fifty serpents kept, the save that's made every second is no larger than with none" {
+  set_time_limit(3m)
+  sizes = [0, 50].map(count => {
+    tab = open_blank_tab(browser: "with {count}")
+    tab.resize(700, 500)
+    tab.visit("/?seed=7")
+    tab.set_frame_rate(4)
+    for serpent in 0..count {
+      tab.store(:unsent, "current serpent", save_of(serpent, finished(12)))
+    }
+
+    if count > 0 {
+      expect on_show(tab) == "Serpent 50 of 50: 12"
+      tab.click("Make another")
+    }
+
+    set_shards(tab, 0)
+    size = tab.stored(:unsent, "current serpent")?.size else panic("the clocks have been saved")
+    expect tab.stored_keys(:unsent) == ["current serpent"]
+    tab.close()
+    size - "{count}".size
+  })
+
+  expect sizes[0] == sizes[1]
+}
+
+test "pressing things at random among the finished serpents never breaks the page" {
+  set_time_limit(5m)
+  open_three().run_random_steps(40)
 }
 
 fn remove(tab: BrowserTab) {

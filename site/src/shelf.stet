@@ -87,13 +87,14 @@ fn change<R: Owned>(make_change: pure fn(edit Kept) -> R) -> R {
   })
 }
 
-// Every tab does this, and they all use the same key for a serpent, so it's filed only once.
+// Every tab does this, and they all use the same key for a serpent, so it's filed only once. One
+// that didn't fit is tried again when the slot has room again.
 task keep_cabinet {
   run while not @is_loading
-  restart on @held, @cabinet.removed
+  restart on @held, @cabinet.removed, @current_slot.has_failed
 
-  for number, serpent in copy @held {
-    if not @cabinet.filed.has(number) and not @cabinet.removed.has(number) {
+  for number in @held.keys() {
+    if not @cabinet.is_done_with(number) and @cabinet.find(number, @held) is some(serpent) {
       @filed.set("{number}", serpent)
     }
   }
