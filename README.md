@@ -53,9 +53,10 @@ A few things that the brief left open:
   the one after it, or else back to the bench. No other tab or reload brings it back.
 - If storage is full, the page says so. It never drops a serpent to make room.
 - A damaged save isn't salvaged. The page says "A saved serpent couldn’t be read.", and only that
-  serpent is lost, whether it's finished or under way. The others are numbered without it.
+  serpent is lost, whether it's finished or under way. The others are numbered without it. The
+  notice stays until it's dismissed, and isn't given again for the same serpent.
 - After a change of size, the picture fills its view's height again, around the same spot, unless
-  the player has zoomed it.
+  the player has zoomed it. On a phone held either way, it and all the buttons are in view.
 
 ## The rules, and how they're kept
 
@@ -110,8 +111,8 @@ since loose pieces aren't kept.
 - *Proved of what's kept:* a record has just the day's shards and times, and each of its patches
   comes back exactly as it was kept. A true record is never refused, provided that its shards are
   convex. A day that's up to date is never refused a save. A new start only ends the serpent that
-  it's asked to, and keeps the last finished one. The compiler checks that the page only starts
-  and saves a day by way of rules/kept and the shelf.
+  it's asked to. The compiler checks that the page only starts a day by way of rules/kept, and only
+  saves one by way of the shelf.
 - *Checked on every save:* that it's the same serpent, and that no kept patch would get wetter, lose
   a shard, or gain one once it's hard. It's proved that a save which fails that check changes nothing.
   A record is also checked as it's read, and one that breaks the rules gives way to a fresh bench.
@@ -124,9 +125,32 @@ since loose pieces aren't kept.
   can overwrite another's of the same moment. That other tab then saves its shards and hardening
   again, unless it has closed or the two disagree.
 
+**A finished serpent stays exactly as it was finished, until the player removes it.** The serpent
+under way is saved every second, so finished ones are filed apart from it, each under its number.
+One that hasn't been filed yet stays in that same save, even once the next is started.
+
+- *Proved:* no save or new start loses or changes a finished serpent. The save only lets go of one
+  that the cabinet says is on disk, or removed. It never goes on with work under a number that the
+  cabinet has used. The list has each serpent that's kept and not removed, once, in order of number,
+  and no other copy is shown in place of a filed one. When the wanted serpent has gone, the one
+  that's picked is the one before it, or else after it. The compiler checks that only "Remove"'s
+  action marks a serpent as removed.
+- *Only tested:* that the page files each serpent, tells those rules truly what's on disk, and
+  erases only what's been removed; that "Remove" asks first; that the view shows the serpent that was
+  picked; that earlier versions' serpents are found and put in order; and that damage is reported,
+  and loses no other serpent.
+- *Measured by hand:* with 50 serpents of 480 shards, a frame of play took about as long as with
+  none (19.4 against 18.6 ms, with no GPU), and opening the page took 0.3 s more. A test only checks
+  that the save of every second is no larger.
+- *Not promised:* while storage is full, a reload can undo a removal or lose a serpent that was just
+  finished, and the page says that it couldn't save. A serpent that hasn't been filed yet is lost
+  with the one under way if their save isn't JSON at all. An earlier version kept one serpent with no
+  number, so if that's identical to another, as two bare ones can be, they count as one. A page
+  that's rolled back doesn't show the filed serpents, but leaves them alone.
+
 Page tests read back the gestures, keys, clocks, figures, advice, chalk line, the ghost of a held
-shard, and the saved picture, and play two tabs at once. They run the sounds, but nothing checks how
-those sound.
+shard, the saved picture, and its view in windows of many sizes, and play two tabs at once. They run
+the sounds, but nothing checks how those sound.
 
 ## The code
 
@@ -135,7 +159,7 @@ Everything is in site/src.
 | Where | What |
 |-|-|
 | geometry/ | Vectors, lines, convex polygons and poses |
-| rules/ | The whole game, with no page in it. Start with piece, patch and fitting, which have the three rules. setter, day and kept carry them through a day and a reload |
+| rules/ | The whole game, with no page in it. Start with piece, patch and fitting, which have the three rules. setter, day and kept carry them through a day and a reload, and cabinet has the finished serpents |
 | art/ | The drawing. scene is one frame of the game, and panorama is the finished serpent |
 | game, hand, keys, shelf | The page's state, its input, and what the browser keeps |
 | app, worksite, stage, cards, help, gallery | The views |
