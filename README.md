@@ -28,8 +28,9 @@ A few things that the brief left open:
 - A setter takes a shard of the wrong color if it fits. It counts as cover, but not for color.
 - Whole plates can't be tossed, and a break that would only chip off a crumb doesn't happen.
 - A shard that's tossed at a hard patch comes back. Once all four are hard, it stays on the tarp.
-- A card says "full!" when no gap is worth asking for. That setter still sets whatever fits, and if
-  they hand a shard back with no chalk line, the advice says that their patch is full.
+- A card says "full!" when no gap is worth asking for. That setter still sets whatever fits. If a
+  shard that doesn't is held over their patch, or handed back with no chalk line, the advice says
+  that their patch is full.
 - The cart comes by itself when a wanted color runs out and the tarp has room. Calling it throws out
   the oldest pieces if it has to, and leaves some of each color that's asked for. Loose pieces are
   left behind at the end of a stretch.
@@ -40,8 +41,35 @@ A few things that the brief left open:
 - All of a browser's tabs work on the one serpent, each with its own tarp, and the mortar dries while
   any of them is being played. A tab that's out of step with what's kept starts again from that, as
   if it had been reloaded. So "Start over" in one tab starts over in all.
-- On a small screen, a setter's card leaves out their name, and then how much they've covered.
+- On a small screen, a setter's card leaves out their name, and then how much they've covered. It
+  keeps clear of the tarp.
 - `?seed=7`, or any other whole number, gives the same first cartload each time.
+
+## Designing the serpent
+
+Each patch has a ground glaze, a motif, and a different glaze for the motif. The mortar's stain, the
+bubbles and cards, where setters put a shard, the advice, the cart and the figures all go by those.
+
+| Motif | What's in the motif's glaze |
+|-|-|
+| Diamond | A diamond from the top of the patch to its foot |
+| Sun | A disc in the middle, five sixths of the patch's height across |
+| Ribbon | The middle third of its height, along the bench's curve |
+| Checks | The upper left and lower right quarters, split along that curve and straight down |
+| Plain | Nothing |
+
+- "Design" opens the drawing board at any time during the work, and the mortar waits. Changes take
+  effect at once. Picking the glaze that the other part has swaps the two.
+- A patch is open until the first break of its stretch, in any tab. After that it's fixed.
+- "Use for all", "Classic", "Same as last" and "Surprise me" change all the open patches, and no
+  others. A surprise gives no patch the ground or the motif of a neighbor, even a fixed one.
+- A change to the stretch at hand deals its first cartload afresh. A change to later ones leaves the
+  tarp and the clocks alone.
+- Each change is kept, even before any break, and all tabs share it.
+- The first serpent is Classic, and the one after a finished serpent starts with a surprise. "Start
+  over" and a change of pace keep the design.
+- Each finished serpent keeps its own design. Those of earlier versions are Classic.
+- A damaged design makes a damaged serpent, and is never passed off as Classic.
 
 ## Finished serpents
 
