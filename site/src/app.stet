@@ -13,6 +13,7 @@ import ./worksite { Worksite }
 claim never uses Day.new except [Kept.day]
 claim never uses Day.resume except [Kept.day]
 
+// package.stet says who may use Storage.set_file.
 claim never uses Storage.set except [
   shelf.keep,
   shelf.start_anew,
@@ -26,6 +27,7 @@ claim never uses Kept.start_anew except [game.make_another]
 
 // Only the action that asks first can remove a finished serpent.
 claim never uses shelf.remove except [game.remove_serpent]
+claim never uses shelf.erase except [shelf.keep_cabinet]
 
 view Page() {
   <main class="light" on.keydown={if game.is_at_work { keys.press(event) }}>

@@ -203,6 +203,29 @@ test "pressing things at random among the finished serpents never breaks the pag
   open_three().run_random_steps(40)
 }
 
+// The compiler keeps other modules away from these files, but not a new function of the shelf's.
+test "nothing but a removal changes or erases the file of a finished serpent" {
+  set_time_limit(4m)
+  tab = open_three()
+  keys = ["serpents/0", "serpents/1", "serpents/2"]
+  files = keys.map(key => tab.stored_file(key))
+  expect files.all(it => it is not none)
+  for step in [
+    "Save the picture", "Earlier", "Save the picture", "Remove", "Cancel", "Later", "Make another",
+    "Frantic", "Sound", "play", "More plates", "Let it harden", "Finish it", "Last serpent",
+    "Back to work", "Pause and help", "Start over", "Start anew",
+  ] {
+    match step {
+      "Save the picture" => _ = saved_picture(tab)
+      "play" => set_shards(tab, 1)
+      else => tab.click(step)
+    }
+
+    wait(if step == "play" { 1s } else { 250ms })
+    expect keys.map(key => tab.stored_file(key)) == files
+  }
+}
+
 fn remove(tab: BrowserTab) {
   for button in ["Remove", "Remove it"] { tab.click(button) }
 }
