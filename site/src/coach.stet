@@ -47,6 +47,7 @@ fn about_offer(offer: Offer) -> Text {
   mortar = game.day.setters[offer.setter].patch
   if mortar.is_hard() { return "{name}’s mortar has hardened." }
   tile = offer.place else {
+    if game.day.setters[offer.setter].is_full() { return "{name}’s patch is full." }
     is_chip = hand.held_out?.piece.is_too_small_to_break() == true
     return "{name} has no gap that this fits. {if is_chip { too_small } else { "Snap it smaller." }}"
   }

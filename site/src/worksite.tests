@@ -160,6 +160,22 @@ test "whoever hands back a shard with no chalk line, the advice agrees with thei
   }
 }
 
+test "a shard that doesn't fit, held over a patch, gets the advice that agrees with its card" {
+  set_time_limit(2m)
+  parity = each(0, 1)
+  tab = open_crowded(List.filled_by(4, i => i % 2 == parity))
+  for key in ["right", "b"] { tab.press(key) }
+  for setter, name in ["Núria", "Pau", "Amina", "Jordi"] {
+    tab.focus(css(".setter", showing: name))
+    expect (tab.texts(css(".wish"))[setter] == "full!") == (setter % 2 == parity)
+    if setter % 2 == parity {
+      expect tab.texts(css(".coach")) == ["{name}’s patch is full."]
+    } else {
+      expect tab.texts(css(".coach")) == ["{name} has no gap that this fits. Snap it smaller."]
+    }
+  }
+}
+
 test "the advice follows the card, if the patch fills up just after a shard has come back" {
   tab = open_crowded([false, false, false, false])
   for key in ["right", "b"] { tab.press(key) }
