@@ -1,4 +1,6 @@
-import test_tabs { css, open_tab, wait }
+import test_tabs { css, open_blank_tab, open_tab, wait }
+import ./geometry/vector { Vector }
+import ./layout { Layout }
 import ./player { kept_text, open_kept }
 
 with test_tabs
@@ -53,6 +55,30 @@ test "the longest words and every button fit, in any window from a small phone's
         tab.resize(width, height)
         wait(250ms)
         expect not tab.overflows_horizontally(css("html, header, footer, .setter, .wish"))
+      }
+    }
+  }
+}
+
+test "the cards keep clear of the tarp, and of the mortar, in any window from a small phone's up" {
+  set_time_limit(3m)
+  tab = open_blank_tab()
+  if each(false, true) { tab.add_touch_screen() }
+  tab.visit("/")
+  tab.set_frame_rate(4)
+  for short in [390, 320, 500, 800] {
+    for long in [844, 568, 1280] {
+      for (width, height) in [(long, short), (short, long)] {
+        tab.resize(width, height)
+        wait(250ms)
+        stage = tab.bounding_box(css("#stage"))
+        layout = Layout(Vector(stage.width, stage.height))
+
+        // The tarp's hem is 11 wide, and the bench's curve dips to 335.
+        for setter, card in tab.bounding_boxes(css(".setter")) {
+          expect card.y + card.height < stage.y + (layout.tarp_origin.y - 11.0) * layout.scale
+          expect card.y > stage.y + (layout.row_of(setter).origin.y + 335.0) * layout.scale
+        }
       }
     }
   }

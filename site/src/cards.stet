@@ -7,8 +7,13 @@ import ./hand
 import ./rules/day { crew_size }
 import ./words
 
-// How far below the middle of a patch its card is.
+// How far below the middle of a patch its card is, and the furthest that the card's foot may be.
+// That's just short of the tarp, which matters once the lettering stops shrinking with the stage.
 const card_drop = 150.0
+const foot_drop = 190.0
+
+// The style sheet makes a card this many times as high as its lettering.
+const card_height = 2.25
 
 pub view Cards() {
   if game.day.phase is not :walking(_) {
@@ -23,6 +28,8 @@ view Card(number: Int) {
 
   station = game.layout.station(number)
   scale = game.layout.scale
+  font_size = max(14.0 * scale, min(27.0 * scale, 10.0))
+  drop = min(card_drop, foot_drop - card_height * font_size / scale)
 
   <button
     class="plain setter"
@@ -30,8 +37,8 @@ view Card(number: Int) {
     class.cramped={scale < 0.7}
     class.hard={@wet_ms == 0}
     style.left="{station.x * scale}px"
-    style.top="{(station.y + card_drop) * scale}px"
-    style.font-size="{max(14.0 * scale, min(27.0 * scale, 10.0))}px"
+    style.top="{(station.y + drop) * scale}px"
+    style.font-size="{font_size}px"
     style.width="{244.0 * scale}px"
     on.click={hand.toss_chosen(number)}
     on.focus={hand.face(number)}
