@@ -54,6 +54,8 @@ pub view Gallery(place: Int) {
 }
 
 fn save_picture() {
+  claim never uses Storage
+
   canvas = document.element("canvas#serpent")
   match await canvas.blob("image/png") {
     some(picture) => Files.download(File([picture], "serpent.png", type: "image/png"))
