@@ -50,8 +50,8 @@ fn sample_patch(number: Int) -> PatchRecord {
   plot = Plot(number)
   x = plot.middle.x + 109.0
   tiles = [
-    Tile(slab(plot.diamond_glaze, 60.0, 60.0), Pose { angle: tilt, shift: plot.middle }),
-    square_tile(plot.diamond_glaze, 40.0, Vector(x, spine(x))),
+    Tile(slab(plot.design.motif_glaze, 60.0, 60.0), Pose { angle: tilt, shift: plot.middle }),
+    square_tile(plot.design.motif_glaze, 40.0, Vector(x, spine(x))),
   ]
   PatchRecord { tiles, wet_ms: 0 }
 }

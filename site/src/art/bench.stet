@@ -1,6 +1,8 @@
 // The bench, whose winding back is the serpent's body.
+import ../geometry/polygon { Polygon }
 import ../geometry/vector { Vector }
 import ../rules/patch { Patch, Tile }
+import ../rules/plate { Glaze }
 import ../rules/serpent { half_height, plot_width, spine }
 import ./crockery
 import ./ends { End, stone, stone_shade }
@@ -79,11 +81,8 @@ fn mortar(pen: Pen, patch: Patch) {
     0.35 + 0.65 * min(F64(patch.wet_ms) / paling_ms, 1.0)
   }
 
-  for (zone, glaze) in [(plot.rim, plot.ground_glaze), (plot.diamond, plot.diamond_glaze)] {
-    pen.fill(zone.corners, "#efe6d2")
-    pen.faded(wetness, () => pen.fill(zone.corners, "#77726c"))
-    pen.faded(0.2 + 0.24 * wetness, () => pen.fill(zone.corners, inks(glaze).main))
-  }
+  stain(pen, [plot.rim], plot.design.ground_glaze, wetness)
+  stain(pen, plot.motif_parts, plot.design.motif_glaze, wetness)
 
   for sweep in 0..14 {
     x = plot.middle.x + 88.0 * (F64(sweep) * 2.4 + plot.middle.x).sin()
@@ -92,6 +91,12 @@ fn mortar(pen: Pen, patch: Patch) {
   }
 
   pen.outline(plot.rim.corners, "rgb(60 40 20 / {0.08 + 0.3 * wetness})", 1.0)
+}
+
+fn stain(pen: Pen, zone: [Polygon], glaze: Glaze, wetness: F64) {
+  pen.fill_all(zone, "#efe6d2")
+  pen.faded(wetness, () => pen.fill_all(zone, "#77726c"))
+  pen.faded(0.2 + 0.24 * wetness, () => pen.fill_all(zone, inks(glaze).main))
 }
 
 pub fn tile(pen: Pen, laid: Tile) {

@@ -1,6 +1,7 @@
 // A canvas's 2D context, with one call for each thing that the pictures need.
 import browser
 import math { tau }
+import ../geometry/polygon { Polygon }
 import ../geometry/vector { Vector }
 
 pub data Pen { context: CanvasRenderingContext2D }
@@ -58,6 +59,18 @@ pub fn Pen.trace(self, points: [Vector]) {
 
 pub fn Pen.fill(self, outline: [Vector], color: Str) {
   @trace(outline)
+  @fill_traced(color)
+}
+
+// They're filled as one, so that no seam shows where two of them meet.
+pub fn Pen.fill_all(self, parts: [Polygon], color: Str) {
+  @context.begin_path()
+  for part in parts {
+    for i, point in part.corners {
+      if i == 0 { @context.move_to(point.x, point.y) } else { @context.line_to(point.x, point.y) }
+    }
+  }
+
   @fill_traced(color)
 }
 

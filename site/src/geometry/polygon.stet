@@ -18,6 +18,8 @@ pub fn Polygon.regular(sides: Size, radius: F64) -> Polygon {
   Polygon(List.filled_by(sides, i => Vector.at_angle(tau * (F64(i) + 0.5) / F64(sides)) * radius))
 }
 
+pub fn Polygon.moved(self, shift: Vector) -> Polygon { Polygon(@corners.map(it => it + shift)) }
+
 fn Polygon.edge(self, index: Int) -> Segment {
   Segment { from: @corners[index], to: @corners[(index + 1) % @corners.size] }
 }

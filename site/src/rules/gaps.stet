@@ -5,7 +5,7 @@ import ../geometry/polygon { Polygon }
 import ../geometry/vector { Vector }
 import ./patch { Patch, Tile }
 import ./plate { Glaze }
-import ./serpent { Plot, plot_width }
+import ./serpent { Plot, plot_width, sun_radius }
 
 // The width of the joint that's left around each shard.
 pub const grout = 1.6
@@ -27,11 +27,30 @@ pub fn find(patch: Patch) -> List<Gap> { find_among(patch.tiles, patch.plot) }
 fn find_among(tiles: [Tile], plot: Plot) -> List<Gap> {
   obstacles = (tiles.map(tile => tile.footprint) + plot.kerbs).map(it => it.polygon())
   open = spaces_among(obstacles, plot)
-  on_ground = spaces_among(obstacles + [plot.diamond], plot)
+  on_ground = spaces_among(obstacles + plot.motif_parts, plot)
   gaps = open.map(space => gap(space, none))
-    + open.map(space => gap(space.shared_with(plot.diamond), plot.diamond_glaze))
-    + on_ground.map(space => gap(space, plot.ground_glaze))
+    + on_motif(open, obstacles, plot).map(space => gap(space, plot.design.motif_glaze))
+    + on_ground.map(space => gap(space, plot.design.ground_glaze))
   gaps.filter(it => it.area > 0.0).sorted_by(it => -it.area)
+}
+
+fn on_motif(open: [Polygon], obstacles: [Polygon], plot: Plot) -> List<Polygon> {
+  match plot.design.motif {
+    :diamond | :plain => within(open, plot.motif_parts)
+    :sun => within(open, plot.motif_parts + straight_edged(plot))
+    // These bend, so a gap that's to span several of their parts has to be grown like any other.
+    :ribbon | :checks => spaces_among(obstacles + plot.ground_beside_motif(), plot)
+  }
+}
+
+fn within(spaces: [Polygon], zones: [Polygon]) -> List<Polygon> {
+  zones.flat_map(zone => spaces.map(space => space.shared_with(zone)))
+}
+
+// A shard is laid along one of a gap's edges, and a sun has none, so these shapes inside it stand
+// in.
+fn straight_edged(plot: Plot) -> List<Polygon> {
+  [3, 4].map(sides => Polygon.regular(sides, sun_radius - 0.2).moved(plot.middle))
 }
 
 fn gap(take outline: Polygon, glaze: Glaze?) -> Gap { Gap { area: outline.area(), outline, glaze } }

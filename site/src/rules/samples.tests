@@ -5,12 +5,13 @@ import ../geometry/pose { Pose }
 import ../geometry/vector { Vector }
 import ./cabinet { Finished }
 import ./day { crew_size }
+import ./design { Motif, PatchDesign, SerpentDesign }
 import ./footprint { Footprint }
 import ./patch { Tile }
 import ./piece { Piece }
 import ./plate { Glaze, Plate }
 import ./record { PatchRecord, Record }
-import ./serpent { Plot, bottom, plot_width, top }
+import ./serpent { Plot, bottom, plot_count, plot_width, top }
 
 // A rectangle that has been snapped out of the middle of a square plate.
 pub fn slab(glaze: Glaze, width: F64, height: F64) -> Piece {
@@ -31,6 +32,11 @@ pub fn slab(glaze: Glaze, width: F64, height: F64) -> Piece {
 
 pub fn square_tile(glaze: Glaze, size: F64, middle: Vector) -> Tile {
   Tile(slab(glaze, size, size), Pose { shift: middle })
+}
+
+// Twelve patches that are all alike.
+pub fn all_over(motif_glaze: Glaze, motif: Motif, ground_glaze: Glaze) -> SerpentDesign {
+  List.filled(plot_count, PatchDesign { ground_glaze, motif, motif_glaze })
 }
 
 // Upright strips that cover a plot, but for a slit of about this width down its middle.

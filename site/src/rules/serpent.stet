@@ -3,6 +3,7 @@
 import math { tau }
 import ../geometry/polygon { Polygon }
 import ../geometry/vector { Vector }
+import ./design { Motif, PatchDesign, SerpentDesign, classic }
 import ./footprint { Footprint }
 import ./plate { Glaze }
 
@@ -17,12 +18,9 @@ const runs_per_plot = 6
 // Kerbs reach this far, which is well beyond the park.
 const far = 9000.0
 
-// Each plot's ground color, and the color of the diamond in its middle.
-const colors: List<(Glaze, Glaze)> = [
-  (:green, :saffron), (:turquoise, :coral), (:cobalt, :saffron), (:turquoise, :coral),
-  (:green, :plum), (:saffron, :cobalt), (:coral, :turquoise), (:saffron, :cobalt),
-  (:coral, :green), (:plum, :saffron), (:cobalt, :coral), (:plum, :saffron),
-]
+// A sun is five sixths of a plot's height across. With this many sides, it passes for round.
+pub const sun_radius = half_height * 5.0 / 6.0
+const sun_sides = 48
 
 // The y of the middle of the serpent's body.
 pub fn spine(x: F64) -> F64 { 236.0 + 27.0 * (tau * (x - 60.0) / 693.0).sin() }
@@ -35,27 +33,57 @@ pub data Plot {
   // These are convex, and between them they cover everything outside the rim.
   kerbs: List<Footprint>,
   middle: Vector,
-  diamond: Polygon,
-  ground_glaze: Glaze,
-  diamond_glaze: Glaze,
+  design: PatchDesign,
+  // What's meant to have the motif's glaze, in convex parts that don't overlap.
+  motif_parts: List<Polygon>,
 }
 
-pub fn Plot.new(number: Int) -> Plot {
+pub fn Plot.new(number: Int, design: SerpentDesign = classic) -> Plot {
+  drawn(number, design[number])
+}
+
+// This isn't given the whole design, so that a proof can see that no other patch's matters.
+fn drawn(number: Int, design: PatchDesign) -> Plot {
   xs = List.filled_by(
     runs_per_plot + 1,
     i => plot_width * (F64(number) + F64(i) / F64(runs_per_plot)),
   )
   x = plot_width * (F64(number) + 0.5)
-  (left, right) = (x - 88.0, x + 88.0)
-  (ground_glaze, diamond_glaze) = colors[number]
+  middle = Vector(x, spine(x))
   Plot {
     rim: Polygon(xs.map(top) + xs.reversed().map(bottom)),
     kerbs: kerbs_around(xs).map(Footprint.under),
-    middle: Vector(x, spine(x)),
-    diamond: Polygon([top(x), Vector(right, spine(right)), bottom(x), Vector(left, spine(left))]),
-    ground_glaze,
-    diamond_glaze,
+    middle,
+    design,
+    motif_parts: parts_of(design.motif, xs, middle),
   }
+}
+
+fn parts_of(motif: Motif, xs: [F64], middle: Vector) -> List<Polygon> {
+  (left, right) = (middle.x - 88.0, middle.x + 88.0)
+  half = runs_per_plot / 2
+  match motif {
+    :diamond => [Polygon([top(middle.x), on_spine(right), bottom(middle.x), on_spine(left)])]
+    :sun => [Polygon.regular(sun_sides, sun_radius).moved(middle)]
+    :ribbon => band(xs, -half_height / 3.0, half_height / 3.0)
+    :checks => band(xs[..=half], -half_height, 0.0) + band(xs[half..], 0.0, half_height)
+    :plain => []
+  }
+}
+
+fn on_spine(x: F64, drop: F64 = 0.0) -> Vector { Vector(x, spine(x) + drop) }
+
+// What lies between two curves that keep this far below the spine, with a part for each run.
+fn band(xs: [F64], from: F64, to: F64) -> List<Polygon> {
+  List.filled_by(xs.size - 1, i => {
+    (left, right) = (xs[i], xs[i + 1])
+    Polygon([
+      on_spine(left, drop: from),
+      on_spine(right, drop: from),
+      on_spine(right, drop: to),
+      on_spine(left, drop: to),
+    ])
+  })
 }
 
 fn kerbs_around(xs: [F64]) -> List<Polygon> {
@@ -74,7 +102,22 @@ fn kerbs_around(xs: [F64]) -> List<Polygon> {
 
 // How much of a shape on this plot lies where this glaze is wanted.
 pub fn Plot.area_in_color(self, shape: Polygon, glaze: Glaze) -> F64 {
-  if glaze == @diamond_glaze { return shape.shared_with(@diamond).area() }
-  if glaze == @ground_glaze { return shape.area() - shape.shared_with(@diamond).area() }
+  if glaze == @design.motif_glaze { return @area_on_motif(shape) }
+  if glaze == @design.ground_glaze { return shape.area() - @area_on_motif(shape) }
   0.0
+}
+
+fn Plot.area_on_motif(self, shape: Polygon) -> F64 {
+  @motif_parts.sum(part => shape.shared_with(part).area())
+}
+
+// The ground that lies above and below a ribbon, or a pair of checks, in convex parts.
+pub fn Plot.ground_beside_motif(self) -> List<Polygon> {
+  @motif_parts.flat_map(part => {
+    [upper_left, upper_right, lower_right, lower_left] = part.corners else panic("it's a band")
+    (left, right) = (upper_left.x, upper_right.x)
+    above = Polygon([top(left), top(right), upper_right, upper_left])
+    below = Polygon([lower_left, lower_right, bottom(right), bottom(left)])
+    [above, below].filter(it => it.area() > 1.0)
+  })
 }
