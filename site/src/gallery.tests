@@ -3,11 +3,12 @@ import test_tabs { BrowserTab, becomes_true, css, open_blank_tab, wait }
 import ./art/patterns { inks }
 import ./geometry/pose { Pose }
 import ./geometry/vector { Vector }
-import ./player { Player, all_bare, full_times, kept_text, open_kept }
+import ./player { Player, all_bare, full_times, kept_text, open_kept, save_of }
+import ./rules/design { Motif }
 import ./rules/patch { Tile }
 import ./rules/plate { Glaze }
 import ./rules/record { PatchRecord, Record }
-import ./rules/samples { slab, square_tile }
+import ./rules/samples { all_over, finished, finished_in, slab, square_tile }
 import ./rules/serpent { Plot, plot_count, spine }
 
 with test_tabs
@@ -63,6 +64,48 @@ fn open_sample() -> BrowserTab {
 
 test "the figures add up what was set" {
   expect open_sample().texts(css("dd")) == ["24", "14%", "10%"]
+}
+
+test "the figure for color goes by the serpent's own design" {
+  set_time_limit(2m)
+  tab = open_kept(json.fill(`{"record": {"pace": "steady", "patches": ?}}`, finished(12).patches))
+  expect tab.texts(css("dd")) == ["12", "10%", "1%"]
+  for i, (design, figure) in [
+    (all_over(:green, :plain, :plum), "10%"),
+    (all_over(:plum, :sun, :green), "10%"),
+    (all_over(:green, :sun, :plum), "0%"),
+    (all_over(:plum, :ribbon, :green), "8%"),
+    (all_over(:plum, :checks, :green), "5%"),
+  ] {
+    tab.store(:unsent, "current serpent", save_of(i + 1, finished_in(design)))
+    expect tab.texts(css("dd")) == ["12", "10%", figure]
+  }
+}
+
+// Whether the bare mortar of the second patch is stained coral, this far along and below its spine.
+fn is_coral_at(tab: BrowserTab, across: F64, drop: F64) -> Bool {
+  x = Plot(1).middle.x + across
+  pixel =
+    Vector(x + 280.0, spine(x) + drop + 50.0) * tab.bounding_box(css("#serpent")).width / 3800.0
+  color = tab.color_at(css("#serpent"), pixel.x, pixel.y)
+  color.r > color.b + 25
+}
+
+test "the mortar in the picture is stained with the serpent's own motif" {
+  set_time_limit(2m)
+  tab = open_kept(kept_text(0, 3))
+  spots = [(-75.0, -3.0), (40.0, 45.0), (-115.0, 12.0), (-110.0, -55.0), (110.0, -55.0)]
+  for i, (motif, expected) in [
+    (Motif.diamond, [true, false, false, false, false]),
+    (Motif.sun, [false, true, false, false, false]),
+    (Motif.ribbon, [true, false, true, false, false]),
+    (Motif.checks, [true, true, false, true, false]),
+    (Motif.plain, [false, false, false, false, false]),
+  ] {
+    record = Record { ..finished(0), design: all_over(:coral, motif, :cobalt) }
+    tab.store(:unsent, "current serpent", save_of(i + 1, record))
+    expect spots.map(((across, drop)) => is_coral_at(tab, across, drop)) == expected
+  }
 }
 
 // The color in the picture of this point of the plate that a patch's middle tile came from.

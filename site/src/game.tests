@@ -1,8 +1,9 @@
 import json
 import test_tabs { BrowserTab, becomes_true, css, open_blank_tab, wait }
 import ./player { full_times, open_kept, save_of }
+import ./rules/design { Motif }
 import ./rules/record { PatchRecord, Record }
-import ./rules/samples { finished, hard_record }
+import ./rules/samples { all_over, finished, finished_in, hard_record }
 
 with test_tabs
 
@@ -368,6 +369,23 @@ test "a damaged finished serpent is reported, and the others are numbered withou
   tab.click("Earlier")
   expect on_show(tab) == "Serpent 1 of 2: 1"
   expect_notice_until_read(tab)
+}
+
+test "a serpent with a motif that doesn't exist is damaged, and the others keep their designs" {
+  set_time_limit(2m)
+  tab = small_tab()
+  serpents = [Motif.ribbon, :sun, :checks].map(it => finished_in(all_over(:plum, it, :green)))
+  for number, serpent in serpents {
+    tab.store(:unsent, "current serpent", save_of(number, serpent))
+  }
+
+  (before, some(after)) = json.encode(serpents[1]).cut_text(`"sun"`) else panic("it has a sun")
+  tab.store_file("serpents/1", "{before}\"moon\"{after}".bytes)
+  tab.reload()
+  expect tab.is_visible(damage_notice)
+  expect on_show(tab) == "Serpent 2 of 2: 12" and tab.texts(css("dd"))[2] == "5%"
+  tab.click("Earlier")
+  expect on_show(tab) == "Serpent 1 of 2: 12" and tab.texts(css("dd"))[2] == "8%"
 }
 
 test "damaged work is reported, and the finished serpents stay, with the next one after them" {

@@ -20,7 +20,8 @@ pub fn take_turn(edit day: Day, turn: Int) {
   setter = turn % crew_size
   wish = day.setters[setter].wish() else return
   shards = day.tarp.shards.filter(it => it.flight is none and it.piece.plate.glaze == wish.glaze)
-  if shards.filter(it => it.area() < 0.5 * wish.area).max_by(it => it.area()) is some(shard) {
+  suitable = shards.filter(it => not it.piece.is_whole() and it.area() < 0.5 * wish.area)
+  if suitable.max_by(it => it.area()) is some(shard) {
     day.toss(shard.id, setter)
   } else if shards.min_by(it => it.area()) is some(shard) {
     day.strike(stroke_through(shard))

@@ -4,6 +4,7 @@ import random { Rng }
 import ../geometry/line { Segment }
 import ../geometry/vector { Vector }
 import ./cart
+import ./design { SerpentDesign, classic }
 import ./patch { Patch, Refusal, Tile }
 import ./plate { Glaze }
 import ./serpent { Plot, plot_count }
@@ -42,6 +43,7 @@ pub type Day {
   // Which of the browser's serpents this is.
   pub readonly serpent: Int,
   pub readonly pace: Pace,
+  pub readonly design: SerpentDesign,
   pub readonly phase: Phase = :ready,
   // The patches of earlier stretches.
   pub readonly done: List<Patch> = [],
@@ -54,7 +56,7 @@ pub type Day {
   tossed: ProofOnly<List<(Int, Int)>> = proof_only([]),
   dealt_with: ProofOnly<List<(Int, Int)>> = proof_only([]),
 }
-  claim is_bench(@patches(), @pace) and @setters.size == crew_size
+  claim is_bench(@patches(), @pace, @design) and @setters.size == crew_size
   // The crew only leave a stretch once all of it is hard, and their hands are empty.
   claim if @phase is :admiring(_) | :finished { @is_stretch_over() }
   // Each shard that's been tossed has either been dealt with exactly once, or is still in line.
@@ -80,19 +82,26 @@ pub type Day {
   claim every method { @serpent == old @serpent and @pace == old @pace }
 
 // These are whole stretches, from the head on, and only the last of them can still be wet.
-pub spec fn is_bench(patches: [Patch], pace: Pace) -> Bool {
+pub spec fn is_bench(patches: [Patch], pace: Pace, design: SerpentDesign) -> Bool {
   0 < patches.size <= plot_count and patches.size % crew_size == 0 and every i, patch in patches {
-    identical(patch.plot, Plot(i))
+    identical(patch.plot, Plot(i, design: design))
       and patch.wet_ms <= pace.wet_ms(i % crew_size)
       and if i < patches.size - crew_size { patch.is_hard() }
   }
 }
 
-pub fn Day.new(pace: Pace, tarp_size: Vector, seed: Int, serpent: Int = 0) -> Day {
+pub fn Day.new(
+  pace: Pace,
+  tarp_size: Vector,
+  seed: Int,
+  serpent: Int = 0,
+  design: SerpentDesign = classic,
+) -> Day {
   var day = Day {
     serpent,
     pace,
-    setters: crew(0, pace),
+    design,
+    setters: crew(0, pace, design),
     tarp: Tarp(tarp_size),
     rng: random.new(seed),
   }
@@ -108,17 +117,19 @@ pub fn Day.resume(
   tarp_size: Vector,
   seed: Int,
   serpent: Int = 0,
+  design: SerpentDesign = classic,
 ) -> Day {
-  proved require is_bench(patches, pace)
+  proved require is_bench(patches, pace, design)
   claim result.patches().size >= patches.size
     and identical(result.patches()[..patches.size], patches)
-  claim result.pace == pace and result.serpent == serpent
+  claim result.pace == pace and result.serpent == serpent and result.design == design
 
   start = patches.size - crew_size
   setters = patches[start..].map(it => Setter(it))
   var day = Day {
     serpent,
     pace,
+    design,
     done: patches[..start],
     setters,
     tarp: Tarp(tarp_size),
@@ -129,8 +140,10 @@ pub fn Day.resume(
   day
 }
 
-fn crew(first_plot: Int, pace: Pace) -> List<Setter> {
-  List.filled_by(crew_size, i => Setter(Patch(Plot(first_plot + i), pace.wet_ms(i))))
+fn crew(first_plot: Int, pace: Pace, design: SerpentDesign) -> List<Setter> {
+  List.filled_by(crew_size, i => {
+    Setter(Patch(Plot(first_plot + i, design: design), pace.wet_ms(i)))
+  })
 }
 
 pub fn Pace.wet_ms(self, setter: Int) -> Size { @first_ms + setter * @stagger_ms }
@@ -360,6 +373,6 @@ fn Day.leave_stretch(edit self) {
   }
 
   @done = @patches()
-  @setters = crew(@done.size, @pace)
+  @setters = crew(@done.size, @pace, @design)
   @phase = :walking(walking_ms)
 }

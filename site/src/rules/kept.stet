@@ -202,7 +202,14 @@ pub fn Kept.day(self, pace: Pace, tarp_size: Vector, seed: Int) -> Day {
   }
 
   if @record is some(record) and record.rebuilt() is some(patches) {
-    return Day.resume(record.pace, patches, tarp_size, seed, serpent: @serpent)
+    return Day.resume(
+      record.pace,
+      patches,
+      tarp_size,
+      seed,
+      serpent: @serpent,
+      design: record.design,
+    )
   }
 
   Day(pace, tarp_size, seed, serpent: @serpent)

@@ -148,7 +148,8 @@ test "one serpent that can't be read is the only one that a save loses" {
     else => expected.waiting.retain((number, _) => number != damaged)
   }
 
-  expect read(json.encode(whole).replace(glazes[damaged].name, "mud")) == expected
+  tile_glaze = `"glaze":` + json.encode(glazes[damaged])
+  expect read(json.encode(whole).replace(tile_glaze, `"glaze":"mud"`)) == expected
 }
 
 test "a record that breaks the rules doesn't stop new work from being kept" {

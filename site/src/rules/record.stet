@@ -1,10 +1,17 @@
 // What's kept of a day's work. The loose crockery isn't, since the cart can always bring more.
 import json { Json }
 import ./day { Day, Pace, crew_size, is_bench }
+import ./design { SerpentDesign, classic }
 import ./patch { Patch, Tile }
 import ./serpent { Plot, plot_count }
 
-pub data Record is Json { pace: Pace, patches: List<PatchRecord> }
+pub data Record is Json {
+  pace: Pace,
+  patches: List<PatchRecord>,
+  // Earlier versions saved none. One that's there but damaged makes the whole record unreadable.
+  design: SerpentDesign = classic,
+}
+
 pub data PatchRecord is Json { tiles: List<Tile>, wet_ms: Size }
 
 // It has just these patches' tiles, and just the time that they have left.
@@ -19,10 +26,10 @@ spec fn PatchRecord.describes(self, patch: Patch) -> Bool {
 spec fn PatchRecord.is_convex(self) -> Bool { @tiles.all(tile => tile.footprint.is_convex()) }
 
 pub fn Record.new(day: Day) -> Record {
-  claim result.describes(day.patches()) and result.pace == day.pace
+  claim result.describes(day.patches()) and result.pace == day.pace and result.design == day.design
 
   patches = day.patches().map(it => PatchRecord { tiles: it.tiles, wet_ms: it.wet_ms })
-  Record { pace: day.pace, patches }
+  Record { pace: day.pace, patches, design: day.design }
 }
 
 pub fn Record.is_complete(self) -> Bool { @patches.count(it => it.wet_ms == 0) == plot_count }
@@ -60,11 +67,13 @@ fn PatchRecord.follows(self, earlier: PatchRecord) -> Bool {
 
 // Every tile is set again under the same rules, so this is none for a record that breaks them.
 pub fn Record.rebuilt(self) -> List<Patch>? {
-  claim if result is some(patches) { @describes(patches) and is_bench(patches, @pace) }
+  claim if result is some(patches) { @describes(patches) and is_bench(patches, @pace, @design) }
 
   // A true record isn't refused, which would put a fresh bench in place of the hardened one.
   claim every patches: List<Patch> {
-    if @describes(patches) and is_bench(patches, @pace) and @patches.all(it => it.is_convex()) {
+    if @describes(patches)
+        and is_bench(patches, @pace, @design)
+        and @patches.all(it => it.is_convex()) {
       result is not none
     }
   }
@@ -75,7 +84,7 @@ pub fn Record.rebuilt(self) -> List<Patch>? {
   for number, kept in @patches {
     wettest = if number < count - crew_size { 0 } else { @pace.wet_ms(number % crew_size) }
     if kept.wet_ms > wettest { return none }
-    patches.push(try kept.rebuilt(Plot(number)))
+    patches.push(try kept.rebuilt(Plot(number, design: @design)))
   }
 
   patches

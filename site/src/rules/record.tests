@@ -1,5 +1,7 @@
 import ../geometry/vector { Vector }
 import ./apprentice { new_day, play }
+import ./design { Motif }
+import ./samples { all_over, finished, finished_in }
 
 fn after_turns(turns: Int) -> Day {
   var day = new_day(:frantic)
@@ -32,4 +34,37 @@ test "a record that breaks a rule is refused" {
   }
 
   expect record.rebuilt() is none
+}
+
+test "a day in any motif has its design in every stretch, and is read back with it" {
+  set_time_limit(2m)
+  design = all_over(:coral, Motif.all[each(1..5)], :cobalt)
+  var day = Day(:frantic, Vector(1050.0, 280.0), 1, design: design)
+  expect day.tarp.shards.all(it => it.piece.plate.glaze is :coral | :cobalt)
+  play(edit day, 500)
+  expect day.phase is :finished and day.patches().map(it => it.plot.design) == design
+  expect day.patches().all(it => it.true_to_color() > 0.2)
+  expect json.decode<Record>(json.encode(Record(day))).rebuilt() == day.patches()
+}
+
+test "a record with no design is Classic, but one with a damaged design can't be read" {
+  record = finished_in(all_over(:coral, :sun, :cobalt))
+  text = `{"pace":"steady","patches":` + json.encode(record.patches)
+  expect json.try_decode<Record>(text + "}") == finished(12)
+  expect json.try_decode<Record>("{text},\"design\":{json.encode(record.design)}}") == record
+
+  rest = json.encode(record.design[1..])[1..]
+  damaged: Text = each(
+    "null",
+    "[]",
+    `"classic"`,
+    "[" + rest,
+    "[null," + rest,
+    `[{"ground_glaze":"plum","motif":"moon","motif_glaze":"green"},` + rest,
+    `[{"ground_glaze":"mud","motif":"sun","motif_glaze":"green"},` + rest,
+    `[{"ground_glaze":"plum","motif":"sun","motif_glaze":"plum"},` + rest,
+    `[{"ground_glaze":"plum","motif_glaze":"green"},` + rest,
+  )
+
+  expect json.try_decode<Record>("{text},\"design\":{damaged}}") is none
 }

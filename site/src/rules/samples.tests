@@ -68,4 +68,7 @@ pub fn hard_record(stretches: Int, shards: Int, glaze: Glaze = :plum) -> Record 
 
 pub fn finished(shards: Int) -> Finished { hard_record(3, shards) }
 
+// A finished serpent in this design, with a plum square in the middle of each patch.
+pub fn finished_in(design: SerpentDesign) -> Finished { Record { ..hard_record(3, 12), design } }
+
 pub fn shard_count(record: Record) -> Int { record.patches.sum(patch => patch.tiles.size) }
