@@ -84,7 +84,7 @@ task keep_on_leaving {
 }
 
 fn keep() {
-  if not @day.has_dried_at_all() or shelf.keep(@day) { return }
+  if not @day.has_begun() or shelf.keep(@day) { return }
   if catch_up() { _ = shelf.keep(@day) }
 }
 
@@ -177,9 +177,16 @@ pub fn leave_gallery() {
   if @day.phase is :finished and not @has_left_work { make_another() } else { resume() }
 }
 
+// The first break of a stretch fixes its design, so it's kept at once.
+fn break_by(blow: fn(edit Day)) {
+  fixed = @day.fixed_count()
+  blow(edit @day)
+  if @day.fixed_count() > fixed { keep() }
+}
+
 pub fn pause() { @is_paused = true }
 pub fn call_cart() { @day.call_cart() }
-pub fn strike(stroke: Segment) { @day.strike(stroke) }
-pub fn snap(id: Int) { @day.snap(id) }
+pub fn strike(stroke: Segment) { break_by(day => day.strike(stroke)) }
+pub fn snap(id: Int) { break_by(day => day.snap(id)) }
 pub fn toss(id: Int, setter: Int, from: Vector? = none) { @day.toss(id, setter, from: from) }
 pub fn move_shard(id: Int, position: Vector) { @day.move_shard(id, position) }

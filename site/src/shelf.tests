@@ -69,6 +69,14 @@ test "leaving before the first break keeps nothing" {
   expect kept_wet_ms(player) is none and player.tab.is_visible("Frantic")
 }
 
+test "the first break is kept at once, though no time has passed" {
+  player = Player()
+  for key in ["right", "b"] { player.tab.press(key) }
+  expect player.kept_record()?.fixed_count() == 4
+  player.tab.reload()
+  expect player.times() == full_times and not player.tab.is_visible("Frantic")
+}
+
 test "what can't be read back gives a fresh bench" {
   player = Player()
   damaged = each("\{", `{"record":{"pace":"steady","patches":[]}}`)

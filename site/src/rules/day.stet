@@ -45,6 +45,8 @@ pub type Day {
   pub readonly pace: Pace,
   pub readonly design: SerpentDesign,
   pub readonly phase: Phase = :ready,
+  // Whether anything has been broken for this stretch, in any tab. The mortar dries a moment later.
+  pub readonly is_cracked: Bool = false,
   // The patches of earlier stretches.
   pub readonly done: List<Patch> = [],
   pub readonly setters: List<Setter>,
@@ -151,10 +153,11 @@ pub fn Pace.wet_ms(self, setter: Int) -> Size { @first_ms + setter * @stagger_ms
 // Every patch that has been spread so far, from the head on.
 pub fn Day.patches(self) -> List<Patch> { @done + @setters.map(setter => setter.patch) }
 
-pub fn Day.has_begun(self) -> Bool { @phase is not :ready or @has_dried_at_all() }
+pub fn Day.has_begun(self) -> Bool { @fixed_count() > 0 }
 
-pub fn Day.has_dried_at_all(self) -> Bool {
-  not @done.is_empty() or @setters[0].patch.wet_ms < @pace.wet_ms(0)
+// How many patches, from the head on, are in a stretch that has had its first break.
+pub fn Day.fixed_count(self) -> Int {
+  @done.size + if @is_cracked or @setters[0].patch.wet_ms < @pace.wet_ms(0) { crew_size } else { 0 }
 }
 
 // How long it is until all of this stretch is hard.
@@ -181,6 +184,7 @@ pub fn Day.snap(edit self, id: Int) {
 
 fn Day.note_crack(edit self, shard: Shard) {
   @phase = :working
+  @is_cracked = true
   @events.push(:cracked(shard))
 }
 
@@ -251,6 +255,11 @@ pub fn Day.catch_up(edit self, patches: [Patch]) {
   for setter in 0..crew_size {
     if patches.get(@done.size + setter) is some(patch) { @setters[setter].catch_up(patch) }
   }
+}
+
+// Takes in that another tab has fixed this many patches.
+pub fn Day.fix(edit self, count: Int) {
+  if count > @done.size { @is_cracked = true }
 }
 
 pub fn Day.advance(edit self, ms: Size) {
@@ -374,5 +383,6 @@ fn Day.leave_stretch(edit self) {
 
   @done = @patches()
   @setters = crew(@done.size, @pace, @design)
+  @is_cracked = false
   @phase = :walking(walking_ms)
 }

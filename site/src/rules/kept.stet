@@ -202,14 +202,11 @@ pub fn Kept.day(self, pace: Pace, tarp_size: Vector, seed: Int) -> Day {
   }
 
   if @record is some(record) and record.rebuilt() is some(patches) {
-    return Day.resume(
-      record.pace,
-      patches,
-      tarp_size,
-      seed,
-      serpent: @serpent,
-      design: record.design,
-    )
+    var day =
+      Day.resume(record.pace, patches, tarp_size, seed, serpent: @serpent, design: record.design)
+
+    day.fix(record.fixed_count())
+    return day
   }
 
   Day(pace, tarp_size, seed, serpent: @serpent)
@@ -223,6 +220,10 @@ pub fn Kept.update(self, edit day: Day) -> Bool {
   }
 
   if day.serpent != @serpent { return false }
-  if @record?.rebuilt() is some(patches) { day.catch_up(patches) }
+  if @record is some(record) and record.rebuilt() is some(patches) {
+    day.catch_up(patches)
+    day.fix(record.fixed_count())
+  }
+
   @accepts(day)
 }

@@ -3,7 +3,7 @@ import ./apprentice { new_day, play, stroke_through }
 import ./day { crew_size }
 import ./patch { Patch }
 import ./plate { Glaze }
-import ./samples { finished, hard_record, shard_count }
+import ./samples { all_over, finished, hard_record, shard_count }
 
 const tarp_size = Vector(1050.0, 280.0)
 
@@ -47,6 +47,29 @@ test "a day is given up if it set a shard in mortar that another tab had let har
   other.advance(2000)
   expect kept.keep(one)
   expect not kept.update(edit other) and not kept.keep(other)
+}
+
+test "a stretch is fixed from its first break, before it has dried at all, for every tab" {
+  var kept = Kept(), one = new_day(:steady), other = new_day(:steady, seed: 2)
+  for fixed in [0, 4, 8] {
+    expect one.fixed_count() == fixed and Record(one).fixed_count() == fixed
+    one.strike(stroke_through(one.tarp.shards[0]))
+    expect kept.keep(one) and kept.record?.fixed_count() == fixed + 4
+    expect kept.day(:steady, tarp_size, 1).fixed_count() == fixed + 4
+    if fixed == 0 { expect kept.update(edit other) and other.fixed_count() == 4 }
+    one.move_on()
+    one.advance(8000)
+  }
+}
+
+test "a tab that began a stretch in another design than the one that's kept is refused" {
+  var kept = Kept(), one = new_day(:steady)
+  var other = Day(:steady, tarp_size, 1, design: all_over(:coral, :sun, :plum))
+  other.advance(2000)
+  feed(edit one, 0)
+  feed(edit other, 1)
+  other.advance(100)
+  expect kept.keep(one) and not kept.keep(other) and not kept.update(edit other)
 }
 
 test "an old serpent doesn't come back, whether or not the new one has been begun" {

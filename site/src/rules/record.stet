@@ -10,6 +10,9 @@ pub data Record is Json {
   patches: List<PatchRecord>,
   // Earlier versions saved none. One that's there but damaged makes the whole record unreadable.
   design: SerpentDesign = classic,
+  // Whether the last stretch has had its first break. Earlier versions only saved that it had
+  // dried.
+  is_cracked: Bool = false,
 }
 
 pub data PatchRecord is Json { tiles: List<Tile>, wet_ms: Size }
@@ -29,31 +32,46 @@ pub fn Record.new(day: Day) -> Record {
   claim result.describes(day.patches()) and result.pace == day.pace and result.design == day.design
 
   patches = day.patches().map(it => PatchRecord { tiles: it.tiles, wet_ms: it.wet_ms })
-  Record { pace: day.pace, patches, design: day.design }
+  Record { pace: day.pace, patches, design: day.design, is_cracked: day.is_cracked }
 }
 
 pub fn Record.is_complete(self) -> Bool { @patches.count(it => it.wet_ms == 0) == plot_count }
 
-// This goes up with each tile that's set and each patch that hardens, but not as the clocks run.
-pub fn Record.work_done(self) -> Int {
-  @patches.sum(it => it.tiles.size) + @patches.count(it => it.wet_ms == 0)
+// How many patches, from the head on, are in a stretch that has had its first break.
+pub fn Record.fixed_count(self) -> Int {
+  count = min(@patches.size, plot_count)
+  if count < crew_size { return 0 }
+  has_dried = @patches[count - crew_size].wet_ms < @pace.wet_ms(0)
+  if @is_cracked or has_dried { count } else { count - crew_size }
 }
 
-// No patch has gone, got wetter or lost a tile, and none that was hard has gained one.
+// This goes up with each first break, each tile that's set and each patch that hardens, but not as
+// the clocks run.
+pub fn Record.work_done(self) -> Int {
+  @fixed_count() + @patches.sum(it => it.tiles.size) + @patches.count(it => it.wet_ms == 0)
+}
+
+// No patch has gone, got wetter or lost a tile, and none that was hard has gained one. None that
+// was fixed is open again, or has another design.
 pub spec fn Record.undoes_nothing_in(self, earlier: Record) -> Bool {
-  every i, was in earlier.patches {
-    @patches.get(i) is some(now)
-      and now.wet_ms <= was.wet_ms
-      and (every k, tile in was.tiles { now.tiles.get(k) == tile })
-      and if was.wet_ms == 0 { now.tiles.size == was.tiles.size }
-  }
+  @fixed_count() >= earlier.fixed_count()
+    and (every i in 0..earlier.fixed_count() { @design[i] == earlier.design[i] })
+    and every i, was in earlier.patches {
+      @patches.get(i) is some(now)
+        and now.wet_ms <= was.wet_ms
+        and (every k, tile in was.tiles { now.tiles.get(k) == tile })
+        and if was.wet_ms == 0 { now.tiles.size == was.tiles.size }
+    }
 }
 
 // Whether more work and more time could have turned an earlier record into this one.
 pub fn Record.follows(self, earlier: Record) -> Bool {
   claim result == (@pace == earlier.pace and @undoes_nothing_in(earlier))
 
+  fixed = earlier.fixed_count()
   @pace == earlier.pace
+    and @fixed_count() >= fixed
+    and @design[..fixed] == earlier.design[..fixed]
     and @patches.size >= earlier.patches.size
     and every i, patch in earlier.patches { @patches[i].follows(patch) }
 }
