@@ -1,5 +1,6 @@
 // What the player has drawn: a motif and two glazes for each patch.
 import json { Json }
+import random { Rng }
 import ./plate { Glaze }
 import ./serpent { plot_count }
 
@@ -32,4 +33,68 @@ pub const classic: SerpentDesign = [
 
 fn diamond(ground_glaze: Glaze, motif_glaze: Glaze) -> PatchDesign {
   PatchDesign { ground_glaze, motif: :diamond, motif_glaze }
+}
+
+// What can be done at the drawing board. Patches are numbered from 0.
+pub type Change =
+  | motif(patch: Int, motif: Motif)
+  | ground_glaze(patch: Int, glaze: Glaze)
+  | motif_glaze(patch: Int, glaze: Glaze)
+  | use_for_all(patch: Int)
+  | same_as(SerpentDesign)
+  | surprise(seed: Int)
+
+// The first `fixed` patches stay as they are, whatever the change.
+pub fn changed(design: SerpentDesign, change: Change, fixed: Int) -> SerpentDesign {
+  require 0 <= fixed <= plot_count
+
+  var wanted = copy design
+  match change {
+    :motif(patch, motif) => wanted[patch].motif = motif
+    :ground_glaze(patch, glaze) => wanted[patch] = design[patch].with_ground_glaze(glaze)
+    :motif_glaze(patch, glaze) => wanted[patch] = design[patch].with_motif_glaze(glaze)
+    :use_for_all(patch) => wanted = List.filled(plot_count, design[patch])
+    :same_as(other) => wanted = other
+    :surprise(seed) => wanted = surprise(seed, after: design[..fixed])
+  }
+
+  joined(design, wanted, fixed)
+}
+
+// The first `count` patches of one design, and the rest of another.
+pub fn joined(head: SerpentDesign, tail: SerpentDesign, count: Int) -> SerpentDesign {
+  require 0 <= count <= plot_count
+
+  List.filled_by(plot_count, i => if i < count { head[i] } else { tail[i] })
+}
+
+// In both of these, picking the glaze that the other part has swaps the two.
+fn PatchDesign.with_ground_glaze(self, glaze: Glaze) -> PatchDesign {
+  motif_glaze = if glaze == @motif_glaze { @ground_glaze } else { @motif_glaze }
+  PatchDesign { ..self, ground_glaze: glaze, motif_glaze }
+}
+
+fn PatchDesign.with_motif_glaze(self, glaze: Glaze) -> PatchDesign {
+  ground_glaze = if glaze == @ground_glaze { @motif_glaze } else { @ground_glaze }
+  PatchDesign { ..self, ground_glaze, motif_glaze: glaze }
+}
+
+// Goes on at random from some patches, and gives none the ground or the motif of the one before it.
+pub fn surprise(seed: Int, after: [PatchDesign] = []) -> SerpentDesign {
+  require after.size <= plot_count
+
+  var rng = random.new(seed), patches: List<PatchDesign> = after
+  while patches.size < plot_count {
+    ground_glaze = any_but(patches.last()?.ground_glaze, Glaze.all, edit rng)
+    motif = any_but(patches.last()?.motif, Motif.all, edit rng)
+    motif_glaze = any_but(ground_glaze, Glaze.all, edit rng)
+    patches.push(PatchDesign { ground_glaze, motif, motif_glaze })
+  }
+
+  patches
+}
+
+fn any_but<T: Equal + Copy + Owned>(taken: T?, choices: [T], edit rng: Rng) -> T {
+  others = choices.filter(it => it != taken)
+  others[rng.below(others.size)]
 }
