@@ -38,9 +38,9 @@ pub live place_on_show = cabinet.nearest(shelf.numbers, try @wanted)
 pub live is_running = not @is_paused and not move_on.running and @visited is none
 
 // An address that ends in "?seed=7" always starts with the same cartload.
-fn seed() -> Int {
-  router.query("seed")?.to_int() else Random.below(1_000_000_000)
-}
+fn seed() -> Int { router.query("seed")?.to_int() else any_seed() }
+
+fn any_seed() -> Int { Random.below(1_000_000_000) }
 
 // Takes up whatever work is kept, or else starts at this pace.
 pub fn start(pace: Pace) {
@@ -131,7 +131,7 @@ pub action start_over() {
 }
 
 fn make_another() {
-  shelf.start_anew(@day)
+  shelf.start_anew(@day, any_seed())
   start(@day.pace)
   resume()
 }

@@ -1,7 +1,7 @@
 import json
 import test_tabs { BrowserTab, becomes_true, css, open_blank_tab, wait }
 import ./player { full_times, open_kept, save_of }
-import ./rules/design { Motif }
+import ./rules/design { Motif, SerpentDesign }
 import ./rules/record { PatchRecord, Record }
 import ./rules/samples { all_over, finished, finished_in, hard_record }
 
@@ -190,10 +190,13 @@ test "with fifty serpents kept, the save that's made every second is no larger t
     }
 
     set_shards(tab, 0)
-    size = tab.stored(:unsent, "current serpent")?.size else panic("the clocks have been saved")
+    text = tab.stored(:unsent, "current serpent") else panic("the clocks have been saved")
     expect tab.stored_keys(:unsent) == ["current serpent"]
     tab.close()
-    size - "{count}".size
+
+    // One is Classic and the other a surprise, and their glazes' names differ in length.
+    design = json.parse(text).at("record").decode<Record>().design
+    text.size - "{count}".size - json.encode(design).size
   })
 
   expect sizes[0] == sizes[1]
@@ -273,7 +276,9 @@ test "Make another, after the newest is removed, joins the work that another tab
   set_time_limit(2m)
   tab = open_three()
   remove(tab)
-  tab.store(:unsent, "current serpent", save_of(3, hard_record(1, 2)))
+  design =
+    json.parse(tab.stored(:unsent, "current serpent") else "").at("draft").decode<SerpentDesign>()
+  tab.store(:unsent, "current serpent", save_of(3, Record { ..hard_record(1, 2), design }))
   tab.click("Make another")
   expect tab.texts(css(".covered")) == ["10%", "10%", "0%", "0%"]
 }

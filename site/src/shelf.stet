@@ -71,7 +71,7 @@ fn settled(take saved: Kept) -> Kept {
 // Returns false, and keeps what was there, if another tab has got ahead of this day.
 pub fn keep(day: Day) -> Bool { change(it => it.keep(day)) }
 
-pub fn start_anew(shown: Day) { change(it => it.start_anew(shown)) }
+pub fn start_anew(shown: Day, seed: Int) { change(it => it.start_anew(shown, seed)) }
 
 pub fn remove(number: Int) {
   @removals.set("{number}", true)

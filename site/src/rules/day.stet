@@ -4,7 +4,7 @@ import random { Rng }
 import ../geometry/line { Segment }
 import ../geometry/vector { Vector }
 import ./cart
-import ./design { SerpentDesign, classic }
+import ./design { SerpentDesign, classic, joined }
 import ./patch { Patch, Refusal, Tile }
 import ./plate { Glaze }
 import ./serpent { Plot, plot_count }
@@ -260,6 +260,11 @@ pub fn Day.catch_up(edit self, patches: [Patch]) {
 // Takes in that another tab has fixed this many patches.
 pub fn Day.fix(edit self, count: Int) {
   if count > @done.size { @is_cracked = true }
+}
+
+// Takes up a design for the stretches that are still to come. Mortar that's spread keeps its stain.
+pub fn Day.plan_ahead(edit self, design: SerpentDesign) {
+  @design = joined(@design, design, @done.size + crew_size)
 }
 
 pub fn Day.advance(edit self, ms: Size) {

@@ -3,12 +3,15 @@ import json { Json, RawJson }
 import ../geometry/vector { Vector }
 import ./cabinet { Cabinet, Finished, Serpents }
 import ./day { Day, Pace }
+import ./design { Change, SerpentDesign, changed, classic, joined, surprise }
 import ./record { Record }
 
 // Serpents are numbered, so that a tab which is still showing an old one can't bring it back.
 pub type Kept {
   pub readonly serpent: Int = 0,
   pub readonly record: Record? = none,
+  // Its design, until there's a record to hold that. With neither, it's Classic.
+  draft: SerpentDesign? = none,
   // Earlier serpents wait here until they're safely in the cabinet, since that's saved separately.
   waiting: Serpents = Map(),
   // An earlier version kept the last finished serpent here, without its number.
@@ -38,6 +41,7 @@ pub fn Kept.new() -> Kept { Kept {} }
 data Parts is Json {
   serpent: Int = 0,
   record: RawJson? = none,
+  draft: RawJson? = none,
   waiting: Map<Int, RawJson> = Map(),
   earlier: RawJson? = none,
 }
@@ -45,6 +49,12 @@ data Parts is Json {
 // A serpent that can't be read, or breaks the rules, is left out. It takes no other with it.
 pub fn read(text: Str) -> Kept? {
   var kept = json.try_decode<Kept>(text) else read_in_parts(text)
+
+  // A null reads as no design at all, and mustn't pass for Classic.
+  if kept.record is none and kept.draft is none {
+    if json.try_decode<Parts>(text)?.draft is not none { kept.is_damaged = true }
+  }
+
   if kept.record is some(record) and record.rebuilt() is none {
     kept = Kept { ..kept, record: none, is_damaged: true }
   }
@@ -60,6 +70,7 @@ fn read_in_parts(text: Str) -> Kept {
   parts = json.try_decode<Parts>(text) else Parts {}
   var kept = Kept { serpent: parts.serpent, is_damaged: true }
   if parts.record is some(it) { kept.record = json.try_decode<Record>(it.text()) }
+  if parts.draft is some(it) { kept.draft = json.try_decode<SerpentDesign>(it.text()) }
   if parts.earlier is some(it) { kept.earlier = json.try_decode<Record>(it.text()) }
   for number, it in parts.waiting {
     kept.waiting[number] = json.try_decode<Finished>(it.text()) else continue
@@ -69,6 +80,18 @@ fn read_in_parts(text: Str) -> Kept {
 }
 
 pub fn Kept.forget_damage(edit self) { @is_damaged = false }
+
+pub fn Kept.design(self) -> SerpentDesign { @record?.design else @draft else classic }
+
+// How many patches, from the head on, can no longer be changed.
+pub fn Kept.fixed_count(self) -> Int { @record?.fixed_count() else 0 }
+
+// A tab may not have heard yet that another has begun a stretch, so this goes by what's kept too.
+pub fn Kept.redesign(edit self, shown: Day, change: Change) {
+  if shown.serpent != @serpent { return }
+  design = changed(@design(), change, max(@fixed_count(), shown.fixed_count()))
+  if edit @record is some(record) { record.design = design } else { @draft = design }
+}
 
 // The serpent that was under way, once it's been finished.
 fn Kept.on_show(self) -> Finished? { Finished.of(try @record) }
@@ -128,22 +151,27 @@ pub fn Kept.settle(edit self, cabinet: Cabinet, inherited: Serpents) {
     if not record.is_complete() and filed.follows(record) { @record = filed }
   }
 
+  // Each tab works this out for itself, and before any save, so a surprise goes by its number.
   if cabinet.last_number() is some(last) and @serpent <= last {
     is_on_show = @serpent == last and @is_complete() and not cabinet.removed.has(last)
-    if not is_on_show { @go_on_to(last + 1) }
+    if not is_on_show { @go_on_to(last + 1, surprise(last + 1)) }
   }
+
+  is_lost = @is_damaged and @record is none and @draft is none
+  if is_lost and cabinet.last_number() is not none { @draft = surprise(@serpent) }
 
   @waiting.retain((number, _) => not cabinet.is_done_with(number))
 }
 
 fn Kept.is_complete(self) -> Bool { @record?.is_complete() == true }
 
-fn Kept.go_on_to(edit self, serpent: Int) {
+fn Kept.go_on_to(edit self, serpent: Int, design: SerpentDesign) {
   proved require serpent > @serpent
 
   @waiting = @finished()
   @serpent = serpent
   @record = none
+  @draft = design
 }
 
 // A day is refused if it's behind what's kept. A record that breaks the rules counts as none.
@@ -174,7 +202,11 @@ pub fn Kept.keep(edit self, day: Day) -> Bool {
   claim identical(@waiting, old @waiting) and identical(@earlier, old @earlier)
 
   if not @accepts(day) { return false }
-  if @on_show() is none { @record = Record(day) }
+  if @on_show() is not none { return true }
+
+  // Another tab may have changed the open patches since this day last heard.
+  @record = Record { ..Record(day), design: joined(day.design, @design(), day.fixed_count()) }
+  @draft = none
   true
 }
 
@@ -183,14 +215,15 @@ pub fn Kept.lacks_work_of(self, day: Day) -> Bool {
 }
 
 // A tab can only end the serpent that it's showing, and not one that was started since.
-pub fn Kept.start_anew(edit self, shown: Day) {
+pub fn Kept.start_anew(edit self, shown: Day, seed: Int) {
   claim if shown.serpent == old @serpent {
     @serpent > old @serpent and @record is none
   } else {
     identical(self, old self)
   }
 
-  if shown.serpent == @serpent { @go_on_to(@serpent + 1) }
+  if shown.serpent != @serpent { return }
+  @go_on_to(@serpent + 1, if @is_complete() { surprise(seed) } else { copy @design() })
 }
 
 // The day that a page opens with. The pace only matters if there's no work to take up.
@@ -209,11 +242,12 @@ pub fn Kept.day(self, pace: Pace, tarp_size: Vector, seed: Int) -> Day {
     return day
   }
 
-  Day(pace, tarp_size, seed, serpent: @serpent)
+  Day(pace, tarp_size, seed, serpent: @serpent, design: @design())
 }
 
 // Adds what other tabs have done to a day. Returns false if that's not enough, since they've gone
-// on to another stretch or serpent, or the day has a tile that came too late. It's then given up.
+// on to another stretch or serpent, or redesigned the one at hand, or the day has a tile that came
+// too late. It's then given up.
 pub fn Kept.update(self, edit day: Day) -> Bool {
   claim if result and @record is some(record) and record.rebuilt() is not none {
     Record(day).undoes_nothing_in(record)
@@ -225,5 +259,6 @@ pub fn Kept.update(self, edit day: Day) -> Bool {
     day.fix(record.fixed_count())
   }
 
-  @accepts(day)
+  day.plan_ahead(@design())
+  @accepts(day) and day.design[day.fixed_count()..] == @design()[day.fixed_count()..]
 }

@@ -1,6 +1,7 @@
-import random
+import random { Rng }
 import ./apprentice { new_day, play, stroke_through }
 import ./day { crew_size }
+import ./design { Motif, PatchDesign }
 import ./patch { Patch }
 import ./plate { Glaze }
 import ./samples { all_over, finished, hard_record, shard_count }
@@ -72,11 +73,65 @@ test "a tab that began a stretch in another design than the one that's kept is r
   expect kept.keep(one) and not kept.keep(other) and not kept.update(edit other)
 }
 
+test "a change to the stretch at hand needs a new day, and one to a later stretch is taken in" {
+  var kept = Kept(), day = new_day(:steady)
+  tarp = copy day.tarp
+  kept.redesign(day, :motif(4, :sun))
+  expect kept.update(edit day) and day.tarp == tarp and day.design[4].motif is :sun
+  kept.redesign(day, :motif(3, :checks))
+  expect not kept.update(edit day)
+  expect kept.day(:frantic, tarp_size, 1).setters[3].patch.plot.design.motif is :checks
+}
+
+test "a tab that hasn't heard of a break can't change that stretch, and a save undoes no change" {
+  var kept = Kept(), playing = new_day(:steady)
+  designing = new_day(:steady)
+  feed(edit playing, 0)
+  expect kept.keep(playing)
+  kept.redesign(designing, :motif(3, :sun))
+  expect kept.design() == classic
+  suns = all_over(:coral, :sun, :plum)
+  kept.redesign(designing, :same_as(suns))
+  expect kept.keep(playing) and kept.design() == classic[..4] + suns[4..]
+}
+
+test "a break outranks a change that overwrote its save" {
+  var kept = Kept(), playing = new_day(:steady)
+  suns = all_over(:coral, :sun, :plum)
+  kept.redesign(playing, :same_as(suns))
+  feed(edit playing, 0)
+  expect kept.update(edit playing) and kept.lacks_work_of(playing) and kept.keep(playing)
+  expect kept.design() == classic[..4] + suns[4..]
+}
+
+test "starting over keeps the design and opens it, and a finished serpent leads to a surprise" {
+  design = all_over(:coral, :sun, :plum)
+  stretches = each(1, 2, 3)
+  var kept = Kept { record: Record { ..hard_record(stretches, 2), design } }
+  kept.start_anew(kept.day(:steady, tarp_size, 1), 9)
+  expect kept.design() == if stretches == 3 { surprise(9) } else { design }
+  expect kept.fixed_count() == 0
+}
+
+test "a design that's damaged before any break is reported, and loses no other serpent" {
+  whole = Kept { serpent: 2, draft: all_over(:coral, :sun, :plum), earlier: finished(1) }
+  text = json.encode(whole)
+  expect read(text) == whole
+  expect read(text.replace("lattice", "mud")) == Kept { ..whole, earlier: none, is_damaged: true }
+  draft = json.encode(whole.design())
+  damaged =
+    each(text.replace(`"sun"`, `"moon"`), text.replace(draft, "null"), text.replace(draft, "[]"))
+  var kept = read(damaged) else panic("the rest can be read")
+  expect kept == Kept { ..whole, draft: none, is_damaged: true }
+  kept.settle(cabinet_with(1, 1), Map())
+  expect kept.design() == surprise(2)
+}
+
 test "an old serpent doesn't come back, whether or not the new one has been begun" {
   var kept = Kept(), stale = new_day(:steady)
   play(edit stale, 8)
   expect kept.keep(stale)
-  kept.start_anew(stale)
+  kept.start_anew(stale, 1)
   if each(true, false) { expect kept.keep(kept.day(:steady, tarp_size, 1)) }
   expect not kept.update(edit stale) and not kept.keep(stale)
 }
@@ -95,7 +150,7 @@ test "every finished serpent outlasts those that come after it, even if none can
 
     if stretches == 3 { expected[seed] = Record(day) }
     expect kept.finished() == expected
-    kept.start_anew(day)
+    kept.start_anew(day, seed)
     expect json.decode<Kept>(json.encode(kept)).finished() == expected
   }
 }
@@ -111,11 +166,11 @@ fn cabinet_with(number: Int, shards: Int) -> Cabinet {
 
 test "a finished serpent only stops waiting once the cabinet has it on disk" {
   var kept = Kept { record: finished(3) }
-  kept.start_anew(kept.day(:steady, tarp_size, 1))
+  kept.start_anew(kept.day(:steady, tarp_size, 1), 7)
   kept.settle(Cabinet { ..cabinet_with(0, 3), is_saved: false }, Map())
   expect summary(kept.finished()) == [(0, 3)]
   kept.settle(cabinet_with(0, 3), Map())
-  expect kept == Kept { serpent: 1 }
+  expect kept == Kept { serpent: 1, draft: surprise(7) }
 }
 
 test "a save from before a serpent was finished can't make its mortar wet again" {
@@ -127,7 +182,7 @@ test "a save from before a serpent was finished can't make its mortar wet again"
 test "a save that has lost count goes on after the last serpent that was filed" {
   var kept = Kept { serpent: each(0, 4) }
   kept.settle(cabinet_with(4, 5), Map())
-  expect kept == Kept { serpent: 5 }
+  expect kept == Kept { serpent: 5, draft: surprise(5) }
 }
 
 test "the first versions' serpents come in their order, and each only once" {
@@ -209,6 +264,48 @@ test "however three tabs take turns, nothing that has been kept is undone" (seed
 
     kept = json.decode<Kept>(json.encode(kept))
     expect_only_added_to(before, kept.record?.rebuilt() else [])
+  }
+}
+
+fn any_change(edit rng: Rng) -> Change {
+  match rng.below(4) {
+    0 => :motif(rng.below(12), Motif.all[rng.below(5)])
+    1 => :ground_glaze(rng.below(12), Glaze.all[rng.below(6)])
+    2 => :use_for_all(rng.below(12))
+    else => :surprise(rng.below(1000))
+  }
+}
+
+// Like the page, a tab here looks at what's kept before it breaks anything, and saves afterward.
+test "however three tabs design and play, a patch keeps the design that it had at its first break" (
+  seed: u16,
+) {
+  set_time_limit(2m)
+  var rng = random.new(seed), kept = Kept(), settled = List<PatchDesign>()
+  var days = List.filled_by(3, i => new_day(:frantic, seed: i))
+  for _ in 0..24 {
+    edit day = days[rng.below(days.size)]
+    before = copy kept.design()
+    step = rng.below(8)
+    match step {
+      0..=2 => kept.redesign(day, any_change(edit rng))
+      3 | 4 => {
+        if not kept.update(edit day) { day = kept.day(:frantic, tarp_size, seed) }
+        day.advance(6000)
+        feed(edit day, 0)
+        if day.phase is :working {
+          settled.extend(day.patches()[settled.size..].map(it => it.plot.design))
+        }
+
+        if day.has_begun() { expect kept.keep(day) }
+      }
+      5 => day.move_on()
+      else => if day.has_begun() { _ = kept.keep(day) }
+    }
+
+    kept = json.decode<Kept>(json.encode(kept))
+    expect kept.fixed_count() == settled.size and kept.design()[..settled.size] == settled
+    if step > 2 { expect kept.design() == before }
   }
 }
 
