@@ -32,13 +32,63 @@ h1 { margin: 0; font-size: 1.3rem; white-space: nowrap; }
 .help ol { display: grid; gap: 1rem; font-size: 1.05rem; align-content: start; margin: 0; padding-inline-start: 1.3rem; }
 .help .columns { margin-top: 1rem; }
 
+.board { width: min(64rem, 100% - 1rem); max-width: none; max-height: calc(100dvh - 1rem); background: var(--cream); }
+.board h2 { margin: 0; font: 700 1.6rem var(--font-heading); }
+.board > * { margin-block: 0 var(--board-gap, 16px); }
+.board > :last-child { margin-bottom: 0; }
+
+/* The tabs are the serpent's patches, so they touch, and leave room for its head and its tail. */
+.board [role=tablist] { display: grid; grid-template-columns: repeat(12, minmax(0, 1fr)); gap: 0; padding: 4px 9% 4px 6.4%; overflow: visible; border: none; box-shadow: none; }
+.board [role=tab] { display: grid; gap: 0; justify-content: stretch; height: auto; min-width: 0; margin: 0; padding: 0; border: none; border-radius: 8px; box-shadow: none; background: none; color: inherit; }
+.board [role=tab] > span { display: flex; gap: 2px; justify-content: center; align-items: center; font-size: 0.85rem; }
+.board [role=tab][aria-selected=true] { background: #eee0c0; box-shadow: 0 0 0 2px var(--ink); font-weight: 700; z-index: 1; }
+.board .sketch { width: 100%; height: auto; overflow: visible; pointer-events: none; }
+.sketch .rim { fill: none; stroke: var(--cream); stroke-width: 3; }
+
+.board [role=tabpanel] { display: grid; gap: 8px; padding: 0; }
+.board p { margin: 0; font-weight: 600; }
+.board fieldset { display: flex; align-items: center; gap: 8px; min-width: 0; margin: 0; padding: 0; border: none; }
+.board legend { float: left; flex: none; width: 6.5rem; margin: 0; padding: 0; font-size: 0.9rem; color: #74624f; }
+.choices { flex: 1; display: grid; grid-auto-flow: column; grid-auto-columns: minmax(0, 1fr); gap: 6px; }
+.choices button { gap: 6px; padding-inline: 4px; }
+.choices [aria-pressed=true] { color: var(--ink); font-weight: 700; box-shadow: inset 0 0 0 2px var(--ink); }
+.swatch { flex: none; width: 1.1em; height: 1.1em; border-radius: 50%; }
+
+@media (max-width: 720px), (max-height: 500px) {
+  .board { padding: 10px 12px; }
+  .board h2 { font-size: 1.2rem; }
+  .board button { font-size: 0.875rem; }
+}
+
+/* A phone that's upright gets a row for each stretch, so that a finger can pick out a patch. */
+@media (max-width: 720px) and (orientation: portrait) {
+  .board { --board-gap: 8px; }
+  .board [role=tablist] { grid-template-columns: repeat(4, minmax(0, 1fr)); padding-inline: 13% 20%; }
+  .board fieldset { display: block; }
+  .board legend { float: none; margin-bottom: 2px; }
+  .choices { grid-auto-columns: auto; gap: 4px; }
+  .choices button { flex-direction: column; gap: 2px; padding: 4px 0; font-size: 0.75rem; }
+}
+
+@media (max-height: 500px) and (orientation: landscape) {
+  .board { --board-gap: 4px; padding-block: 6px; }
+  .board [role=tabpanel] { gap: 4px; }
+  .board legend { width: 5.2rem; font-size: 0.8rem; }
+  .board button:not([role=tab]) { min-height: 0; height: clamp(28px, 10.5dvh, 44px); padding-block: 0; }
+}
+
+/* There isn't room for all four buttons' names. */
+@media (max-width: 800px) {
+  main > header .wide-only { display: none; }
+}
+
 @media (max-width: 640px) {
   main { grid-template-rows: 44px minmax(0, 1fr) 88px; }
   main > header { gap: 0; padding: 0 2px 0 10px; }
   main > header > button { padding-inline: 8px; }
   main > footer { flex-wrap: wrap; justify-content: center; align-content: center; padding: 0 10px; }
-  h1 { font-size: 1rem; }
-  .stretch { font-size: 0.7rem; line-height: 1.1; white-space: normal; }
+  h1 { font-size: 1rem; line-height: 1; white-space: normal; }
+  .stretch { flex-shrink: 9; min-width: min-content; font-size: 0.7rem; line-height: 1.1; white-space: normal; }
   .coach { flex-basis: 100%; height: 2.3em; align-content: center; font-size: 0.9rem; text-align: center; }
 }
 

@@ -17,6 +17,7 @@ claim never uses Day.resume except [Kept.day]
 claim never uses Storage.set except [
   shelf.keep,
   shelf.start_anew,
+  shelf.redesign,
   shelf.remove,
   shelf.forget_damage,
   Storage.set_file,
@@ -30,7 +31,10 @@ claim never uses shelf.remove except [game.remove_serpent]
 claim never uses shelf.erase except [shelf.keep_cabinet]
 
 view Page() {
-  <main class="light" on.keydown={if game.is_at_work { keys.press(event) }}>
+  <main
+    class="light"
+    on.keydown={if game.is_at_work and not game.is_designing { keys.press(event) }}
+  >
     if game.is_at_work {
       <Worksite/>
     } else if game.place_on_show is some(place) {

@@ -6,6 +6,7 @@ import ./geometry/vector { Vector }
 import ./layout { Layout }
 import ./rules/cabinet
 import ./rules/day { Day, Event, Pace }
+import ./rules/design { Change }
 import ./shelf
 import ./sound
 
@@ -18,6 +19,7 @@ pub var layout = Layout(Vector(1300.0, 730.0))
 pub var day = shelf.current.day(:steady, @layout.tarp_size, seed())
 pub var recent: List<Recent> = []
 pub var is_paused = false
+pub var is_designing = false
 
 // Time since the last frame that another tab has already taken off the clocks.
 var ms_counted_elsewhere = 0
@@ -35,7 +37,8 @@ pub live is_at_work = @wanted is none
 // Where the one that's on show comes among those that are kept, counting from 0.
 pub live place_on_show = cabinet.nearest(shelf.numbers, try @wanted)
 
-pub live is_running = not @is_paused and not move_on.running and @visited is none
+pub live is_running =
+  not @is_paused and not @is_designing and not move_on.running and @visited is none
 
 // An address that ends in "?seed=7" always starts with the same cartload.
 fn seed() -> Int { router.query("seed")?.to_int() else any_seed() }
@@ -138,6 +141,7 @@ fn make_another() {
 
 pub fn resume() {
   @is_paused = false
+  @is_designing = false
   @visited = none
   @has_left_work = false
 }
@@ -177,8 +181,22 @@ pub fn leave_gallery() {
   if @day.phase is :finished and not @has_left_work { make_another() } else { resume() }
 }
 
-// The first break of a stretch fixes its design, so it's kept at once.
+pub fn open_board() { @is_designing = true }
+
+pub fn redesign(change: Change) {
+  // If the day has to start again, that's then from this stretch, and not from the walk to it.
+  keep()
+  shelf.redesign(@day, change)
+  _ = catch_up()
+}
+
+// The first break of a stretch fixes its design, so it goes by the newest, and is kept at once.
 fn break_by(blow: fn(edit Day)) {
+  if @day.phase is :ready {
+    shelf.read_again()
+    _ = catch_up()
+  }
+
   fixed = @day.fixed_count()
   blow(edit @day)
   if @day.fixed_count() > fixed { keep() }

@@ -4,6 +4,7 @@ import storage
 import widgets/toasts
 import ./rules/cabinet { Cabinet, Finished, Serpents }
 import ./rules/day { Day }
+import ./rules/design { Change }
 import ./rules/kept { Kept }
 import ./rules/patch { Patch }
 
@@ -72,6 +73,11 @@ fn settled(take saved: Kept) -> Kept {
 pub fn keep(day: Day) -> Bool { change(it => it.keep(day)) }
 
 pub fn start_anew(shown: Day, seed: Int) { change(it => it.start_anew(shown, seed)) }
+
+pub fn redesign(shown: Day, wish: Change) { change(it => it.redesign(shown, wish)) }
+
+// Takes in any save that another tab has made, and this one has yet to hear of.
+pub fn read_again() { @current_slot.read_again() }
 
 pub fn remove(number: Int) {
   @removals.set("{number}", true)

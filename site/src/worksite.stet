@@ -1,5 +1,6 @@
 // The screen on which the game is played.
 import icons { Icon }
+import ./board { Board }
 import ./coach
 import ./game
 import ./help { Help }
@@ -15,6 +16,9 @@ pub view Worksite() {
     <p class="stretch">
       "Stretch {game.day.done.size / crew_size + 1} of {plot_count / crew_size}"
     </p>
+    <button class="ghost" aria-label="Design" on.click={game.open_board()}>
+      <Icon name={icons.palette}/><span class="wide-only">"Design"</span>
+    </button>
     if not shelf.numbers.is_empty() {
       <button class="ghost" aria-label="Last serpent" on.click={game.visit_last_serpent()}>
         <Icon name={icons.image}/><span class="wide-only">"Last serpent"</span>
@@ -35,6 +39,7 @@ pub view Worksite() {
   <Stage/>
   <Footer/>
   if game.is_paused { <Help/> }
+  if game.is_designing { <Board/> }
 }
 
 view Footer() {

@@ -30,6 +30,10 @@ pub table End | x: F64         | corner: Vector {
   tail        | serpent.length | Vector(0.0, -160.0)
 }
 
+pub fn End.outline(self) -> Str {
+  if self is :head { head_outline } else { tail_outline }
+}
+
 var pictures = Map<End, HTMLCanvasElement>()
 
 pub fn draw(pen: Pen, end: End) {

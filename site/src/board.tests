@@ -1,0 +1,222 @@
+import json
+import test_tabs { BrowserTab, css, open_blank_tab, wait }
+import ./player { Player, full_times, kept_text, share_of_patch }
+import ./rules/record { Record }
+import ./rules/samples { all_over }
+
+with test_tabs
+
+const classic_names: List<Text> = [
+  "saffron Diamond on green", "coral Diamond on turquoise", "saffron Diamond on cobalt",
+  "coral Diamond on turquoise", "plum Diamond on green", "cobalt Diamond on saffron",
+  "turquoise Diamond on coral", "cobalt Diamond on saffron", "green Diamond on coral",
+  "saffron Diamond on plum", "coral Diamond on cobalt", "saffron Diamond on plum",
+]
+
+fn small_tab(width: Int = 700, height: Int = 500, has_touch: Bool = false) -> BrowserTab {
+  tab = open_blank_tab()
+  if has_touch { tab.add_touch_screen() }
+  tab.resize(width, height)
+  tab.visit("/?seed=7")
+  tab.set_frame_rate(4)
+  tab
+}
+
+fn reload(tab: BrowserTab) {
+  tab.reload()
+  tab.set_frame_rate(4)
+}
+
+// Patches are numbered from 1 here, as they are on the board.
+fn patch_tab(number: Int) -> Text { css("[role=tab]:nth-child({number})") }
+
+fn labels(tab: BrowserTab) -> List<Text> { tab.texts(css("[role=tab] .sr-only")) }
+
+// What the open board shows for each patch.
+fn shown(tab: BrowserTab) -> List<Text> {
+  labels(tab).map(label => (label.cut_text(": ").1 else "").replace(", fixed", ""))
+}
+
+fn fixed(tab: BrowserTab) -> Int {
+  count = labels(tab).count(it => it.ends_with(", fixed"))
+  expect labels(tab)[..count].all(it => it.ends_with(", fixed"))
+  expect tab.count(css("[role=tab] span > svg")) == count
+  count
+}
+
+fn status(tab: BrowserTab) -> Text { tab.texts(css(".board [role=status]")).join("") }
+
+fn motif_glaze(name: Str) -> Text { css("fieldset:nth-of-type(2) button", text: name) }
+fn ground_glaze(name: Str) -> Text { css("fieldset:nth-of-type(3) button", text: name) }
+
+fn make_plain(tab: BrowserTab, number: Int, glaze: Str) {
+  for target in [patch_tab(number), "Plain", ground_glaze(glaze)] { tab.click(target) }
+}
+
+fn break_a_plate(tab: BrowserTab) {
+  wait(2s)
+  for key in ["right", "b"] { tab.press(key) }
+}
+
+fn press_by_keys(tab: BrowserTab, target: Str) {
+  for _ in 0..40 {
+    if tab.is_focused(target) { break }
+    tab.press("tab")
+  }
+
+  tab.press("enter")
+}
+
+type Way = mouse | keys | touch_upright | touch_sideways
+
+test "a patch is redrawn by mouse, keys or touch, and that's kept before any break" {
+  set_time_limit(3m)
+  way = Way.all[each(0..4)]
+  tab = match way {
+    :mouse | :keys => small_tab()
+    :touch_upright => small_tab(width: 390, height: 844, has_touch: true)
+    :touch_sideways => small_tab(width: 844, height: 390, has_touch: true)
+  }
+
+  for step, target in ["Design", "Sun", motif_glaze("green")] {
+    match way {
+      :mouse => tab.click(target)
+      :keys => press_by_keys(tab, target)
+      else => tab.tap(target)
+    }
+
+    if step == 0 { expect status(tab) == "Patch 1: saffron Diamond on green" }
+  }
+
+  expect status(tab) == "Patch 1: green Sun on saffron"
+  expect tab.texts(css(".board [aria-pressed=true]")) == ["Sun", "green", "saffron"]
+  reload(tab)
+  expect tab.texts(css(".time")) == full_times and tab.texts(css(".wish"))[0] == "green"
+  tab.click("Design")
+  expect shown(tab) == ["green Sun on saffron"] + classic_names[1..] and fixed(tab) == 0
+}
+
+test "the arrows choose a patch, Escape closes the board, and no key plays the game meanwhile" {
+  tab = small_tab()
+  wait(2s)
+  tab.press("right")
+  tab.click("Design")
+  press_by_keys(tab, patch_tab(1))
+  for key in ["right", "right", "b"] { tab.press(key) }
+  expect status(tab) == "Patch 3: saffron Diamond on cobalt" and fixed(tab) == 0
+  tab.press("escape")
+  expect not tab.is_visible("Done") and tab.is_focused("Design")
+}
+
+test "the board draws each patch in its own glazes" {
+  tab = small_tab()
+  tab.click("Design")
+  for target in [patch_tab(7), "Checks", motif_glaze("plum")] { tab.click(target) }
+  fills = [1, 2].map(
+    it => tab.attribute(css("[role=tab]:nth-child(7) .sketch > path:nth-of-type({it})"), "fill")
+  )
+  expect fills == ["#e2462f", "#87399f"]
+}
+
+test "the setters and the advice go by a ribbon" {
+  set_time_limit(2m)
+  tab = small_tab(width: 1280, height: 800)
+  for target in ["Design", "Ribbon", motif_glaze("coral"), ground_glaze("cobalt")] {
+    tab.click(target)
+  }
+
+  for target in [patch_tab(2), ground_glaze("green"), "Done"] { tab.click(target) }
+  wait(2s)
+  for glaze in ["green", "coral", "cobalt"] {
+    // Five breaks leave a chip of well under a quarter of a patch's height across.
+    for _ in 0..40 {
+      if tab.texts(css(".coach"))[0].starts_with("A {glaze} plate") { break }
+      tab.press("right")
+    }
+
+    for _ in 0..5 { tab.press("b") }
+    tab.focus(css(".setter", showing: "Núria"))
+    if glaze == "green" {
+      expect tab.texts(css(".coach")) == ["Núria has room for it, but on the wrong color."]
+    } else {
+      expect tab.texts(css(".coach")) == ["Núria has just the place for it."]
+      tab.press("1")
+      wait(1500ms)
+    }
+
+    tab.focus("Sound")
+  }
+
+  tiles = json.parse(tab.stored(:unsent, "current serpent") else "")
+    .at("record").decode<Record>().patches[0].tiles
+  shapes = tiles.map(tile => tile.footprint.polygon())
+  expect tiles.map(tile => tile.plate.glaze) == [Glaze.coral, :cobalt]
+  expect shapes.all(shape => shape.diameter().length() < 36.0)
+  expect shapes.map(it => (it.center().y - spine(it.center().x)).abs() < 24.0) == [true, false]
+}
+
+test "a break in one tab fixes its stretch in another, whose later changes leave the tarp alone" {
+  set_time_limit(3m)
+  first = small_tab()
+  var second = Player(width: 700, height: 500)
+  for target in ["Design", patch_tab(2)] { first.click(target) }
+  shard = second.smash(:green)[0]
+  expect fixed(first) == 4 and status(first) == "Patch 2: coral Diamond on turquoise, fixed"
+  expect ["Sun", motif_glaze("plum"), ground_glaze("plum")].all(it => first.is_disabled(it))
+
+  make_plain(first, 5, "cobalt")
+  second.drag(shard.position, second.patch(0))
+  wait(1500ms)
+  expect second.covered()[0] == share_of_patch([shard])
+  second.tab.click("Design")
+  expected = classic_names[..4] + ["Plain cobalt"] + classic_names[5..]
+  for tab in [second.tab, first] {
+    expect shown(tab) == expected
+    reload(tab)
+    tab.click("Design")
+    expect shown(tab) == expected and fixed(tab) == 4
+  }
+}
+
+fn saved(tab: BrowserTab) -> Text? { tab.stored(:unsent, "current serpent") }
+
+test "a change to a stretch that another tab has begun is refused, even if this one hasn't heard" {
+  tab = small_tab()
+  tab.click("Design")
+  tab.store(:unsent, "current serpent", kept_text(0, 1), is_heard: false)
+  tab.click("Sun")
+  expect shown(tab) == classic_names and fixed(tab) == 4
+}
+
+fn draft_of(design: SerpentDesign) -> Text { json.fill(`{"draft": ?}`, design) }
+
+test "a tab that hasn't heard of a change doesn't begin the stretch in the old design" {
+  tab = small_tab()
+  tab.store(:unsent, "current serpent", draft_of(all_over(:green, :plain, :plum)), is_heard: false)
+  break_a_plate(tab)
+  expect tab.texts(css(".wish")) == List.filled(4, "plum")
+  tab.click("Design")
+  expect shown(tab) == List.filled(12, "Plain plum") and fixed(tab) == 0
+}
+
+test "a stretch keeps its design if another tab's change of the same moment overwrites its break" {
+  tab = small_tab()
+  break_a_plate(tab)
+  tab.store(:unsent, "current serpent", draft_of(all_over(:green, :plain, :plum)))
+  expect tab.texts(css(".wish")) == ["saffron", "coral", "saffron", "coral"]
+  tab.click("Design")
+  expect shown(tab) == classic_names[..4] + List.filled(8, "Plain plum") and fixed(tab) == 4
+}
+
+test "the serpent can be designed and played when nothing more can be saved" {
+  tab = small_tab()
+  tab.set_storage_full(true)
+  tab.click("Design")
+  make_plain(tab, 1, "plum")
+  tab.click("Done")
+  expect tab.is_visible("Your changes couldn't be saved on this device.")
+  tab.click("Dismiss")
+  break_a_plate(tab)
+  tab.click("Design")
+  expect shown(tab)[0] == "Plain plum" and fixed(tab) == 4
+}
