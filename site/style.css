@@ -35,7 +35,6 @@ h1 { margin: 0; font-size: 1.3rem; white-space: nowrap; }
 .board { width: min(64rem, 100% - 1rem); max-width: none; max-height: calc(100dvh - 1rem); background: var(--cream); }
 .board h2 { margin: 0; font: 700 1.6rem var(--font-heading); }
 .board > * { margin-block: 0 var(--board-gap, 16px); }
-.board > :last-child { margin-bottom: 0; }
 
 /* The tabs are the serpent's patches, so they touch, and leave room for its head and its tail. */
 .board [role=tablist] { display: grid; grid-template-columns: repeat(12, minmax(0, 1fr)); gap: 0; padding: 4px 9% 4px 6.4%; overflow: visible; border: none; box-shadow: none; }
@@ -48,10 +47,11 @@ h1 { margin: 0; font-size: 1.3rem; white-space: nowrap; }
 .board [role=tabpanel] { display: grid; gap: 8px; padding: 0; }
 .board p { margin: 0; font-weight: 600; }
 .board fieldset { display: flex; align-items: center; gap: 8px; min-width: 0; margin: 0; padding: 0; border: none; }
-.board legend { float: left; flex: none; width: 6.5rem; margin: 0; padding: 0; font-size: 0.9rem; color: #74624f; }
-.choices { flex: 1; display: grid; grid-auto-flow: column; grid-auto-columns: minmax(0, 1fr); gap: 6px; }
+.board > fieldset { border-top: 1px solid #d9c7a0; padding-top: var(--board-gap, 16px); }
+.board legend { float: left; flex: none; width: 7.5rem; margin: 0; padding: 0; font-size: 0.9rem; color: #74624f; }
+.choices { flex: 1; display: grid; grid-auto-flow: column; grid-auto-columns: 1fr; gap: 6px; }
 .choices button { gap: 6px; padding-inline: 4px; }
-.choices [aria-pressed=true] { color: var(--ink); font-weight: 700; box-shadow: inset 0 0 0 2px var(--ink); }
+.choices [aria-pressed=true] { color: var(--ink); box-shadow: inset 0 0 0 2px var(--ink); }
 .swatch { flex: none; width: 1.1em; height: 1.1em; border-radius: 50%; }
 
 @media (max-width: 720px), (max-height: 500px) {
@@ -60,21 +60,31 @@ h1 { margin: 0; font-size: 1.3rem; white-space: nowrap; }
   .board button { font-size: 0.875rem; }
 }
 
+@media (max-width: 640px) {
+  .choices button { gap: 4px; font-size: 0.75rem; }
+}
+
 /* A phone that's upright gets a row for each stretch, so that a finger can pick out a patch. */
 @media (max-width: 720px) and (orientation: portrait) {
   .board { --board-gap: 8px; }
   .board [role=tablist] { grid-template-columns: repeat(4, minmax(0, 1fr)); padding-inline: 13% 20%; }
   .board fieldset { display: block; }
-  .board legend { float: none; margin-bottom: 2px; }
-  .choices { grid-auto-columns: auto; gap: 4px; }
-  .choices button { flex-direction: column; gap: 2px; padding: 4px 0; font-size: 0.75rem; }
+  .board legend { width: 100%; margin-bottom: 2px; }
+  .choices { clear: both; gap: 4px; }
+  .choices button { flex-direction: column; gap: 2px; padding: 4px 0; }
+}
+
+@media (max-height: 700px) and (max-width: 720px) and (orientation: portrait) {
+  .board { --board-gap: 4px; }
+  .board [role=tablist] { grid-template-columns: repeat(6, minmax(0, 1fr)); padding-inline: 11% 15%; }
+  .board [role=tabpanel] { gap: 4px; }
 }
 
 @media (max-height: 500px) and (orientation: landscape) {
   .board { --board-gap: 4px; padding-block: 6px; }
   .board [role=tabpanel] { gap: 4px; }
-  .board legend { width: 5.2rem; font-size: 0.8rem; }
-  .board button:not([role=tab]) { min-height: 0; height: clamp(28px, 10.5dvh, 44px); padding-block: 0; }
+  .board legend { width: 5.2rem; font-size: 0.8rem; line-height: 1; }
+  .board button:not([role=tab]) { min-height: 0; height: clamp(28px, 20dvh - 36px, 44px); padding-block: 0; }
 }
 
 /* There isn't room for all four buttons' names. */

@@ -68,6 +68,20 @@ pub view Board() {
         on.pick={game.redesign(:ground_glaze(@chosen, value))}
       />
     </tabs.Panel>
+    <fieldset disabled={@fixed_count == plot_count}>
+      <legend>"All open patches"</legend>
+      <div class="choices">
+        <button on.click={game.redesign(:use_for_all(@chosen))}>"Use for all"</button>
+        <button on.click={game.redesign(:same_as(classic))}>"Classic"</button>
+        <button
+          disabled={shelf.last_design is none}
+          on.click={if shelf.last_design is some(last) { game.redesign(:same_as(last)) }}
+        >
+          "Same as last"
+        </button>
+        <button on.click={game.redesign(:surprise(game.any_seed()))}>"Surprise me"</button>
+      </div>
+    </fieldset>
   </Dialog>
 }
 

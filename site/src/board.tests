@@ -1,8 +1,8 @@
 import json
-import test_tabs { BrowserTab, css, open_blank_tab, wait }
-import ./player { Player, full_times, kept_text, share_of_patch }
-import ./rules/record { Record }
-import ./rules/samples { all_over }
+import test_tabs { BrowserTab, becomes_true, css, open_blank_tab, wait }
+import ./player { Player, full_times, kept_text, save_of, share_of_patch }
+import ./rules/record { PatchRecord, Record }
+import ./rules/samples { all_over, finished, finished_in }
 
 with test_tabs
 
@@ -85,7 +85,9 @@ test "a patch is redrawn by mouse, keys or touch, and that's kept before any bre
       else => tab.tap(target)
     }
 
-    if step == 0 { expect status(tab) == "Patch 1: saffron Diamond on green" }
+    if step == 0 {
+      expect status(tab) == "Patch 1: saffron Diamond on green" and tab.is_disabled("Same as last")
+    }
   }
 
   expect status(tab) == "Patch 1: green Sun on saffron"
@@ -219,4 +221,188 @@ test "the serpent can be designed and played when nothing more can be saved" {
   break_a_plate(tab)
   tab.click("Design")
   expect shown(tab)[0] == "Plain plum" and fixed(tab) == 4
+}
+
+// The glaze of each piece on the tarp, from left to right, as the advice gives them.
+fn on_tarp(tab: BrowserTab, count: Int) -> List<Text> {
+  List.filled_by(count, _ => {
+    tab.press("right")
+    tab.texts(css(".coach"))[0].words().list()[1]
+  })
+}
+
+test "a patch that's used for all gets its own cartload, and outlasts a change of pace" {
+  set_time_limit(2m)
+  tab = small_tab()
+  tab.click("Design")
+  make_plain(tab, 1, "plum")
+  for button in ["Use for all", "Done"] { tab.click(button) }
+  for times in [full_times, ["0:40", "0:50", "1:00", "1:10"]] {
+    wait(2s)
+    expect tab.texts(css(".wish")) == List.filled(4, "plum") and tab.texts(css(".time")) == times
+    expect on_tarp(tab, 12) == List.filled(12, "plum")
+    tab.click("Frantic")
+  }
+}
+
+fn expect_unlike_neighbors(names: [Text]) {
+  words = names.map(name => name.words().list())
+  grounds = words.map(it => it[it.size - 1])
+  motifs = words.map(it => it[if it[0] == "Plain" { 0 } else { 1 }])
+  for i in 1..names.size {
+    expect grounds[i] != grounds[i - 1] and motifs[i] != motifs[i - 1]
+  }
+}
+
+fn let_harden(tab: BrowserTab) {
+  for button in ["Let it harden", "Finish it"] { tab.click(button) }
+}
+
+test "a surprise leaves the work at hand alone, and is the next stretch's until its first break" {
+  set_time_limit(3m)
+  var player = Player(width: 700, height: 500)
+  tab = player.tab
+  shards = player.smash(:green)
+  player.drag(shards[0].position, player.patch(0))
+  wait(2s)
+  spots = List.filled_by(12, i => player.twin.tarp.shards[i].position)
+  (cards, tarp) = (tab.texts(css(".setter")), spots.map(it => player.sees_bare_tarp(it)))
+  tab.click("Design")
+  wait(10s)
+  tab.click("Surprise me")
+  design = shown(tab)
+  expect fixed(tab) == 4 and design[..4] == classic_names[..4]
+  expect_unlike_neighbors(design[3..])
+  tab.click("Done")
+  expect tab.texts(css(".setter")) == cards
+  wait(250ms)
+  expect spots.map(it => player.sees_bare_tarp(it)) == tarp and tarp.has(false)
+
+  let_harden(tab)
+  wait(6s)
+  wishes = tab.texts(css(".wish"))
+  expect wishes != ["plum", "cobalt", "turquoise", "cobalt"]
+  for setter, wish in wishes { expect design[4 + setter].contains(wish) }
+  tab.click("Design")
+  expect shown(tab) == design and fixed(tab) == 4
+  for button in ["Classic", "Done"] { tab.click(button) }
+  expect tab.texts(css(".wish")) == ["plum", "cobalt", "turquoise", "cobalt"]
+  break_a_plate(tab)
+  for button in ["Design", "Surprise me"] { tab.click(button) }
+  expect fixed(tab) == 8 and shown(tab)[..8] == classic_names[..8]
+}
+
+fn saved_picture(tab: BrowserTab) -> List<u8> {
+  count = tab.downloads().size
+  tab.click("Save the picture")
+  expect becomes_true(30s, () => tab.downloads().size > count)
+  tab.downloads()[count].body
+}
+
+test "the next serpent is a surprise, Start over keeps a design, and the last stays as it was" {
+  set_time_limit(4m)
+  tab = small_tab()
+  tab.click("Design")
+  make_plain(tab, 1, "plum")
+  for button in ["Use for all", "Done"] { tab.click(button) }
+  for _ in 0..3 {
+    break_a_plate(tab)
+    tab.press("1")
+    wait(1500ms)
+    let_harden(tab)
+    wait(5500ms)
+  }
+
+  (figures, picture) = (tab.texts(css("dd")), saved_picture(tab))
+  expect figures[0] == "3" and figures[2] == figures[1] and figures[2] != "0%"
+  for button in ["Make another", "Design"] { tab.click(button) }
+  first_surprise = shown(tab)
+  expect_unlike_neighbors(first_surprise)
+  second = small_tab()
+  reload(tab)
+  for it in [second, tab] {
+    it.click("Design")
+    expect shown(it) == first_surprise
+  }
+
+  second.close()
+  tab.click("Same as last")
+  expect shown(tab) == List.filled(12, "Plain plum")
+  tab.click("Surprise me")
+  surprise = shown(tab)
+  expect surprise != first_surprise
+  tab.click("Done")
+  break_a_plate(tab)
+  for button in ["Pause and help", "Start over", "Start anew", "Design"] { tab.click(button) }
+  expect shown(tab) == surprise and fixed(tab) == 0
+  for button in ["Done", "Last serpent"] { tab.click(button) }
+  expect tab.texts(css("dd")) == figures and saved_picture(tab) == picture
+}
+
+test "Same as last goes by the newest serpent that hasn't been removed" {
+  set_time_limit(2m)
+  tab = small_tab()
+  for number, glaze in [Glaze.plum, Glaze.coral] {
+    serpent = finished_in(all_over(:green, :plain, glaze))
+    tab.store(:unsent, "current serpent", save_of(number, serpent))
+  }
+
+  for button in ["Make another", "Design", "Same as last"] { tab.click(button) }
+  expect shown(tab) == List.filled(12, "Plain coral")
+  for button in ["Done", "Last serpent", "Remove", "Remove it", "Back to work", "Design"] {
+    tab.click(button)
+  }
+
+  tab.click("Same as last")
+  expect shown(tab) == List.filled(12, "Plain plum")
+}
+
+test "the serpent after one that's removed at once is a surprise too, and the same after a reload" {
+  tab = small_tab()
+  tab.store(:unsent, "current serpent", save_of(0, finished(1)))
+  for button in ["Remove", "Remove it", "Design"] { tab.click(button) }
+  design = shown(tab)
+  expect_unlike_neighbors(design)
+  reload(tab)
+  tab.click("Design")
+  expect shown(tab) == design and tab.is_disabled("Same as last")
+}
+
+test "a serpent that an earlier version has under way is Classic, and fixed as far as it has got" {
+  tab = small_tab()
+  (wet_ms, count) = each((90_000, 8), (89_999, 12))
+  hard = PatchRecord { tiles: [], wet_ms: 0 }
+  patches = List.filled(8, hard) + List.filled(4, PatchRecord { tiles: [], wet_ms })
+  text = json.fill(`{"serpent": 3, "record": {"pace": "steady", "patches": ?}}`, patches)
+  tab.store(:unsent, "current serpent", text)
+  tab.click("Design")
+  expect shown(tab) == classic_names and fixed(tab) == count
+  expect tab.is_disabled("Surprise me") == (count == 12)
+}
+
+test "all of the board is in view, in any window from a small phone's up" {
+  set_time_limit(3m)
+  tab = small_tab(has_touch: each(false, true))
+  for target in ["Design", motif_glaze("turquoise")] { tab.click(target) }
+  for (short, long) in [
+    (320, 568), (360, 650), (360, 740), (390, 844), (500, 940), (600, 650), (768, 1024),
+  ] {
+    for (width, height) in [(short, long), (long, short)] {
+      tab.resize(width, height)
+      board = tab.bounding_box(css(".board"))
+      expect board.y >= 0.0 and board.y + board.height <= F64(height)
+      expect not tab.overflows_horizontally(css("html, .board, .choices, .choices button"))
+      for box in tab.bounding_boxes(css(".board button")) {
+        expect box.y >= board.y and box.y + box.height <= board.y + board.height
+        expect box.width >= 28.0 and box.height >= 28.0
+      }
+    }
+  }
+}
+
+test "pressing things at random on the board never breaks the page" {
+  set_time_limit(5m)
+  tab = small_tab()
+  tab.click("Design")
+  tab.run_random_steps(40)
 }

@@ -43,7 +43,7 @@ pub live is_running =
 // An address that ends in "?seed=7" always starts with the same cartload.
 fn seed() -> Int { router.query("seed")?.to_int() else any_seed() }
 
-fn any_seed() -> Int { Random.below(1_000_000_000) }
+pub fn any_seed() -> Int { Random.below(1_000_000_000) }
 
 // Takes up whatever work is kept, or else starts at this pace.
 pub fn start(pace: Pace) {

@@ -4,7 +4,7 @@ import storage
 import widgets/toasts
 import ./rules/cabinet { Cabinet, Finished, Serpents }
 import ./rules/day { Day }
-import ./rules/design { Change }
+import ./rules/design { Change, SerpentDesign }
 import ./rules/kept { Kept }
 import ./rules/patch { Patch }
 
@@ -49,6 +49,8 @@ live held = merged(@inherited, @finished_in_slot)
 // The numbers of the finished serpents, from the oldest.
 pub live numbers: List<Int> = if @is_loading { [] } else { @cabinet.numbers(@held) }
 
+pub live last_design: SerpentDesign? = @cabinet.find(try @numbers.last(), @held)?.design
+
 pub fn patches(number: Int) -> List<Patch> {
   @cabinet.find(number, @held)?.rebuilt() else panic("it's one of the finished serpents")
 }
@@ -74,7 +76,7 @@ pub fn keep(day: Day) -> Bool { change(it => it.keep(day)) }
 
 pub fn start_anew(shown: Day, seed: Int) { change(it => it.start_anew(shown, seed)) }
 
-pub fn redesign(shown: Day, wish: Change) { change(it => it.redesign(shown, wish)) }
+pub fn redesign(shown: Day, wanted: Change) { change(it => it.redesign(shown, wanted)) }
 
 // Takes in any save that another tab has made, and this one has yet to hear of.
 pub fn read_again() { @current_slot.read_again() }
