@@ -7,7 +7,7 @@ import ./cart
 import ./design { SerpentDesign, classic, joined }
 import ./patch { Patch, Refusal, Tile }
 import ./plate { Glaze }
-import ./serpent { Plot, plot_count }
+import ./serpent { Plot, drawn, plot_count }
 import ./setter { Outcome, Setter }
 import ./shard { Flight, Shard }
 import ./tarp { Tarp }
@@ -81,12 +81,17 @@ pub type Day {
     @patches().size >= (old @patches()).size
       and every i, earlier in old @patches() { @patches()[i].follows(earlier) }
   }
+  // No patch that's fixed is ever open again, and none that's been spread gets another design.
+  claim every method { @fixed_count() >= old @fixed_count() }
+  claim every method {
+    every i in 0..(old @patches()).size { @design[i] == old @design[i] }
+  }
   claim every method { @serpent == old @serpent and @pace == old @pace }
 
 // These are whole stretches, from the head on, and only the last of them can still be wet.
 pub spec fn is_bench(patches: [Patch], pace: Pace, design: SerpentDesign) -> Bool {
   0 < patches.size <= plot_count and patches.size % crew_size == 0 and every i, patch in patches {
-    identical(patch.plot, Plot(i, design: design))
+    identical(patch.plot, drawn(i, design[i]))
       and patch.wet_ms <= pace.wet_ms(i % crew_size)
       and if i < patches.size - crew_size { patch.is_hard() }
   }
@@ -171,13 +176,19 @@ pub fn Day.resize_tarp(edit self, size: Vector) { @tarp.resize(size) }
 
 pub fn Day.strike(edit self, stroke: Segment) {
   claim if old @is_open() { @tarp.is_struck(old @tarp, stroke) } else { identical(self, old self) }
+  claim identical(@tarp.shards, old @tarp.shards) or @fixed_count() == @patches().size
 
   if not @is_open() { return }
-  for shard in @tarp.strike(stroke, edit @rng) { @note_crack(shard) }
+  for at, shard in @tarp.strike(stroke, edit @rng) {
+    invariant at == 0 or @is_cracked
+
+    @note_crack(shard)
+  }
 }
 
 pub fn Day.snap(edit self, id: Int) {
   claim @tarp.is_snapped(old @tarp, id) or identical(@tarp, old @tarp)
+  claim identical(@tarp, old @tarp) or @fixed_count() == @patches().size
 
   if @is_open() and @tarp.snap(id, edit @rng) is some(shard) { @note_crack(shard) }
 }
@@ -264,6 +275,9 @@ pub fn Day.fix(edit self, count: Int) {
 
 // Takes up a design for the stretches that are still to come. Mortar that's spread keeps its stain.
 pub fn Day.plan_ahead(edit self, design: SerpentDesign) {
+  claim identical(self, Day { ..old self, design: @design })
+  claim every i in @patches().size..plot_count { @design[i] == design[i] }
+
   @design = joined(@design, design, @done.size + crew_size)
 }
 

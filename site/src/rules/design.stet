@@ -44,9 +44,34 @@ pub type Change =
   | same_as(SerpentDesign)
   | surprise(seed: Int)
 
+spec fn PatchDesign.has_swapped_glazes_of(self, other: PatchDesign) -> Bool {
+  @ground_glaze == other.motif_glaze and @motif_glaze == other.ground_glaze
+}
+
+pub spec fn PatchDesign.is_unlike(self, other: PatchDesign) -> Bool {
+  @ground_glaze != other.ground_glaze and @motif != other.motif
+}
+
 // The first `fixed` patches stay as they are, whatever the change.
 pub fn changed(design: SerpentDesign, change: Change, fixed: Int) -> SerpentDesign {
   require 0 <= fixed <= plot_count
+  claim every i in 0..fixed { result[i] == design[i] }
+  claim every i in fixed..plot_count {
+    (was, now) = (design[i], result[i])
+    match change {
+      :motif(patch, motif) if i == patch => now == PatchDesign { ..was, motif }
+      :ground_glaze(patch, glaze) if i == patch => now.motif == was.motif
+        and now.ground_glaze == glaze
+        and (now.motif_glaze == was.motif_glaze or now.has_swapped_glazes_of(was))
+      :motif_glaze(patch, glaze) if i == patch => now.motif == was.motif
+        and now.motif_glaze == glaze
+        and (now.ground_glaze == was.ground_glaze or now.has_swapped_glazes_of(was))
+      :use_for_all(patch) => now == design[patch]
+      :same_as(other) => now == other[i]
+      :surprise(_) => i == 0 or now.is_unlike(result[i - 1])
+      else => now == was
+    }
+  }
 
   var wanted = copy design
   match change {
@@ -82,6 +107,8 @@ fn PatchDesign.with_motif_glaze(self, glaze: Glaze) -> PatchDesign {
 // Goes on at random from some patches, and gives none the ground or the motif of the one before it.
 pub fn surprise(seed: Int, after: [PatchDesign] = []) -> SerpentDesign {
   require after.size <= plot_count
+  claim result[..after.size] == after
+  claim every i in max(after.size, 1)..plot_count { result[i].is_unlike(result[i - 1]) }
 
   var rng = random.new(seed), patches: List<PatchDesign> = after
   while patches.size < plot_count {

@@ -5,6 +5,7 @@ import ./cabinet { Cabinet, Finished, Serpents }
 import ./day { Day, Pace }
 import ./design { Change, SerpentDesign, changed, classic, joined, surprise }
 import ./record { Record }
+import ./serpent { plot_count }
 
 // Serpents are numbered, so that a tab which is still showing an old one can't bring it back.
 pub type Kept {
@@ -23,7 +24,15 @@ pub type Kept {
   claim every method { @serpent >= old @serpent }
   claim every method {
     if @serpent == old @serpent and old @record is some(was) and was.rebuilt() is not none {
-      @record is some(now) and (identical(now, was) or now.undoes_nothing_in(was))
+      @record is some(now)
+        and (identical(now, Record { ..was, design: now.design }) or now.undoes_nothing_in(was))
+    }
+  }
+  // Nor does a patch get another design, or open again, once its stretch has had its first break.
+  claim every method {
+    if @serpent == old @serpent and old @record?.rebuilt() is not none {
+      @fixed_count() >= old @fixed_count()
+        and every i in 0..old @fixed_count() { @design()[i] == (old @design())[i] }
     }
   }
   // Neither more work nor a new start loses a finished serpent, or changes it.
@@ -88,6 +97,16 @@ pub fn Kept.fixed_count(self) -> Int { @record?.fixed_count() else 0 }
 
 // A tab may not have heard yet that another has begun a stretch, so this goes by what's kept too.
 pub fn Kept.redesign(edit self, shown: Day, change: Change) {
+  spec fixed = max(old @fixed_count(), shown.fixed_count())
+  claim if shown.serpent == @serpent {
+    @design() == changed(old @design(), change, fixed)
+  } else {
+    identical(self, old self)
+  }
+
+  claim @serpent == old @serpent and @fixed_count() == old @fixed_count()
+  claim identical(@record?.patches, old @record?.patches)
+
   if shown.serpent != @serpent { return }
   design = changed(@design(), change, max(@fixed_count(), shown.fixed_count()))
   if edit @record is some(record) { record.design = design } else { @draft = design }
@@ -199,6 +218,14 @@ pub fn Kept.keep(edit self, day: Day) -> Bool {
   }
 
   claim @serpent == old @serpent and if result { day.serpent == @serpent }
+
+  // A save fixes what the day has begun, just as the day has it, and undoes no change to the rest.
+  claim if result {
+    @fixed_count() == day.fixed_count() and every i in 0..plot_count {
+      @design()[i] == if i < day.fixed_count() { day.design[i] } else { (old @design())[i] }
+    }
+  }
+
   claim identical(@waiting, old @waiting) and identical(@earlier, old @earlier)
 
   if not @accepts(day) { return false }
@@ -222,13 +249,21 @@ pub fn Kept.start_anew(edit self, shown: Day, seed: Int) {
     identical(self, old self)
   }
 
+  claim if shown.serpent == old @serpent {
+    if old @is_complete() {
+      every i in 1..plot_count { @design()[i].is_unlike(@design()[i - 1]) }
+    } else {
+      @design() == old @design()
+    }
+  }
+
   if shown.serpent != @serpent { return }
   @go_on_to(@serpent + 1, if @is_complete() { surprise(seed) } else { copy @design() })
 }
 
 // The day that a page opens with. The pace only matters if there's no work to take up.
 pub fn Kept.day(self, pace: Pace, tarp_size: Vector, seed: Int) -> Day {
-  claim result.serpent == @serpent
+  claim result.serpent == @serpent and result.design == @design()
   claim if @record is some(record) and record.rebuilt() is not none {
     result.patches().size >= record.patches.size
       and record.describes(result.patches()[..record.patches.size])
@@ -251,6 +286,10 @@ pub fn Kept.day(self, pace: Pace, tarp_size: Vector, seed: Int) -> Day {
 pub fn Kept.update(self, edit day: Day) -> Bool {
   claim if result and @record is some(record) and record.rebuilt() is not none {
     Record(day).undoes_nothing_in(record)
+  }
+
+  claim if result {
+    every i in day.fixed_count()..plot_count { day.design[i] == @design()[i] }
   }
 
   if day.serpent != @serpent { return false }

@@ -3,7 +3,7 @@ import json { Json }
 import ./day { Day, Pace, crew_size, is_bench }
 import ./design { SerpentDesign, classic }
 import ./patch { Patch, Tile }
-import ./serpent { Plot, plot_count }
+import ./serpent { Plot, drawn, plot_count }
 
 pub data Record is Json {
   pace: Pace,
@@ -30,6 +30,7 @@ spec fn PatchRecord.is_convex(self) -> Bool { @tiles.all(tile => tile.footprint.
 
 pub fn Record.new(day: Day) -> Record {
   claim result.describes(day.patches()) and result.pace == day.pace and result.design == day.design
+  claim result.fixed_count() == day.fixed_count()
 
   patches = day.patches().map(it => PatchRecord { tiles: it.tiles, wet_ms: it.wet_ms })
   Record { pace: day.pace, patches, design: day.design, is_cracked: day.is_cracked }
@@ -100,6 +101,8 @@ pub fn Record.rebuilt(self) -> List<Patch>? {
   if count == 0 or count > plot_count or count % crew_size != 0 { return none }
   var patches = List<Patch>()
   for number, kept in @patches {
+    invariant every i, patch in patches { identical(patch.plot, drawn(i, @design[i])) }
+
     wettest = if number < count - crew_size { 0 } else { @pace.wet_ms(number % crew_size) }
     if kept.wet_ms > wettest { return none }
     patches.push(try kept.rebuilt(Plot(number, design: @design)))

@@ -39,11 +39,13 @@ pub data Plot {
 }
 
 pub fn Plot.new(number: Int, design: SerpentDesign = classic) -> Plot {
+  claim result.design == design[number]
+
   drawn(number, design[number])
 }
 
 // This isn't given the whole design, so that a proof can see that no other patch's matters.
-fn drawn(number: Int, design: PatchDesign) -> Plot {
+pub fn drawn(number: Int, design: PatchDesign) -> Plot {
   xs = List.filled_by(
     runs_per_plot + 1,
     i => plot_width * (F64(number) + F64(i) / F64(runs_per_plot)),
