@@ -216,9 +216,9 @@ test "nothing but a removal changes or erases the file of a finished serpent" {
   expect files.all(it => it is not none)
   for step in [
     "Save the picture", "Earlier", "Save the picture", "Remove", "Cancel", "Later", "Make another",
-    "Design", "Surprise me", "Same as last", "Done", "Frantic", "Sound", "play", "More plates",
-    "Let it harden", "Finish it", "Last serpent", "Back to work", "Pause and help", "Start over",
-    "Start anew",
+    "Design", "Sun", "Use for all", "Classic", "Surprise me", "Same as last", "Done", "Frantic",
+    "Sound", "play", "More plates", "Let it harden", "Finish it", "Last serpent", "Back to work",
+    "Pause and help", "Start over", "Start anew",
   ] {
     match step {
       "Save the picture" => _ = saved_picture(tab)
