@@ -36,8 +36,8 @@ A few things that the brief left open:
   left behind at the end of a stretch.
 - The pace is chosen before the first break. Mortar doesn't dry during a pause or in a hidden tab.
 - The head and the tail come ready tiled.
-- The browser keeps the bench whenever a shard is set, the clocks tick or the page is left. Loose
-  pieces don't outlast a reload, even those in a setter's hands.
+- The browser keeps the bench at each stretch's first break, and whenever a shard is set, the clocks
+  tick or the page is left. Loose pieces don't outlast a reload, even those in a setter's hands.
 - All of a browser's tabs work on the one serpent, each with its own tarp, and the mortar dries while
   any of them is being played. A tab that's out of step with what's kept starts again from that, as
   if it had been reloaded. So "Start over" in one tab starts over in all.
@@ -60,16 +60,23 @@ bubbles and cards, where setters put a shard, the advice, the cart and the figur
 
 - "Design" opens the drawing board at any time during the work, and the mortar waits. Changes take
   effect at once. Picking the glaze that the other part has swaps the two.
-- A patch is open until the first break of its stretch, in any tab. After that it's fixed.
+- With keys, Tab goes from one control to the next, ← and → choose a patch, and Escape closes the
+  board. It opens at the first open patch.
+- A patch is open until the first break of its stretch, in any tab. After that it's fixed, and has a
+  padlock. If a tab breaks a plate before it has heard of a change to that stretch, it gets the new
+  cartload in place of the break.
+- A Plain patch keeps its motif's glaze, which shows again if it's given another motif.
 - "Use for all", "Classic", "Same as last" and "Surprise me" change all the open patches, and no
   others. A surprise gives no patch the ground or the motif of a neighbor, even a fixed one.
 - A change to the stretch at hand deals its first cartload afresh. A change to later ones leaves the
   tarp and the clocks alone.
 - Each change is kept, even before any break, and all tabs share it.
 - The first serpent is Classic, and the one after a finished serpent starts with a surprise. "Start
-  over" and a change of pace keep the design.
+  over" and a change of pace keep the design. Once the last patch is hard the serpent is finished,
+  so "Start over" then gives a surprise too.
 - Each finished serpent keeps its own design. Those of earlier versions are Classic.
-- A damaged design makes a damaged serpent, and is never passed off as Classic.
+- A damaged design makes a damaged serpent, and is never passed off as Classic. The fresh bench
+  that takes its place is Classic if no serpent has been finished, and otherwise a surprise.
 
 ## Finished serpents
 
@@ -112,14 +119,15 @@ is a plate and the straight cuts that led to it.
 overlap.** A set shard's corners are rounded to a grid of 1/1200 of a round plate's width, where the
 test for overlap is exact.
 
-- *Proved:* what a setter sets is the first shard in their line, turned and moved to one of the
-  placements that they try in the gaps as they are just then. It has room, and scores at least as well
-  as any other of those that has room. They hand a shard back exactly when none has room, or the
-  mortar is hard. No two shards in a patch share a point, and none touches the kerbs around the patch.
+- *Proved, on every motif:* what a setter sets is the first shard in their line, turned and moved to
+  one of the placements that they try in the gaps as they are just then. It has room, and scores at
+  least as well as any other of those that has room. They hand a shard back exactly when none has
+  room, or the mortar is hard. No two shards in a patch share a point, and none touches the kerbs
+  around the patch.
 - *Only tested:* finding gaps and placements, so a setter who thought of none would keep the proof;
-  that the score favors the right color and a snug fit; that the test for overlap accepts shapes that
-  are apart; that the kerbs cover all that's outside a patch, so that neighboring patches can't
-  overlap; and that a chalk line leaves a part that fits.
+  that each motif has its shape; that the score favors the right color and a snug fit; that the test
+  for overlap accepts shapes that are apart; that the kerbs cover all that's outside a patch, so
+  that neighboring patches can't overlap; and that a chalk line leaves a part that fits.
 
 **Each tossed shard is set or handed back, exactly once.** A reload or a new start is the exception,
 since loose pieces aren't kept.
@@ -153,16 +161,42 @@ since loose pieces aren't kept.
   can overwrite another's of the same moment. That other tab then saves its shards and hardening
   again, unless it has closed or the two disagree.
 
+**A patch's design never changes after the first break of its stretch.**
+
+- *Proved:* a stroke or a snap that breaks anything fixes its stretch, and a day never changes the
+  design of mortar that it has spread. A save fixes just the patches that its day has begun, in that
+  day's design, and leaves the design of the others as it's kept. Until another serpent is started,
+  no change, save or filing opens a kept patch again or changes a fixed one's design, whichever tab
+  it comes from. A change does to the open patches what it says, and a surprise makes each unlike
+  the one before it. A new start keeps an unfinished serpent's design, and follows a finished one
+  with a surprise. A day starts in the design that's kept.
+- *Only tested:* that the page looks at what's kept before a first break, and saves straight after
+  it; that each button asks for the right change; which changes deal a new cartload; that the board
+  shows what's kept; that a surprise is random; and that a damaged design is refused and reported.
+- *Not promised:* a change to an open patch can be overwritten by another tab's save of the same
+  moment, and the board then shows that. If two tabs begin a stretch in different designs at the
+  same moment, the one whose save is overwritten starts again from the other's. An earlier version,
+  in a tab that's still open or after a rollback, shows every serpent as Classic, and its saves drop
+  the design of the one under way. A save with no design at all can't be told from an earlier
+  version's.
+
 **A finished serpent stays exactly as it was finished, until the player removes it.** The serpent
 under way is saved every second, so finished ones are filed apart from it, each under its number.
 One that hasn't been filed yet stays in that same save, even once the next is started.
 
-- *Proved:* no save or new start loses or changes a finished serpent. The save only lets go of one
-  that the cabinet says is on disk, or removed. It never goes on with work under a number that the
-  cabinet has used. The list has each serpent that's kept and not removed, once, in order of number,
-  and no other copy is shown in place of a filed one. When the wanted serpent has gone, the one
-  that's picked is the one before it, or else after it. The compiler checks that only "Remove"'s
-  action marks a serpent as removed.
+- *Proved:* no save, new start or change of design loses or changes a finished serpent. The save
+  only lets go of one that the cabinet says is on disk, or removed. It never goes on with work under
+  a number that the cabinet has used. The list has each serpent that's kept and not removed, once,
+  in order of number, and no other copy is shown in place of a filed one. When the wanted serpent
+  has gone, the one that's picked is the one before it, or else after it. The compiler checks that
+  only "Remove"'s action marks a serpent as removed.
+- *Checked by the compiler:* who may write to storage. A line in package.stet refuses any write to a
+  serpent's file from outside shelf.stet, whether by `Storage.set_file` or `storage.records`. The
+  claims in app.stet refuse any other write but by way of the shelf or the sound's switch, and let
+  only the shelf's own task call its `erase`. "Save the picture" can't use storage at all.
+- *Caught by a test, and not by the compiler:* a new function in shelf.stet that writes those files.
+  No claim can rule that out, since `storage.records` writes them from a task that a claim can't
+  name. The test presses the page's buttons, and checks that each file is still the same.
 - *Only tested:* that the page files each serpent, tells those rules truly what's on disk, and
   erases only what's been removed; that "Remove" asks first; that the view shows the serpent that was
   picked; that earlier versions' serpents are found and put in order; and that damage is reported,
@@ -177,8 +211,8 @@ One that hasn't been filed yet stays in that same save, even once the next is st
   that's rolled back doesn't show the filed serpents, but leaves them alone.
 
 Page tests read back the gestures, keys, clocks, figures, advice, chalk line, the ghost of a held
-shard, the saved picture, and its view in windows of many sizes, and play two tabs at once. They run
-the sounds, but nothing checks how those sound.
+shard, the drawing board, the saved picture, and its view in windows of many sizes, and play two
+tabs at once. They run the sounds, but nothing checks how those sound.
 
 ## The code
 
@@ -187,11 +221,12 @@ Everything is in site/src.
 | Where | What |
 |-|-|
 | geometry/ | Vectors, lines, convex polygons and poses |
-| rules/ | The whole game, with no page in it. Start with piece, patch and fitting, which have the three rules. setter, day and kept carry them through a day and a reload, and cabinet has the finished serpents |
+| rules/ | The whole game, with no page in it. Start with piece, patch and fitting, which have the three rules. setter, day and kept carry them through a day and a reload, cabinet has the finished serpents, design has what the player draws, and serpent has the motifs' shapes |
 | art/ | The drawing. scene is one frame of the game, and panorama is the finished serpent |
 | game, hand, keys, shelf | The page's state, its input, and what the browser keeps |
-| app, worksite, stage, cards, help, gallery | The views |
+| app, worksite, stage, cards, board, help, gallery | The views |
 
-It uses Stet's look, icons, dialog, toasts, shortcuts, extra/zoomable, and the `Flick` of
-extra/gestures. It leaves that package's `Pointers`, which pans and pinches, since a stroke needs its
-own two ends. It leaves tooltips too, since they attach to elements and the shards are on a canvas.
+It uses Stet's look, icons, dialog, tabs, toasts, shortcuts, extra/zoomable, and the `Flick` of
+extra/gestures. It leaves that package's `Pointers`, which pans and pinches, since a stroke needs
+its own two ends. It leaves tooltips too, since they attach to elements and the shards are on a
+canvas.
