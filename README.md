@@ -17,11 +17,12 @@ It's written in Stet, whose pages are experimental. It has only been tried in Ch
   one color, and holding a shard over their patch shows where it would go.
 - **Snap** a shard with a stroke that starts beside it. One that's handed back usually has a chalk
   line, and a stroke roughly along that line follows it exactly.
+- **Sprinkle** the mortar, once in each stretch, for 15 more seconds.
 - **Without dragging,** tap a piece to choose it. Then tap it again to break it, or tap a setter.
-- **With keys,** ← and → choose, B breaks, 1 to 4 toss, C calls the cart and P pauses. B and the
-  numbers also work on the piece that's under the mouse. Tabbing to a setter's card shows where the
-  chosen shard would go. Keys don't aim a break or move a shard, so B breaks on the chalk line or
-  near the middle.
+- **With keys,** ← and → choose, B breaks, 1 to 4 toss, C calls the cart, S sprinkles and P pauses.
+  B and the numbers also work on the piece that's under the mouse. Tabbing to a setter's card shows
+  where the chosen shard would go. Keys don't aim a break or move a shard, so B breaks on the chalk
+  line or near the middle.
 
 A few things that the brief left open:
 
@@ -44,6 +45,21 @@ A few things that the brief left open:
 - On a small screen, a setter's card leaves out their name, and then how much they've covered. It
   keeps clear of the tarp.
 - `?seed=7`, or any other whole number, gives the same first cartload each time.
+
+## The watering can
+
+- "Sprinkle" gives each of the stretch's wet patches 15 more seconds, at any pace. A clock may go
+  above the time that it started with, and its card's bar is then just full.
+- A patch that has hardened stays hard, and gains nothing, since nothing can be added to hardened
+  mortar. That goes for one that hardened in a tab which had yet to hear of the sprinkle, too.
+- It can be used once in a stretch, from that stretch's first break until all four patches are hard,
+  but not during a pause or while a dialog is open. Each stretch has a full can, and so does one
+  that an earlier version saved. An unused can doesn't carry over.
+- It doesn't start clocks that are waiting, as they do after a reload.
+- The added time and the empty can are kept at once, and all tabs share them. Each tab keeps its
+  loose shards. If two tabs sprinkle at the same moment, that counts as one sprinkle.
+- The drops and the advice show in the tab that sprinkled. As with any news, the advice about a shard
+  that's being carried over a patch comes first.
 
 ## Designing the serpent
 
