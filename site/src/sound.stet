@@ -30,6 +30,7 @@ pub fn play(event: Event) {
       tone(notes[setter] * overtone, 1.6, volume: 0.05)
     }
     :cart_came => clatter(900.0, 8, 0.11)
+    :sprinkled => {}
   }
 }
 

@@ -38,6 +38,7 @@ pub type Event =
   | handed_back(setter: Int, refusal: Refusal, is_chalked: Bool)
   | hardened(setter: Int)
   | cart_came
+  | sprinkled
 
 pub type Day {
   // Which of the browser's serpents this is.
@@ -47,6 +48,8 @@ pub type Day {
   pub readonly phase: Phase = :ready,
   // Whether anything has been broken for this stretch, in any tab. The mortar dries a moment later.
   pub readonly is_cracked: Bool = false,
+  // Whether this stretch's can of water has been used, in any tab.
+  pub readonly is_sprinkled: Bool = false,
   // The patches of earlier stretches.
   pub readonly done: List<Patch> = [],
   pub readonly setters: List<Setter>,
@@ -58,7 +61,7 @@ pub type Day {
   tossed: ProofOnly<List<(Int, Int)>> = proof_only([]),
   dealt_with: ProofOnly<List<(Int, Int)>> = proof_only([]),
 }
-  claim is_bench(@patches(), @pace, @design) and @setters.size == crew_size
+  claim is_bench(@patches(), @pace, @design, @is_sprinkled) and @setters.size == crew_size
   // The crew only leave a stretch once all of it is hard, and their hands are empty.
   claim if @phase is :admiring(_) | :finished { @is_stretch_over() }
   // Each shard that's been tossed has either been dealt with exactly once, or is still in line.
@@ -76,11 +79,18 @@ pub type Day {
   claim every pub method except [advance, move_on] { @dealt_with == old @dealt_with }
   // Nobody has a shard in line unless they're at work, so none is left waiting.
   claim @phase is :working or @setters.all(setter => setter.jobs.is_empty())
-  // Whatever is done, no patch is lost, gets wetter or loses a tile, and a hard one doesn't change.
+  // Whatever is done, no patch is lost or loses a tile, and a hard one doesn't change. None gets
+  // wetter, except by 15 seconds as the can is emptied.
   claim every method {
+    added_ms = if @is_sprinkled and not old @is_sprinkled { 15_000 } else { 0 }
     @patches().size >= (old @patches()).size
-      and every i, earlier in old @patches() { @patches()[i].follows(earlier) }
+      and every i, earlier in old @patches() { @patches()[i].follows(earlier, added_ms: added_ms) }
   }
+  // The can stays empty for the rest of its stretch, and the next one has a full can.
+  claim every method {
+    if @done.size > old @done.size { not @is_sprinkled } else if old @is_sprinkled { @is_sprinkled }
+  }
+  claim every pub method except [sprinkle] { old @is_sprinkled or not @is_sprinkled }
   // No patch that's fixed is ever open again, and none that's been spread gets another design.
   claim every method { @fixed_count() >= old @fixed_count() }
   claim every method {
@@ -89,10 +99,15 @@ pub type Day {
   claim every method { @serpent == old @serpent and @pace == old @pace }
 
 // These are whole stretches, from the head on, and only the last of them can still be wet.
-pub spec fn is_bench(patches: [Patch], pace: Pace, design: SerpentDesign) -> Bool {
+pub spec fn is_bench(
+  patches: [Patch],
+  pace: Pace,
+  design: SerpentDesign,
+  is_sprinkled: Bool,
+) -> Bool {
   0 < patches.size <= plot_count and patches.size % crew_size == 0 and every i, patch in patches {
     identical(patch.plot, drawn(i, design[i]))
-      and patch.wet_ms <= pace.wet_ms(i % crew_size)
+      and patch.wet_ms <= pace.wet_ms(i % crew_size) + (if is_sprinkled { 15_000 } else { 0 })
       and if i < patches.size - crew_size { patch.is_hard() }
   }
 }
@@ -126,7 +141,7 @@ pub fn Day.resume(
   serpent: Int = 0,
   design: SerpentDesign = classic,
 ) -> Day {
-  proved require is_bench(patches, pace, design)
+  proved require is_bench(patches, pace, design, false)
   claim result.patches().size >= patches.size
     and identical(result.patches()[..patches.size], patches)
   claim result.pace == pace and result.serpent == serpent and result.design == design
@@ -251,6 +266,43 @@ fn Day.unload_cart(edit self) {
   @tarp.unload(plates, edit @rng)
   @cart_away_ms = cart_trip_ms
   @events.push(:cart_came)
+}
+
+pub fn Day.can_sprinkle(self) -> Bool {
+  @is_open() and @fixed_count() > @done.size and not @is_sprinkled and not @is_stretch_hard()
+}
+
+pub fn Day.sprinkle(edit self) {
+  spec has_had_break = old @fixed_count() == (old @patches()).size
+  spec is_wet = any it in old @setters { not it.patch.is_hard() }
+  claim if old @phase is :ready | :working and has_had_break and is_wet and not old @is_sprinkled {
+    @is_sprinkled and every i, earlier in old @setters { @setters[i].is_sprinkled_from(earlier) }
+  } else {
+    identical(self, old self)
+  }
+
+  // No shard is moved or lost, whether it's set, loose or in a setter's hands.
+  claim identical(@done, old @done) and identical(@tarp, old @tarp)
+  claim every i, earlier in old @setters {
+    identical(@setters[i].patch.tiles, earlier.patch.tiles)
+      and identical(@setters[i].jobs, earlier.jobs)
+  }
+
+  // Clocks that are waiting go on waiting.
+  claim @phase == old @phase
+
+  if not @can_sprinkle() { return }
+  @empty_can()
+  @events.push(:sprinkled)
+}
+
+fn Day.empty_can(edit self) {
+  proved require not @is_sprinkled
+
+  // The clocks may no longer show that this stretch has been begun.
+  @is_cracked = true
+  @is_sprinkled = true
+  for edit setter in @setters { setter.sprinkle() }
 }
 
 // Gives up on this stretch, and lets all of its mortar harden now.
@@ -403,5 +455,6 @@ fn Day.leave_stretch(edit self) {
   @done = @patches()
   @setters = crew(@done.size, @pace, @design)
   @is_cracked = false
+  @is_sprinkled = false
   @phase = :walking(walking_ms)
 }

@@ -13,6 +13,63 @@ test "the mortar waits for the first break, and then dries at four different tim
   expect day.take_events().filter(event => event is :hardened(_)) == [Event.hardened(0)]
 }
 
+fn begun(pace: Pace) -> Day {
+  var day = new_day(pace)
+  day.strike(stroke_through(day.tarp.shards[0]))
+  day
+}
+
+test "a sprinkle gives every clock 15 seconds, once, at any pace" {
+  var day = begun(Pace.all[each(0..3)])
+  day.advance(2000)
+  expected = wet_seconds(day).map(seconds => seconds + 15)
+  for _ in 0..2 {
+    day.sprinkle()
+    expect wet_seconds(day) == expected and not day.can_sprinkle() and day.fixed_count() == 4
+  }
+
+  expect day.take_events().count(event => event is :sprinkled) == 1
+}
+
+test "a sprinkle saves mortar in its very last moment, but doesn't soften any that's hard" {
+  var day = begun(:frantic)
+  day.advance(49_999)
+  day.sprinkle()
+  expect day.setters.map(it => it.patch.wet_ms) == [0, 15_001, 25_001, 35_001]
+}
+
+test "each stretch has one can, from its first break until it's hard, whether or not it's used" {
+  var day = new_day(:steady)
+  for is_used in [each(true, false), true, each(true, false)] {
+    day.sprinkle()
+    expect wet_seconds(day) == [90, 110, 130, 150] and not day.can_sprinkle()
+    day.strike(stroke_through(day.tarp.shards[0]))
+    expect day.can_sprinkle()
+    if is_used {
+      for _ in 0..2 { day.sprinkle() }
+      expect wet_seconds(day) == [105, 125, 145, 165]
+    }
+
+    day.move_on()
+    for _ in 0..16 {
+      expect not day.can_sprinkle()
+      day.advance(500)
+    }
+  }
+}
+
+test "a sprinkle leaves every shard where it is, whether it's set, loose or in a setter's hands" {
+  var day = new_day(:steady)
+  play(edit day, 20)
+  before = copy day
+  expect before.setters.any(it => it.jobs.size > 0)
+    and before.setters.any(it => it.patch.tiles.size > 0)
+  day.sprinkle()
+  expect day.is_sprinkled and day.tarp == before.tarp
+  expect day.setters.map(it => (it.jobs, it.patch.tiles))
+    == before.setters.map(it => (it.jobs, it.patch.tiles))
+}
+
 test "the first cartload has every color of the first stretch, and no other" {
   day = new_day(:steady, seed: each(0..5))
   expect day.tarp.shards.size == 8
@@ -137,6 +194,7 @@ test "whatever is done, no shard is in two places, and the page hears once of ea
         2 => day.move_shard(shard.id, Vector(500.0, 100.0))
         3..=5 => day.snap(shard.id)
         6..=8 => day.strike(stroke_through(shard))
+        9 => day.sprinkle()
         else => day.toss(shard.id, rng.below(crew_size))
       }
     }

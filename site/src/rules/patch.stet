@@ -6,6 +6,9 @@ import ./piece { Piece }
 import ./plate { Plate }
 import ./serpent { Plot }
 
+// How much longer a sprinkle of water keeps mortar wet.
+pub const sprinkle_ms = 15_000
+
 // A shard in a place on the bench. The pose says where its whole plate would lie, pattern and all.
 pub data Tile is Json { plate: Plate, pose: Pose, footprint: Footprint }
 
@@ -36,12 +39,13 @@ pub type Patch {
   claim every tile in @tiles {
     every kerb in @plot.kerbs { kerb.is_clear_of(tile.footprint) }
   }
-  claim every method { @follows(old self) }
+  claim every method except [sprinkle] { @follows(old self, added_ms: 0) }
 
-// All that can ever happen to a patch is that it dries, and that it gains tiles while it's wet.
-pub spec fn Patch.follows(self, earlier: Patch) -> Bool {
+// All that can ever happen to a patch is that it dries, and that while it's wet it gains tiles, and
+// any time that a sprinkle has added.
+pub spec fn Patch.follows(self, earlier: Patch, added_ms: Int) -> Bool {
   identical(@plot, earlier.plot)
-    and @wet_ms <= earlier.wet_ms
+    and @wet_ms <= earlier.wet_ms + added_ms
     and @tiles.size >= earlier.tiles.size
     and identical(@tiles[..earlier.tiles.size], earlier.tiles)
     and if earlier.is_hard() { identical(self, earlier) }
@@ -74,6 +78,14 @@ pub fn Patch.dry(edit self, ms: Size) {
   claim identical(@tiles, old @tiles) and identical(@plot, old @plot)
 
   @wet_ms -= min(ms, @wet_ms)
+}
+
+// Water keeps mortar workable, but doesn't soften it once it's hard.
+pub fn Patch.sprinkle(edit self) {
+  claim @wet_ms == if old @is_hard() { 0 } else { old @wet_ms + 15_000 }
+  claim identical(@tiles, old @tiles) and identical(@plot, old @plot)
+
+  if not @is_hard() { @wet_ms += sprinkle_ms }
 }
 
 // Sets the tiles that another copy of this patch has gained, and gets as dry as that one.

@@ -86,12 +86,12 @@ fn PatchRecord.follows(self, earlier: PatchRecord) -> Bool {
 
 // Every tile is set again under the same rules, so this is none for a record that breaks them.
 pub fn Record.rebuilt(self) -> List<Patch>? {
-  claim if result is some(patches) { @describes(patches) and is_bench(patches, @pace, @design) }
+  claim if result is some(patches) { @describes(patches) and is_bench(patches, @pace, @design, false) }
 
   // A true record isn't refused, which would put a fresh bench in place of the hardened one.
   claim every patches: List<Patch> {
     if @describes(patches)
-        and is_bench(patches, @pace, @design)
+        and is_bench(patches, @pace, @design, false)
         and @patches.all(it => it.is_convex()) {
       result is not none
     }

@@ -43,7 +43,7 @@ pub type Setter {
   pub readonly gaps: List<Gap>,
   pub readonly jobs: List<Job> = [],
 }
-  claim every method { @patch.follows(old @patch) }
+  claim every method except [sprinkle] { @patch.follows(old @patch, added_ms: 0) }
   // The gaps that they go by are never out of date.
   claim identical(@gaps, gaps.find(@patch))
   // They only turn the first shard, and the place that they have in mind for it is still the best.
@@ -80,6 +80,20 @@ pub fn Setter.receive(edit self, take shard: Shard, from: Vector? = none) {
   claim identical(@line(), old @line() + [shard])
 
   @jobs.push(Job { tossed_from: from else shard.position, shard })
+}
+
+pub fn Setter.sprinkle(edit self) {
+  claim @is_sprinkled_from(old self)
+
+  @patch.sprinkle()
+}
+
+// Mortar that was wet has 15 seconds more, and nothing else is different.
+pub spec fn Setter.is_sprinkled_from(self, earlier: Setter) -> Bool {
+  @patch.wet_ms == (if earlier.patch.is_hard() { 0 } else { earlier.patch.wet_ms + 15_000 })
+    and identical(@patch.plot, earlier.patch.plot)
+    and identical(@patch.tiles, earlier.patch.tiles)
+    and identical(@jobs, earlier.jobs)
 }
 
 pub fn Setter.catch_up(edit self, other: Patch) {
