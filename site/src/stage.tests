@@ -22,7 +22,7 @@ const red = TestColor { r: 0xc2, g: 0x2a, b: 0x17, a: 255 }
 fn set_elsewhere(edit player: Player, tile: Tile) {
   var patches = player.twin.patches()
   patches[0].set(tile)
-  player.twin.catch_up(patches)
+  player.twin.catch_up(patches, is_sprinkled: false)
   text = `{"record":` + json.encode(Record(player.twin)) + "}"
   player.tab.store(:unsent, "current serpent", text)
   wait(250ms)

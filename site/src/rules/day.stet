@@ -90,7 +90,7 @@ pub type Day {
   claim every method {
     if @done.size > old @done.size { not @is_sprinkled } else if old @is_sprinkled { @is_sprinkled }
   }
-  claim every pub method except [sprinkle] { old @is_sprinkled or not @is_sprinkled }
+  claim every pub method except [sprinkle, catch_up] { old @is_sprinkled or not @is_sprinkled }
   // No patch that's fixed is ever open again, and none that's been spread gets another design.
   claim every method { @fixed_count() >= old @fixed_count() }
   claim every method {
@@ -140,11 +140,13 @@ pub fn Day.resume(
   seed: Int,
   serpent: Int = 0,
   design: SerpentDesign = classic,
+  is_sprinkled: Bool = false,
 ) -> Day {
-  proved require is_bench(patches, pace, design, false)
+  proved require is_bench(patches, pace, design, is_sprinkled)
   claim result.patches().size >= patches.size
     and identical(result.patches()[..patches.size], patches)
   claim result.pace == pace and result.serpent == serpent and result.design == design
+  claim result.is_sprinkled == (is_sprinkled and result.patches().size == patches.size)
 
   start = patches.size - crew_size
   setters = patches[start..].map(it => Setter(it))
@@ -152,6 +154,7 @@ pub fn Day.resume(
     serpent,
     pace,
     design,
+    is_sprinkled,
     done: patches[..start],
     setters,
     tarp: Tarp(tarp_size),
@@ -313,10 +316,19 @@ pub fn Day.move_on(edit self) {
   for setter in 0..crew_size { @work(setter, @setters[setter].patch.wet_ms) }
 }
 
-// Takes in what another tab has done to this stretch, given all of that tab's patches.
-pub fn Day.catch_up(edit self, patches: [Patch]) {
+// Takes in what another tab has done to this stretch, given all of that tab's patches, and whether
+// the last four have been sprinkled.
+pub fn Day.catch_up(edit self, patches: [Patch], is_sprinkled: Bool) {
+  claim identical(@tarp, old @tarp) and @phase == old @phase
+  claim every i, earlier in old @setters { identical(@setters[i].line(), earlier.line()) }
+
+  // A sprinkle in either tab counts for both, so that their clocks can be compared.
+  is_same_stretch = patches.size == @done.size + crew_size
+  if is_same_stretch and is_sprinkled and not @is_sprinkled { @empty_can() }
   for setter in 0..crew_size {
-    if patches.get(@done.size + setter) is some(patch) { @setters[setter].catch_up(patch) }
+    var patch = copy (patches.get(@done.size + setter) else continue)
+    if @is_sprinkled and not is_sprinkled { patch.sprinkle() }
+    @setters[setter].catch_up(patch)
   }
 }
 

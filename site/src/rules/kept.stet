@@ -209,7 +209,7 @@ pub fn Kept.keep(edit self, day: Day) -> Bool {
   claim if result {
     @record is some(now)
       and if old @on_show() is none {
-        now.describes(day.patches())
+        now.describes(day.patches()) and now.is_sprinkled == day.is_sprinkled
       } else {
         identical(self, old self) and Record(day).undoes_nothing_in(now)
       }
@@ -239,6 +239,7 @@ pub fn Kept.keep(edit self, day: Day) -> Bool {
 
 pub fn Kept.lacks_work_of(self, day: Day) -> Bool {
   Record(day).work_done() > (@record?.work_done() else 0)
+    or (day.is_sprinkled and @record?.is_sprinkled != true)
 }
 
 // A tab can only end the serpent that it's showing, and not one that was started since.
@@ -267,11 +268,20 @@ pub fn Kept.day(self, pace: Pace, tarp_size: Vector, seed: Int) -> Day {
   claim if @record is some(record) and record.rebuilt() is not none {
     result.patches().size >= record.patches.size
       and record.describes(result.patches()[..record.patches.size])
+      and result.is_sprinkled
+        == (record.is_sprinkled and result.patches().size == record.patches.size)
   }
 
   if @record is some(record) and record.rebuilt() is some(patches) {
-    var day =
-      Day.resume(record.pace, patches, tarp_size, seed, serpent: @serpent, design: record.design)
+    var day = Day.resume(
+      record.pace,
+      patches,
+      tarp_size,
+      seed,
+      serpent: @serpent,
+      design: record.design,
+      is_sprinkled: record.is_sprinkled,
+    )
 
     day.fix(record.fixed_count())
     return day
@@ -294,7 +304,7 @@ pub fn Kept.update(self, edit day: Day) -> Bool {
 
   if day.serpent != @serpent { return false }
   if @record is some(record) and record.rebuilt() is some(patches) {
-    day.catch_up(patches)
+    day.catch_up(patches, is_sprinkled: record.is_sprinkled)
     day.fix(record.fixed_count())
   }
 

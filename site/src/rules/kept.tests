@@ -50,6 +50,66 @@ test "a day is given up if it set a shard in mortar that another tab had let har
   expect not kept.update(edit other) and not kept.keep(other)
 }
 
+fn clocks(day: Day) -> List<Int> { day.setters.map(setter => setter.patch.wet_ms) }
+
+// Each has broken a plate and tossed a shard, at Frantic, and these many milliseconds have passed.
+fn two_tabs(one_ms: Size, other_ms: Size) -> (Day, Day) {
+  var one = new_day(:frantic), other = new_day(:frantic, seed: 2)
+  feed(edit one, 2)
+  feed(edit other, 3)
+  one.advance(one_ms)
+  other.advance(other_ms)
+  (one, other)
+}
+
+test "a sprinkle counts once for two tabs, whichever saves first, and even if both sprinkle" {
+  var kept = Kept()
+  var (one, other) = two_tabs(2000, 500)
+  (loose, in_hand) = (copy other.tarp, copy other.setters[3].jobs)
+  (in_one, in_other) = each((true, false), (false, true), (true, true))
+  if in_one { one.sprinkle() }
+  if in_other { other.sprinkle() }
+  expect kept.keep(one) and kept.update(edit other) and kept.keep(other) and kept.update(edit one)
+  for day in [one, other, kept.day(:steady, tarp_size, 1)] {
+    expect clocks(day) == [53_000, 63_000, 73_000, 83_000] and not day.can_sprinkle()
+  }
+
+  expect other.tarp == loose and other.setters[3].jobs == in_hand and in_hand.size == 1
+}
+
+test "a tab that hasn't heard of a sprinkle can't save over it, and one that's overwritten is missed" {
+  var kept = Kept()
+  var (one, other) = two_tabs(100, 200)
+  var overwritten = Kept()
+  expect overwritten.keep(other)
+  one.sprinkle()
+  expect kept.keep(one) and not kept.keep(other) and not kept.lacks_work_of(one)
+  expect overwritten.update(edit one) and overwritten.lacks_work_of(one) and overwritten.keep(one)
+  expect clocks(one) == [54_800, 64_800, 74_800, 84_800]
+}
+
+test "a patch that hardened in one tab stays hard, though another sprinkled it just in time" {
+  var kept = Kept()
+  var (one, other) = two_tabs(39_900, 40_000)
+  one.sprinkle()
+  if each(true, false) { expect kept.keep(other) and kept.update(edit one) }
+  expect kept.keep(one) and kept.update(edit other) and kept.keep(other) and kept.update(edit one)
+  for day in [one, other] { expect clocks(day) == [0, 25_000, 35_000, 45_000] }
+}
+
+test "the last stretch's sprinkle isn't taken for the next one's, by a reload or by another tab" {
+  var kept = Kept(), one = new_day(:steady)
+  feed(edit one, 0)
+  one.sprinkle()
+  one.move_on()
+  expect kept.keep(one)
+  var next = kept.day(:steady, tarp_size, 1)
+  next.advance(6000)
+  feed(edit next, 0)
+  expect kept.update(edit next) and kept.keep(next) and next.can_sprinkle()
+  expect clocks(next) == [90_000, 110_000, 130_000, 150_000]
+}
+
 test "a stretch is fixed from its first break, before it has dried at all, for every tab" {
   var kept = Kept(), one = new_day(:steady), other = new_day(:steady, seed: 2)
   for fixed in [0, 4, 8] {
@@ -264,6 +324,34 @@ test "however three tabs take turns, nothing that has been kept is undone" (seed
 
     kept = json.decode<Kept>(json.encode(kept))
     expect_only_added_to(before, kept.record?.rebuilt() else [])
+  }
+}
+
+// No clock runs here, so all that a clock has gained can be seen. A save may also be overwritten.
+test "however three tabs sprinkle and reload, a stretch gains 15 seconds or nothing" (seed: u16) {
+  set_time_limit(2m)
+  var rng = random.new(seed), kept = Kept(), first = new_day(:frantic)
+  first.strike(stroke_through(first.tarp.shards[0]))
+  expect kept.keep(first)
+  unsprinkled = copy kept
+  var days = List.filled(3, first)
+  for _ in 0..16 {
+    edit day = days[rng.below(days.size)]
+    match rng.below(8) {
+      0 | 1 => day.sprinkle()
+      2 | 3 => _ = kept.keep(day)
+      4 => day = kept.day(:frantic, tarp_size, seed)
+      5 => kept = copy unsprinkled
+      else => {
+        (tarp, is_used) = (copy day.tarp, day.is_sprinkled or kept.record?.is_sprinkled == true)
+        expect kept.update(edit day) and kept.keep(day)
+        expect day.tarp == tarp and day.is_sprinkled == is_used
+      }
+    }
+
+    kept = json.decode<Kept>(json.encode(kept))
+    gain = if day.can_sprinkle() { 0 } else { 15_000 }
+    expect clocks(day) == [40_000, 50_000, 60_000, 70_000].map(ms => ms + gain)
   }
 }
 

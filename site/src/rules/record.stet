@@ -2,7 +2,7 @@
 import json { Json }
 import ./day { Day, Pace, crew_size, is_bench }
 import ./design { SerpentDesign, classic }
-import ./patch { Patch, Tile }
+import ./patch { Patch, Tile, sprinkle_ms }
 import ./serpent { Plot, drawn, plot_count }
 
 pub data Record is Json {
@@ -13,9 +13,27 @@ pub data Record is Json {
   // Whether the last stretch has had its first break. Earlier versions only saved that it had
   // dried.
   is_cracked: Bool = false,
+  // Whether the last stretch's can of water has been used.
+  is_sprinkled: Bool = false,
 }
 
-pub data PatchRecord is Json { tiles: List<Tile>, wet_ms: Size }
+// The time from a sprinkle is kept apart. An earlier version, in a tab that's still open, would
+// take a clock that's above its pace's for damage, and give up the serpent.
+pub data PatchRecord is Json { tiles: List<Tile>, wet_ms: Size, added_ms: Size = 0 }
+
+fn PatchRecord.of(patch: Patch, is_sprinkled: Bool) -> PatchRecord {
+  added_ms = if is_sprinkled and not patch.is_hard() {
+    min(sprinkle_ms, patch.wet_ms - 1)
+  } else {
+    0
+  }
+
+  PatchRecord { tiles: patch.tiles, wet_ms: patch.wet_ms - added_ms, added_ms }
+}
+
+fn PatchRecord.ms_left(self) -> Int {
+  if @wet_ms == 0 { 0 } else { @wet_ms + @added_ms }
+}
 
 // It has just these patches' tiles, and just the time that they have left.
 pub spec fn Record.describes(self, patches: [Patch]) -> Bool {
@@ -23,17 +41,26 @@ pub spec fn Record.describes(self, patches: [Patch]) -> Bool {
 }
 
 spec fn PatchRecord.describes(self, patch: Patch) -> Bool {
-  identical(@tiles, patch.tiles) and @wet_ms == patch.wet_ms
+  identical(@tiles, patch.tiles) and @ms_left() == patch.wet_ms
 }
 
 spec fn PatchRecord.is_convex(self) -> Bool { @tiles.all(tile => tile.footprint.is_convex()) }
 
 pub fn Record.new(day: Day) -> Record {
   claim result.describes(day.patches()) and result.pace == day.pace and result.design == day.design
-  claim result.fixed_count() == day.fixed_count()
+  claim result.fixed_count() == day.fixed_count() and result.is_sprinkled == day.is_sprinkled
 
-  patches = day.patches().map(it => PatchRecord { tiles: it.tiles, wet_ms: it.wet_ms })
-  Record { pace: day.pace, patches, design: day.design, is_cracked: day.is_cracked }
+  // These are the only clocks that an earlier version accepts.
+  claim every i, patch in result.patches { patch.wet_ms <= day.pace.wet_ms(i % crew_size) }
+
+  patches = day.patches().map(it => PatchRecord.of(it, day.is_sprinkled))
+  Record {
+    pace: day.pace,
+    patches,
+    design: day.design,
+    is_cracked: day.is_cracked,
+    is_sprinkled: day.is_sprinkled,
+  }
 }
 
 pub fn Record.is_complete(self) -> Bool { @patches.count(it => it.wet_ms == 0) == plot_count }
@@ -52,46 +79,54 @@ pub fn Record.work_done(self) -> Int {
   @fixed_count() + @patches.sum(it => it.tiles.size) + @patches.count(it => it.wet_ms == 0)
 }
 
-// No patch has gone, got wetter or lost a tile, and none that was hard has gained one. None that
-// was fixed is open again, or has another design.
+// No patch has gone or lost a tile, and none that was hard has changed. None has got wetter, except
+// by 15 seconds for a can that was full and is now empty, and no stretch's can has been refilled.
+// No patch that was fixed is open again, or has another design.
 pub spec fn Record.undoes_nothing_in(self, earlier: Record) -> Bool {
+  added_ms = if @is_sprinkled and not earlier.is_sprinkled { 15_000 } else { 0 }
   @fixed_count() >= earlier.fixed_count()
+    and (if earlier.is_sprinkled and @patches.size == earlier.patches.size { @is_sprinkled })
     and (every i in 0..earlier.fixed_count() { @design[i] == earlier.design[i] })
     and every i, was in earlier.patches {
       @patches.get(i) is some(now)
-        and now.wet_ms <= was.wet_ms
+        and now.ms_left() <= was.ms_left() + added_ms
         and (every k, tile in was.tiles { now.tiles.get(k) == tile })
-        and if was.wet_ms == 0 { now.tiles.size == was.tiles.size }
+        and if was.wet_ms == 0 { now.wet_ms == 0 and now.tiles.size == was.tiles.size }
     }
 }
 
-// Whether more work and more time could have turned an earlier record into this one.
+// Whether more work, more time and a sprinkle could have turned an earlier record into this one.
 pub fn Record.follows(self, earlier: Record) -> Bool {
   claim result == (@pace == earlier.pace and @undoes_nothing_in(earlier))
 
   fixed = earlier.fixed_count()
+  added_ms = if @is_sprinkled and not earlier.is_sprinkled { sprinkle_ms } else { 0 }
   @pace == earlier.pace
     and @fixed_count() >= fixed
     and @design[..fixed] == earlier.design[..fixed]
     and @patches.size >= earlier.patches.size
-    and every i, patch in earlier.patches { @patches[i].follows(patch) }
+    and (@is_sprinkled or not earlier.is_sprinkled or @patches.size > earlier.patches.size)
+    and every i, patch in earlier.patches { @patches[i].follows(patch, added_ms) }
 }
 
-fn PatchRecord.follows(self, earlier: PatchRecord) -> Bool {
+fn PatchRecord.follows(self, earlier: PatchRecord, added_ms: Int) -> Bool {
   count = earlier.tiles.size
-  @wet_ms <= earlier.wet_ms
+  wettest = if earlier.wet_ms == 0 { 0 } else { earlier.ms_left() + added_ms }
+  @ms_left() <= wettest
     and (@tiles.size == count or (@tiles.size > count and earlier.wet_ms > 0))
     and @tiles[..count] == earlier.tiles
 }
 
 // Every tile is set again under the same rules, so this is none for a record that breaks them.
 pub fn Record.rebuilt(self) -> List<Patch>? {
-  claim if result is some(patches) { @describes(patches) and is_bench(patches, @pace, @design, false) }
+  claim if result is some(patches) {
+    @describes(patches) and is_bench(patches, @pace, @design, @is_sprinkled)
+  }
 
   // A true record isn't refused, which would put a fresh bench in place of the hardened one.
   claim every patches: List<Patch> {
     if @describes(patches)
-        and is_bench(patches, @pace, @design, false)
+        and is_bench(patches, @pace, @design, @is_sprinkled)
         and @patches.all(it => it.is_convex()) {
       result is not none
     }
@@ -99,12 +134,18 @@ pub fn Record.rebuilt(self) -> List<Patch>? {
 
   count = @patches.size
   if count == 0 or count > plot_count or count % crew_size != 0 { return none }
+  added_ms = if @is_sprinkled { sprinkle_ms } else { 0 }
   var patches = List<Patch>()
   for number, kept in @patches {
     invariant every i, patch in patches { identical(patch.plot, drawn(i, @design[i])) }
 
-    wettest = if number < count - crew_size { 0 } else { @pace.wet_ms(number % crew_size) }
-    if kept.wet_ms > wettest { return none }
+    wettest = if number < count - crew_size {
+      0
+    } else {
+      @pace.wet_ms(number % crew_size) + added_ms
+    }
+
+    if kept.ms_left() > wettest { return none }
     patches.push(try kept.rebuilt(Plot(number, design: @design)))
   }
 
@@ -118,7 +159,7 @@ fn PatchRecord.rebuilt(self, plot: Plot) -> Patch? {
   }
 
   // The extra millisecond lets the tiles go in before the patch is as dry as it was.
-  var patch = Patch(plot, @wet_ms + 1)
+  var patch = Patch(plot, @ms_left() + 1)
   for tile in @tiles {
     if not tile.footprint.is_convex() { return none }
     patch.set(tile) catch :no_room | :hardened { return none }

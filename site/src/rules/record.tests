@@ -21,6 +21,26 @@ test "a day is read back as it was, and can be played to its end" {
   expect resumed.phase is :finished
 }
 
+test "a sprinkled day is read back with its time, which an earlier version sees without the sprinkle" {
+  var day = after_turns(4)
+  day.sprinkle()
+  (passed_ms, left_ms, seen_ms) =
+    each((0, 53_000, 38_000), (43_000, 10_000, 1), (52_999, 1, 1), (53_000, 0, 0))
+  day.advance(passed_ms)
+  record = json.decode<Record>(json.encode(Record(day)))
+  expect record.is_sprinkled and record.rebuilt() == day.patches()
+  expect day.patches()[0].wet_ms == left_ms and record.patches[0].wet_ms == seen_ms
+}
+
+test "a clock can only be above its pace's after a sprinkle, and then by 15 seconds at most" {
+  (is_sprinkled, most_ms) = each((false, 0), (true, 15_000))
+  for added_ms in [most_ms, most_ms + 1] {
+    patches = List.filled(4, PatchRecord { tiles: [], wet_ms: 40_000, added_ms })
+    record = Record { pace: :frantic, patches, is_cracked: true, is_sprinkled }
+    expect (record.rebuilt() is none) == (added_ms > most_ms)
+  }
+}
+
 test "a record that breaks a rule is refused" {
   var record = Record(after_turns(40))
   edit first = record.patches[0]
