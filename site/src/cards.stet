@@ -24,6 +24,8 @@ pub view Cards() {
 view Card(number: Int) {
   live setter = game.day.setters[number]
   live wet_ms = @setter.patch.wet_ms
+  // A sprinkle can take a clock above the time that it started with.
+  live wet_percent = min(@wet_ms * 100 / game.day.pace.wet_ms(number), 100)
   live glaze = @setter.wish()?.glaze
 
   station = game.layout.station(number)
@@ -60,6 +62,6 @@ view Card(number: Int) {
       {words.percent(@setter.patch.covered())}
     </span>
     <span class="time">{words.countdown(@wet_ms)}</span>
-    <span class="wetness" style.width="{@wet_ms * 100 / game.day.pace.wet_ms(number)}%"></span>
+    <span class="wetness" style.width="{@wet_percent}%"></span>
   </button>
 }

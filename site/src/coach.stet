@@ -70,6 +70,7 @@ fn about_event(event: Event) -> Text? {
     :handed_back(setter, :no_room, false) =>
       "{crew.name(setter)} can’t fit that. Try a much smaller piece."
     :hardened(setter) => "{crew.name(setter)}’s mortar has hardened."
+    :sprinkled => "A sprinkle of water buys {patch.sprinkle_ms / 1000} seconds."
     else => none
   }
 }

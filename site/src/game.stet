@@ -202,6 +202,12 @@ fn break_by(blow: fn(edit Day)) {
   if @day.fixed_count() > fixed { keep() }
 }
 
+pub fn sprinkle() {
+  if not @is_running or not @day.can_sprinkle() { return }
+  @day.sprinkle()
+  keep()
+}
+
 pub fn pause() { @is_paused = true }
 pub fn call_cart() { @day.call_cart() }
 pub fn strike(stroke: Segment) { break_by(day => day.strike(stroke)) }

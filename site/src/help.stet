@@ -2,6 +2,7 @@ import widgets/dialog { Dialog }
 import widgets/shortcuts
 import ./game
 import ./keys
+import ./rules/patch { sprinkle_ms }
 
 pub view Help() {
   <Dialog class="help" aria-label="How to play" on.close={game.resume()}>
@@ -27,6 +28,11 @@ pub view Help() {
           <b>"Hurry. "</b>
           "Hard mortar takes nothing more. Whatever you’ve done by then is part of the serpent, "
           "bald spots and odd colors too."
+        </li>
+        <li>
+          <b>"Sprinkle. "</b>
+          "Once in each stretch, the watering can gives the mortar that’s still wet "
+          "{sprinkle_ms / 1000} more seconds."
         </li>
       </ol>
       <shortcuts.Sheet commands={keys.commands}/>

@@ -5,7 +5,7 @@ import ./game
 import ./hand
 import ./rules/shard { Shard }
 
-pub type Order = next | previous | snap | toss(Int) | cart | pause
+pub type Order = next | previous | snap | toss(Int) | cart | sprinkle | pause
 
 pub const commands: List<Command<Order>> = [
   Command { id: Order.next, label: "Next piece", keys: "right" },
@@ -16,6 +16,7 @@ pub const commands: List<Command<Order>> = [
   Command { id: Order.toss(2), label: "Toss it to {crew.name(2)}", keys: "3" },
   Command { id: Order.toss(3), label: "Toss it to {crew.name(3)}", keys: "4" },
   Command { id: Order.cart, label: "Call for more plates", keys: "c" },
+  Command { id: Order.sprinkle, label: "Sprinkle the mortar", keys: "s" },
   Command { id: Order.pause, label: "Pause", keys: "p" },
 ]
 
@@ -28,6 +29,7 @@ pub fn press(event: KeyEvent) {
     :snap => use_piece(shard => game.snap(shard.id))
     :toss(setter) => use_piece(shard => game.toss(shard.id, setter, from: shard.position))
     :cart => game.call_cart()
+    :sprinkle => game.sprinkle()
     :pause => game.pause()
   }
 }

@@ -49,6 +49,9 @@ view Footer() {
       <button disabled={not game.day.can_call_cart()} on.click={game.call_cart()}>
         <Icon name={icons.bell}/>"More plates"
       </button>
+      <button disabled={not game.day.can_sprinkle()} on.click={game.sprinkle()}>
+        <Icon name={icons.droplets}/>"Sprinkle"
+      </button>
       <button disabled={game.day.phase is not :working} on.click={game.move_on()}>
         "Let it harden"<Icon name={icons.arrow_right}/>
       </button>

@@ -1,0 +1,157 @@
+// The watering can, as a player meets it.
+import test_tabs { BrowserTab, css, wait }
+import ./player { Player, full_times, open_kept }
+
+with test_tabs
+
+const notice = "A saved serpent couldn’t be read."
+const sprinkled_times: List<Text> = ["1:45", "2:05", "2:25", "2:45"]
+
+fn small_player() -> Player { Player(width: 700, height: 500) }
+
+fn break_a_plate(player: Player) {
+  for key in ["right", "b"] { player.tab.press(key) }
+}
+
+fn begun_at_frantic() -> Player {
+  player = small_player()
+  player.tab.click("Frantic")
+  wait(2s)
+  break_a_plate(player)
+  player
+}
+
+test "a sprinkle buys 15 seconds, once, and not before the first break" {
+  set_time_limit(3m)
+  player = small_player()
+  player.tab.press("s")
+  expect player.times() == full_times
+  break_a_plate(player)
+  wait(30s)
+  expect player.times()[0] == "1:00"
+  player.tab.click("Sprinkle")
+  expect player.times() == ["1:15", "1:35", "1:55", "2:15"] and player.tab.is_disabled("Sprinkle")
+  wait(250ms)
+  expect player.advice() == "A sprinkle of water buys 15 seconds."
+  player.tab.press("s")
+  expect player.times() == ["1:15", "1:35", "1:55", "2:15"]
+
+  // The button had the focus as it was disabled, and the keys still work.
+  player.tab.press("p")
+  expect player.tab.is_visible("Carry on")
+}
+
+test "a clock that's above its start outlasts a reload, and the can stays empty until a new start" {
+  set_time_limit(2m)
+  player = begun_at_frantic()
+  wait(2s)
+  expect player.times()[0] == "0:38"
+  player.tab.press("s")
+  expect player.kept_record()?.is_sprinkled == true
+  for _ in 0..2 {
+    expect player.times() == ["0:53", "1:03", "1:13", "1:23"]
+    expect player.tab.is_disabled("Sprinkle") and not player.tab.is_visible(notice)
+    expect not player.tab.overflows_horizontally(css(".setter"))
+    player.tab.reload()
+    player.tab.press("s")
+  }
+
+  player.tab.set_frame_rate(4)
+  for button in ["Pause and help", "Start over", "Start anew"] { player.tab.click(button) }
+  wait(2s)
+  break_a_plate(player)
+  expect player.tab.is_enabled("Sprinkle")
+}
+
+test "a shard is set in the time that a sprinkle bought, and each clock runs out 15 seconds later" {
+  set_time_limit(5m)
+  player = begun_at_frantic()
+  wait(35s)
+  expect player.times()[0] == "0:05"
+  player.tab.click("Sprinkle")
+  expect player.times()[0] == "0:20"
+  wait(10s)
+  player.tab.press("1")
+  wait(9750ms)
+  expect player.covered()[0] != "0%" and player.times()[0] == "0:01"
+  wait(250ms)
+  expect player.times() == ["0:00", "0:10", "0:20", "0:30"]
+  wait(29750ms)
+  expect player.times()[3] == "0:01"
+  wait(250ms)
+  expect player.times()[3] == "0:00"
+}
+
+test "the second stretch has one full can, whether or not the first one's was used" {
+  set_time_limit(2m)
+  player = small_player()
+  break_a_plate(player)
+  if each(true, false) { player.tab.click("Sprinkle") }
+  player.finish_stretch()
+  for _ in 0..8 {
+    wait(1s)
+    expect player.tab.is_disabled("Sprinkle")
+    player.tab.press("s")
+  }
+
+  expect player.tab.is_visible("Stretch 2 of 3") and player.times() == full_times
+  break_a_plate(player)
+  player.tab.click("Sprinkle")
+  player.tab.press("s")
+  expect player.times() == sprinkled_times and player.tab.is_disabled("Sprinkle")
+}
+
+// A bare first stretch at Steady, with these clocks, as an earlier version saved it.
+fn open_old_save(seconds: [Int]) -> BrowserTab {
+  patches = seconds.map(it => "\{\"tiles\":[],\"wet_ms\":{it * 1000}}").join(",")
+  open_kept(`{"serpent":0,"record":{"pace":"steady","patches":[` + patches + "]}}")
+}
+
+test "a stretch that an earlier version saved has a full can, which doesn't start its clocks" {
+  set_time_limit(2m)
+  tab = open_old_save([30, 50, 70, 90])
+  tab.click("Sprinkle")
+  expect tab.texts(css(".time")) == ["0:45", "1:05", "1:25", "1:45"]
+  wait(5s)
+  expect tab.texts(css(".time")) == ["0:45", "1:05", "1:25", "1:45"]
+}
+
+test "an earlier version's stretch is still begun once a sprinkle has taken it above its start" {
+  tab = open_old_save([89, 109, 129, 149])
+  tab.click("Sprinkle")
+  tab.reload()
+  expect tab.texts(css(".time")) == ["1:44", "2:04", "2:24", "2:44"]
+  expect tab.is_disabled("Sprinkle") and not tab.is_visible("Frantic")
+}
+
+test "a patch that has hardened stays hard when the others are sprinkled" {
+  tab = open_old_save([0, 5, 25, 45])
+  tab.click("Sprinkle")
+  expect tab.texts(css(".time")) == ["0:00", "0:20", "0:40", "1:00"]
+  expect tab.texts(css(".hard .wish")) == ["hardened"]
+}
+
+test "S does nothing during a pause, or while a dialog is open" {
+  set_time_limit(2m)
+  player = small_player()
+  break_a_plate(player)
+  for opener in ["Pause and help", "Design", "Let it harden"] {
+    player.tab.click(opener)
+    player.tab.press("s")
+    player.tab.press("escape")
+    expect player.times() == full_times and player.tab.is_enabled("Sprinkle")
+  }
+
+  player.tab.press("s")
+  expect player.times() == sprinkled_times
+}
+
+test "the help tells of the watering can and its key" {
+  player = small_player()
+  player.tab.press("p")
+  expect player.tab.texts(css(".help li")).has(
+    "Sprinkle. Once in each stretch, the watering can gives the mortar that’s still wet 15 more seconds."
+  )
+
+  expect player.tab.has_text(css(".help dl"), "Sprinkle the mortar")
+}
