@@ -7,6 +7,7 @@ import ./layout { Layout }
 import ./rules/cabinet
 import ./rules/day { Day, Event, Pace }
 import ./rules/design { Change }
+import ./rules/patch { sprinkle_ms }
 import ./shelf
 import ./sound
 
@@ -100,15 +101,18 @@ task follow_other_tabs {
 
 // Returns false if this tab's day had to be given up for the one that's kept.
 fn catch_up() -> Bool {
-  ms_left = @day.ms_left()
+  ms_left = unsprinkled_ms_left()
   if not shelf.current.update(edit @day) {
     start(@day.pace)
     return false
   }
 
-  if @is_running and @day.phase is :working { @ms_counted_elsewhere += ms_left - @day.ms_left() }
+  if @is_running and @day.phase is :working { @ms_counted_elsewhere += ms_left - unsprinkled_ms_left() }
   true
 }
+
+// This only goes down, so it shows how much has dried, even if a sprinkle came at the same time.
+fn unsprinkled_ms_left() -> Int { @day.ms_left() - if @day.is_sprinkled { sprinkle_ms } else { 0 } }
 
 pub action move_on() {
   skip if running

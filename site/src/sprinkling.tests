@@ -1,6 +1,7 @@
 // The watering can, as a player meets it.
-import test_tabs { BrowserTab, css, wait }
-import ./player { Player, full_times, open_kept }
+import json
+import test_tabs { BrowserTab, becomes_true, css, wait }
+import ./player { Player, full_times, open_kept, share_of_patch }
 
 with test_tabs
 
@@ -154,4 +155,63 @@ test "the help tells of the watering can and its key" {
   )
 
   expect player.tab.has_text(css(".help dl"), "Sprinkle the mortar")
+}
+
+test "a second tab gets the time and the empty can, and keeps its loose shards" {
+  set_time_limit(5m)
+  var first = small_player(), second = small_player()
+  _ = first.smash(:green)
+  shards = second.smash(:coral)
+  expect becomes_true(30s, () => first.times()[0] == "1:00")
+  loose = shards.map(it => second.color_at(it.position))
+  first.tab.click("Sprinkle")
+  expect second.times() == ["1:15", "1:35", "1:55", "2:15"] and second.tab.is_disabled("Sprinkle")
+  second.tab.press("s")
+  wait(2s)
+  expect [first, second].all(it => it.times() == ["1:13", "1:33", "1:53", "2:13"])
+  expect shards.map(it => second.color_at(it.position)) == loose
+  second.drag(shards[0].position, second.patch(1))
+  wait(1500ms)
+  expect second.covered()[1] == share_of_patch(shards[..1])
+}
+
+// What another tab would save if it sprinkled now.
+fn sprinkled_save(player: Player) -> Text {
+  var record = player.kept_record() else panic("the first break is kept")
+  record.is_sprinkled = true
+  for edit patch in record.patches { patch.added_ms = 15_000 }
+  `{"record":` + json.encode(record) + "}"
+}
+
+test "a tab that hasn't heard of a sprinkle gains it once, whether or not it sprinkles too" {
+  set_time_limit(2m)
+  var player = small_player()
+  shard = player.smash(:green)[0]
+  player.drag(shard.position, player.patch(0))
+  player.tab.store(:unsent, "current serpent", sprinkled_save(player), is_heard: false)
+  if each(false, true) { player.tab.press("s") }
+  wait(2s)
+  expect player.times() == ["1:42", "2:02", "2:22", "2:42"] and player.tab.is_disabled("Sprinkle")
+  expect player.covered()[0] == share_of_patch([shard])
+}
+
+test "a sprinkle is saved again if another tab's save of the same moment overwrites it" {
+  player = small_player()
+  break_a_plate(player)
+  stale = player.tab.stored(:unsent, "current serpent")
+  player.tab.click("Sprinkle")
+  player.tab.store(:unsent, "current serpent", stale)
+  expect player.kept_record()?.is_sprinkled == true and player.times() == sprinkled_times
+}
+
+test "a stretch is only sprinkled once when nothing more can be saved" {
+  player = small_player()
+  break_a_plate(player)
+  player.tab.set_storage_full(true)
+  for _ in 0..2 {
+    player.tab.press("s")
+    wait(1s)
+  }
+
+  expect player.times() == ["1:43", "2:03", "2:23", "2:43"] and player.tab.is_disabled("Sprinkle")
 }
