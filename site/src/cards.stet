@@ -24,6 +24,7 @@ pub view Cards() {
 view Card(number: Int) {
   live setter = game.day.setters[number]
   live wet_ms = @setter.patch.wet_ms
+
   // A sprinkle can take a clock above the time that it started with.
   live wet_percent = min(@wet_ms * 100 / game.day.pace.wet_ms(number), 100)
   live glaze = @setter.wish()?.glaze

@@ -107,12 +107,17 @@ fn catch_up() -> Bool {
     return false
   }
 
-  if @is_running and @day.phase is :working { @ms_counted_elsewhere += ms_left - unsprinkled_ms_left() }
+  if @is_running and @day.phase is :working {
+    @ms_counted_elsewhere += ms_left - unsprinkled_ms_left()
+  }
+
   true
 }
 
 // This only goes down, so it shows how much has dried, even if a sprinkle came at the same time.
-fn unsprinkled_ms_left() -> Int { @day.ms_left() - if @day.is_sprinkled { sprinkle_ms } else { 0 } }
+fn unsprinkled_ms_left() -> Int {
+  @day.ms_left() - if @day.is_sprinkled { sprinkle_ms } else { 0 }
+}
 
 pub action move_on() {
   skip if running

@@ -217,8 +217,8 @@ test "nothing but a removal changes or erases the file of a finished serpent" {
   for step in [
     "Save the picture", "Earlier", "Save the picture", "Remove", "Cancel", "Later", "Make another",
     "Design", "Sun", "Use for all", "Classic", "Surprise me", "Same as last", "Done", "Frantic",
-    "Sound", "play", "More plates", "Sprinkle", "Let it harden", "Finish it", "Last serpent", "Back to work",
-    "Pause and help", "Start over", "Start anew",
+    "Sound", "play", "More plates", "Sprinkle", "Let it harden", "Finish it", "Last serpent",
+    "Back to work", "Pause and help", "Start over", "Start anew",
   ] {
     match step {
       "Save the picture" => _ = saved_picture(tab)

@@ -1,6 +1,7 @@
 // The watering can, as a player meets it.
 import json
-import test_tabs { BrowserTab, becomes_true, css, wait }
+import test_tabs { becomes_true, css, wait }
+import ./geometry/vector { Vector }
 import ./player { Player, full_times, open_kept, share_of_patch }
 
 with test_tabs
@@ -103,14 +104,14 @@ test "the second stretch has one full can, whether or not the first one's was us
 }
 
 // A bare first stretch at Steady, with these clocks, as an earlier version saved it.
-fn open_old_save(seconds: [Int]) -> BrowserTab {
+fn old_save(seconds: [Int]) -> Text {
   patches = seconds.map(it => "\{\"tiles\":[],\"wet_ms\":{it * 1000}}").join(",")
-  open_kept(`{"serpent":0,"record":{"pace":"steady","patches":[` + patches + "]}}")
+  `{"serpent":0,"record":{"pace":"steady","patches":[` + patches + "]}}"
 }
 
 test "a stretch that an earlier version saved has a full can, which doesn't start its clocks" {
   set_time_limit(2m)
-  tab = open_old_save([30, 50, 70, 90])
+  tab = open_kept(old_save([30, 50, 70, 90]))
   tab.click("Sprinkle")
   expect tab.texts(css(".time")) == ["0:45", "1:05", "1:25", "1:45"]
   wait(5s)
@@ -118,7 +119,7 @@ test "a stretch that an earlier version saved has a full can, which doesn't star
 }
 
 test "an earlier version's stretch is still begun once a sprinkle has taken it above its start" {
-  tab = open_old_save([89, 109, 129, 149])
+  tab = open_kept(old_save([89, 109, 129, 149]))
   tab.click("Sprinkle")
   tab.reload()
   expect tab.texts(css(".time")) == ["1:44", "2:04", "2:24", "2:44"]
@@ -126,10 +127,30 @@ test "an earlier version's stretch is still begun once a sprinkle has taken it a
 }
 
 test "a patch that has hardened stays hard when the others are sprinkled" {
-  tab = open_old_save([0, 5, 25, 45])
+  tab = open_kept(old_save([0, 5, 25, 45]))
   tab.click("Sprinkle")
   expect tab.texts(css(".time")) == ["0:00", "0:20", "0:40", "1:00"]
   expect tab.texts(css(".hard .wish")) == ["hardened"]
+}
+
+// Looks down the middle of a patch, from its setter's head.
+fn sees_a_drop(player: Player, setter: Int) -> Bool {
+  List.filled_by(20, i => player.patch(setter) + Vector(0.0, 10.0 * F64(i - 14))).any(point => {
+    color = player.color_at(point)
+    (color.r, color.g, color.b) == (0x4d, 0xb8, 0xff)
+  })
+}
+
+test "a few drops fall on the mortar that's wet, and are soon gone" {
+  set_time_limit(2m)
+  player = Player()
+  player.tab.store(:unsent, "current serpent", old_save([0, 5, 25, 45]))
+  expect not sees_a_drop(player, 1)
+  player.tab.press("s")
+  wait(500ms)
+  expect [0, 1, 2, 3].map(setter => sees_a_drop(player, setter)) == [false, true, true, true]
+  wait(2s)
+  expect not sees_a_drop(player, 1)
 }
 
 test "S does nothing during a pause, or while a dialog is open" {

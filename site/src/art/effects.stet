@@ -4,10 +4,14 @@ import math { pi, tau }
 import random
 import ../geometry/vector { Vector }
 import ../rules/patch { Patch, Tile }
+import ../rules/serpent
 import ../rules/shard { Shard }
 import ./easing { progress }
 import ./patterns { cream, inks }
 import ./pen { Pen }
+
+const water = "#4db8ff"
+const drop_outline = "M0 -16 Q7 -5 7 0 A7 7 0 0 1 -7 0 Q-7 -5 0 -16Z"
 
 pub fn dust(pen: Pen, broken: Shard, age_ms: Int) {
   left = 1.0 - progress(age_ms, 480)
@@ -38,6 +42,25 @@ pub fn polish(pen: Pen, patch: Patch, age_ms: Int) {
   pen.inside(patch.plot.rim.corners, () => {
     pen.line([place - slant, place + slant], "rgb(255 255 255 / 0.55)", 50.0)
   })
+}
+
+// Drops of water fall on a patch one after another, and each leaves a ripple.
+pub fn drops(pen: Pen, patch: Patch, age_ms: Int) {
+  for drop in 0..5 {
+    x = patch.plot.middle.x + 46.0 * F64(drop * 2 % 5 - 2)
+    y = serpent.spine(x) + 40.0 * (2.4 * x).sin()
+    since_landing = age_ms - 450 - 110 * drop
+    if -450 <= since_landing < 0 {
+      share = progress(450 + since_landing, 450)
+      pen.at(Vector(x, y - 150.0 * (1.0 - share * share)), () => {
+        pen.shape(drop_outline, water)
+        pen.curve(drop_outline, "white", 1.5)
+      })
+    } else if 0 <= since_landing < 600 {
+      share = progress(since_landing, 600)
+      pen.faded(1.0 - share, () => pen.ring(x, y, 5.0 + 20.0 * share, water, 3.0))
+    }
+  }
 }
 
 // What a setter who leans on the bench at `spot` calls out.

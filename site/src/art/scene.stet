@@ -69,6 +69,9 @@ fn Scene.draw_news(self) {
         words = if refusal is :hardened { "Too late!" } else { "Too big!" }
         effects.shout(@pen, @station(setter).spot, words, news.age_ms)
       }
+      :sprinkled => for setter in @day.setters {
+        if not setter.patch.is_hard() { effects.drops(@pen, setter.patch, news.age_ms) }
+      }
       else => {}
     }
   }
