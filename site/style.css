@@ -87,6 +87,13 @@ h1 { margin: 0; font-size: 1.3rem; white-space: nowrap; }
   .board button:not([role=tab]) { min-height: 0; height: clamp(28px, 20dvh - 36px, 44px); padding-block: 0; }
 }
 
+/* The footer's three buttons have to fit a small phone, and leave room for the advice. */
+@media (max-width: 900px) {
+  main > footer svg { display: none; }
+  main > footer > button { padding-inline: 8px; font-size: 0.875rem; }
+  .coach { font-size: 0.9rem; }
+}
+
 /* There isn't room for all four buttons' names. */
 @media (max-width: 800px) {
   main > header .wide-only { display: none; }
@@ -99,7 +106,7 @@ h1 { margin: 0; font-size: 1.3rem; white-space: nowrap; }
   main > footer { flex-wrap: wrap; justify-content: center; align-content: center; padding: 0 10px; }
   h1 { font-size: 1rem; line-height: 1; white-space: normal; }
   .stretch { flex-shrink: 9; min-width: min-content; font-size: 0.7rem; line-height: 1.1; white-space: normal; }
-  .coach { flex-basis: 100%; height: 2.3em; align-content: center; font-size: 0.9rem; text-align: center; }
+  .coach { flex-basis: 100%; height: 2.3em; align-content: center; text-align: center; }
 }
 
 .stage { position: relative; overflow: hidden; user-select: none; -webkit-user-select: none; }

@@ -1,6 +1,6 @@
 // The watering can, as a player meets it.
 import json
-import test_tabs { becomes_true, css, wait }
+import test_tabs { becomes_true, css, open_blank_tab, wait }
 import ./geometry/vector { Vector }
 import ./player { Player, full_times, open_kept, share_of_patch }
 
@@ -176,6 +176,29 @@ test "the help tells of the watering can and its key" {
   )
 
   expect player.tab.has_text(css(".help dl"), "Sprinkle the mortar")
+}
+
+test "the footer's three buttons are in a row and in view on a phone, and Sprinkle works by touch" {
+  set_time_limit(3m)
+  (width, height) = each((320, 568), (568, 320), (390, 844), (844, 390), (375, 667), (667, 375))
+  tab = open_blank_tab()
+  tab.add_touch_screen()
+  tab.resize(width, height)
+  tab.visit("/?seed=7")
+  tab.set_frame_rate(4)
+  wait(2s)
+  for key in ["right", "b"] { tab.press(key) }
+  expect tab.texts(css("footer button")) == ["More plates", "Sprinkle", "Let it harden"]
+  footer = tab.bounding_box(css("footer"))
+  for box in tab.bounding_boxes(css("footer > *")) {
+    expect box.x >= 0.0 and box.x + box.width <= F64(width)
+    expect box.y >= footer.y and box.y + box.height <= F64(height)
+  }
+
+  buttons = tab.bounding_boxes(css("footer button"))
+  expect buttons.all(box => box.y == buttons[0].y)
+  tab.tap("Sprinkle")
+  expect tab.texts(css(".time")) == sprinkled_times
 }
 
 test "a second tab gets the time and the empty can, and keeps its loose shards" {
