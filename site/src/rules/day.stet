@@ -86,6 +86,8 @@ pub type Day {
     @patches().size >= (old @patches()).size
       and every i, earlier in old @patches() { @patches()[i].follows(earlier, added_ms: added_ms) }
   }
+  // A stretch that's been sprinkled has had its first break, though its clocks may not show that.
+  claim if @is_sprinkled { @is_cracked }
   // The can stays empty for the rest of its stretch, and the next one has a full can.
   claim every method {
     if @done.size > old @done.size { not @is_sprinkled } else if old @is_sprinkled { @is_sprinkled }
@@ -154,6 +156,7 @@ pub fn Day.resume(
     serpent,
     pace,
     design,
+    is_cracked: is_sprinkled,
     is_sprinkled,
     done: patches[..start],
     setters,
@@ -301,8 +304,8 @@ pub fn Day.sprinkle(edit self) {
 
 fn Day.empty_can(edit self) {
   proved require not @is_sprinkled
+  claim @is_sprinkled
 
-  // The clocks may no longer show that this stretch has been begun.
   @is_cracked = true
   @is_sprinkled = true
   for edit setter in @setters { setter.sprinkle() }
@@ -319,8 +322,13 @@ pub fn Day.move_on(edit self) {
 // Takes in what another tab has done to this stretch, given all of that tab's patches, and whether
 // the last four have been sprinkled.
 pub fn Day.catch_up(edit self, patches: [Patch], is_sprinkled: Bool) {
+  // No loose shard is moved or lost, and clocks that are waiting go on waiting.
   claim identical(@tarp, old @tarp) and @phase == old @phase
   claim every i, earlier in old @setters { identical(@setters[i].line(), earlier.line()) }
+
+  // The can is empty if either tab has used it on this stretch.
+  spec is_theirs_used = is_sprinkled and patches.size == (old @patches()).size
+  claim @is_sprinkled == (old @is_sprinkled or is_theirs_used)
 
   // A sprinkle in either tab counts for both, so that their clocks can be compared.
   is_same_stretch = patches.size == @done.size + crew_size

@@ -28,6 +28,13 @@ pub type Kept {
         and (identical(now, Record { ..was, design: now.design }) or now.undoes_nothing_in(was))
     }
   }
+  // So a can that's kept as empty is never full again, until another stretch is spread.
+  claim every method {
+    if @serpent == old @serpent and old @record is some(was) and was.rebuilt() is not none {
+      @record is some(now)
+        and (now.is_sprinkled or not was.is_sprinkled or now.patches.size > was.patches.size)
+    }
+  }
   // Nor does a patch get another design, or open again, once its stretch has had its first break.
   claim every method {
     if @serpent == old @serpent and old @record?.rebuilt() is not none {
