@@ -37,13 +37,14 @@ A few things that the brief left open:
   left behind at the end of a stretch.
 - The pace is chosen before the first break. Mortar doesn't dry during a pause or in a hidden tab.
 - The head and the tail come ready tiled.
-- The browser keeps the bench at each stretch's first break, and whenever a shard is set, the clocks
-  tick or the page is left. Loose pieces don't outlast a reload, even those in a setter's hands.
+- The browser keeps the bench at each stretch's first break and sprinkle, and whenever a shard is
+  set, the clocks tick or the page is left. Loose pieces don't outlast a reload, even those in a
+  setter's hands.
 - All of a browser's tabs work on the one serpent, each with its own tarp, and the mortar dries while
   any of them is being played. A tab that's out of step with what's kept starts again from that, as
   if it had been reloaded. So "Start over" in one tab starts over in all.
 - On a small screen, a setter's card leaves out their name, and then how much they've covered. It
-  keeps clear of the tarp.
+  keeps clear of the tarp. The footer's buttons leave out their icons.
 - `?seed=7`, or any other whole number, gives the same first cartload each time.
 
 ## The watering can
@@ -157,17 +158,19 @@ since loose pieces aren't kept.
 **Nothing can be added to hardened mortar.**
 
 - *Proved of a day:* a patch takes a shard exactly when it's wet and has room. Whatever is done to a
-  day, including the move to the next stretch and taking in another tab's work, no patch is lost, gets
-  wetter, or loses or moves a shard, and a hard one doesn't change at all. Each step of work dries all
-  four patches by that long, "Let it harden" hardens them all, and earlier stretches are always hard.
+  day, including the move to the next stretch and taking in another tab's work, no patch is lost, or
+  loses or moves a shard, or gets wetter but by a sprinkle, and a hard one doesn't change at all. Each
+  step of work dries all four patches by that long, "Let it harden" hardens them all, and earlier
+  stretches are always hard.
 - *Proved of what's kept:* a record has just the day's shards and times, and each of its patches
   comes back exactly as it was kept. A true record is never refused, provided that its shards are
   convex. A day that's up to date is never refused a save. A new start only ends the serpent that
   it's asked to. The compiler checks that the page only starts a day by way of rules/kept, and only
   saves one by way of the shelf.
-- *Checked on every save:* that it's the same serpent, and that no kept patch would get wetter, lose
-  a shard, or gain one once it's hard. It's proved that a save which fails that check changes nothing.
-  A record is also checked as it's read, and one that breaks the rules gives way to a fresh bench.
+- *Checked on every save:* that it's the same serpent, and that no kept patch would lose a shard, get
+  wetter but by a sprinkle, or change once it's hard. It's proved that a save which fails that check
+  changes nothing. A record is also checked as it's read, and one that breaks the rules gives way to
+  a fresh bench.
 - *Only tested:* that frames are turned into steps of the right length; that the page saves when it
   should, takes in other tabs' work, and asks before it ends an unfinished serpent; that what earlier
   versions kept is taken up; that JSON gives back what it was given; and that set shards are convex.
@@ -176,6 +179,25 @@ since loose pieces aren't kept.
   a reload goes back to the last good save. Browsers have no lock on that storage, so one tab's save
   can overwrite another's of the same moment. That other tab then saves its shards and hardening
   again, unless it has closed or the two disagree.
+
+**A stretch is sprinkled once at most, and a sprinkle never moves or loses a shard.**
+
+- *Proved of a day:* a sprinkle works exactly when the stretch has had its first break, has wet
+  mortar and has a full can, and the crew are at it. It gives each wet patch just 15 seconds, changes
+  no shard that's set, loose or in a setter's hands, and doesn't start the clocks. Nothing else adds
+  time but taking in another tab's sprinkle, which empties the same can, and leaves the tarp and the
+  setters' lines alone. The can stays empty for the rest of its stretch, and the next one's is full.
+- *Proved of what's kept:* a save has the day's can, and a day that takes up a stretch starts with
+  the can that's kept.
+- *Checked on every save:* that a stretch's empty can isn't refilled, and that a clock only gains
+  time, 15 seconds at most, in the save that empties the can.
+- *Only tested:* that the page saves at once, and saves again if that's overwritten; that another tab
+  gains the whole 15 seconds, and takes them in without starting again; that a pause or a dialog
+  stops a sprinkle; and that an earlier version's stretch has a full can.
+- *Not promised:* while storage is full, a reload undoes a sprinkle, with both its time and its empty
+  can. So does a save by an earlier version, unless a tab that knows of the sprinkle is still open.
+  An earlier version shows the clocks without the added time, so a patch that's living on that time
+  hardens as soon as it's played there.
 
 **A patch's design never changes after the first break of its stretch.**
 
@@ -227,8 +249,8 @@ One that hasn't been filed yet stays in that same save, even once the next is st
   that's rolled back doesn't show the filed serpents, but leaves them alone.
 
 Page tests read back the gestures, keys, clocks, figures, advice, chalk line, the ghost of a held
-shard, the drawing board, the saved picture, and its view in windows of many sizes, and play two
-tabs at once. They run the sounds, but nothing checks how those sound.
+shard, the drops of water, the drawing board, the saved picture, and its view in windows of many
+sizes, and play two tabs at once. They run the sounds, but nothing checks how those sound.
 
 ## The code
 
