@@ -275,13 +275,15 @@ fn Day.unload_cart(edit self) {
 }
 
 pub fn Day.can_sprinkle(self) -> Bool {
+  spec has_had_break = @fixed_count() == @patches().size
+  spec is_wet = any it in @setters { not it.patch.is_hard() }
+  claim result == (@phase is :ready | :working and has_had_break and is_wet and not @is_sprinkled)
+
   @is_open() and @fixed_count() > @done.size and not @is_sprinkled and not @is_stretch_hard()
 }
 
 pub fn Day.sprinkle(edit self) {
-  spec has_had_break = old @fixed_count() == (old @patches()).size
-  spec is_wet = any it in old @setters { not it.patch.is_hard() }
-  claim if old @phase is :ready | :working and has_had_break and is_wet and not old @is_sprinkled {
+  claim if old @can_sprinkle() {
     @is_sprinkled and every i, earlier in old @setters { @setters[i].is_sprinkled_from(earlier) }
   } else {
     identical(self, old self)
@@ -305,6 +307,7 @@ pub fn Day.sprinkle(edit self) {
 fn Day.empty_can(edit self) {
   proved require not @is_sprinkled
   claim @is_sprinkled
+  claim every i, earlier in old @setters { @setters[i].is_sprinkled_from(earlier) }
 
   @is_cracked = true
   @is_sprinkled = true
