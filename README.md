@@ -112,141 +112,133 @@ bubbles and cards, where setters put a shard, the advice, the cart and the figur
 
 ## The rules, and how they're kept
 
-The proofs are about site/src/rules and site/src/geometry, and about calls that return. Nothing
-proves that the page never panics, and all that it draws is only tested.
+The proofs are about the game's rules (site/src/rules and site/src/geometry), and not about the page
+around them. So for every rule below, it's only tested that the page passes on what the player does,
+keeps time, saves when it should, and draws the result. Nothing proves that the game never panics or
+hangs. What can still go wrong with saving is listed once, under "What isn't promised".
 
 **A break replaces one piece with pieces that together have its exact outline and pattern.** A piece
 is a plate and the straight cuts that led to it.
 
-- *Proved of the cuts:* each point of a broken piece is in exactly one of its parts, and no other
-  point is in any. Every part keeps the same plate, in that plate's coordinates. A stroke or a snap
-  swaps each shard that it breaks for two or more such parts, and changes no other shard. A stroke
-  breaks every shard that it reaches, unless that would leave a crumb. Sliding, being dragged and a
-  change in the tarp's size lose no piece, and change none.
-- *Proved of the outline that's drawn, fitted and set:* it's always the plate's rim, trimmed by just
-  those cuts. A break loses none of its corners, and both sides of a crack get the very same new
-  ones. At the size of a plate, each new corner is on the crack and on the old edge, to within
-  rounding. Each corner of a set shard is one of its outline's, rounded to the grid.
-- *Only tested:* that rounding doesn't add up over many breaks, so the areas still make a whole
-  plate; that a set shard keeps its area; which pieces a stroke reaches, and that the crack follows
-  it; that a snap with no chalk line breaks any piece that's large enough; that the parts start
-  where they were; and that the pattern is painted in the right place, on the tarp and on the bench.
+- *Proved of a break:* each point of the broken piece is in exactly one of its two or more parts, and
+  no other point is in any. Each point keeps its place on the plate, and so its paint. A stroke
+  breaks every piece that it reaches, unless that would leave a crumb, and changes no other. Sliding,
+  being dragged and resizing the tarp lose no piece, and change none.
+- *Proved of outlines:* a piece's outline is its plate's rim, trimmed by just its cuts. A break loses
+  no corner, and both sides of a crack get the very same new ones. Those lie on the crack and on the
+  old edge, to within rounding. Each corner of a set shard is one of its outline's, rounded to a grid
+  of 1/1200 of a round plate's width.
+- *Only tested:* that rounding doesn't add up over many breaks; that a set shard keeps its area; which
+  pieces a stroke reaches, and that the crack follows it; that a snap with no chalk line breaks any
+  piece that's large enough; and that the parts start where they were.
 
 **Setters choose the best fit among the placements they try, and hand back anything that would
-overlap.** A set shard's corners are rounded to a grid of 1/1200 of a round plate's width, where the
-test for overlap is exact.
+overlap.**
 
-- *Proved, on every motif:* what a setter sets is the first shard in their line, turned and moved to
-  one of the placements that they try in the gaps as they are just then. It has room, and scores at
-  least as well as any other of those that has room. They hand a shard back exactly when none has
-  room, or the mortar is hard. No two shards in a patch share a point, and none touches the kerbs
-  around the patch.
-- *Only tested:* finding gaps and placements, so a setter who thought of none would keep the proof;
-  that each motif has its shape; that the score favors the right color and a snug fit; that the test
-  for overlap accepts shapes that are apart; that the kerbs cover all that's outside a patch, so
-  that neighboring patches can't overlap; and that a chalk line leaves a part that fits.
+- *Proved, on every motif:* a setter takes the first shard in their line, and tries it in the gaps as
+  they are just then. Of the placements that have room, they choose one with the highest score. They
+  hand it back exactly when none has room, or the mortar is hard. No two shards in a patch share a
+  point, and none touches the border around the patch.
+- *Only tested:* finding gaps and placements, so the proof would allow a setter who tried none; that
+  each motif has its shape; that the score favors the right color and a snug fit; that shapes which
+  are apart count as having room; that the border goes all round a patch, so that neighboring patches
+  can't overlap; and that a chalk line leaves a part that fits.
 
-**Each tossed shard is set or handed back, exactly once.** A reload or a new start is the exception,
-since loose pieces aren't kept.
+**Each tossed shard is set or handed back, exactly once.** But loose shards are lost, even in a
+setter's hands, at a reload, at a new start, or when a tab falls out of step with another.
 
 - *Proved:* a toss moves one shard from the tarp to the end of a setter's line. It only leaves that
-  line by going into the mortar or back to the tarp, and never both. Each step of a setter's time
-  brings their first shard nearer to that, and a stretch doesn't end while anyone has a shard in line.
-  Once all four patches are hard, no shard joins a line, and the work ends when the lines are empty.
-- *Only tested:* that no two loose shards have the same id, and that the page hears once of each.
+  line for the mortar or the tarp, and never for both. A setter's first shard doesn't wait forever,
+  and a stretch doesn't end while anyone has one in line. Once all four patches are hard, no shard
+  joins a line, and the stretch ends when the lines are empty.
+- *Only tested:* that no two loose shards have the same id, and that the page hears just once of each
+  one that's set or handed back.
 
 **Nothing can be added to hardened mortar.**
 
-- *Proved of a day:* a patch takes a shard exactly when it's wet and has room. Whatever is done to a
-  day, including the move to the next stretch and taking in another tab's work, no patch is lost, or
-  loses or moves a shard, or gets wetter but by a sprinkle, and a hard one doesn't change at all. Each
-  step of work dries all four patches by that long, "Let it harden" hardens them all, and earlier
-  stretches are always hard.
-- *Proved of what's kept:* a record has just the day's shards and times, and each of its patches
-  comes back exactly as it was kept. A true record is never refused, provided that its shards are
-  convex. A day that's up to date is never refused a save. A new start only ends the serpent that
-  it's asked to. The compiler checks that the page only starts a day by way of rules/kept, and only
-  saves one by way of the shelf.
-- *Checked on every save:* that it's the same serpent, and that no kept patch would lose a shard, get
-  wetter but by a sprinkle, or change once it's hard. It's proved that a save which fails that check
-  changes nothing. A record is also checked as it's read, and one that breaks the rules gives way to
-  a fresh bench.
-- *Only tested:* that frames are turned into steps of the right length; that the page saves when it
-  should, takes in other tabs' work, and asks before it ends an unfinished serpent; that what earlier
-  versions kept is taken up; that JSON gives back what it was given; and that set shards are convex.
-- *Tried by hand:* that the bench outlasts a killed browser. A test only checks where it's kept.
-- *Not promised:* a crash can lose the last second or so. If storage is full, the page says so, and
-  a reload goes back to the last good save. Browsers have no lock on that storage, so one tab's save
-  can overwrite another's of the same moment. That other tab then saves its shards and hardening
-  again, unless it has closed or the two disagree.
+- *Proved of play:* a patch takes a shard exactly when it's wet and has room. No patch is lost, no set
+  shard is lost or moved, and a hard patch doesn't change at all. Mortar only gets wetter by a
+  sprinkle. All that holds from stretch to stretch, and when taking in another tab's work. The four
+  patches dry at the same rate, "Let it harden" hardens them all, and earlier stretches are hard.
+- *Proved of saves:* a save has just the bench's set shards and clocks, and gives them back exactly.
+  A tab that's up to date is never refused a save. A sound save is never taken for one that breaks
+  the rules, provided that its shards are convex. "Start over" only ends the serpent that its tab is
+  showing when the player confirms, which another tab may have changed since the question was asked.
+- *Checked on every save:* that it's of the same serpent, and that no saved patch would lose a shard,
+  change once it's hard, or get wetter except by a sprinkle. It's proved that a save which fails this
+  check changes nothing. A save is also checked as it's read, and one that breaks the rules gives way
+  to a fresh bench.
+- *Checked by the compiler:* the page can't spread mortar without going by what's saved.
+- *Only tested:* turning a save into text and back, including an earlier version's; that set shards
+  are convex; that a tab takes in the others' work; and that the page asks before it ends an
+  unfinished serpent.
+- *Tried by hand:* that the bench outlasts a killed browser.
 
 **A stretch is sprinkled once at most, and a sprinkle never moves or loses a shard.**
 
-- *Proved of a day:* a sprinkle works exactly when the stretch has had its first break, has wet
-  mortar and has a full can, and the crew are at it. It gives each wet patch just 15 seconds, changes
-  no shard that's set, loose or in a setter's hands, and doesn't start the clocks. Nothing else adds
-  time but taking in another tab's sprinkle, which empties the same can, and leaves the tarp and the
-  setters' lines alone. The can stays empty for the rest of its stretch, and the next one's is full.
-- *Proved of what's kept:* a save has the day's can, and a day that takes up a stretch starts with
-  the can that's kept.
-- *Checked on every save:* that a stretch's empty can isn't refilled, and that a clock only gains
-  time, 15 seconds at most, in the save that empties the can.
-- *Only tested:* that the page saves at once, and saves again if that's overwritten; that another tab
-  gains the whole 15 seconds, and takes them in without starting again; that a pause or a dialog
-  stops a sprinkle; and that an earlier version's stretch has a full can.
-- *Not promised:* while storage is full, a reload undoes a sprinkle, with both its time and its empty
-  can. So does a save by an earlier version, unless a tab that knows of the sprinkle is still open.
-  An earlier version shows the clocks without the added time, so a patch that's living on that time
-  hardens as soon as it's played there.
+- *Proved of play:* a sprinkle works exactly when the stretch counts as begun, its can is full, some
+  of its mortar is wet, and the crew aren't between stretches. It gives each wet patch just 15
+  seconds, and doesn't start the clocks. It changes no shard, whether set, loose or in a setter's
+  hands. Nothing else adds time but another tab's sprinkle, which empties the same can. The can stays
+  empty for the rest of its stretch, and the next stretch's is full.
+- *Proved of saves:* a save says whether the can is empty, and a reload starts with that same can.
+- *Checked on every save:* that an empty can isn't refilled, and that a clock only gains time in the
+  save that empties the can, and then 15 seconds at most.
+- *Only tested:* that a stretch doesn't count as begun before its first break; that a pause or a
+  dialog stops a sprinkle; that another tab gains the whole 15 seconds, and keeps its loose shards;
+  and that a new serpent, or a stretch that an earlier version saved, has a full can.
 
 **A patch's design never changes after the first break of its stretch.**
 
-- *Proved:* a stroke or a snap that breaks anything fixes its stretch, and a day never changes the
-  design of mortar that it has spread. A save fixes just the patches that its day has begun, in that
-  day's design, and leaves the design of the others as it's kept. Until another serpent is started,
-  no change, save or filing opens a kept patch again or changes a fixed one's design, whichever tab
-  it comes from. A change does to the open patches what it says, and a surprise makes each unlike
-  the one before it. A new start keeps an unfinished serpent's design, and follows a finished one
-  with a surprise. A day starts in the design that's kept.
-- *Only tested:* that the page looks at what's kept before a first break, and saves straight after
-  it; that each button asks for the right change; which changes deal a new cartload; that the board
-  shows what's kept; that a surprise is random; and that a damaged design is refused and reported.
-- *Not promised:* a change to an open patch can be overwritten by another tab's save of the same
-  moment, and the board then shows that. If two tabs begin a stretch in different designs at the
-  same moment, the one whose save is overwritten starts again from the other's. An earlier version,
-  in a tab that's still open or after a rollback, shows every serpent as Classic, and its saves drop
-  the design of the one under way. A save with no design at all can't be told from an earlier
-  version's.
+- *Proved:* any break fixes its stretch. A save keeps the fixed patches as they were played, and
+  leaves the design of the open ones alone. Until another serpent is started, no tab can change a
+  patch that's saved as fixed, or open it again. A change does just what it says to the open patches,
+  and a surprise gives each a ground and a motif unlike those of the one before it. A new start keeps
+  an unfinished serpent's design, and follows a finished one with a surprise. Play starts in the
+  design that's saved.
+- *Only tested:* that a patch stays open until that first break; that the page looks at the newest
+  design before the break, and saves straight after it; which changes deal a new cartload; that a
+  surprise is random; and that a damaged design is refused and reported.
 
-**A finished serpent stays exactly as it was finished, until the player removes it.** The serpent
-under way is saved every second, so finished ones are filed apart from it, each under its number.
-One that hasn't been filed yet stays in that same save, even once the next is started.
+**A finished serpent stays exactly as it was finished, until the player removes it.** Each gets a
+file of its own. Until then it stays in the same save as the serpent under way.
 
-- *Proved:* no save, new start or change of design loses or changes a finished serpent. The save
-  only lets go of one that the cabinet says is on disk, or removed. It never goes on with work under
-  a number that the cabinet has used. The list has each serpent that's kept and not removed, once,
-  in order of number, and no other copy is shown in place of a filed one. When the wanted serpent
-  has gone, the one that's picked is the one before it, or else after it. The compiler checks that
-  only "Remove"'s action marks a serpent as removed.
-- *Checked by the compiler:* who may write to storage. A line in package.stet refuses any write to a
-  serpent's file from outside shelf.stet, whether by `Storage.set_file` or `storage.records`. The
-  claims in app.stet refuse any other write but by way of the shelf or the sound's switch, and let
-  only the shelf's own task call its `erase`. "Save the picture" can't use storage at all.
-- *Caught by a test, and not by the compiler:* a new function in shelf.stet that writes those files.
-  No claim can rule that out, since `storage.records` writes them from a task that a claim can't
-  name. The test presses the page's buttons, and checks that each file is still the same.
-- *Only tested:* that the page files each serpent, tells those rules truly what's on disk, and
-  erases only what's been removed; that "Remove" asks first; that the view shows the serpent that was
-  picked; that earlier versions' serpents are found and put in order; and that damage is reported,
-  and loses no other serpent.
+- *Proved:* once a serpent counts as finished, no save, new start or change of design loses or
+  changes it. It stays in the save until it counts as safely in its file, or removed. No new work
+  takes the number of one that has a file or was removed. The list has each serpent that's kept and
+  not removed, once and in order, and shows the file's copy if there is one. If the one that's wanted
+  has gone, the one before it is picked, or else the one after.
+- *Checked by the compiler:* only shelf.stet can write a serpent's file. Nothing else writes to
+  storage but the sound's switch, and "Save the picture" can't use storage at all. Only "Remove" can
+  call the function that removes a serpent.
+- *Only tested:* telling when a serpent is finished, and when it's safely in its file; that shelf.stet
+  itself changes, erases or marks as removed no serpent but the one that the player removes; that
+  "Remove" asks first; that earlier versions' serpents are found and put in order; and that damage is
+  reported, and loses no other serpent.
 - *Measured by hand:* with 50 serpents of 480 shards, a frame of play took about as long as with
   none (19.4 against 18.6 ms, with no GPU), and opening the page took 0.3 s more. A test only checks
   that the save of every second is no larger.
-- *Not promised:* while storage is full, a reload can undo a removal or lose a serpent that was just
-  finished, and the page says that it couldn't save. A serpent that hasn't been filed yet is lost
-  with the one under way if their save isn't JSON at all. An earlier version kept one serpent with no
-  number, so if that's identical to another, as two bare ones can be, they count as one. A page
-  that's rolled back doesn't show the filed serpents, but leaves them alone.
+
+### What isn't promised
+
+- **A crash** can lose the last second or so.
+- **If storage is full,** the page says so, and a reload goes back to the last good save. That can
+  lose set shards or a serpent that was just finished, bring back one that was removed, or undo a
+  sprinkle, so that it can be used again.
+- **If two tabs save at the same moment,** one can overwrite the other. The overwritten tab saves its
+  shards, hardening and sprinkle again, unless it has closed or the two disagree. If they do, as when
+  both set a shard in the same patch or begin a stretch in different designs, one starts again from
+  the other's save. An overwritten change to an open patch is lost, as the board then shows.
+- **An earlier version** shows the clocks without a sprinkle's time, so a patch that's living on that
+  time hardens as soon as it's played there. After a rollback, its saves undo the sprinkle and refill
+  the can, unless a newer tab is still open. In a tab that was left open, it says that it couldn't
+  save once a newer tab has, and a reload loses what's played there.
+- **Still earlier versions** show every serpent as Classic, and their saves drop the design of the one
+  under way. So a save that has lost its whole design is taken for one of theirs. The earliest don't
+  show the serpents that have files, but leave them alone. They kept one serpent with no number, and
+  if that's identical to another, as two bare ones can be, the two count as one.
+- **If the save is too damaged to read at all,** a finished serpent that has no file yet is lost along
+  with the one under way.
 
 Page tests read back the gestures, keys, clocks, figures, advice, chalk line, the ghost of a held
 shard, the drops of water, the drawing board, the saved picture, and its view in windows of many
