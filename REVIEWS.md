@@ -1,5 +1,69 @@
 # Reviews
 
+## 2027-01-08, at 902976b (a second look, at the play and the canvas)
+
+**One bug found.** The review below this one went into sprinkling and saving, so this one didn't.
+
+### The bug
+
+**After the browser resets its graphics, the game can't be seen while its mortar dries, and "Save the
+picture" saves a wrong or blank picture. There's no notice.** A reset can follow a driver's crash or
+update, or a shortage of graphics memory. The browser then wipes the page's canvases and hands them
+back.
+
+*To cause one,* start Chromium with `--use-angle=swiftshader --enable-unsafe-swiftshader
+--ignore-gpu-blocklist --enable-gpu-rasterization`, so that its canvases are accelerated, and send it
+the DevTools command `Browser.crashGpuProcess`. The canvases get `contextlost`, and then
+`contextrestored`. That's how it was seen here, on a machine with no real GPU.
+
+- **During play.** At 1280 by 800, open `?seed=7`, press →, B, 1, 2 and 3, wait for the shards to be
+  set, and pause. Reset the graphics, and press "Carry on".
+  - *Right:* the bench and the tarp are drawn as before, or else the mortar waits and the page says
+    to reload. Mortar that hardens can never be filled, so it mustn't dry while nobody can play.
+  - *Seen:* the tarp, every plate and loose shard, the cart, the bubbles and the head were gone.
+    Three of the four patches were bare brick. The clocks ran on, Núria's from 1:28 to 1:08 in the 20
+    seconds that I watched. Resizing the window didn't mend it, and nor did the next stretch. In
+    another run, at a pixel ratio of 1.5, what was left also shrank to two thirds of its size, away
+    from the cards.
+- **The picture of that serpent.** Finish it by keys, without reloading, and press "Save the picture".
+  - *Right:* the picture has the serpent's 9 shards, since SPEC.md says that whatever happens becomes
+    part of the serpent that you save. Or else the page says that it couldn't make the picture.
+  - *Seen:* serpent.png had no head, no tail, eleven patches of bare brick, and one shard's shadow.
+- **A reset while a finished serpent is on show.** The view and its small copy went blank, and stayed
+  so. "Save the picture" then gave a PNG of 7600 by 940 in which every pixel is transparent.
+
+The saved serpent isn't harmed. After a reload, both pictures came out right.
+
+### What else was tried
+
+The built page was played in Chromium.
+
+- **A whole serpent by mouse,** with a surprise design, 581 tosses and 235 tries at a chalk line. A
+  separate check of its save found that none of the 301 set shards overlapped another, left its patch
+  or reached beyond its plate. "Shards set" and "Covered" agreed with that check.
+- **Input:** keys after each footer button, after a dialog and in each new stretch; Caps Lock and the
+  number pad; Escape from a question over the help; letting a shard go on a card and outside the
+  window; dragging by touch to all four setters; and turning a phone in the middle of a drag.
+- **Things that meet:** visiting a serpent with shards in a setter's line, and three windows at play
+  at once, whose clocks lost 30 seconds in 30.
+- **Size:** over 500 loose slivers, when frames took about 70 ms with no GPU, and a finished serpent in
+  windows from 320 by 1600 to 3840 by 600.
+- **The browser:** dark mode, site data cleared during play, and site data blocked. With it blocked,
+  the page warns, and a serpent can still be finished and visited.
+
+### For the owner to decide
+
+Each of these was seen. None loses any work.
+
+1. **A long line holds up the end of a stretch.** Break up a whole cartload, and toss it all to one
+   setter, mostly by holding 1 down. With 76 shards in line, the stretch went on for 52 seconds after
+   "Let it harden", while each was handed back as too late. Should they all come back at once?
+2. **Large text pushes "Let it harden" off a narrow screen.** With the browser's font size at 24, in a
+   window of 390 by 844, that button wraps to below the foot of the window, and has to be scrolled to.
+   The tarp hides the advice's first line.
+3. **The keys go by their letters, and not by where they are.** With the keys of a Russian layout, B,
+   S and P do nothing, so keys alone can't break a plate. With a French one, tossing needs Shift.
+
 ## 2027-01-08, at 4f52c5a (after the watering can)
 
 **No bug found.** The cases below are for the owner to decide.
