@@ -4,8 +4,8 @@ A game on a 2D canvas. Four mosaic setters have spread wet mortar along a windin
 break plates and toss them the shards before it hardens. After three stretches the bench is a
 serpent, which you can scroll along and save as a picture.
 
-    stet run --watch    # serves it at http://127.0.0.1:8080
-    stet test           # needs Node 22.15 or later, and Chromium
+    stet run --watch     # serves it at http://127.0.0.1:8080
+    stet test --scripts  # needs Node 22.15 or later, and Chromium
     stet prove
 
 It's written in Stet, whose pages are experimental. It has only been tried in Chromium.
@@ -109,6 +109,16 @@ bubbles and cards, where setters put a shard, the advice, the cart and the figur
   notice stays until it's dismissed, and isn't given again for the same serpent.
 - After a change of size, the picture fills its view's height again, around the same spot, unless
   the player has zoomed it. On a phone held either way, it and all the buttons are in view.
+
+## A graphics reset
+
+- If the browser wipes its canvases, everything is drawn as before once it hands them back. Loose
+  shards, setters' lines, the chosen piece and the view's place stay as they were.
+- The mortar and the setters wait while the bench can't be drawn. After five seconds of that, or of a
+  finished serpent that can't be drawn, the page says to reload. The notice goes if the canvases
+  come back.
+- "Save the picture" saves the whole serpent, or saves nothing and says "This browser couldn’t make
+  the picture."
 
 ## The rules, and how they're kept
 
@@ -219,6 +229,13 @@ file of its own. Until then it stays in the same save as the serpent under way.
   none (19.4 against 18.6 ms, with no GPU), and opening the page took 0.3 s more. A test only checks
   that the save of every second is no larger.
 
+**A saved picture shows every shard of its serpent.**
+
+- *Checked on every save:* that the browser hasn't wiped the picture, or anything that it was copied
+  from.
+- *Only tested:* that the picture is the one on show, and that it's the same after a reset as after a
+  reload. The resets were real, but on a GPU that's drawn in software.
+
 ### What isn't promised
 
 - **A crash** can lose the last second or so.
@@ -242,7 +259,9 @@ file of its own. Until then it stays in the same save as the serpent under way.
 
 Page tests read back the gestures, keys, clocks, figures, advice, chalk line, the ghost of a held
 shard, the drops of water, the drawing board, the saved picture, and its view in windows of many
-sizes, and play two tabs at once. They run the sounds, but nothing checks how those sound.
+sizes, and play two tabs at once. They run the sounds, but nothing checks how those sound. The
+scripts in test/ drive the built page in Chromium, for what a page test can't do to its browser.
+slow/reset.mjs takes over a minute, so it's run by hand, as its first lines say.
 
 ## The code
 
@@ -252,9 +271,9 @@ Everything is in site/src.
 |-|-|
 | geometry/ | Vectors, lines, convex polygons and poses |
 | rules/ | The whole game, with no page in it. Start with piece, patch and fitting, which have the three rules. setter, day and kept carry them through a day and a reload, cabinet has the finished serpents, design has what the player draws, and serpent has the motifs' shapes |
-| art/ | The drawing. scene is one frame of the game, and panorama is the finished serpent |
+| art/ | The drawing. scene is one frame of the game, panorama is the finished serpent, and sheets has what's painted once and then copied |
 | game, hand, keys, shelf | The page's state, its input, and what the browser keeps |
-| app, worksite, stage, cards, board, help, gallery | The views |
+| app, worksite, stage, cards, board, help, gallery, blank | The views |
 
 It uses Stet's look, icons, dialog, tabs, toasts, shortcuts, extra/zoomable, and the `Flick` of
 extra/gestures. It leaves that package's `Pointers`, which pans and pinches, since a stroke needs

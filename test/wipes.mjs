@@ -2,7 +2,7 @@
 // A browser may wipe any of a page's canvases at any time, and keep them for as long as it likes.
 // A real reset takes them all for half a second, so these tests stage the rest.
 import { deepEqual, equal, notDeepEqual, ok } from "node:assert/strict";
-import { looks, noPicture, savedPicture, watchCanvases } from "./lib/canvases.mjs";
+import { looks, noPicture, savedPicture, shownPicture, watchCanvases } from "./lib/canvases.mjs";
 import { test, until } from "./lib/chromium.mjs";
 import { covered, pass, playStretches, setShards, times, windUpClock } from "./lib/player.mjs";
 
@@ -12,7 +12,11 @@ const reloadNotice = "The serpent can’t be drawn just now. Reload the page to 
 function stageWipes() {
   const lost = new Set(), patterns = [];
   const methods = CanvasRenderingContext2D.prototype, { createPattern } = methods;
-  const isLost = context => lost.has(context) || contexts.indexOf(context) === window.stillborn;
+  const isLost = context => {
+    if (context === contexts[window.stillborn]) lost.add(context);
+    return lost.has(context);
+  };
+
   methods.isContextLost = function () { return isLost(this); };
   for (const name of ["fill", "stroke", "fillRect", "fillText", "strokeText", "drawImage"]) {
     const draw = methods[name];
@@ -43,6 +47,7 @@ function stageWipes() {
   };
 
   window.handBack = () => {
+    window.stillborn = undefined;
     for (const context of lost) {
       lost.delete(context);
       context.reset();
@@ -99,8 +104,8 @@ await test("whichever canvases are wiped, the bench is drawn as before, and wait
 await test("whichever canvases are wiped, a finished serpent is shown and saved whole, or not saved", async browser => {
   const tab = await browser.open({ ...options, pixelRatio: 1 });
   await playStretches(tab, 3, 3);
-  const whole = await savedPicture(tab);
-  ok(whole);
+  const whole = await shownPicture(tab);
+  equal(await savedPicture(tab), whole);
   await expectRedrawn(tab);
   await expectNoticeUntilHandedBack(tab);
   equal(await savedPicture(tab), whole);
@@ -133,6 +138,12 @@ await test("whichever canvases are wiped, a finished serpent is shown and saved 
     await expectWholeOrNothing(`when new canvas ${nth} was lost from the start`);
   }
 
-  await tab.run(() => { window.stillborn = undefined; });
+  equal(await savedPicture(tab), whole);
+
+  // What's painted again is the serpent that's now on show, and not the first that was.
+  await tab.click("Make another");
+  await playStretches(tab, 3, 1);
+  await tab.click("Earlier");
+  await expectRedrawn(tab);
   equal(await savedPicture(tab), whole);
 });

@@ -4,6 +4,8 @@ import icons { Icon }
 import extra/zoomable { Zoom, Zoomable }
 import widgets/toasts
 import ./art/panorama
+import ./art/pen { Pen }
+import ./blank { BlankNotice }
 import ./game
 import ./rules/patch { Patch, average }
 import ./shelf
@@ -40,7 +42,7 @@ pub view Gallery(place: Int) {
           </button>
         </div>
         <div class="row">
-          <button class="primary" autofocus on.click={await save_picture()}>
+          <button class="primary" autofocus on.click={await save_picture(@patches)}>
             <Icon name={icons.download}/>"Save the picture"
           </button>
           <button on.click={game.remove_serpent(place)}>"Remove"</button>
@@ -53,13 +55,16 @@ pub view Gallery(place: Int) {
   </section>
 }
 
-fn save_picture() {
+// The canvas on show may have been wiped, so the picture is painted afresh.
+fn save_picture(patches: [Patch]) {
   claim never uses Storage
 
-  canvas = document.element("canvas#serpent")
-  match await canvas.blob("image/png") {
-    some(picture) => Files.download(File([picture], "serpent.png", type: "image/png"))
-    none => toasts.show("This browser couldn’t make the picture.", kind: :error)
+  pen = Pen.out_of_sight(panorama.size, 2.0)
+  is_whole = panorama.paint(pen, patches)
+  match await pen.context.canvas.blob("image/png") {
+    some(picture) if is_whole and pen.is_intact() =>
+      Files.download(File([picture], "serpent.png", type: "image/png"))
+    else => toasts.show("This browser couldn’t make the picture.", kind: :error)
   }
 }
 
@@ -73,6 +78,7 @@ view Promenade(patches: [Patch]) {
   // What a change of size keeps in the middle, or as near to it as the picture's ends allow.
   var spot = @zoom.x
   var is_strolling = not Window.matches_media("(prefers-reduced-motion: reduce)")
+  var is_blank = false
 
   // The share of the picture that's out of view, and how much of that is on the left.
   live hidden = max(1.0 - 1.0 / @zoom.scale, 1e-6)
@@ -80,12 +86,22 @@ view Promenade(patches: [Patch]) {
 
   fn share_at(x: F64) -> F64 { (0.5 + (x - 0.5) / @hidden).clamp(0.0, 1.0) }
 
-  task paint {
+  task paint_each_serpent {
     restart on patches
 
     await next_draw()
-    panorama.paint(document.element("canvas#serpent"), patches, 2.0)
-    panorama.paint(document.element("canvas#overview"), patches, 0.5)
+    paint()
+  }
+
+  fn paint() {
+    close_up = Pen.fresh(document.element("canvas#serpent"), panorama.size, 2.0)
+    overview = Pen.fresh(document.element("canvas#overview"), panorama.size, 0.5)
+    @is_blank = [panorama.paint(close_up, patches), panorama.paint(overview, patches)].has(false)
+  }
+
+  fn watch(canvas: HTMLCanvasElement) {
+    canvas.on_contextlost(_ => @is_blank = true)
+    canvas.on_contextrestored(_ => paint())
   }
 
   fn scroll_to(share: F64) {
@@ -125,11 +141,11 @@ view Promenade(patches: [Patch]) {
   <div class="promenade" on.pointerdown={@is_strolling = false} on.keydown={@is_strolling = false}>
     <div class="close-up" on.wheel={turn_wheel(event)} on.mount={await stroll(element)}>
       <Zoomable label="The finished serpent" zoom={edit @zoom} fills={true} most={24.0}>
-        <canvas id="serpent"></canvas>
+        <canvas id="serpent" on.mount={watch(element)}></canvas>
       </Zoomable>
     </div>
     <div class="overview" style.--seen="{100.0 / @zoom.scale}%">
-      <canvas id="overview" aria-hidden="true"></canvas>
+      <canvas id="overview" aria-hidden="true" on.mount={watch(element)}></canvas>
       <input
         type="range"
         aria-label="Scroll along the serpent"
@@ -143,5 +159,6 @@ view Promenade(patches: [Patch]) {
         }
       />
     </div>
+    if @is_blank { <BlankNotice/> }
   </div>
 }

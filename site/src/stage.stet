@@ -2,6 +2,8 @@
 import browser
 import ./art/pen { Pen }
 import ./art/scene { Scene }
+import ./art/sheets
+import ./blank { BlankNotice }
 import ./cards { Cards }
 import ./game
 import ./geometry/vector { Vector }
@@ -11,6 +13,35 @@ import ./hand
 const longest_frame_ms = 250
 
 pub view Stage() {
+  var is_blank = false
+
+  fn animate(canvas: HTMLCanvasElement) {
+    var fitted_to = (Vector {}, 0.0)
+    var last_frame = (await Window.next_frame()).floor()
+    var pen = Pen.fresh(canvas, game.layout.size, game.layout.scale)
+    loop {
+      pixels = Vector(F64(max(canvas.client_width, 1)), F64(max(canvas.client_height, 1)))
+      sharpness = min(window.device_pixel_ratio, 2.0)
+      is_resized = (pixels, sharpness) != fitted_to
+      fitted_to = (pixels, sharpness)
+      if is_resized { game.resize(pixels) }
+      if is_resized or not pen.is_intact() {
+        pen = Pen.fresh(canvas, game.layout.size, game.layout.scale * sharpness)
+      }
+
+      @is_blank = not sheets.draw_whole(pen, () => {
+        Scene { pen, day: game.day, layout: game.layout, clock_ms: last_frame }.draw()
+      })
+
+      now = (await Window.next_frame()).floor()
+      ms = (now - last_frame).to_int_clamped(low: 0, high: longest_frame_ms)
+
+      // The mortar waits while the bench can't be seen.
+      game.advance(if @is_blank or not pen.is_intact() { 0 } else { ms })
+      last_frame = now
+    }
+  }
+
   <div class="stage">
     <canvas
       id="stage"
@@ -26,24 +57,6 @@ pub view Stage() {
       on.mount={await animate(element)}
     ></canvas>
     <Cards/>
+    if @is_blank { <BlankNotice/> }
   </div>
-}
-
-fn animate(canvas: HTMLCanvasElement) {
-  var fitted_to = (Vector {}, 0.0)
-  var last_frame = (await Window.next_frame()).floor()
-  loop {
-    pixels = Vector(F64(max(canvas.client_width, 1)), F64(max(canvas.client_height, 1)))
-    sharpness = min(window.device_pixel_ratio, 2.0)
-    if (pixels, sharpness) != fitted_to {
-      fitted_to = (pixels, sharpness)
-      game.resize(pixels)
-      _ = Pen.fresh(canvas, game.layout.size, game.layout.scale * sharpness)
-    }
-
-    Scene { pen: Pen(canvas), day: game.day, layout: game.layout, clock_ms: last_frame }.draw()
-    now = (await Window.next_frame()).floor()
-    game.advance((now - last_frame).to_int_clamped(low: 0, high: longest_frame_ms))
-    last_frame = now
-  }
 }

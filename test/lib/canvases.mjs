@@ -38,6 +38,14 @@ export async function savedPicture(tab) {
   return bytes ? digest(bytes) : null;
 }
 
+// The same of the serpent that's on show.
+export async function shownPicture(tab) {
+  return digest(await tab.run(async () => {
+    const file = await new Promise(done => document.querySelector("#serpent").toBlob(done));
+    return new Uint8Array(await file.arrayBuffer()).join();
+  }));
+}
+
 // Crashes the GPU's process, and waits until the browser has handed back the canvases on show.
 export async function resetGraphics(browser, tab) {
   await tab.run(() => { restored.length = 0; });

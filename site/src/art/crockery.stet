@@ -6,26 +6,22 @@ import ../rules/plate { Plate }
 import ../rules/shard { Shard }
 import ./patterns
 import ./pen { Pen }
+import ./sheets
 
 const face_size = Vector(128.0, 128.0)
-const face_sharpness = 2.0
-
-var faces = Map<Plate, CanvasPattern>()
 
 fn face(plate: Plate) -> CanvasPattern {
-  if @faces.get(plate) is some(painted) { return painted }
-  canvas = document.create_element("canvas")
-  pen = Pen.fresh(canvas, face_size, face_sharpness)
-  pen.at(face_size / 2.0, () => patterns.paint(pen, plate))
-  pattern = pen.context.create_pattern(canvas, "repeat") else panic("the canvas isn't empty")
-  @faces[plate] = pattern
-  pattern
+  sheet = sheets.get(:face(plate), face_size, pen => {
+    pen.at(face_size / 2.0, () => patterns.paint(pen, plate))
+  })
+
+  sheet.pattern
 }
 
 // Fills an outline with whatever part of a plate would be there, if the plate lay in this pose.
 pub fn glaze(pen: Pen, outline: [Vector], plate: Plate, pose: Pose) {
   pen.trace(outline)
-  pen.at(pose.apply(-face_size / 2.0), angle: pose.angle, scale: 1.0 / face_sharpness, () => {
+  pen.at(pose.apply(-face_size / 2.0), angle: pose.angle, scale: 1.0 / sheets.sharpness, () => {
     pen.context.fill_style = face(plate)
     pen.context.fill()
   })

@@ -10,6 +10,7 @@ import ../rules/serpent
 import ./crockery
 import ./patterns { cream }
 import ./pen { Pen }
+import ./sheets
 
 pub const stone = "#f6ecd6"
 pub const stone_shade = "#b99f78"
@@ -34,20 +35,17 @@ pub fn End.outline(self) -> Str {
   if self is :head { head_outline } else { tail_outline }
 }
 
-var pictures = Map<End, HTMLCanvasElement>()
-
 pub fn draw(pen: Pen, end: End) {
   place = Vector(end.x, serpent.spine(end.x)) + end.corner
   pen.context.draw_image(picture(end), place.x, place.y, picture_size.x, picture_size.y)
 }
 
 fn picture(end: End) -> HTMLCanvasElement {
-  if @pictures.get(end) is some(painted) { return painted }
-  canvas = document.create_element("canvas")
-  pen = Pen.fresh(canvas, picture_size, 2.0)
-  pen.at(-end.corner, () => if end is :head { head(pen) } else { tail(pen) })
-  @pictures[end] = canvas
-  canvas
+  sheet = sheets.get(:end(end), picture_size, pen => {
+    pen.at(-end.corner, () => if end is :head { head(pen) } else { tail(pen) })
+  })
+
+  sheet.pen.context.canvas
 }
 
 fn head(pen: Pen) {

@@ -6,20 +6,30 @@ import ../geometry/vector { Vector }
 
 pub data Pen { context: CanvasRenderingContext2D }
 
-pub fn Pen.new(canvas: HTMLCanvasElement) -> Pen {
-  context = canvas.get_context("2d") else panic("every canvas has a 2D context")
-  context.line_cap = :round
-  context.line_join = :round
-  Pen { context }
-}
-
 // Gives a canvas this many pixels for each unit of a picture's size, and wipes it.
 pub fn Pen.fresh(canvas: HTMLCanvasElement, size: Vector, sharpness: F64) -> Pen {
   canvas.width = (size.x * sharpness).round()
   canvas.height = (size.y * sharpness).round()
-  pen = Pen(canvas)
-  pen.context.scale(sharpness, sharpness)
-  pen
+  context = canvas.get_context("2d") else panic("every canvas has a 2D context")
+  context.line_cap = :round
+  context.line_join = :round
+  context.scale(sharpness, sharpness)
+  Pen { context }
+}
+
+// This asks for a canvas that isn't on the GPU, since one that is may be lost a moment before the
+// page can tell.
+pub fn Pen.out_of_sight(size: Vector, sharpness: F64) -> Pen {
+  canvas = document.create_element("canvas")
+  _ = canvas.get_context("2d", will_read_frequently: true)
+  Pen.fresh(canvas, size, sharpness)
+}
+
+// Whether the canvas still has all that this pen has drawn. When a browser wipes one, it also puts
+// back the usual flat ends of lines.
+pub fn Pen.is_intact(self) -> Bool {
+  is_lost = @context.supports("isContextLost") and @context.is_context_lost()
+  not is_lost and @context.line_cap is :round
 }
 
 // Draws with the origin at `place`.
