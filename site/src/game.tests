@@ -435,3 +435,63 @@ test "damage to one of an earlier version's two serpents is reported, and doesn'
   expect_notice_until_read(tab)
   expect on_show(tab) == "Serpent 1 of 1: 5"
 }
+
+fn press_start_over(tab: BrowserTab, answer: Str? = none) {
+  for button in ["Pause and help", "Start over"] { tab.click(button) }
+  if answer is some(button) { tab.click(button) }
+}
+
+// The second window takes up the serpent that the first has begun, and is asking about.
+fn open_question() -> (BrowserTab, BrowserTab) {
+  asking = small_tab()
+  set_shards(asking, 0)
+  press_start_over(asking)
+  (asking, small_tab())
+}
+
+fn play_stretches(tab: BrowserTab, count: Int) {
+  for _ in 0..count {
+    set_shards(tab, 0)
+    let_harden(tab)
+    wait(5500ms)
+  }
+}
+
+// The stretch, and which of its patches have a shard.
+fn progress(tab: BrowserTab) -> Text {
+  marks = tab.texts(css(".covered")).map(it => if it == "0%" { "-" } else { "x" })
+  "{tab.texts(css(".stretch")).join("")} {marks.join("")}"
+}
+
+test "Start anew leaves alone the serpent that came after the one that it asked about" {
+  set_time_limit(4m)
+  (asking, other) = open_question()
+  play_stretches(other, 3)
+  other.click("Make another")
+  play_stretches(other, 1)
+  set_shards(other, 3)
+  asking.click("Start anew")
+  expect asking.count(css("dialog")) == 0
+  for tab in [asking, other] {
+    expect progress(tab) == "Stretch 2 of 3 xxx-"
+    tab.reload()
+    expect progress(tab) == "Stretch 2 of 3 xxx-"
+  }
+
+  other.click("Last serpent")
+  expect on_show(other) == "Serpent 1 of 1: 0"
+}
+
+test "Start anew ends a serpent that another window has added to, but not one that it has started" {
+  set_time_limit(3m)
+  (asking, other) = open_question()
+  set_shards(other, 1)
+  asking.click("Start anew")
+  for tab in [asking, other] { expect_fresh_bench(tab) }
+  set_shards(asking, 0)
+  press_start_over(asking)
+  press_start_over(other, answer: "Start anew")
+  set_shards(other, 1)
+  asking.click("Start anew")
+  expect [asking, other].all(tab => progress(tab) == "Stretch 1 of 3 x---")
+}
