@@ -495,3 +495,65 @@ test "Start anew ends a serpent that another window has added to, but not one th
   asking.click("Start anew")
   expect [asking, other].all(tab => progress(tab) == "Stretch 1 of 3 x---")
 }
+
+// What can become of a serpent while the question about it is open.
+table Fate               | is_replaced: Bool {
+  gets_further           | false
+  finished               | false
+  saved_again_after_loss | false
+  started_over           | true
+  followed_unheard       | true
+  removed                | true
+  lost_unheard           | true
+  damaged_unheard        | true
+  number_comes_round     | true
+}
+
+fn overwrite(tab: BrowserTab, text: Str?, is_heard: Bool = true) {
+  tab.store(:unsent, "current serpent", text, is_heard: is_heard)
+  tab.reload()
+  tab.set_frame_rate(4)
+}
+
+test "whatever becomes of a serpent while the question is open, Start anew ends that one or none" {
+  set_time_limit(5m)
+  fate = Fate.all[each(0..Fate.all.size)]
+  asking = small_tab()
+  if fate is :number_comes_round { overwrite(asking, `{"serpent": 1}`) }
+  set_shards(asking, 0)
+  press_start_over(asking)
+  other = small_tab()
+  match fate {
+    :gets_further => overwrite(other, save_of(0, hard_record(2, 5)))
+    :finished | :removed => overwrite(other, save_of(0, finished(5)))
+    :saved_again_after_loss | :number_comes_round => overwrite(other, none)
+    :started_over => press_start_over(other, answer: "Start anew")
+    :followed_unheard => overwrite(other, save_of(1, hard_record(1, 0)), is_heard: false)
+    :lost_unheard => overwrite(other, none, is_heard: false)
+    :damaged_unheard => overwrite(other, "\{", is_heard: false)
+  }
+
+  if fate is :removed { remove(other) }
+  if fate is :number_comes_round {
+    set_shards(other, 0)
+    press_start_over(other, answer: "Start anew")
+  }
+
+  if not fate.is_replaced {
+    asking.click("Start anew")
+    for tab in [asking, other] {
+      expect progress(tab) == "Stretch 1 of 3 ----" and tab.is_visible("Frantic")
+      expect tab.is_visible("Last serpent") == (fate is :finished)
+    }
+
+    return
+  }
+
+  wait(if fate is :followed_unheard { 3500ms } else { 0ms })
+  set_shards(other, 2)
+  other.press("p")
+  bench = progress(other)
+  asking.click("Start anew")
+  expect bench.ends_with("xx--") and asking.count(css("dialog")) == 0
+  expect [asking, other].all(tab => progress(tab) == bench)
+}
