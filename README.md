@@ -43,6 +43,9 @@ A few things that the brief left open:
 - All of a browser's tabs work on the one serpent, each with its own tarp, and the mortar dries while
   any of them is being played. A tab that's out of step with what's kept starts again from that, as
   if it had been reloaded. So "Start over" in one tab starts over in all.
+- "Start anew" ends only the serpent that "Start over" asked about, however far that has got. If
+  another has taken its place, it changes nothing, and the tab goes back to the bench, or shows that
+  other serpent if it's finished.
 - On a small screen, a setter's card leaves out their name, and then how much they've covered. It
   keeps clear of the tarp. The footer's buttons leave out their icons.
 - `?seed=7`, or any other whole number, gives the same first cartload each time.
@@ -172,8 +175,7 @@ setter's hands, at a reload, at a new start, or when a tab falls out of step wit
   patches dry at the same rate, "Let it harden" hardens them all, and earlier stretches are hard.
 - *Proved of saves:* a save has just the bench's set shards and clocks, and gives them back exactly.
   A tab that's up to date is never refused a save. A sound save is never taken for one that breaks
-  the rules, provided that its shards are convex. "Start over" only ends the serpent that its tab is
-  showing when the player confirms, which another tab may have changed since the question was asked.
+  the rules, provided that its shards are convex.
 - *Checked on every save:* that it's of the same serpent, and that no saved patch would lose a shard,
   change once it's hard, or get wetter except by a sprinkle. It's proved that a save which fails this
   check changes nothing. A save is also checked as it's read, and one that breaks the rules gives way
@@ -228,6 +230,13 @@ file of its own. Until then it stays in the same save as the serpent under way.
 - *Measured by hand:* with 50 serpents of 480 shards, a frame of play took about as long as with
   none (19.4 against 18.6 ms, with no GPU), and opening the page took 0.3 s more. A test only checks
   that the save of every second is no larger.
+
+**"Start over" never ends a serpent other than the one that it asked about.**
+
+- *Proved:* a new start names a serpent by its number. It ends the one that's saved if that has the
+  number, and otherwise changes nothing.
+- *Only tested:* that the page names the serpent that it asked about; and that it tells that one from
+  a later one with the same number, which can happen once a save has been lost or damaged.
 
 **A saved picture shows every shard of its serpent.**
 

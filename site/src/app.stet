@@ -16,6 +16,7 @@ claim never uses Day.resume except [Kept.day]
 // package.stet says who may use Storage.set_file.
 claim never uses Storage.set except [
   shelf.keep,
+  shelf.mark_beginning,
   shelf.start_anew,
   shelf.redesign,
   shelf.remove,

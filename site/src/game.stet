@@ -131,6 +131,8 @@ pub action move_on() {
 pub action start_over() {
   skip if running
 
+  // Another tab may put another serpent in its place while the player decides.
+  (asked_about, last_begun) = (copy @day, copy shelf.last_begun)
   detail = "The serpent that you’re working on will be lost."
   if await dialog.confirm(
     "Start a new serpent?",
@@ -138,13 +140,25 @@ pub action start_over() {
     accept: "Start anew",
     is_destructive: true,
   ) {
-    make_another()
+    shelf.read_again()
+    if shelf.is_last_begun(last_begun) { make_another(asked_about) } else { back_to_bench() }
   }
 }
 
-fn make_another() {
-  shelf.start_anew(@day, any_seed())
-  start(@day.pace)
+// The help goes if another tab finishes the serpent, and would come back on top of the question.
+task keep_question_on_top {
+  run while start_over.running and not @is_at_work
+
+  @is_paused = false
+}
+
+fn make_another(after: Day) {
+  shelf.start_anew(after, any_seed())
+  back_to_bench()
+}
+
+fn back_to_bench() {
+  _ = catch_up()
   resume()
 }
 
@@ -187,7 +201,7 @@ task leave_empty_gallery {
 
 // The next serpent may have been started while the player was looking at earlier ones.
 pub fn leave_gallery() {
-  if @day.phase is :finished and not @has_left_work { make_another() } else { resume() }
+  if @day.phase is :finished and not @has_left_work { make_another(copy @day) } else { resume() }
 }
 
 pub fn open_board() { @is_designing = true }
@@ -208,7 +222,9 @@ fn break_by(blow: fn(edit Day)) {
 
   fixed = @day.fixed_count()
   blow(edit @day)
-  if @day.fixed_count() > fixed { keep() }
+  if @day.fixed_count() == fixed { return }
+  if fixed == 0 { shelf.mark_beginning(any_seed()) }
+  keep()
 }
 
 pub fn sprinkle() {

@@ -511,8 +511,6 @@ table Fate               | is_replaced: Bool {
 
 fn overwrite(tab: BrowserTab, text: Str?, is_heard: Bool = true) {
   tab.store(:unsent, "current serpent", text, is_heard: is_heard)
-  tab.reload()
-  tab.set_frame_rate(4)
 }
 
 test "whatever becomes of a serpent while the question is open, Start anew ends that one or none" {
@@ -522,23 +520,21 @@ test "whatever becomes of a serpent while the question is open, Start anew ends 
   if fate is :number_comes_round { overwrite(asking, `{"serpent": 1}`) }
   set_shards(asking, 0)
   press_start_over(asking)
-  other = small_tab()
   match fate {
-    :gets_further => overwrite(other, save_of(0, hard_record(2, 5)))
-    :finished | :removed => overwrite(other, save_of(0, finished(5)))
-    :saved_again_after_loss | :number_comes_round => overwrite(other, none)
-    :started_over => press_start_over(other, answer: "Start anew")
-    :followed_unheard => overwrite(other, save_of(1, hard_record(1, 0)), is_heard: false)
-    :lost_unheard => overwrite(other, none, is_heard: false)
-    :damaged_unheard => overwrite(other, "\{", is_heard: false)
+    :gets_further => overwrite(asking, save_of(0, hard_record(2, 5)))
+    :finished | :removed => overwrite(asking, save_of(0, finished(5)))
+    :saved_again_after_loss | :number_comes_round => overwrite(asking, none)
+    :started_over => {}
+    :followed_unheard => overwrite(asking, save_of(1, hard_record(1, 0)), is_heard: false)
+    :lost_unheard => overwrite(asking, none, is_heard: false)
+    :damaged_unheard => overwrite(asking, "\{", is_heard: false)
   }
 
+  // A window that was already open would save the lost serpent again.
+  other = small_tab()
   if fate is :removed { remove(other) }
-  if fate is :number_comes_round {
-    set_shards(other, 0)
-    press_start_over(other, answer: "Start anew")
-  }
-
+  if fate is :number_comes_round { set_shards(other, 0) }
+  if fate is :started_over | :number_comes_round { press_start_over(other, answer: "Start anew") }
   if not fate.is_replaced {
     asking.click("Start anew")
     for tab in [asking, other] {
@@ -549,11 +545,14 @@ test "whatever becomes of a serpent while the question is open, Start anew ends 
     return
   }
 
-  wait(if fate is :followed_unheard { 3500ms } else { 0ms })
+  // In one fate, each window's crew have first to walk to the second stretch.
+  walk = if fate is :followed_unheard { 3500ms } else { 0ms }
+  wait(walk)
   set_shards(other, 2)
   other.press("p")
   bench = progress(other)
   asking.click("Start anew")
+  wait(walk)
   expect bench.ends_with("xx--") and asking.count(css("dialog")) == 0
   expect [asking, other].all(tab => progress(tab) == bench)
 }

@@ -24,6 +24,11 @@ live current_slot = storage.slot(
   on.outside_change: @outside_changes += 1,
 )
 
+// Numbers start again if the save is lost, so each serpent also gets a random mark at its first
+// break. It's kept apart, since an earlier version can't save over a field that it doesn't know.
+live mark_slot = storage.slot("last serpent begun", 0, shows_notice: false)
+pub live last_begun: Int? = @mark_slot.found
+
 // The slot is saved every second, and is small, so each finished serpent gets a record of its own.
 live filed = storage.records<Finished>("serpents", on.outside_change: @outside_changes += 1)
 
@@ -79,7 +84,15 @@ pub fn start_anew(shown: Day, seed: Int) { change(it => it.start_anew(shown, see
 pub fn redesign(shown: Day, wanted: Change) { change(it => it.redesign(shown, wanted)) }
 
 // Takes in any save that another tab has made, and this one has yet to hear of.
-pub fn read_again() { @current_slot.read_again() }
+pub fn read_again() {
+  @current_slot.read_again()
+  @mark_slot.read_again()
+}
+
+pub fn mark_beginning(mark: Int) { @mark_slot.set(mark) }
+
+// If the mark has been lost, no serpent has been begun since then.
+pub fn is_last_begun(mark: Int?) -> Bool { @last_begun is none or @last_begun == mark }
 
 pub fn remove(number: Int) {
   @removals.set("{number}", true)

@@ -249,7 +249,7 @@ pub fn Kept.lacks_work_of(self, day: Day) -> Bool {
     or (day.is_sprinkled and @record?.is_sprinkled != true)
 }
 
-// A tab can only end the serpent that it's showing, and not one that was started since.
+// A tab can only end the serpent that it showed the player, and not one that was started since.
 pub fn Kept.start_anew(edit self, shown: Day, seed: Int) {
   claim if shown.serpent == old @serpent {
     @serpent > old @serpent and @record is none
