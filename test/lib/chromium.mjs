@@ -85,8 +85,11 @@ class Browser {
     });
   }
 
-  #hear({ id, method, params, ...reply }) {
+  #hear({ id, method, params, sessionId, ...reply }) {
     this.#replies.get(id)?.(reply);
+
+    // "Leave site?" comes up if a file is still being written, and the player leaves anyway.
+    if (method === "Page.javascriptDialogOpening") this.send("Page.handleJavaScriptDialog", { accept: true }, sessionId);
     if (method === "Runtime.exceptionThrown") this.errors.push(JSON.stringify(params.exceptionDetails));
     if (method === "Runtime.consoleAPICalled" && params.type === "error") this.errors.push(JSON.stringify(params.args));
   }
