@@ -110,6 +110,10 @@ bubbles and cards, where setters put a shard, the advice, the cart and the figur
 - A damaged save isn't salvaged. The page says "A saved serpent couldn’t be read.", and only that
   serpent is lost, whether it's finished or under way. The others are numbered without it. The
   notice stays until it's dismissed, and isn't given again for the same serpent.
+- If the browser refuses to read them, the page says "Finished serpents can’t be read just now. Reload
+  to try again." That stays until it's dismissed or they're read. Play goes on, and none counts as
+  damaged or removed. Any that are finished meanwhile are numbered by themselves, and come after the
+  others once those can be read.
 - After a change of size, the picture fills its view's height again, around the same spot, unless
   the player has zoomed it. On a phone held either way, it and all the buttons are in view.
 
@@ -225,8 +229,9 @@ file of its own. Until then it stays in the same save as the serpent under way.
   call the function that removes a serpent.
 - *Only tested:* telling when a serpent is finished, and when it's safely in its file; that shelf.stet
   itself changes, erases or marks as removed no serpent but the one that the player removes; that
-  "Remove" asks first; that earlier versions' serpents are found and put in order; and that damage is
-  reported, and loses no other serpent.
+  "Remove" asks first; that earlier versions' serpents are found and put in order; that damage is
+  reported, and loses no other serpent; and that a refusal to read them is reported and loses none,
+  even if the save has lost its count too.
 - *Measured by hand:* with 50 serpents of 480 shards, a frame of play took about as long as with
   none (19.4 against 18.6 ms, with no GPU), and opening the page took 0.3 s more. A test only checks
   that the save of every second is no larger.

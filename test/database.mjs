@@ -84,6 +84,7 @@ await test("a refusal is reported, play goes on, and no serpent is lost", async 
   await finishSerpent(tab, 0);
   await tab.click("Make another");
   deepEqual(await notices(tab), [refusedNotice]);
+  equal(await tab.shows("couldn't be saved"), false);
 
   await refuse(tab, "");
   await tab.reload();
@@ -100,12 +101,15 @@ await test("however the browser refuses, and even if the save has lost count, ev
   await tab.click("Make another");
   for (const [turn, refusal] of refusals.entries()) {
     await refuse(tab, refusal);
-    if (turn % 2 === 1) await reloadWithSave(tab, "{}"); else await tab.reload();
-    await tab.waitFor(refusedNotice);
+    if ([1, 3, 4].includes(turn)) await reloadWithSave(tab, "{}"); else await tab.reload();
+
+    // With only their removals refused, the serpents themselves are all there.
+    const due = refusal === "removed serpents/" ? [] : [refusedNotice];
+    await tab.waitFor(due[0] ?? "Stretch 1 of 3");
     expected.push(turn % 4);
     await finishSerpent(tab, turn % 4);
     await tab.click("Make another");
-    deepEqual(await notices(tab), [refusedNotice], refusal);
+    deepEqual(await notices(tab), due, refusal);
     await refuse(tab, "");
     await tab.reload();
     deepEqual(await finishedSerpents(tab), expected, refusal);

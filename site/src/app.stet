@@ -21,6 +21,7 @@ claim never uses Storage.set except [
   shelf.redesign,
   shelf.remove,
   shelf.forget_damage,
+  shelf.number_past_cabinet,
   Storage.set_file,
   sound.toggle,
 ]

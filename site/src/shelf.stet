@@ -49,7 +49,9 @@ pub live current = settled(@current_slot.value)
 
 // This is a step of its own so that nothing below it is worked out again at every save.
 live finished_in_slot = @current.finished()
-live held = merged(@inherited, @finished_in_slot)
+
+// An earlier version's save still has any serpents that have been removed since.
+live held = merged(if @removals.is_unavailable { Map() } else { @inherited }, @finished_in_slot)
 
 // The numbers of the finished serpents, from the oldest.
 pub live numbers: List<Int> = if @is_loading { [] } else { @cabinet.numbers(@held) }
@@ -109,9 +111,10 @@ fn change<R: Owned>(make_change: pure fn(edit Kept) -> R) -> R {
 }
 
 // Every tab does this, and they all use the same key for a serpent, so it's filed only once. One
-// that didn't fit is tried again when the slot has room again.
+// that didn't fit is tried again when the slot has room again. None is filed over what can't be
+// read.
 task keep_cabinet {
-  run while not @is_loading
+  run while not @is_loading and not @filed.is_unavailable
   restart on @held, @cabinet.removed, @current_slot.has_failed
 
   for number in @held.keys() {
@@ -129,6 +132,23 @@ fn erase(number: Int) {
   _ = await Storage.set_file("serpents/{number}", none)
   @filed.remove("{number}")
   @removals.set("{number}", true)
+}
+
+// If the save has lost count, any small number may be that of a serpent in the cabinet. The time is
+// above them all, and above any that was picked like this before.
+task number_past_cabinet {
+  run while (@filed.is_unavailable or @removals.is_unavailable)
+    and @current_slot.value.is_unnumbered()
+
+  number = Clock.now().ms()
+  @current_slot.change(it => it.number_from(number))
+}
+
+task report_refusal {
+  run while @filed.is_unavailable
+
+  notice = "Finished serpents can’t be read just now. Reload to try again."
+  _ = await toasts.show_with_button(notice, "OK", kind: :warning, duration: 0s)
 }
 
 // A damaged record or old save is left where it is, so this names those that the player knows of.

@@ -189,6 +189,21 @@ pub fn Kept.settle(edit self, cabinet: Cabinet, inherited: Serpents) {
   @waiting.retain((number, _) => not cabinet.is_done_with(number))
 }
 
+// Either no serpent has ever been begun, or the save has been lost, and its count with it.
+pub fn Kept.is_unnumbered(self) -> Bool { @serpent == 0 and @record is none }
+
+pub fn Kept.number_from(edit self, first: Int) {
+  claim if old @is_unnumbered() and first > 0 {
+    @serpent == first
+  } else {
+    identical(self, old self)
+  }
+
+  claim @design() == old @design()
+
+  if @is_unnumbered() and first > 0 { @go_on_to(first, copy @design()) }
+}
+
 fn Kept.is_complete(self) -> Bool { @record?.is_complete() == true }
 
 fn Kept.go_on_to(edit self, serpent: Int, design: SerpentDesign) {
