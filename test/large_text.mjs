@@ -1,8 +1,8 @@
 #!/usr/bin/env node
 // The header, the advice and the footer's buttons stay in view when the browser's font is larger.
-import { deepEqual } from "node:assert/strict";
+import { deepEqual, ok } from "node:assert/strict";
 import { test } from "./lib/chromium.mjs";
-import { setShards, windUpClock } from "./lib/player.mjs";
+import { playStretches, setShards, windUpClock } from "./lib/player.mjs";
 
 const setFont = (tab, standard) => tab.send("Page.setFontSizes", { fontSizes: { standard } });
 
@@ -44,5 +44,64 @@ await test("at font size 24, everything is in view before and after the first br
     }
 
     await setShards(tab, 0);
+  }
+});
+
+// The shortest advice, and the two longest.
+const advice = [
+  "Pau’s patch is full.",
+  "A turquoise shard. Drag it to a setter, or press 1 to 4. To snap it, start a stroke beside it.",
+  "You’re out of turquoise. Call for more plates, and the oldest pieces will make way.",
+];
+
+function withAdvice(text) {
+  const words = [...document.querySelector(".coach").childNodes].find(node => node.nodeType === Node.TEXT_NODE);
+  const sizes = [".coach", "footer button"].map(it => parseFloat(getComputedStyle(document.querySelector(it)).fontSize));
+  const before = words.data;
+  words.data = text;
+  const { top, bottom } = document.querySelector("#stage").getBoundingClientRect();
+  const result = { faults: faults(), bench: [top, bottom], sizes };
+  words.data = before;
+  return result;
+}
+
+// These are just either side of each width at which the layout changes, and some that are usual.
+function windows(font) {
+  const edges = [640, 800, 900, ...[18, 34, 48, 50, 56.25].map(rems => Math.floor(rems * font))];
+  const widths = [390, 844, 1280, ...edges.flatMap(width => [width, width + 1])];
+  return widths.filter(width => width >= 390).map(width => [width, width < 844 ? 844 : 390]);
+}
+
+await test("at each font size, whatever the advice, everything is in view, has grown, and keeps its place", async browser => {
+  const tab = await browser.open({ setUps: [windUpClock, `() => { window.faults = ${faults}; }`] });
+
+  // A finished serpent adds a button to the header. Without frames, the sizes are quicker to try.
+  await playStretches(tab, 3, 0);
+  await tab.click("Make another");
+  const benches = new Map();
+  for (const hasBegun of [false, true]) {
+    if (hasBegun) await tab.reload().then(() => setShards(tab, 0));
+    await tab.run(() => { window.requestAnimationFrame = () => {}; });
+    for (const hasTouch of [true, false]) {
+      await tab.send("Emulation.setTouchEmulationEnabled", { enabled: hasTouch });
+      for (const font of [17, 19, 22, 24]) {
+        for (const [width, height] of windows(font)) {
+          const where = `font size ${font} at ${width} by ${height}${hasTouch ? ", by touch" : ""}`;
+          await tab.resize(width, height);
+          await setFont(tab, 16);
+          const usual = await tab.run(withAdvice, advice[0]);
+          deepEqual(usual.bench, width > 640 ? [46, height - 50] : [44, height - 88]);
+          await setFont(tab, font);
+          for (const text of advice) {
+            const { faults, bench, sizes } = await tab.run(withAdvice, text);
+            deepEqual(faults, [], where);
+            deepEqual(bench, benches.get(where) ?? bench, where);
+            benches.set(where, bench);
+            ok(bench[1] - bench[0] > height * 0.55, where);
+            ok(sizes.every((size, i) => size > usual.sizes[i] * font / 16 - 0.01), where);
+          }
+        }
+      }
+    }
   }
 });
