@@ -48,6 +48,8 @@ A few things that the brief left open:
   other serpent if it's finished.
 - On a small screen, a setter's card leaves out their name, and then how much they've covered. It
   keeps clear of the tarp. The footer's buttons leave out their icons.
+- With a larger font in the browser, the header, the advice and the footer's buttons grow, and the
+  bench shrinks to make room. It doesn't move when the advice changes.
 - `?seed=7`, or any other whole number, gives the same first cartload each time.
 
 ## The watering can
@@ -252,6 +254,10 @@ file of its own. Until then it stays in the same save as the serpent under way.
 
 ### What isn't promised
 
+- **Large text** is allowed for up to a font size of 24, on a phone of 390 by 844 held either way, and
+  in larger windows. Beyond that, the header, the advice or the footer's buttons may be cut off.
+- **A long line** is handed back one shard at a time, which delays a stretch's end. One of 76 shards
+  took 52 seconds.
 - **A crash** can lose the last second or so.
 - **If storage is full,** the page says so, and a reload goes back to the last good save. That can
   lose set shards or a serpent that was just finished, bring back one that was removed, or undo a

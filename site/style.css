@@ -109,6 +109,41 @@ h1 { margin: 0; font-size: 1.3rem; white-space: nowrap; }
   .coach { flex-basis: 100%; height: 2.3em; align-content: center; text-align: center; }
 }
 
+/* This holds when the browser's font is above the usual 16px, which makes the sum negative. The bars
+   then go by the font. They have room for the longest advice, so that the bench doesn't jump. */
+@media (min-width: calc((16.1px - 1rem) * 1000000)) {
+  main { grid-template-rows: 2.875rem minmax(0, 1fr) 3.125rem; }
+  .toasts { --toasts-inset: 3.375rem 1rem auto auto; }
+
+  @media (max-width: 56.25rem) {
+    main { grid-template-rows: 2.875rem minmax(0, 1fr) 3.75rem; }
+    main > footer svg { display: none; }
+    main > footer > button, main > footer .segmented > button { padding-inline: 8px; }
+  }
+
+  @media (max-width: 50rem) {
+    main > header .wide-only { display: none; }
+  }
+
+  @media (max-width: 34rem), (max-width: 640px) {
+    main { grid-template-rows: 2.875rem minmax(0, 1fr) 6.5rem; }
+    main > header { gap: 0; padding: 0 2px 0 10px; }
+    main > header > button { width: auto; min-width: 0; padding-inline: 8px; }
+    main > footer { flex-wrap: wrap; justify-content: center; align-content: center; padding: 0 10px; }
+    h1 { font-size: 1rem; line-height: 1; white-space: normal; }
+    .stretch { flex-shrink: 9; min-width: min-content; font-size: 0.7rem; line-height: 1.1; white-space: normal; }
+    .coach { flex-basis: 100%; height: 3.45em; align-content: center; text-align: center; }
+
+    /* If the three don't fit across, their names take two lines. */
+    main > footer > button { flex: 1 1 0; max-width: max-content; line-height: 1; white-space: normal; }
+  }
+
+  @media (max-width: 18rem) {
+    main { grid-template-rows: 2.875rem minmax(0, 1fr) 7.5rem; }
+    .coach { height: 4.6em; }
+  }
+}
+
 .stage { position: relative; overflow: hidden; user-select: none; -webkit-user-select: none; }
 .stage > canvas { position: absolute; width: 100%; height: 100%; touch-action: none; cursor: crosshair; }
 .stage > .can-grab { cursor: grab; }

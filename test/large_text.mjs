@@ -75,12 +75,14 @@ function windows(font) {
 await test("at each font size, whatever the advice, everything is in view, has grown, and keeps its place", async browser => {
   const tab = await browser.open({ setUps: [windUpClock, `() => { window.faults = ${faults}; }`] });
 
-  // A finished serpent adds a button to the header. Without frames, the sizes are quicker to try.
+  // A finished serpent adds a button to the header.
   await playStretches(tab, 3, 0);
   await tab.click("Make another");
   const benches = new Map();
   for (const hasBegun of [false, true]) {
     if (hasBegun) await tab.reload().then(() => setShards(tab, 0));
+
+    // With the game stopped, the sizes are quicker to try.
     await tab.run(() => { window.requestAnimationFrame = () => {}; });
     for (const hasTouch of [true, false]) {
       await tab.send("Emulation.setTouchEmulationEnabled", { enabled: hasTouch });
