@@ -23,6 +23,10 @@ It's written in Stet, whose pages are experimental. It has only been tried in Ch
   B and the numbers also work on the piece that's under the mouse. Tabbing to a setter's card shows
   where the chosen shard would go. Keys don't aim a break or move a shard, so B breaks on the chalk
   line or near the middle.
+- **On other keyboards,** a key that types one of those letters or digits does its job, wherever it
+  is. Otherwise, one that types a letter outside the Latin alphabet counts as the letter in its place
+  on a US keyboard, and the top row's 1 to 4 toss whatever they type. With Ctrl, Alt or Meta, they're
+  all left to the browser.
 
 A few things that the brief left open:
 

@@ -35,7 +35,7 @@ await test("Dvorak keys go by their letters", async browser => {
 const places = [..."QWERTYUIOPASDFGHJKLZXCVBNM"].map(it => `Key${it}`).concat([..."12345"].map(it => `Digit${it}`));
 
 // What each layout types in those places, and the US letters of the keys that should then break,
-// call the cart, sprinkle and pause. Some letters are marks, and one is two characters.
+// call the cart, sprinkle and pause. Some letters are marks.
 const layouts = {
   US: ["q w e r t y u i o p a s d f g h j k l z x c v b n m 1 2 3 4 5", "BCSP"],
   "US with Caps Lock": ["Q W E R T Y U I O P A S D F G H J K L Z X C V B N M 1 2 3 4 5", "BCSP"],
@@ -46,7 +46,7 @@ const layouts = {
   Russian: ["й ц у к е н г ш щ з ф ы в а п р о л д я ч с м и т ь 1 2 3 4 5", "BCSP"],
   Greek: ["; ς ε ρ τ υ θ ι ο π α σ δ φ γ η ξ κ λ ζ χ ψ ω β ν μ 1 2 3 4 5", "BCSP"],
   Persian: ["ض ص ث ق ف غ ع ه خ ح ش س ی ب ل ا ت ن م ظ ط ز ر ذ د پ ۱ ۲ ۳ ۴ ۵", "BCSP"],
-  Arabic: ["ض ص ث ق ف غ ع ه خ ح ش س ي ب ل ا ت ن م ئ ء ؤ ر لا ى ة 1 2 3 4 5", "BCSP"],
+  Arabic: ["ض ص ث ق ف غ ع ه خ ح ش س ي ب ل ا ت ن م ئ ء ؤ ر ﻻ ى ة 1 2 3 4 5", "BCSP"],
   Thai: ["ๆ ไ ำ พ ะ ั ี ร น ย ฟ ห ก ด เ ้ ่ า ส ผ ป แ อ ิ ื ท ๅ / - ภ ถ", "BCSP"],
   Hindi: ["ौ ै ा ी ू ब ह ग द ज ो े ् ि ु प र क त ॆ ं म न व ल स १ २ ३ ४ ५", "BCSP"],
 };
@@ -99,4 +99,11 @@ await test("what a key types comes before where it is, and the top row tosses wi
   await tab.press("!", "Digit1", shift);
   await pass(tab, 1.5);
   deepEqual((await covered(tab)).map(it => it !== "0%"), [true, false, true, false]);
+});
+
+// DevTools sends an empty key in place of this one, so the page is given the event itself.
+await test("the Arabic key that types two letters breaks a plate", async browser => {
+  const tab = await choosePlate(browser);
+  await tab.run(key => document.querySelector("main").dispatchEvent(new KeyboardEvent("keydown", { key, code: "KeyB", bubbles: true })), "لا");
+  ok(await tab.shows("A turquoise shard."));
 });

@@ -1,4 +1,5 @@
 // The whole game can be played from the keyboard.
+import browser
 import widgets/shortcuts { Command }
 import ./crew
 import ./game
@@ -23,7 +24,7 @@ pub const commands: List<Command<Order>> = [
 var listener = shortcuts.Listener()
 
 pub fn press(event: KeyEvent) {
-  match @listener.press(event, commands) else return {
+  match @listener.press(KeyEvent { ..event, key: meaning(event) }, commands) else return {
     :next => choose_along(1)
     :previous => choose_along(-1)
     :snap => use_piece(shard => game.snap(shard.id))
@@ -32,6 +33,23 @@ pub fn press(event: KeyEvent) {
     :sprinkle => game.sprinkle()
     :pause => game.pause()
   }
+}
+
+// What a key counts as. Where its keyboard may have no other way to give an order, that's what the
+// key in its place types on a US one.
+fn meaning(event: KeyEvent) -> Text {
+  if commands.any(it => it.keys == event.key.lower_ascii()) { return event.key }
+  if event.code.strip_prefix("Digit") is some(digit) { return digit }
+  if event.code.strip_prefix("Key") is some(letter) and has_foreign_letter(event.key) {
+    return letter.lower_ascii()
+  }
+
+  event.key
+}
+
+// Thai and Hindi write their vowels as marks, and one Arabic key types two letters.
+fn has_foreign_letter(typed: Str) -> Bool {
+  RegExp(`(?![\p{Script=Latin}\p{Script=Common}\p{Script=Inherited}])[\p{L}\p{M}]`, "u").test(typed)
 }
 
 // Steps through the pieces from left to right, and round again.
