@@ -118,8 +118,8 @@ bubbles and cards, where setters put a shard, the advice, the cart and the figur
   notice stays until it's dismissed, and isn't given again for the same serpent.
 - If the browser refuses to read them, the page says "Finished serpents can’t be read just now. Reload
   to try again." That stays until it's dismissed or they're read. Play goes on, and none counts as
-  damaged or removed. Any that are finished meanwhile are numbered by themselves, and come after the
-  others once those can be read.
+  damaged or removed. Any that are finished meanwhile can be visited, and come after the others
+  once those can be read.
 - After a change of size, the picture fills its view's height again, around the same spot, unless
   the player has zoomed it. On a phone held either way, it and all the buttons are in view.
 
@@ -251,8 +251,7 @@ file of its own. Until then it stays in the same save as the serpent under way.
 
 **A saved picture shows every shard of its serpent.**
 
-- *Checked on every save:* that the browser hasn't wiped the picture, or anything that it was copied
-  from.
+- *Checked for every picture:* that the browser hasn't wiped it, or anything that it was copied from.
 - *Only tested:* that the picture is the one on show, and that it's the same after a reset as after a
   reload. The resets were real, but on a GPU that's drawn in software.
 
@@ -262,7 +261,9 @@ file of its own. Until then it stays in the same save as the serpent under way.
   in larger windows. Beyond that, the header, the advice or the footer's buttons may be cut off.
 - **A long line** is handed back one shard at a time, which delays a stretch's end. One of 76 shards
   took 52 seconds.
-- **A crash** can lose the last second or so.
+- **A crash** can lose the last second or so. If the browser then refuses its database too, the bench
+  can be a minute behind. A serpent that was finished in that minute stays as it was, so playing its
+  end again changes nothing.
 - **If storage is full,** the page says so, and a reload goes back to the last good save. That can
   lose set shards or a serpent that was just finished, bring back one that was removed, or undo a
   sprinkle, so that it can be used again.
@@ -284,8 +285,9 @@ file of its own. Until then it stays in the same save as the serpent under way.
 Page tests read back the gestures, keys, clocks, figures, advice, chalk line, the ghost of a held
 shard, the drops of water, the drawing board, the saved picture, and its view in windows of many
 sizes, and play two tabs at once. They run the sounds, but nothing checks how those sound. The
-scripts in test/ drive the built page in Chromium, for what a page test can't do to its browser.
-slow/reset.mjs takes over a minute, so it's run by hand, as its first lines say.
+scripts in test/ drive the built page in Chromium, for what a page test can't do to its browser:
+reset its graphics, refuse its database, enlarge its font or change its keyboard. slow/reset.mjs
+takes over a minute, so it's run by hand, as its first lines say.
 
 ## The code
 
