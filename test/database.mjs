@@ -105,7 +105,8 @@ await test("however the browser refuses, and even if the save has lost count, ev
 
     // With only their removals refused, the serpents themselves are all there.
     const due = refusal === "removed serpents/" ? [] : [refusedNotice];
-    await tab.waitFor(due[0] ?? "Stretch 1 of 3");
+    if (due.length > 0) await tab.waitFor(refusedNotice);
+    else await until("they're read", async () => (await tab.texts("[aria-label='Last serpent']")).length > 0);
     expected.push(turn % 4);
     await finishSerpent(tab, turn % 4);
     await tab.click("Make another");

@@ -1,5 +1,4 @@
 // Looks at the page's canvases, and at the pictures that it saves.
-import { createHash } from "node:crypto";
 import { until } from "./chromium.mjs";
 
 export const noPicture = "This browser couldn’t make the picture.";
@@ -18,32 +17,28 @@ export function watchCanvases() {
 
   const { createObjectURL } = URL;
   URL.createObjectURL = file => (files.push(file), createObjectURL(file));
+  window.digestOf = async file => new Uint32Array(await crypto.subtle.digest("SHA-256", await file.arrayBuffer())).join();
 }
-
-const digest = text => createHash("sha256").update(text).digest("hex").slice(0, 12);
 
 // A digest of the pixels of each canvas that's on show, and where that is.
 export async function looks(tab) {
   await tab.frames(2);
-  const canvases = await tab.run(() => [...document.querySelectorAll("canvas")]
-    .map(it => [it.id, it.toDataURL(), JSON.stringify(it.getBoundingClientRect())]));
-  return canvases.map(([id, pixels, box]) => `${id} ${digest(pixels)} ${box}`);
+  return tab.run(() => Promise.all([...document.querySelectorAll("canvas")].map(async it => {
+    const box = JSON.stringify(it.getBoundingClientRect());
+    return `${it.id} ${box} ${await digestOf(new Blob([it.toDataURL()]))}`;
+  })));
 }
 
 // A digest of the picture that's saved, or null if the page says that it couldn't make one.
 export async function savedPicture(tab) {
   await tab.click("Save the picture");
   await until("the picture is made", async () => await tab.run(() => files.length > 0) || tab.shows(noPicture));
-  const bytes = await tab.run(async () => files.length > 0 && new Uint8Array(await files.pop().arrayBuffer()).join());
-  return bytes ? digest(bytes) : null;
+  return tab.run(() => files.length > 0 ? digestOf(files.pop()) : null);
 }
 
 // The same of the serpent that's on show.
-export async function shownPicture(tab) {
-  return digest(await tab.run(async () => {
-    const file = await new Promise(done => document.querySelector("#serpent").toBlob(done));
-    return new Uint8Array(await file.arrayBuffer()).join();
-  }));
+export function shownPicture(tab) {
+  return tab.run(() => new Promise(done => document.querySelector("#serpent").toBlob(done)).then(digestOf));
 }
 
 // Crashes the GPU's process, and waits until the browser has handed back the canvases on show.
