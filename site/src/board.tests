@@ -1,8 +1,12 @@
 import json
-import test_tabs { BrowserTab, becomes_true, css, open_blank_tab, wait }
-import ./player { Player, full_times, kept_text, save_of, share_of_patch }
+import test_tabs { BrowserTab, css, wait }
+import ./player { kept_text, save_of, share_of_patch, small_player }
 import ./rules/record { PatchRecord, Record }
 import ./rules/samples { all_over, finished, finished_in }
+import ./steps {
+  break_a_plate, full_times, let_harden, let_plates_land, open_game, play_stretches, reload,
+  remove_serpent, saved_picture, start_over,
+}
 
 with test_tabs
 
@@ -12,20 +16,6 @@ const classic_names: List<Text> = [
   "turquoise Diamond on coral", "cobalt Diamond on saffron", "green Diamond on coral",
   "saffron Diamond on plum", "coral Diamond on cobalt", "saffron Diamond on plum",
 ]
-
-fn small_tab(width: Int = 700, height: Int = 500, has_touch: Bool = false) -> BrowserTab {
-  tab = open_blank_tab()
-  if has_touch { tab.add_touch_screen() }
-  tab.resize(width, height)
-  tab.visit("/?seed=7")
-  tab.set_frame_rate(4)
-  tab
-}
-
-fn reload(tab: BrowserTab) {
-  tab.reload()
-  tab.set_frame_rate(4)
-}
 
 // Patches are numbered from 1 here, as they are on the board.
 fn patch_tab(number: Int) -> Text { css("[role=tab]:nth-child({number})") }
@@ -53,11 +43,6 @@ fn make_plain(tab: BrowserTab, number: Int, glaze: Str) {
   for target in [patch_tab(number), "Plain", ground_glaze(glaze)] { tab.click(target) }
 }
 
-fn break_a_plate(tab: BrowserTab) {
-  wait(2s)
-  for key in ["right", "b"] { tab.press(key) }
-}
-
 fn press_by_keys(tab: BrowserTab, target: Str) {
   for _ in 0..40 {
     if tab.is_focused(target) { break }
@@ -73,9 +58,9 @@ test "a patch is redrawn by mouse, keys or touch, and that's kept before any bre
   set_time_limit(3m)
   way = Way.all[each(0..4)]
   tab = match way {
-    :mouse | :keys => small_tab()
-    :touch_upright => small_tab(width: 390, height: 844, has_touch: true)
-    :touch_sideways => small_tab(width: 844, height: 390, has_touch: true)
+    :mouse | :keys => open_game()
+    :touch_upright => open_game(width: 390, height: 844, has_touch: true)
+    :touch_sideways => open_game(width: 844, height: 390, has_touch: true)
   }
 
   for step, target in ["Design", "Sun", motif_glaze("green")] {
@@ -99,8 +84,8 @@ test "a patch is redrawn by mouse, keys or touch, and that's kept before any bre
 }
 
 test "the arrows choose a patch, Escape closes the board, and no key plays the game meanwhile" {
-  tab = small_tab()
-  wait(2s)
+  tab = open_game()
+  let_plates_land()
   tab.press("right")
   tab.click("Design")
   press_by_keys(tab, patch_tab(1))
@@ -111,7 +96,7 @@ test "the arrows choose a patch, Escape closes the board, and no key plays the g
 }
 
 test "the board draws each patch in its own glazes" {
-  tab = small_tab()
+  tab = open_game()
   tab.click("Design")
   for target in [patch_tab(7), "Checks", motif_glaze("plum")] { tab.click(target) }
   fills = [1, 2].map(
@@ -122,13 +107,13 @@ test "the board draws each patch in its own glazes" {
 
 test "the setters and the advice go by a ribbon" {
   set_time_limit(2m)
-  tab = small_tab(width: 1280, height: 800)
+  tab = open_game(width: 1280, height: 800)
   for target in ["Design", "Ribbon", motif_glaze("coral"), ground_glaze("cobalt")] {
     tab.click(target)
   }
 
   for target in [patch_tab(2), ground_glaze("green"), "Done"] { tab.click(target) }
-  wait(2s)
+  let_plates_land()
   for glaze in ["green", "coral", "cobalt"] {
     // Five breaks leave a chip of well under a quarter of a patch's height across.
     for _ in 0..40 {
@@ -159,8 +144,8 @@ test "the setters and the advice go by a ribbon" {
 
 test "a break in one tab fixes its stretch in another, whose later changes leave the tarp alone" {
   set_time_limit(3m)
-  first = small_tab()
-  var second = Player(width: 700, height: 500)
+  first = open_game()
+  var second = small_player()
   for target in ["Design", patch_tab(2)] { first.click(target) }
   shard = second.smash(:green)[0]
   expect fixed(first) == 4 and status(first) == "Patch 2: coral Diamond on turquoise, fixed"
@@ -183,7 +168,7 @@ test "a break in one tab fixes its stretch in another, whose later changes leave
 fn saved(tab: BrowserTab) -> Text? { tab.stored(:unsent, "current serpent") }
 
 test "a change to a stretch that another tab has begun is refused, even if this one hasn't heard" {
-  tab = small_tab()
+  tab = open_game()
   tab.click("Design")
   tab.store(:unsent, "current serpent", kept_text(0, 1), is_heard: false)
   tab.click("Sun")
@@ -193,8 +178,9 @@ test "a change to a stretch that another tab has begun is refused, even if this 
 fn draft_of(design: SerpentDesign) -> Text { json.fill(`{"draft": ?}`, design) }
 
 test "a tab that hasn't heard of a change doesn't begin the stretch in the old design" {
-  tab = small_tab()
+  tab = open_game()
   tab.store(:unsent, "current serpent", draft_of(all_over(:green, :plain, :plum)), is_heard: false)
+  let_plates_land()
   break_a_plate(tab)
   expect tab.texts(css(".wish")) == List.filled(4, "plum")
   tab.click("Design")
@@ -202,7 +188,8 @@ test "a tab that hasn't heard of a change doesn't begin the stretch in the old d
 }
 
 test "a stretch keeps its design if another tab's change of the same moment overwrites its break" {
-  tab = small_tab()
+  tab = open_game()
+  let_plates_land()
   break_a_plate(tab)
   tab.store(:unsent, "current serpent", draft_of(all_over(:green, :plain, :plum)))
   expect tab.texts(css(".wish")) == ["saffron", "coral", "saffron", "coral"]
@@ -211,13 +198,14 @@ test "a stretch keeps its design if another tab's change of the same moment over
 }
 
 test "the serpent can be designed and played when nothing more can be saved" {
-  tab = small_tab()
+  tab = open_game()
   tab.set_storage_full(true)
   tab.click("Design")
   make_plain(tab, 1, "plum")
   tab.click("Done")
   expect tab.is_visible("Your changes couldn't be saved on this device.")
   tab.click("Dismiss")
+  let_plates_land()
   break_a_plate(tab)
   tab.click("Design")
   expect shown(tab)[0] == "Plain plum" and fixed(tab) == 4
@@ -233,12 +221,12 @@ fn on_tarp(tab: BrowserTab, count: Int) -> List<Text> {
 
 test "a patch that's used for all gets its own cartload, and outlasts a change of pace" {
   set_time_limit(2m)
-  tab = small_tab()
+  tab = open_game()
   tab.click("Design")
   make_plain(tab, 1, "plum")
   for button in ["Use for all", "Done"] { tab.click(button) }
   for times in [full_times, ["0:40", "0:50", "1:00", "1:10"]] {
-    wait(2s)
+    let_plates_land()
     expect tab.texts(css(".wish")) == List.filled(4, "plum") and tab.texts(css(".time")) == times
     expect on_tarp(tab, 12) == List.filled(12, "plum")
     tab.click("Frantic")
@@ -254,13 +242,9 @@ fn expect_unlike_neighbors(names: [Text]) {
   }
 }
 
-fn let_harden(tab: BrowserTab) {
-  for button in ["Let it harden", "Finish it"] { tab.click(button) }
-}
-
 test "a surprise leaves the work at hand alone, and is the next stretch's until its first break" {
   set_time_limit(3m)
-  var player = Player(width: 700, height: 500)
+  var player = small_player()
   tab = player.tab
   shards = player.smash(:green)
   player.drag(shards[0].position, player.patch(0))
@@ -287,38 +271,25 @@ test "a surprise leaves the work at hand alone, and is the next stretch's until 
   expect shown(tab) == design and fixed(tab) == 4
   for button in ["Classic", "Done"] { tab.click(button) }
   expect tab.texts(css(".wish")) == ["plum", "cobalt", "turquoise", "cobalt"]
+  let_plates_land()
   break_a_plate(tab)
   for button in ["Design", "Surprise me"] { tab.click(button) }
   expect fixed(tab) == 8 and shown(tab)[..8] == classic_names[..8]
 }
 
-fn saved_picture(tab: BrowserTab) -> List<u8> {
-  count = tab.downloads().size
-  tab.click("Save the picture")
-  expect becomes_true(30s, () => tab.downloads().size > count)
-  tab.downloads()[count].body
-}
-
 test "the next serpent is a surprise, Start over keeps a design, and the last stays as it was" {
   set_time_limit(4m)
-  tab = small_tab()
+  tab = open_game()
   tab.click("Design")
   make_plain(tab, 1, "plum")
   for button in ["Use for all", "Done"] { tab.click(button) }
-  for _ in 0..3 {
-    break_a_plate(tab)
-    tab.press("1")
-    wait(1500ms)
-    let_harden(tab)
-    wait(5500ms)
-  }
-
+  play_stretches(tab, 3, shards: 1)
   (figures, picture) = (tab.texts(css("dd")), saved_picture(tab))
   expect figures[0] == "3" and figures[2] == figures[1] and figures[2] != "0%"
   for button in ["Make another", "Design"] { tab.click(button) }
   first_surprise = shown(tab)
   expect_unlike_neighbors(first_surprise)
-  second = small_tab()
+  second = open_game()
   reload(tab)
   for it in [second, tab] {
     it.click("Design")
@@ -332,8 +303,10 @@ test "the next serpent is a surprise, Start over keeps a design, and the last st
   surprise = shown(tab)
   expect surprise != first_surprise
   tab.click("Done")
+  let_plates_land()
   break_a_plate(tab)
-  for button in ["Pause and help", "Start over", "Start anew", "Design"] { tab.click(button) }
+  start_over(tab)
+  tab.click("Design")
   expect shown(tab) == surprise and fixed(tab) == 0
   for button in ["Done", "Last serpent"] { tab.click(button) }
   expect tab.texts(css("dd")) == figures and saved_picture(tab) == picture
@@ -341,7 +314,7 @@ test "the next serpent is a surprise, Start over keeps a design, and the last st
 
 test "Same as last goes by the newest serpent that hasn't been removed" {
   set_time_limit(2m)
-  tab = small_tab()
+  tab = open_game()
   for number, glaze in [Glaze.plum, Glaze.coral] {
     serpent = finished_in(all_over(:green, :plain, glaze))
     tab.store(:unsent, "current serpent", save_of(number, serpent))
@@ -349,18 +322,17 @@ test "Same as last goes by the newest serpent that hasn't been removed" {
 
   for button in ["Make another", "Design", "Same as last"] { tab.click(button) }
   expect shown(tab) == List.filled(12, "Plain coral")
-  for button in ["Done", "Last serpent", "Remove", "Remove it", "Back to work", "Design"] {
-    tab.click(button)
-  }
-
-  tab.click("Same as last")
+  for button in ["Done", "Last serpent"] { tab.click(button) }
+  remove_serpent(tab)
+  for button in ["Back to work", "Design", "Same as last"] { tab.click(button) }
   expect shown(tab) == List.filled(12, "Plain plum")
 }
 
 test "the serpent after one that's removed at once is a surprise too, and the same after a reload" {
-  tab = small_tab()
+  tab = open_game()
   tab.store(:unsent, "current serpent", save_of(0, finished(1)))
-  for button in ["Remove", "Remove it", "Design"] { tab.click(button) }
+  remove_serpent(tab)
+  tab.click("Design")
   design = shown(tab)
   expect_unlike_neighbors(design)
   reload(tab)
@@ -369,7 +341,7 @@ test "the serpent after one that's removed at once is a surprise too, and the sa
 }
 
 test "a serpent that an earlier version has under way is Classic, and fixed as far as it has got" {
-  tab = small_tab()
+  tab = open_game()
   (wet_ms, count) = each((90_000, 8), (89_999, 12))
   hard = PatchRecord { tiles: [], wet_ms: 0 }
   patches = List.filled(8, hard) + List.filled(4, PatchRecord { tiles: [], wet_ms })
@@ -382,7 +354,7 @@ test "a serpent that an earlier version has under way is Classic, and fixed as f
 
 test "all of the board is in view, in any window from a small phone's up" {
   set_time_limit(3m)
-  tab = small_tab(has_touch: each(false, true))
+  tab = open_game(has_touch: each(false, true))
   for target in ["Design", motif_glaze("turquoise")] { tab.click(target) }
   for (short, long) in [
     (320, 568), (360, 650), (360, 740), (390, 844), (500, 940), (600, 650), (768, 1024),
@@ -402,7 +374,7 @@ test "all of the board is in view, in any window from a small phone's up" {
 
 test "pressing things at random on the board never breaks the page" {
   set_time_limit(5m)
-  tab = small_tab()
+  tab = open_game()
   tab.click("Design")
   tab.run_random_steps(40)
 }

@@ -1,15 +1,16 @@
 import json
-import test_tabs { BrowserTab, becomes_true, css, open_blank_tab, wait }
+import test_tabs { BrowserTab, css, open_blank_tab, wait }
 import ./art/patterns { inks }
 import ./geometry/pose { Pose }
 import ./geometry/vector { Vector }
-import ./player { Player, all_bare, full_times, kept_text, open_kept, save_of }
+import ./player { Player, kept_text, open_kept, save_of }
 import ./rules/design { Motif }
 import ./rules/patch { Tile }
 import ./rules/plate { Glaze }
 import ./rules/record { PatchRecord, Record }
 import ./rules/samples { all_over, finished, finished_in, slab, square_tile }
 import ./rules/serpent { Plot, plot_count, spine }
+import ./steps { all_bare, full_times, let_harden, saved_picture, set_shards }
 
 with test_tabs
 
@@ -18,20 +19,15 @@ test "three stretches make a serpent that can be saved, and then another can be 
   player = Player()
   tab = player.tab
   for _ in 0..3 {
-    for key in ["right", "b", "1", "3"] { tab.press(key) }
-    wait(1500ms)
-    player.finish_stretch()
+    set_shards(tab, [1, 3])
+    let_harden(tab)
     wait(7500ms)
   }
 
   expect tab.texts(css("dd"))[0] == "6" and tab.is_visible("Caught shedding its skin")
-  tab.click("Save the picture")
-
-  // The browser encodes it in real time, which a wait on the page's clock skips.
-  expect becomes_true(30s, () => not tab.downloads().is_empty())
-  [picture] = tab.downloads() else panic("one picture should be saved")
-  expect picture.name == "serpent.png" and picture.body[1..4] == "PNG".bytes
-  expect picture.body.be32(16) == 7600 and picture.body.be32(20) == 940
+  picture = saved_picture(tab)
+  expect tab.downloads().map(it => it.name) == ["serpent.png"] and picture[1..4] == "PNG".bytes
+  expect picture.be32(16) == 7600 and picture.be32(20) == 940
 
   tab.click("Make another")
   expect player.covered() == all_bare and player.times() == full_times

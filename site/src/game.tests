@@ -1,49 +1,29 @@
 import json
-import test_tabs { BrowserTab, becomes_true, css, open_blank_tab, wait }
-import ./player { full_times, open_kept, save_of }
+import test_tabs { BrowserTab, becomes_true, css, wait }
+import ./player { open_kept, save_of }
 import ./rules/design { Motif, SerpentDesign }
 import ./rules/record { PatchRecord, Record }
 import ./rules/samples { all_over, finished, finished_in, hard_record }
+import ./steps {
+  ask_to_start_over, begin_stretch, damage_notice, expect_fresh_bench, full_times, let_harden,
+  on_show, open_game, play_stretches, reload, remove_serpent, saved_picture, start_over,
+}
 
 with test_tabs
-
-// Which serpent is on show, and how many shards it has.
-fn on_show(tab: BrowserTab) -> Text {
-  "{tab.texts(css(".pager span")).join("")}: {tab.texts(css("dd")).first() else "none"}"
-}
-
-fn small_tab() -> BrowserTab {
-  tab = open_blank_tab()
-  tab.resize(700, 500)
-  tab.visit("/?seed=7")
-  tab.set_frame_rate(4)
-  tab
-}
-
-fn set_shards(tab: BrowserTab, count: Int) {
-  wait(2s)
-  for key in ["right", "b"] { tab.press(key) }
-  for setter in 1..=count { tab.press("{setter}") }
-  wait(1500ms)
-}
-
-fn let_harden(tab: BrowserTab) {
-  for button in ["Let it harden", "Finish it"] { tab.click(button) }
-}
 
 // Plays only the last stretch of a serpent, whose first two are bare.
 fn finish(tab: BrowserTab, serpent: Int, shards: Int) {
   wet = List.filled(4, PatchRecord { tiles: [], wet_ms: 60_000 })
   record = Record { pace: :steady, patches: hard_record(2, 0).patches + wet }
   tab.store(:unsent, "current serpent", save_of(serpent, record))
-  set_shards(tab, shards)
+  begin_stretch(tab, shards: shards)
   let_harden(tab)
   wait(3s)
 }
 
 // Three finished serpents, with one, two and three shards, of which the last is on show.
 fn open_three() -> BrowserTab {
-  tab = small_tab()
+  tab = open_game()
   for serpent in 0..3 {
     tab.store(:unsent, "current serpent", save_of(serpent, finished(serpent + 1)))
   }
@@ -51,16 +31,9 @@ fn open_three() -> BrowserTab {
   tab
 }
 
-fn saved_picture(tab: BrowserTab) -> List<u8> {
-  count = tab.downloads().size
-  tab.click("Save the picture")
-  expect becomes_true(30s, () => tab.downloads().size > count)
-  tab.downloads()[count].body
-}
-
 test "three serpents are all kept, and each has its own figures and picture" {
   set_time_limit(4m)
-  tab = small_tab()
+  tab = open_game()
   finish(tab, 0, 1)
   first = saved_picture(tab)
   for serpent in 1..3 {
@@ -69,8 +42,7 @@ test "three serpents are all kept, and each has its own figures and picture" {
   }
 
   expect on_show(tab) == "Serpent 3 of 3: 3" and tab.is_disabled("Later")
-  tab.reload()
-  tab.set_frame_rate(4)
+  reload(tab)
   expect saved_picture(tab) != first
   for _ in 0..2 { tab.click("Earlier") }
   expect on_show(tab) == "Serpent 1 of 3: 1"
@@ -83,7 +55,7 @@ test "Last serpent opens the newest, and the mortar waits however many are visit
   tab = open_three()
   tab.click("Earlier")
   tab.click("Make another")
-  set_shards(tab, 1)
+  begin_stretch(tab, shards: 1)
   bench = tab.texts(css(".setter"))
   tab.click("Last serpent")
   expect on_show(tab) == "Serpent 3 of 3: 3"
@@ -95,11 +67,11 @@ test "Last serpent opens the newest, and the mortar waits however many are visit
 
 test "a serpent is kept as soon as its last patch hardens, and once, though two tabs are playing" {
   set_time_limit(2m)
-  (first, second) = (small_tab(), small_tab())
+  (first, second) = (open_game(), open_game())
   wet = List.filled(4, PatchRecord { tiles: [], wet_ms: 5000 })
   record = Record { pace: :steady, patches: hard_record(2, 0).patches + wet }
   first.store(:unsent, "current serpent", save_of(0, record))
-  for tab in [first, second] { set_shards(tab, 0) }
+  for tab in [first, second] { begin_stretch(tab) }
   expect becomes_true(2s, () => first.stored_file("serpents/0") is not none)
   expect first.is_visible("Stretch 3 of 3")
   wait(3s)
@@ -123,8 +95,8 @@ test "the last version's two serpents are kept, and one that's given up isn't ad
   tab.click("Earlier")
   expect on_show(tab) == "Serpent 1 of 2: 4"
   tab.click("Make another")
-  set_shards(tab, 0)
-  for button in ["Pause and help", "Start over", "Start anew"] { tab.click(button) }
+  begin_stretch(tab)
+  start_over(tab)
   if each(false, true) { tab.reload() }
   tab.click("Last serpent")
   expect on_show(tab) == "Serpent 2 of 2: 5"
@@ -134,12 +106,11 @@ test "the last version's two serpents are kept, and one that's given up isn't ad
 
 // Each of three earlier versions has left serpents in a place of its own.
 fn open_inheritance() -> BrowserTab {
-  tab = small_tab()
+  tab = open_game()
   tab.store(:local, "finished serpent", save_of(0, finished(1)), is_heard: false)
   tab.store(:local, "current serpent", old_save(2, 3, 2), is_heard: false)
   tab.store(:unsent, "current serpent", old_save(6, 5, 4), is_heard: false)
-  tab.reload()
-  tab.set_frame_rate(4)
+  reload(tab)
   tab
 }
 
@@ -159,7 +130,7 @@ test "if storage is full, the page says so, drops no serpent, and keeps the new 
   tab.store(:unsent, "current serpent", save_of(3, hard_record(2, 4)))
   wait(2s)
   tab.set_storage_full(true)
-  set_shards(tab, 0)
+  begin_stretch(tab)
   let_harden(tab)
   wait(3s)
   expect on_show(tab) == "Serpent 4 of 4: 4"
@@ -176,10 +147,7 @@ test "if storage is full, the page says so, drops no serpent, and keeps the new 
 test "with fifty serpents kept, the save that's made every second is no larger than with none" {
   set_time_limit(3m)
   sizes = [0, 50].map(count => {
-    tab = open_blank_tab(browser: "with {count}")
-    tab.resize(700, 500)
-    tab.visit("/?seed=7")
-    tab.set_frame_rate(4)
+    tab = open_game(browser: "with {count}")
     for serpent in 0..count {
       tab.store(:unsent, "current serpent", save_of(serpent, finished(12)))
     }
@@ -189,7 +157,7 @@ test "with fifty serpents kept, the save that's made every second is no larger t
       tab.click("Make another")
     }
 
-    set_shards(tab, 0)
+    begin_stretch(tab)
     text = tab.stored(:unsent, "current serpent") else panic("the clocks have been saved")
     expect tab.stored_keys(:unsent) == ["current serpent"]
     tab.close()
@@ -222,7 +190,7 @@ test "nothing but a removal changes or erases the file of a finished serpent" {
   ] {
     match step {
       "Save the picture" => _ = saved_picture(tab)
-      "play" => set_shards(tab, 1)
+      "play" => begin_stretch(tab, shards: 1)
       else => tab.click(step)
     }
 
@@ -231,24 +199,15 @@ test "nothing but a removal changes or erases the file of a finished serpent" {
   }
 }
 
-fn remove(tab: BrowserTab) {
-  for button in ["Remove", "Remove it"] { tab.click(button) }
-}
-
-fn expect_fresh_bench(tab: BrowserTab) {
-  expect tab.is_visible("Stretch 1 of 3") and tab.texts(css(".time")) == full_times
-  expect not tab.is_visible("Last serpent")
-}
-
 test "Remove asks first, and leaves the other serpents and the work under way alone" {
   set_time_limit(2m)
   tab = open_three()
   tab.click("Make another")
-  set_shards(tab, 1)
+  begin_stretch(tab, shards: 1)
   bench = tab.texts(css(".setter"))
   for button in ["Last serpent", "Earlier", "Remove", "Cancel"] { tab.click(button) }
   expect on_show(tab) == "Serpent 2 of 3: 2"
-  remove(tab)
+  remove_serpent(tab)
   expect on_show(tab) == "Serpent 1 of 2: 1" and tab.stored_file("serpents/1") is none
   tab.click("Later")
   expect on_show(tab) == "Serpent 2 of 2: 3"
@@ -257,26 +216,26 @@ test "Remove asks first, and leaves the other serpents and the work under way al
   expect tab.texts(css(".setter")) == bench
 
   tab.click("Last serpent")
-  for _ in 0..2 { remove(tab) }
+  for _ in 0..2 { remove_serpent(tab) }
   expect tab.texts(css(".setter")) == bench and not tab.is_visible("Last serpent")
 }
 
 test "after a removal, the view goes to the one before, or else after, or else to a fresh bench" {
   set_time_limit(2m)
   tab = open_three()
-  remove(tab)
+  remove_serpent(tab)
   expect on_show(tab) == "Serpent 2 of 2: 2" and tab.is_visible("Make another")
   tab.click("Earlier")
-  remove(tab)
+  remove_serpent(tab)
   expect on_show(tab) == "Serpent 1 of 1: 2"
-  remove(tab)
+  remove_serpent(tab)
   expect_fresh_bench(tab)
 }
 
 test "Make another, after the newest is removed, joins the work that another tab has begun" {
   set_time_limit(2m)
   tab = open_three()
-  remove(tab)
+  remove_serpent(tab)
   design =
     json.parse(tab.stored(:unsent, "current serpent") else "").at("draft").decode<SerpentDesign>()
   tab.store(:unsent, "current serpent", save_of(3, Record { ..hard_record(1, 2), design }))
@@ -286,12 +245,12 @@ test "Make another, after the newest is removed, joins the work that another tab
 
 test "a serpent that's removed in one tab isn't brought back by the other, or by a reload" {
   set_time_limit(2m)
-  (first, second) = (small_tab(), small_tab())
+  (first, second) = (open_game(), open_game())
   finish(first, 0, 1)
   expect [first, second].map(on_show) == ["Serpent 1 of 1: 1", "Serpent 1 of 1: 1"]
-  remove(first)
+  remove_serpent(first)
   expect_fresh_bench(first)
-  set_shards(second, 1)
+  begin_stretch(second, shards: 1)
   for tab in [first, second] {
     tab.reload()
     expect not tab.is_visible("Last serpent") and tab.texts(css(".covered"))[0] != "0%"
@@ -301,7 +260,7 @@ test "a serpent that's removed in one tab isn't brought back by the other, or by
 test "whatever copy of a removed serpent turns up, it stays removed" {
   set_time_limit(2m)
   tab = open_inheritance()
-  for _ in 0..5 { remove(tab) }
+  for _ in 0..5 { remove_serpent(tab) }
   match each(0..3) {
     0 => tab.store(:unsent, "current serpent", old_save(6, 5, 4))
     1 => tab.store(:unsent, "current serpent", none)
@@ -317,12 +276,12 @@ test "whatever copy of a removed serpent turns up, it stays removed" {
 test "the serpent that's removed is the one that was asked about, whatever another tab does" {
   set_time_limit(2m)
   first = open_three()
-  second = small_tab()
+  second = open_game()
   for button in ["Earlier", "Remove"] { first.click(button) }
   second.click("Earlier")
   is_same = each(true, false)
   if not is_same { second.click("Earlier") }
-  remove(second)
+  remove_serpent(second)
   first.click("Remove it")
   for tab in [first, second] {
     expect on_show(tab) == if is_same { "Serpent 1 of 2: 1" } else { "Serpent 1 of 1: 3" }
@@ -335,13 +294,11 @@ test "a serpent can be removed to make room, while another can't be filed" {
   tab.set_storage_full(true)
   tab.store(:unsent, "current serpent", save_of(3, finished(4)))
   for button in ["Dismiss", "Earlier"] { tab.click(button) }
-  remove(tab)
+  remove_serpent(tab)
   expect tab.stored_file("serpents/2") is none and tab.stored_file("serpents/3") is none
   tab.reload()
   expect on_show(tab) == "Serpent 3 of 3: 4"
 }
-
-const damage_notice = "A saved serpent couldn’t be read."
 
 fn with_first_tile_twice(take record: Record) -> Record {
   record.patches[0].tiles.push(copy record.patches[0].tiles[0])
@@ -363,7 +320,7 @@ test "a damaged finished serpent is reported, and the others are numbered withou
   set_time_limit(2m)
   tab = open_three()
   tab.click("Make another")
-  set_shards(tab, 1)
+  begin_stretch(tab, shards: 1)
   bench = tab.texts(css(".setter"))
   expect not tab.is_visible(damage_notice)
   damaged = each(json.encode(with_first_tile_twice(finished(2))), "\{")
@@ -379,7 +336,7 @@ test "a damaged finished serpent is reported, and the others are numbered withou
 
 test "a serpent with a motif that doesn't exist is damaged, and the others keep their designs" {
   set_time_limit(2m)
-  tab = small_tab()
+  tab = open_game()
   serpents = [Motif.ribbon, :sun, :checks].map(it => finished_in(all_over(:plum, it, :green)))
   for number, serpent in serpents {
     tab.store(:unsent, "current serpent", save_of(number, serpent))
@@ -403,12 +360,7 @@ test "damaged work is reported, and the finished serpents stay, with the next on
   expect_notice_until_read(tab)
   tab.set_frame_rate(4)
   expect tab.is_visible("Stretch 1 of 3") and tab.texts(css(".time")) == full_times
-  for _ in 0..3 {
-    set_shards(tab, 0)
-    let_harden(tab)
-    wait(5s)
-  }
-
+  play_stretches(tab, 3)
   expect on_show(tab) == "Serpent 4 of 4: 0"
   for _ in 0..3 { tab.click("Earlier") }
   expect on_show(tab) == "Serpent 1 of 4: 1"
@@ -422,7 +374,7 @@ test "damage to one of an earlier version's two serpents is reported, and doesn'
     json.encode(finished(4)).replace("plum", "mud"),
   )
 
-  tab = small_tab()
+  tab = open_game()
   if each(true, false) {
     text = "\{\"serpent\":1,\"record\":{json.encode(good)},\"earlier\":{bad}}"
     tab.store(:unsent, "current serpent", text, is_heard: false)
@@ -436,25 +388,12 @@ test "damage to one of an earlier version's two serpents is reported, and doesn'
   expect on_show(tab) == "Serpent 1 of 1: 5"
 }
 
-fn press_start_over(tab: BrowserTab, answer: Str? = none) {
-  for button in ["Pause and help", "Start over"] { tab.click(button) }
-  if answer is some(button) { tab.click(button) }
-}
-
 // The second window takes up the serpent that the first has begun, and is asking about.
 fn open_question() -> (BrowserTab, BrowserTab) {
-  asking = small_tab()
-  set_shards(asking, 0)
-  press_start_over(asking)
-  (asking, small_tab())
-}
-
-fn play_stretches(tab: BrowserTab, count: Int) {
-  for _ in 0..count {
-    set_shards(tab, 0)
-    let_harden(tab)
-    wait(5500ms)
-  }
+  asking = open_game()
+  begin_stretch(asking)
+  ask_to_start_over(asking)
+  (asking, open_game())
 }
 
 // The stretch, and which of its patches have a shard.
@@ -469,7 +408,7 @@ test "Start anew leaves alone the serpent that came after the one that it asked 
   play_stretches(other, 3)
   other.click("Make another")
   play_stretches(other, 1)
-  set_shards(other, 3)
+  begin_stretch(other, shards: 3)
   asking.click("Start anew")
   expect asking.count(css("dialog")) == 0
   for tab in [asking, other] {
@@ -485,13 +424,13 @@ test "Start anew leaves alone the serpent that came after the one that it asked 
 test "Start anew ends a serpent that another window has added to, but not one that it has started" {
   set_time_limit(3m)
   (asking, other) = open_question()
-  set_shards(other, 1)
+  begin_stretch(other, shards: 1)
   asking.click("Start anew")
   for tab in [asking, other] { expect_fresh_bench(tab) }
-  set_shards(asking, 0)
-  press_start_over(asking)
-  press_start_over(other, answer: "Start anew")
-  set_shards(other, 1)
+  begin_stretch(asking)
+  ask_to_start_over(asking)
+  start_over(other)
+  begin_stretch(other, shards: 1)
   asking.click("Start anew")
   expect [asking, other].all(tab => progress(tab) == "Stretch 1 of 3 x---")
 }
@@ -516,10 +455,10 @@ fn overwrite(tab: BrowserTab, text: Str?, is_heard: Bool = true) {
 test "whatever becomes of a serpent while the question is open, Start anew ends that one or none" {
   set_time_limit(5m)
   fate = Fate.all[each(0..Fate.all.size)]
-  asking = small_tab()
+  asking = open_game()
   if fate is :number_comes_round { overwrite(asking, `{"serpent": 1}`) }
-  set_shards(asking, 0)
-  press_start_over(asking)
+  begin_stretch(asking)
+  ask_to_start_over(asking)
   match fate {
     :gets_further => overwrite(asking, save_of(0, hard_record(2, 5)))
     :finished | :removed => overwrite(asking, save_of(0, finished(5)))
@@ -531,10 +470,10 @@ test "whatever becomes of a serpent while the question is open, Start anew ends 
   }
 
   // A window that was already open would save the lost serpent again.
-  other = small_tab()
-  if fate is :removed { remove(other) }
-  if fate is :number_comes_round { set_shards(other, 0) }
-  if fate is :started_over | :number_comes_round { press_start_over(other, answer: "Start anew") }
+  other = open_game()
+  if fate is :removed { remove_serpent(other) }
+  if fate is :number_comes_round { begin_stretch(other) }
+  if fate is :started_over | :number_comes_round { start_over(other) }
   if not fate.is_replaced {
     asking.click("Start anew")
     for tab in [asking, other] {
@@ -548,7 +487,7 @@ test "whatever becomes of a serpent while the question is open, Start anew ends 
   // In one fate, each window's crew have first to walk to the second stretch.
   walk = if fate is :followed_unheard { 3500ms } else { 0ms }
   wait(walk)
-  set_shards(other, 2)
+  begin_stretch(other, shards: 2)
   other.press("p")
   bench = progress(other)
   asking.click("Start anew")

@@ -1,5 +1,6 @@
 import test_tabs { TestColor, css, wait }
-import ./player { Player, all_bare, full_times, share_of_patch, stage }
+import ./player { Player, share_of_patch, stage }
+import ./steps { all_bare, full_times }
 
 with test_tabs
 

@@ -1,7 +1,7 @@
 // Plays the page as a person would. To know where things lie on the canvas, it keeps a twin of the
 // day that starts from the same seed.
 import json
-import test_tabs { BrowserTab, TestColor, css, open_blank_tab, open_tab, wait }
+import test_tabs { BrowserTab, TestColor, css, open_tab, wait }
 import ./geometry/vector { Vector }
 import ./layout { Layout }
 import ./rules/apprentice { stroke_through }
@@ -12,23 +12,24 @@ import ./rules/record { PatchRecord, Record }
 import ./rules/samples { square_tile }
 import ./rules/serpent { Plot }
 import ./rules/shard { Shard }
+import ./steps { let_plates_land, open_game, reload }
 
 pub data Player { tab: BrowserTab, layout: Layout, twin: Day }
 
 pub fn stage() -> Text { css("#stage") }
 
 pub fn Player.new(width: Int = 1280, height: Int = 800) -> Player {
-  tab = open_blank_tab()
-  tab.resize(width, height)
-  tab.visit("/?seed=7")
-  tab.set_frame_rate(4)
-  wait(2s)
+  tab = open_game(width: width, height: height)
+  let_plates_land()
   box = tab.bounding_box(stage())
   layout = Layout(Vector(box.width, box.height))
   var twin = Day(:steady, layout.tarp_size, 7)
   twin.advance(2000)
   Player { tab, layout, twin }
 }
+
+// This is quicker to draw, for a test that plays for long or has several tabs.
+pub fn small_player() -> Player { Player(width: 700, height: 500) }
 
 pub fn Player.plate(self, glaze: Glaze) -> Shard {
   @twin.tarp.shards.first_where(it => it.piece.plate.glaze == glaze and it.piece.is_whole())
@@ -78,12 +79,6 @@ pub fn Player.smash(edit self, glaze: Glaze) -> List<Shard> {
 
 pub fn Player.advice(self) -> Text { @tab.texts(css(".coach")).join("") }
 
-pub fn Player.finish_stretch(self) {
-  @tab.click("Let it harden")
-  wait(500ms)
-  @tab.click("Finish it")
-}
-
 // What's kept of a serpent with this many hard stretches, and one square in each patch.
 pub fn kept_text(serpent: Int, stretches: Int, glaze: Glaze = :plum) -> Text {
   patches = List.filled_by(stretches * crew_size, i => {
@@ -100,8 +95,7 @@ pub fn save_of(serpent: Int, record: Record) -> Text {
 pub fn open_kept(text: Str) -> BrowserTab {
   tab = open_tab("/")
   tab.store(:unsent, "current serpent", text, is_heard: false)
-  tab.reload()
-  tab.set_frame_rate(4)
+  reload(tab)
   tab
 }
 
@@ -111,9 +105,6 @@ pub fn Player.kept_record(self) -> Record? {
 
 pub fn Player.covered(self) -> List<Text> { @tab.texts(css(".covered")) }
 pub fn Player.times(self) -> List<Text> { @tab.texts(css(".time")) }
-
-pub const all_bare: List<Text> = ["0%", "0%", "0%", "0%"]
-pub const full_times: List<Text> = ["1:30", "1:50", "2:10", "2:30"]
 
 // What a card should say once these are set. A patch is 260 by 144.
 pub fn share_of_patch(shards: [Shard]) -> Text {

@@ -1,17 +1,14 @@
 import json
 import test_tabs { BrowserTab, css, open_tab, wait }
-import ./player { Player, all_bare, full_times, kept_text, open_kept, share_of_patch }
+import ./player { Player, kept_text, open_kept, share_of_patch, small_player }
 import ./rules/kept { Kept }
 import ./rules/record { PatchRecord, Record }
+import ./steps {
+  all_bare, break_a_plate, damage_notice, full_times, let_harden, let_plates_land, set_shards,
+  start_over,
+}
 
 with test_tabs
-
-fn start_over(player: Player) {
-  for button in ["Pause and help", "Start over", "Start anew"] {
-    player.tab.click(button)
-    wait(500ms)
-  }
-}
 
 test "work survives a reload, until the player starts over" {
   var player = Player()
@@ -21,7 +18,7 @@ test "work survives a reload, until the player starts over" {
   player.tab.reload()
   expect player.covered() == [share_of_patch([shard]), "0%", "0%", "0%"]
   expect player.times()[0] == "1:28"
-  start_over(player)
+  start_over(player.tab)
   player.tab.reload()
   expect player.covered() == all_bare and player.times() == full_times
 }
@@ -29,7 +26,7 @@ test "work survives a reload, until the player starts over" {
 test "a reload doesn't soften hardened mortar" {
   var player = Player()
   _ = player.smash(:green)
-  player.finish_stretch()
+  let_harden(player.tab)
   wait(250ms)
   player.tab.reload()
   expect player.tab.is_visible("Stretch 2 of 3")
@@ -71,7 +68,7 @@ test "leaving before the first break keeps nothing" {
 
 test "the first break is kept at once, though no time has passed" {
   player = Player()
-  for key in ["right", "b"] { player.tab.press(key) }
+  break_a_plate(player.tab)
   expect player.kept_record()?.fixed_count() == 4
   player.tab.reload()
   expect player.times() == full_times and not player.tab.is_visible("Frantic")
@@ -84,24 +81,19 @@ test "what can't be read back gives a fresh bench" {
   if each(true, false) { player.tab.store(:unsent, "current serpent", damaged) }
   player.tab.reload()
   expect player.times() == full_times
-  expect player.tab.is_visible("A saved serpent couldn’t be read.")
-}
-
-fn set_a_shard(player: Player, key: Str) {
-  for each_key in ["right", "b", key] { player.tab.press(each_key) }
-  wait(1500ms)
+  expect player.tab.is_visible(damage_notice)
 }
 
 test "a stretch that hardens in one tab is over in another too" {
   set_time_limit(3m)
-  var first = Player(width: 700, height: 500)
-  second = Player(width: 700, height: 500)
+  var first = small_player()
+  second = small_player()
   if each(false, true) { second.tab.hide() }
   _ = first.smash(:green)
-  first.finish_stretch()
+  let_harden(first.tab)
   wait(500ms)
   second.tab.show()
-  set_a_shard(second, "1")
+  set_shards(second.tab, [1])
   expect second.tab.count(css(".setter.hard")) == 4 and second.covered() == all_bare
   first.tab.reload()
   wait(4s)
@@ -113,7 +105,8 @@ test "a tab that never heard of the hardening can't add a shard either" {
   hard = PatchRecord { tiles: [], wet_ms: 0 }
   record = Record { pace: :steady, patches: List.filled(4, hard) }
   text = `{"record":` + json.encode(record) + "}"
-  for key in ["right", "b", "1"] { player.tab.press(key) }
+  break_a_plate(player.tab)
+  player.tab.press("1")
   wait(1s)
   player.tab.store(:unsent, "current serpent", text, is_heard: false)
   wait(4s)
@@ -123,7 +116,7 @@ test "a tab that never heard of the hardening can't add a shard either" {
 
 test "two tabs that are played at once share one bench, and one set of clocks" {
   set_time_limit(3m)
-  var first = Player(width: 700, height: 500), second = Player(width: 700, height: 500)
+  var first = small_player(), second = small_player()
   (green, coral) = (first.smash(:green)[0], second.smash(:coral)[0])
   first.drag(green.position, first.patch(0))
   second.drag(coral.position, second.patch(1))
@@ -133,20 +126,20 @@ test "two tabs that are played at once share one bench, and one set of clocks" {
     expect player.times()[0] == "1:26"
   }
 
-  start_over(first)
+  start_over(first.tab)
   wait(2s)
   expect [first, second].all(it => it.covered() == all_bare and it.times() == full_times)
 }
 
 test "the game can be played and started over when nothing more can be saved" {
   player = Player()
-  set_a_shard(player, "1")
+  set_shards(player.tab, [1])
   player.tab.set_storage_full(true)
-  set_a_shard(player, "2")
+  set_shards(player.tab, [2])
   expect player.covered().map(it => it != "0%") == [true, true, false, false]
-  start_over(player)
-  wait(2s)
-  set_a_shard(player, "3")
+  start_over(player.tab)
+  let_plates_land()
+  set_shards(player.tab, [3])
   expect player.covered().map(it => it != "0%") == [false, false, true, false]
 }
 
@@ -164,11 +157,11 @@ fn finish_while_full(from: Int, until: Int) -> BrowserTab {
   for step in 0..=3 {
     tab.set_storage_full(from <= step < until)
     match step {
-      1 => for button in ["Let it harden", "Finish it"] { tab.click(button) }
+      1 => let_harden(tab)
       2 => tab.click("Make another")
       else => {
         wait(1500ms)
-        for key in ["right", "b"] { tab.press(key) }
+        break_a_plate(tab)
       }
     }
 
@@ -195,8 +188,8 @@ test "a finished serpent that an earlier version kept can still be visited" {
 // A test can't kill its browser, but this area is the one that Stet brings back after that.
 test "hardened mortar is kept where it outlasts a browser that's killed" {
   player = Player()
-  set_a_shard(player, "1")
-  player.finish_stretch()
+  set_shards(player.tab, [1])
+  let_harden(player.tab)
   wait(250ms)
   text = player.tab.stored(:unsent, "current serpent") else ""
   expect json.try_decode<Kept>(text)?.record?.patches.map(it => (it.tiles.size, it.wet_ms))
@@ -208,7 +201,7 @@ test "a bench that an earlier version kept is taken up, and doesn't come back on
   player.tab.store(:local, "current serpent", kept_text(4, 1))
   player.tab.reload()
   expect player.tab.is_visible("Stretch 2 of 3")
-  start_over(player)
+  start_over(player.tab)
   player.tab.reload()
   expect player.tab.is_visible("Stretch 1 of 3")
 }
@@ -216,10 +209,10 @@ test "a bench that an earlier version kept is taken up, and doesn't come back on
 fn saved_text(player: Player) -> Text? { player.tab.stored(:unsent, "current serpent") }
 
 test "hardening is saved again if another tab's save of the same moment overwrites it" {
-  player = Player(width: 700, height: 500)
-  set_a_shard(player, "1")
+  player = small_player()
+  set_shards(player.tab, [1])
   stale = saved_text(player)
-  player.finish_stretch()
+  let_harden(player.tab)
   wait(250ms)
   player.tab.store(:unsent, "current serpent", stale)
   expect kept_wet_ms(player) == 0
@@ -227,10 +220,10 @@ test "hardening is saved again if another tab's save of the same moment overwrit
 
 test "whichever older save comes back, the shards and the hardening that it lacks are put back" {
   set_time_limit(2m)
-  player = Player(width: 700, height: 500)
+  player = small_player()
   var saves = List<Text?>()
   for step in 0..4 {
-    if step < 3 { set_a_shard(player, "{1 + step % 2}") } else { player.finish_stretch() }
+    if step < 3 { set_shards(player.tab, [1 + step % 2]) } else { let_harden(player.tab) }
     wait(250ms)
     work = player.kept_record()?.patches.map(it => (it.tiles, it.wet_ms == 0))
     for stale in saves {

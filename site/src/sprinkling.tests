@@ -1,25 +1,21 @@
 // The watering can, as a player meets it.
 import json
-import test_tabs { becomes_true, css, open_blank_tab, wait }
+import test_tabs { becomes_true, css, wait }
 import ./geometry/vector { Vector }
-import ./player { Player, full_times, open_kept, share_of_patch }
+import ./player { Player, open_kept, share_of_patch, small_player }
+import ./steps {
+  break_a_plate, damage_notice, full_times, let_harden, let_plates_land, open_game, start_over,
+}
 
 with test_tabs
 
-const notice = "A saved serpent couldn’t be read."
 const sprinkled_times: List<Text> = ["1:45", "2:05", "2:25", "2:45"]
-
-fn small_player() -> Player { Player(width: 700, height: 500) }
-
-fn break_a_plate(player: Player) {
-  for key in ["right", "b"] { player.tab.press(key) }
-}
 
 fn begun_at_frantic() -> Player {
   player = small_player()
   player.tab.click("Frantic")
-  wait(2s)
-  break_a_plate(player)
+  let_plates_land()
+  break_a_plate(player.tab)
   player
 }
 
@@ -28,7 +24,7 @@ test "a sprinkle buys 15 seconds, once, and not before the first break" {
   player = small_player()
   player.tab.press("s")
   expect player.times() == full_times
-  break_a_plate(player)
+  break_a_plate(player.tab)
   wait(30s)
   expect player.times()[0] == "1:00"
   player.tab.click("Sprinkle")
@@ -52,16 +48,16 @@ test "a clock that's above its start outlasts a reload, and the can stays empty 
   expect player.kept_record()?.is_sprinkled == true
   for _ in 0..2 {
     expect player.times() == ["0:53", "1:03", "1:13", "1:23"]
-    expect player.tab.is_disabled("Sprinkle") and not player.tab.is_visible(notice)
+    expect player.tab.is_disabled("Sprinkle") and not player.tab.is_visible(damage_notice)
     expect not player.tab.overflows_horizontally(css(".setter"))
     player.tab.reload()
     player.tab.press("s")
   }
 
   player.tab.set_frame_rate(4)
-  for button in ["Pause and help", "Start over", "Start anew"] { player.tab.click(button) }
-  wait(2s)
-  break_a_plate(player)
+  start_over(player.tab)
+  let_plates_land()
+  break_a_plate(player.tab)
   expect player.tab.is_enabled("Sprinkle")
 }
 
@@ -87,9 +83,9 @@ test "a shard is set in the time that a sprinkle bought, and each clock runs out
 test "the second stretch has one full can, whether or not the first one's was used" {
   set_time_limit(2m)
   player = small_player()
-  break_a_plate(player)
+  break_a_plate(player.tab)
   if each(true, false) { player.tab.click("Sprinkle") }
-  player.finish_stretch()
+  let_harden(player.tab)
   for _ in 0..8 {
     wait(1s)
     expect player.tab.is_disabled("Sprinkle")
@@ -97,7 +93,7 @@ test "the second stretch has one full can, whether or not the first one's was us
   }
 
   expect player.tab.is_visible("Stretch 2 of 3") and player.times() == full_times
-  break_a_plate(player)
+  break_a_plate(player.tab)
   player.tab.click("Sprinkle")
   player.tab.press("s")
   expect player.times() == sprinkled_times and player.tab.is_disabled("Sprinkle")
@@ -156,7 +152,7 @@ test "a few drops fall on the mortar that's wet, and are soon gone" {
 test "S does nothing during a pause, or while a dialog is open" {
   set_time_limit(2m)
   player = small_player()
-  break_a_plate(player)
+  break_a_plate(player.tab)
   for opener in ["Pause and help", "Design", "Let it harden"] {
     player.tab.click(opener)
     player.tab.press("s")
@@ -181,13 +177,9 @@ test "the help tells of the watering can and its key" {
 test "the footer's three buttons are in a row and in view on a phone, and Sprinkle works by touch" {
   set_time_limit(3m)
   (width, height) = each((320, 568), (568, 320), (390, 844), (844, 390), (375, 667), (667, 375))
-  tab = open_blank_tab()
-  tab.add_touch_screen()
-  tab.resize(width, height)
-  tab.visit("/?seed=7")
-  tab.set_frame_rate(4)
-  wait(2s)
-  for key in ["right", "b"] { tab.press(key) }
+  tab = open_game(width: width, height: height, has_touch: true)
+  let_plates_land()
+  break_a_plate(tab)
   expect tab.texts(css("footer button")) == ["More plates", "Sprinkle", "Let it harden"]
   footer = tab.bounding_box(css("footer"))
   for box in tab.bounding_boxes(css("footer > *")) {
@@ -241,7 +233,7 @@ test "a tab that hasn't heard of a sprinkle gains it once, whether or not it spr
 
 test "a sprinkle is saved again if another tab's save of the same moment overwrites it" {
   player = small_player()
-  break_a_plate(player)
+  break_a_plate(player.tab)
   stale = player.tab.stored(:unsent, "current serpent")
   player.tab.click("Sprinkle")
   player.tab.store(:unsent, "current serpent", stale)
@@ -250,7 +242,7 @@ test "a sprinkle is saved again if another tab's save of the same moment overwri
 
 test "a stretch is only sprinkled once when nothing more can be saved" {
   player = small_player()
-  break_a_plate(player)
+  break_a_plate(player.tab)
   player.tab.set_storage_full(true)
   for _ in 0..2 {
     player.tab.press("s")

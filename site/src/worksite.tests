@@ -2,12 +2,13 @@ import json
 import test_tabs { BrowserTab, becomes_true, css, wait }
 import ./geometry/polygon { Polygon }
 import ./geometry/vector { Vector }
-import ./player { Player, all_bare, open_kept, share_of_patch }
+import ./player { Player, open_kept, share_of_patch, small_player }
 import ./rules/footprint { Footprint }
 import ./rules/patch { Tile }
 import ./rules/record { PatchRecord, Record }
 import ./rules/samples { strips }
 import ./rules/serpent { Plot, top }
+import ./steps { all_bare, break_a_plate, let_harden, let_plates_land }
 
 with test_tabs
 
@@ -75,11 +76,11 @@ test "pausing stops the clock, and drops what was being carried" {
 
 test "a shard that's tossed at hardened mortar comes back, while the others work on" {
   set_time_limit(3m)
-  player = Player(width: 700, height: 500)
+  player = small_player()
   player.tab.click("Frantic")
   expect player.times() == ["0:40", "0:50", "1:00", "1:10"]
-  wait(2s)
-  for key in ["right", "b"] { player.tab.press(key) }
+  let_plates_land()
+  break_a_plate(player.tab)
   wait(40s)
   for key in ["1", "2"] { player.tab.press(key) }
   wait(1500ms)
@@ -90,7 +91,7 @@ test "a shard that's tossed at hardened mortar comes back, while the others work
 
 fn open_stretch(patches: [PatchRecord]) -> BrowserTab {
   tab = open_kept(`{"record":` + json.encode(Record { pace: :steady, patches }) + "}")
-  wait(2s)
+  let_plates_land()
   tab
 }
 
@@ -111,7 +112,7 @@ test "a stretch that has hardened ends, though the player goes on tossing" {
 
 test "a setter who's given too much hands some back with a chalk line" {
   set_time_limit(3m)
-  player = Player(width: 700, height: 500)
+  player = small_player()
   player.tab.press("right")
   for _ in 0..30 {
     if player.advice().contains(" plate.") { player.tab.press("b") }
@@ -140,7 +141,7 @@ fn advice_on_handing_back(tab: BrowserTab, setter: Int) -> Text {
 test "a setter whose patch is full says so, and one who has a gap asks for a smaller piece" {
   tab = open_crowded([false, false, false, true])
   expect tab.texts(css(".wish")) == ["saffron", "coral", "saffron", "full!"]
-  for key in ["right", "b"] { tab.press(key) }
+  break_a_plate(tab)
   expect advice_on_handing_back(tab, 1) == "Pau can’t fit that. Try a much smaller piece."
   expect advice_on_handing_back(tab, 3) == "Jordi’s patch is full."
 }
@@ -149,7 +150,7 @@ test "whoever hands back a shard with no chalk line, the advice agrees with thei
   set_time_limit(2m)
   parity = each(0, 1)
   tab = open_crowded(List.filled_by(4, i => i % 2 == parity))
-  for key in ["right", "b"] { tab.press(key) }
+  break_a_plate(tab)
   for setter, name in tab.texts(css(".setter b")) {
     advice = advice_on_handing_back(tab, setter)
     if tab.texts(css(".wish"))[setter] == "full!" {
@@ -164,7 +165,7 @@ test "a shard that doesn't fit, held over a patch, gets the advice that agrees w
   set_time_limit(2m)
   parity = each(0, 1)
   tab = open_crowded(List.filled_by(4, i => i % 2 == parity))
-  for key in ["right", "b"] { tab.press(key) }
+  break_a_plate(tab)
   for setter, name in ["Núria", "Pau", "Amina", "Jordi"] {
     tab.focus(css(".setter", showing: name))
     expect (tab.texts(css(".wish"))[setter] == "full!") == (setter % 2 == parity)
@@ -178,7 +179,7 @@ test "a shard that doesn't fit, held over a patch, gets the advice that agrees w
 
 test "the advice follows the card, if the patch fills up just after a shard has come back" {
   tab = open_crowded([false, false, false, false])
-  for key in ["right", "b"] { tab.press(key) }
+  break_a_plate(tab)
   expect advice_on_handing_back(tab, 3) == "Jordi can’t fit that. Try a much smaller piece."
   var kept =
     json.parse(tab.stored(:unsent, "current serpent") else "").at("record").decode<Record>()
@@ -231,7 +232,7 @@ test "letting a stretch harden asks first, and leads on to fresh mortar" {
   player.tab.press("escape")
   wait(1250ms)
   expect player.times()[0] == "1:28"
-  player.finish_stretch()
+  let_harden(player.tab)
   wait(1s)
   share = shard.area() / (4.0 * 374.4)
   expect player.advice() == "This stretch has hardened, {share.to_fixed(0)}% covered."
@@ -258,6 +259,6 @@ test "a setter's bubble and card both turn to the color of their next gap" {
 test "pressing things at random never breaks the page" {
   set_time_limit(5m)
   player = Player(width: 900, height: 600)
-  for key in ["right", "b"] { player.tab.press(key) }
+  break_a_plate(player.tab)
   player.tab.run_random_steps(40)
 }
