@@ -1,7 +1,8 @@
 import test_tabs { css, open_blank_tab, open_tab, wait }
 import ./geometry/vector { Vector }
 import ./layout { Layout }
-import ./player { kept_text, open_kept }
+import ./rules/samples { tiled }
+import ./saves { open_save, plant_old_finished, save_of }
 
 with test_tabs
 
@@ -45,8 +46,8 @@ test "a phone on its side shows the color that each setter wants" {
 // In the second stretch, Amina asks for turquoise. A finished serpent adds a button to the header.
 test "the longest words and every button fit, in any window from a small phone's up" {
   set_time_limit(3m)
-  tab = open_kept(kept_text(1, 1))
-  tab.store(:local, "finished serpent", kept_text(0, 3))
+  tab = open_save(save_of(1, tiled(1)))
+  plant_old_finished(tab, save_of(0, tiled(3)))
   wait(3500ms)
   expect tab.texts(css(".wish"))[2] == "turquoise" and tab.is_visible("Last serpent")
   for short in [320, 360, 390, 430, 500, 600] {

@@ -1,8 +1,7 @@
-import json
 import test_tabs { BrowserTab, css, wait }
-import ./player { kept_text, save_of, share_of_patch, small_player }
-import ./rules/record { PatchRecord, Record }
-import ./rules/samples { all_over, finished, finished_in }
+import ./player { share_of_patch, small_player }
+import ./rules/samples { all_over, bare_record, finished, finished_in, tiled }
+import ./saves { overwrite, save_before_designs, save_of, save_of_draft, saved_record }
 import ./steps {
   break_a_plate, full_times, let_harden, let_plates_land, open_game, play_stretches, reload,
   remove_serpent, saved_picture, start_over,
@@ -134,8 +133,7 @@ test "the setters and the advice go by a ribbon" {
     tab.focus("Sound")
   }
 
-  tiles = json.parse(tab.stored(:unsent, "current serpent") else "")
-    .at("record").decode<Record>().patches[0].tiles
+  tiles = (saved_record(tab) else panic("the shards have been saved")).patches[0].tiles
   shapes = tiles.map(tile => tile.footprint.polygon())
   expect tiles.map(tile => tile.plate.glaze) == [Glaze.coral, :cobalt]
   expect shapes.all(shape => shape.diameter().length() < 36.0)
@@ -165,21 +163,17 @@ test "a break in one tab fixes its stretch in another, whose later changes leave
   }
 }
 
-fn saved(tab: BrowserTab) -> Text? { tab.stored(:unsent, "current serpent") }
-
 test "a change to a stretch that another tab has begun is refused, even if this one hasn't heard" {
   tab = open_game()
   tab.click("Design")
-  tab.store(:unsent, "current serpent", kept_text(0, 1), is_heard: false)
+  overwrite(tab, save_of(0, tiled(1)), is_heard: false)
   tab.click("Sun")
   expect shown(tab) == classic_names and fixed(tab) == 4
 }
 
-fn draft_of(design: SerpentDesign) -> Text { json.fill(`{"draft": ?}`, design) }
-
 test "a tab that hasn't heard of a change doesn't begin the stretch in the old design" {
   tab = open_game()
-  tab.store(:unsent, "current serpent", draft_of(all_over(:green, :plain, :plum)), is_heard: false)
+  overwrite(tab, save_of_draft(all_over(:green, :plain, :plum)), is_heard: false)
   let_plates_land()
   break_a_plate(tab)
   expect tab.texts(css(".wish")) == List.filled(4, "plum")
@@ -191,7 +185,7 @@ test "a stretch keeps its design if another tab's change of the same moment over
   tab = open_game()
   let_plates_land()
   break_a_plate(tab)
-  tab.store(:unsent, "current serpent", draft_of(all_over(:green, :plain, :plum)))
+  overwrite(tab, save_of_draft(all_over(:green, :plain, :plum)))
   expect tab.texts(css(".wish")) == ["saffron", "coral", "saffron", "coral"]
   tab.click("Design")
   expect shown(tab) == classic_names[..4] + List.filled(8, "Plain plum") and fixed(tab) == 4
@@ -317,7 +311,7 @@ test "Same as last goes by the newest serpent that hasn't been removed" {
   tab = open_game()
   for number, glaze in [Glaze.plum, Glaze.coral] {
     serpent = finished_in(all_over(:green, :plain, glaze))
-    tab.store(:unsent, "current serpent", save_of(number, serpent))
+    overwrite(tab, save_of(number, serpent))
   }
 
   for button in ["Make another", "Design", "Same as last"] { tab.click(button) }
@@ -330,7 +324,7 @@ test "Same as last goes by the newest serpent that hasn't been removed" {
 
 test "the serpent after one that's removed at once is a surprise too, and the same after a reload" {
   tab = open_game()
-  tab.store(:unsent, "current serpent", save_of(0, finished(1)))
+  overwrite(tab, save_of(0, finished(1)))
   remove_serpent(tab)
   tab.click("Design")
   design = shown(tab)
@@ -343,10 +337,7 @@ test "the serpent after one that's removed at once is a surprise too, and the sa
 test "a serpent that an earlier version has under way is Classic, and fixed as far as it has got" {
   tab = open_game()
   (wet_ms, count) = each((90_000, 8), (89_999, 12))
-  hard = PatchRecord { tiles: [], wet_ms: 0 }
-  patches = List.filled(8, hard) + List.filled(4, PatchRecord { tiles: [], wet_ms })
-  text = json.fill(`{"serpent": 3, "record": {"pace": "steady", "patches": ?}}`, patches)
-  tab.store(:unsent, "current serpent", text)
+  overwrite(tab, save_before_designs(3, bare_record(List.filled(4, wet_ms), hard_stretches: 2)))
   tab.click("Design")
   expect shown(tab) == classic_names and fixed(tab) == count
   expect tab.is_disabled("Surprise me") == (count == 12)

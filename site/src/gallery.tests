@@ -1,15 +1,15 @@
-import json
 import test_tabs { BrowserTab, css, open_blank_tab, wait }
 import ./art/patterns { inks }
 import ./geometry/pose { Pose }
 import ./geometry/vector { Vector }
-import ./player { Player, kept_text, open_kept, save_of }
+import ./player { Player }
 import ./rules/design { Motif }
 import ./rules/patch { Tile }
 import ./rules/plate { Glaze }
 import ./rules/record { PatchRecord, Record }
-import ./rules/samples { all_over, finished, finished_in, slab, square_tile }
+import ./rules/samples { all_over, finished, finished_in, slab, square_tile, tiled }
 import ./rules/serpent { Plot, plot_count, spine }
+import ./saves { open_save, overwrite, save_before_designs, save_of }
 import ./steps { all_bare, full_times, let_harden, saved_picture, set_shards }
 
 with test_tabs
@@ -55,7 +55,7 @@ fn sample_patch(number: Int) -> PatchRecord {
 
 fn open_sample() -> BrowserTab {
   record = Record { pace: :steady, patches: List.filled_by(plot_count, sample_patch) }
-  open_kept(`{"record":` + json.encode(record) + "}")
+  open_save(save_of(0, record))
 }
 
 test "the figures add up what was set" {
@@ -64,7 +64,7 @@ test "the figures add up what was set" {
 
 test "the figure for color goes by the serpent's own design" {
   set_time_limit(2m)
-  tab = open_kept(json.fill(`{"record": {"pace": "steady", "patches": ?}}`, finished(12).patches))
+  tab = open_save(save_before_designs(0, finished(12)))
   expect tab.texts(css("dd")) == ["12", "10%", "1%"]
   for i, (design, figure) in [
     (all_over(:green, :plain, :plum), "10%"),
@@ -73,7 +73,7 @@ test "the figure for color goes by the serpent's own design" {
     (all_over(:plum, :ribbon, :green), "8%"),
     (all_over(:plum, :checks, :green), "5%"),
   ] {
-    tab.store(:unsent, "current serpent", save_of(i + 1, finished_in(design)))
+    overwrite(tab, save_of(i + 1, finished_in(design)))
     expect tab.texts(css("dd")) == ["12", "10%", figure]
   }
 }
@@ -89,7 +89,7 @@ fn is_coral_at(tab: BrowserTab, across: F64, drop: F64) -> Bool {
 
 test "the mortar in the picture is stained with the serpent's own motif" {
   set_time_limit(2m)
-  tab = open_kept(kept_text(0, 3))
+  tab = open_save(save_of(0, tiled(3)))
   spots = [(-75.0, -3.0), (40.0, 45.0), (-115.0, 12.0), (-110.0, -55.0), (110.0, -55.0)]
   for i, (motif, expected) in [
     (Motif.diamond, [true, false, false, false, false]),
@@ -99,7 +99,7 @@ test "the mortar in the picture is stained with the serpent's own motif" {
     (Motif.plain, [false, false, false, false, false]),
   ] {
     record = Record { ..finished(0), design: all_over(:coral, motif, :cobalt) }
-    tab.store(:unsent, "current serpent", save_of(i + 1, record))
+    overwrite(tab, save_of(i + 1, record))
     expect spots.map(((across, drop)) => is_coral_at(tab, across, drop)) == expected
   }
 }
@@ -122,10 +122,10 @@ test "each tile is in the picture where it was set, and its pattern has turned w
 }
 
 test "a tab that slept while the next serpent was made shows that one's picture" {
-  tab = open_kept(kept_text(0, 3, glaze: :saffron))
+  tab = open_save(save_of(0, tiled(3, glaze: :saffron)))
   expect paint_at(tab, 0, Vector {}) == "#c9720a"
   tab.hide()
-  tab.store(:unsent, "current serpent", kept_text(1, 3, glaze: :coral), is_heard: false)
+  overwrite(tab, save_of(1, tiled(3, glaze: :coral)), is_heard: false)
   tab.show()
   wait(500ms)
   expect paint_at(tab, 0, Vector {}) == "#981f19"
@@ -135,7 +135,7 @@ test "the picture is always of the newest serpent, which no later save under its
   set_time_limit(2m)
   tab = open_sample()
   for turn, glaze in Glaze.all {
-    tab.store(:unsent, "current serpent", kept_text(1 + turn / 2, 3, glaze: glaze))
+    overwrite(tab, save_of(1 + turn / 2, tiled(3, glaze: glaze)))
     expect paint_at(tab, 0, Vector {}) == inks(Glaze.all[turn - turn % 2]).dark
   }
 }
@@ -237,7 +237,7 @@ test "the picture and every button are in view, in any window from a small phone
   tab = open_blank_tab()
   if each(false, true) { tab.add_touch_screen() }
   tab.visit("/")
-  tab.store(:unsent, "current serpent", kept_text(0, 3))
+  overwrite(tab, save_of(0, tiled(3)))
   tab.set_frame_rate(4)
   for (width, height) in window_sizes() {
     turn(tab, width, height)

@@ -1,9 +1,12 @@
 import json
 import test_tabs { BrowserTab, becomes_true, css, wait }
-import ./player { open_kept, save_of }
 import ./rules/design { Motif, SerpentDesign }
 import ./rules/record { PatchRecord, Record }
-import ./rules/samples { all_over, finished, finished_in, hard_record }
+import ./rules/samples { all_over, bare_record, finished, finished_in, hard_record }
+import ./saves {
+  open_save, overwrite, plant_old_current, plant_old_finished, save_before_files,
+  save_before_numbers, save_key, save_of, saved_record, saved_text,
+}
 import ./steps {
   ask_to_start_over, begin_stretch, damage_notice, expect_fresh_bench, full_times, let_harden,
   on_show, open_game, play_stretches, reload, remove_serpent, saved_picture, start_over,
@@ -13,9 +16,8 @@ with test_tabs
 
 // Plays only the last stretch of a serpent, whose first two are bare.
 fn finish(tab: BrowserTab, serpent: Int, shards: Int) {
-  wet = List.filled(4, PatchRecord { tiles: [], wet_ms: 60_000 })
-  record = Record { pace: :steady, patches: hard_record(2, 0).patches + wet }
-  tab.store(:unsent, "current serpent", save_of(serpent, record))
+  record = bare_record(List.filled(4, 60_000), hard_stretches: 2)
+  overwrite(tab, save_of(serpent, record))
   begin_stretch(tab, shards: shards)
   let_harden(tab)
   wait(3s)
@@ -24,9 +26,7 @@ fn finish(tab: BrowserTab, serpent: Int, shards: Int) {
 // Three finished serpents, with one, two and three shards, of which the last is on show.
 fn open_three() -> BrowserTab {
   tab = open_game()
-  for serpent in 0..3 {
-    tab.store(:unsent, "current serpent", save_of(serpent, finished(serpent + 1)))
-  }
+  for serpent in 0..3 { overwrite(tab, save_of(serpent, finished(serpent + 1))) }
 
   tab
 }
@@ -68,9 +68,8 @@ test "Last serpent opens the newest, and the mortar waits however many are visit
 test "a serpent is kept as soon as its last patch hardens, and once, though two tabs are playing" {
   set_time_limit(2m)
   (first, second) = (open_game(), open_game())
-  wet = List.filled(4, PatchRecord { tiles: [], wet_ms: 5000 })
-  record = Record { pace: :steady, patches: hard_record(2, 0).patches + wet }
-  first.store(:unsent, "current serpent", save_of(0, record))
+  record = bare_record(List.filled(4, 5000), hard_stretches: 2)
+  overwrite(first, save_of(0, record))
   for tab in [first, second] { begin_stretch(tab) }
   expect becomes_true(2s, () => first.stored_file("serpents/0") is not none)
   expect first.is_visible("Stretch 3 of 3")
@@ -78,19 +77,9 @@ test "a serpent is kept as soon as its last patch hardens, and once, though two 
   expect [first, second].map(on_show) == ["Serpent 1 of 1: 0", "Serpent 1 of 1: 0"]
 }
 
-// An earlier version's save, with a serpent of this many shards on show, and the one before it.
-fn old_save(serpent: Int, shards: Int, earlier: Int) -> Text {
-  json.fill(
-    `{"serpent": ?, "record": ?, "earlier": ?}`,
-    serpent,
-    finished(shards),
-    finished(earlier),
-  )
-}
-
 test "the last version's two serpents are kept, and one that's given up isn't added to them" {
   set_time_limit(2m)
-  tab = open_kept(old_save(3, 5, 4))
+  tab = open_save(save_before_files(3, finished(5), finished(4)))
   expect on_show(tab) == "Serpent 2 of 2: 5"
   tab.click("Earlier")
   expect on_show(tab) == "Serpent 1 of 2: 4"
@@ -107,9 +96,9 @@ test "the last version's two serpents are kept, and one that's given up isn't ad
 // Each of three earlier versions has left serpents in a place of its own.
 fn open_inheritance() -> BrowserTab {
   tab = open_game()
-  tab.store(:local, "finished serpent", save_of(0, finished(1)), is_heard: false)
-  tab.store(:local, "current serpent", old_save(2, 3, 2), is_heard: false)
-  tab.store(:unsent, "current serpent", old_save(6, 5, 4), is_heard: false)
+  plant_old_finished(tab, save_of(0, finished(1)), is_heard: false)
+  plant_old_current(tab, save_before_files(2, finished(3), finished(2)), is_heard: false)
+  overwrite(tab, save_before_files(6, finished(5), finished(4)), is_heard: false)
   reload(tab)
   tab
 }
@@ -127,7 +116,7 @@ test "if storage is full, the page says so, drops no serpent, and keeps the new 
   set_time_limit(3m)
   tab = open_three()
   tab.click("Make another")
-  tab.store(:unsent, "current serpent", save_of(3, hard_record(2, 4)))
+  overwrite(tab, save_of(3, hard_record(2, 4)))
   wait(2s)
   tab.set_storage_full(true)
   begin_stretch(tab)
@@ -148,9 +137,7 @@ test "with fifty serpents kept, the save that's made every second is no larger t
   set_time_limit(3m)
   sizes = [0, 50].map(count => {
     tab = open_game(browser: "with {count}")
-    for serpent in 0..count {
-      tab.store(:unsent, "current serpent", save_of(serpent, finished(12)))
-    }
+    for serpent in 0..count { overwrite(tab, save_of(serpent, finished(12))) }
 
     if count > 0 {
       expect on_show(tab) == "Serpent 50 of 50: 12"
@@ -158,13 +145,13 @@ test "with fifty serpents kept, the save that's made every second is no larger t
     }
 
     begin_stretch(tab)
-    text = tab.stored(:unsent, "current serpent") else panic("the clocks have been saved")
-    expect tab.stored_keys(:unsent) == ["current serpent"]
+    (some(text), some(record)) =
+      (saved_text(tab), saved_record(tab)) else panic("the clocks have been saved")
+    expect tab.stored_keys(:unsent) == [save_key]
     tab.close()
 
     // One is Classic and the other a surprise, and their glazes' names differ in length.
-    design = json.parse(text).at("record").decode<Record>().design
-    text.size - "{count}".size - json.encode(design).size
+    text.size - "{count}".size - json.encode(record.design).size
   })
 
   expect sizes[0] == sizes[1]
@@ -236,9 +223,8 @@ test "Make another, after the newest is removed, joins the work that another tab
   set_time_limit(2m)
   tab = open_three()
   remove_serpent(tab)
-  design =
-    json.parse(tab.stored(:unsent, "current serpent") else "").at("draft").decode<SerpentDesign>()
-  tab.store(:unsent, "current serpent", save_of(3, Record { ..hard_record(1, 2), design }))
+  design = json.parse(saved_text(tab) else "").at("draft").decode<SerpentDesign>()
+  overwrite(tab, save_of(3, Record { ..hard_record(1, 2), design }))
   tab.click("Make another")
   expect tab.texts(css(".covered")) == ["10%", "10%", "0%", "0%"]
 }
@@ -262,8 +248,8 @@ test "whatever copy of a removed serpent turns up, it stays removed" {
   tab = open_inheritance()
   for _ in 0..5 { remove_serpent(tab) }
   match each(0..3) {
-    0 => tab.store(:unsent, "current serpent", old_save(6, 5, 4))
-    1 => tab.store(:unsent, "current serpent", none)
+    0 => overwrite(tab, save_before_files(6, finished(5), finished(4)))
+    1 => overwrite(tab, none)
     else => tab.store_file("serpents/6", json.encode(finished(5)).bytes)
   }
 
@@ -292,7 +278,7 @@ test "a serpent can be removed to make room, while another can't be filed" {
   set_time_limit(2m)
   tab = open_three()
   tab.set_storage_full(true)
-  tab.store(:unsent, "current serpent", save_of(3, finished(4)))
+  overwrite(tab, save_of(3, finished(4)))
   for button in ["Dismiss", "Earlier"] { tab.click(button) }
   remove_serpent(tab)
   expect tab.stored_file("serpents/2") is none and tab.stored_file("serpents/3") is none
@@ -338,9 +324,7 @@ test "a serpent with a motif that doesn't exist is damaged, and the others keep 
   set_time_limit(2m)
   tab = open_game()
   serpents = [Motif.ribbon, :sun, :checks].map(it => finished_in(all_over(:plum, it, :green)))
-  for number, serpent in serpents {
-    tab.store(:unsent, "current serpent", save_of(number, serpent))
-  }
+  for number, serpent in serpents { overwrite(tab, save_of(number, serpent)) }
 
   (before, some(after)) = json.encode(serpents[1]).cut_text(`"sun"`) else panic("it has a sun")
   tab.store_file("serpents/1", "{before}\"moon\"{after}".bytes)
@@ -355,7 +339,7 @@ test "damaged work is reported, and the finished serpents stay, with the next on
   set_time_limit(3m)
   tab = open_three()
   damaged = each(save_of(3, with_first_tile_twice(hard_record(1, 1))), "\{")
-  tab.store(:unsent, "current serpent", damaged, is_heard: false)
+  overwrite(tab, damaged, is_heard: false)
   tab.reload()
   expect_notice_until_read(tab)
   tab.set_frame_rate(4)
@@ -368,19 +352,16 @@ test "damaged work is reported, and the finished serpents stay, with the next on
 
 test "damage to one of an earlier version's two serpents is reported, and doesn't lose the other" {
   set_time_limit(2m)
-  good = finished(5)
-  bad = each(
-    json.encode(with_first_tile_twice(finished(4))),
-    json.encode(finished(4)).replace("plum", "mud"),
-  )
-
+  sound = json.encode(finished(4))
+  damaged = each(json.encode(with_first_tile_twice(finished(4))), sound.replace("plum", "mud"))
   tab = open_game()
   if each(true, false) {
-    text = "\{\"serpent\":1,\"record\":{json.encode(good)},\"earlier\":{bad}}"
-    tab.store(:unsent, "current serpent", text, is_heard: false)
+    text = save_before_files(1, finished(5), finished(4)).replace(sound, damaged)
+    overwrite(tab, text, is_heard: false)
   } else {
-    tab.store(:local, "finished serpent", "\{\"record\":{bad}}", is_heard: false)
-    tab.store(:local, "current serpent", save_of(1, good), is_heard: false)
+    text = save_before_numbers(finished(4)).replace(sound, damaged)
+    plant_old_finished(tab, text, is_heard: false)
+    plant_old_current(tab, save_of(1, finished(5)), is_heard: false)
   }
 
   tab.reload()
@@ -446,10 +427,6 @@ table Fate               | is_replaced: Bool {
   lost_unheard           | true
   damaged_unheard        | true
   number_comes_round     | true
-}
-
-fn overwrite(tab: BrowserTab, text: Str?, is_heard: Bool = true) {
-  tab.store(:unsent, "current serpent", text, is_heard: is_heard)
 }
 
 test "whatever becomes of a serpent while the question is open, Start anew ends that one or none" {

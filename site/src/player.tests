@@ -1,18 +1,13 @@
 // Plays the page as a person would. To know where things lie on the canvas, it keeps a twin of the
 // day that starts from the same seed.
-import json
-import test_tabs { BrowserTab, TestColor, css, open_tab, wait }
+import test_tabs { BrowserTab, TestColor, css, wait }
 import ./geometry/vector { Vector }
 import ./layout { Layout }
 import ./rules/apprentice { stroke_through }
-import ./rules/day { Day, crew_size }
-import ./rules/kept { Kept }
+import ./rules/day { Day }
 import ./rules/plate { Glaze }
-import ./rules/record { PatchRecord, Record }
-import ./rules/samples { square_tile }
-import ./rules/serpent { Plot }
 import ./rules/shard { Shard }
-import ./steps { let_plates_land, open_game, reload }
+import ./steps { let_plates_land, open_game }
 
 pub data Player { tab: BrowserTab, layout: Layout, twin: Day }
 
@@ -78,30 +73,6 @@ pub fn Player.smash(edit self, glaze: Glaze) -> List<Shard> {
 }
 
 pub fn Player.advice(self) -> Text { @tab.texts(css(".coach")).join("") }
-
-// What's kept of a serpent with this many hard stretches, and one square in each patch.
-pub fn kept_text(serpent: Int, stretches: Int, glaze: Glaze = :plum) -> Text {
-  patches = List.filled_by(stretches * crew_size, i => {
-    PatchRecord { tiles: [square_tile(glaze, 60.0, Plot(i).middle)], wet_ms: 0 }
-  })
-
-  "\{\"serpent\":{serpent},\"record\":{json.encode(Record { pace: :steady, patches })}}"
-}
-
-pub fn save_of(serpent: Int, record: Record) -> Text {
-  json.fill(`{"serpent": ?, "record": ?}`, serpent, record)
-}
-
-pub fn open_kept(text: Str) -> BrowserTab {
-  tab = open_tab("/")
-  tab.store(:unsent, "current serpent", text, is_heard: false)
-  reload(tab)
-  tab
-}
-
-pub fn Player.kept_record(self) -> Record? {
-  json.try_decode<Kept>(try @tab.stored(:unsent, "current serpent"))?.record
-}
 
 pub fn Player.covered(self) -> List<Text> { @tab.texts(css(".covered")) }
 pub fn Player.times(self) -> List<Text> { @tab.texts(css(".time")) }

@@ -1,8 +1,10 @@
-import json
 import test_tabs { BrowserTab, css, open_tab, wait }
-import ./player { Player, kept_text, open_kept, share_of_patch, small_player }
-import ./rules/kept { Kept }
-import ./rules/record { PatchRecord, Record }
+import ./player { Player, share_of_patch, small_player }
+import ./rules/samples { bare_record, hard_record, tiled }
+import ./saves {
+  open_save, overwrite, plant_old_current, plant_old_finished, save_before_numbers, save_of,
+  saved_record, saved_text,
+}
 import ./steps {
   all_bare, break_a_plate, damage_notice, full_times, let_harden, let_plates_land, set_shards,
   start_over,
@@ -49,7 +51,7 @@ test "the clocks are kept while they run, even before a shard is set" {
   expect open_tab("/").texts(css(".time")) == ["1:27", "1:47", "2:07", "2:27"]
 }
 
-fn kept_wet_ms(player: Player) -> Int? { (try player.kept_record()).patches[0].wet_ms }
+fn kept_wet_ms(player: Player) -> Int? { (try saved_record(player.tab)).patches[0].wet_ms }
 
 test "not even part of a second is won back by leaving the page" {
   var player = Player()
@@ -69,16 +71,17 @@ test "leaving before the first break keeps nothing" {
 test "the first break is kept at once, though no time has passed" {
   player = Player()
   break_a_plate(player.tab)
-  expect player.kept_record()?.fixed_count() == 4
+  expect saved_record(player.tab)?.fixed_count() == 4
   player.tab.reload()
   expect player.times() == full_times and not player.tab.is_visible("Frantic")
 }
 
 test "what can't be read back gives a fresh bench" {
   player = Player()
-  damaged = each("\{", `{"record":{"pace":"steady","patches":[]}}`)
-  for key in ["current serpent", "finished serpent"] { player.tab.store(:local, key, damaged) }
-  if each(true, false) { player.tab.store(:unsent, "current serpent", damaged) }
+  damaged = each("\{", save_before_numbers(bare_record([])))
+  plant_old_current(player.tab, damaged)
+  plant_old_finished(player.tab, damaged)
+  if each(true, false) { overwrite(player.tab, damaged) }
   player.tab.reload()
   expect player.times() == full_times
   expect player.tab.is_visible(damage_notice)
@@ -102,16 +105,14 @@ test "a stretch that hardens in one tab is over in another too" {
 
 test "a tab that never heard of the hardening can't add a shard either" {
   player = Player()
-  hard = PatchRecord { tiles: [], wet_ms: 0 }
-  record = Record { pace: :steady, patches: List.filled(4, hard) }
-  text = `{"record":` + json.encode(record) + "}"
+  record = hard_record(1, 0)
   break_a_plate(player.tab)
   player.tab.press("1")
   wait(1s)
-  player.tab.store(:unsent, "current serpent", text, is_heard: false)
+  overwrite(player.tab, save_of(0, record), is_heard: false)
   wait(4s)
   expect player.tab.is_visible("Stretch 2 of 3") and player.covered() == all_bare
-  expect player.kept_record() == record
+  expect saved_record(player.tab) == record
 }
 
 test "two tabs that are played at once share one bench, and one set of clocks" {
@@ -144,15 +145,15 @@ test "the game can be played and started over when nothing more can be saved" {
 }
 
 test "Make another, in a tab that's behind, doesn't erase the serpent that's now under way" {
-  tab = open_kept(kept_text(0, 3))
-  tab.store(:unsent, "current serpent", kept_text(1, 2), is_heard: false)
+  tab = open_save(save_of(0, tiled(3)))
+  overwrite(tab, save_of(1, tiled(2)), is_heard: false)
   tab.click("Make another")
   expect tab.texts(css(".stretch")) == ["Stretch 3 of 3"]
 }
 
 // Storage is full from one step of finishing a serpent and starting the next, until a later step.
 fn finish_while_full(from: Int, until: Int) -> BrowserTab {
-  tab = open_kept(kept_text(0, 2))
+  tab = open_save(save_of(0, tiled(2)))
   wait(3500ms)
   for step in 0..=3 {
     tab.set_storage_full(from <= step < until)
@@ -178,27 +179,27 @@ test "a serpent that was finished while storage was full isn't lost when the nex
 }
 
 test "a finished serpent that an earlier version kept can still be visited" {
-  tab = open_kept(kept_text(1, 1))
-  tab.store(:local, "finished serpent", kept_text(0, 3))
+  tab = open_save(save_of(1, tiled(1)))
+  plant_old_finished(tab, save_of(0, tiled(3)))
   tab.reload()
   tab.click("Last serpent")
   expect tab.texts(css("dd"))[0] == "12"
 }
 
-// A test can't kill its browser, but this area is the one that Stet brings back after that.
+// A test can't kill its browser, but the area that's read here is the one that Stet brings back
+// after that.
 test "hardened mortar is kept where it outlasts a browser that's killed" {
   player = Player()
   set_shards(player.tab, [1])
   let_harden(player.tab)
   wait(250ms)
-  text = player.tab.stored(:unsent, "current serpent") else ""
-  expect json.try_decode<Kept>(text)?.record?.patches.map(it => (it.tiles.size, it.wet_ms))
+  expect saved_record(player.tab)?.patches.map(it => (it.tiles.size, it.wet_ms))
     == [(1, 0), (0, 0), (0, 0), (0, 0)]
 }
 
 test "a bench that an earlier version kept is taken up, and doesn't come back once it's given up" {
   player = Player()
-  player.tab.store(:local, "current serpent", kept_text(4, 1))
+  plant_old_current(player.tab, save_of(4, tiled(1)))
   player.tab.reload()
   expect player.tab.is_visible("Stretch 2 of 3")
   start_over(player.tab)
@@ -206,15 +207,13 @@ test "a bench that an earlier version kept is taken up, and doesn't come back on
   expect player.tab.is_visible("Stretch 1 of 3")
 }
 
-fn saved_text(player: Player) -> Text? { player.tab.stored(:unsent, "current serpent") }
-
 test "hardening is saved again if another tab's save of the same moment overwrites it" {
   player = small_player()
   set_shards(player.tab, [1])
-  stale = saved_text(player)
+  stale = saved_text(player.tab)
   let_harden(player.tab)
   wait(250ms)
-  player.tab.store(:unsent, "current serpent", stale)
+  overwrite(player.tab, stale)
   expect kept_wet_ms(player) == 0
 }
 
@@ -225,12 +224,12 @@ test "whichever older save comes back, the shards and the hardening that it lack
   for step in 0..4 {
     if step < 3 { set_shards(player.tab, [1 + step % 2]) } else { let_harden(player.tab) }
     wait(250ms)
-    work = player.kept_record()?.patches.map(it => (it.tiles, it.wet_ms == 0))
+    work = saved_record(player.tab)?.patches.map(it => (it.tiles, it.wet_ms == 0))
     for stale in saves {
-      player.tab.store(:unsent, "current serpent", stale)
-      expect player.kept_record()?.patches.map(it => (it.tiles, it.wet_ms == 0)) == work
+      overwrite(player.tab, stale)
+      expect saved_record(player.tab)?.patches.map(it => (it.tiles, it.wet_ms == 0)) == work
     }
 
-    saves.push(saved_text(player))
+    saves.push(saved_text(player.tab))
   }
 }

@@ -1,8 +1,9 @@
 // The watering can, as a player meets it.
-import json
 import test_tabs { becomes_true, css, wait }
 import ./geometry/vector { Vector }
-import ./player { Player, open_kept, share_of_patch, small_player }
+import ./player { Player, share_of_patch, small_player }
+import ./rules/samples { bare_record }
+import ./saves { open_save, overwrite, save_before_designs, save_of, saved_record, saved_text }
 import ./steps {
   break_a_plate, damage_notice, full_times, let_harden, let_plates_land, open_game, start_over,
 }
@@ -45,7 +46,7 @@ test "a clock that's above its start outlasts a reload, and the can stays empty 
   wait(2s)
   expect player.times()[0] == "0:38"
   player.tab.press("s")
-  expect player.kept_record()?.is_sprinkled == true
+  expect saved_record(player.tab)?.is_sprinkled == true
   for _ in 0..2 {
     expect player.times() == ["0:53", "1:03", "1:13", "1:23"]
     expect player.tab.is_disabled("Sprinkle") and not player.tab.is_visible(damage_notice)
@@ -99,15 +100,9 @@ test "the second stretch has one full can, whether or not the first one's was us
   expect player.times() == sprinkled_times and player.tab.is_disabled("Sprinkle")
 }
 
-// A bare first stretch at Steady, with these clocks, as an earlier version saved it.
-fn old_save(seconds: [Int]) -> Text {
-  patches = seconds.map(it => "\{\"tiles\":[],\"wet_ms\":{it * 1000}}").join(",")
-  `{"serpent":0,"record":{"pace":"steady","patches":[` + patches + "]}}"
-}
-
 test "a stretch that an earlier version saved has a full can, which doesn't start its clocks" {
   set_time_limit(2m)
-  tab = open_kept(old_save([30, 50, 70, 90]))
+  tab = open_save(save_before_designs(0, bare_record([30_000, 50_000, 70_000, 90_000])))
   tab.click("Sprinkle")
   expect tab.texts(css(".time")) == ["0:45", "1:05", "1:25", "1:45"]
   wait(5s)
@@ -115,7 +110,7 @@ test "a stretch that an earlier version saved has a full can, which doesn't star
 }
 
 test "an earlier version's stretch is still begun once a sprinkle has taken it above its start" {
-  tab = open_kept(old_save([89, 109, 129, 149]))
+  tab = open_save(save_before_designs(0, bare_record([89_000, 109_000, 129_000, 149_000])))
   tab.click("Sprinkle")
   tab.reload()
   expect tab.texts(css(".time")) == ["1:44", "2:04", "2:24", "2:44"]
@@ -123,7 +118,7 @@ test "an earlier version's stretch is still begun once a sprinkle has taken it a
 }
 
 test "a patch that has hardened stays hard when the others are sprinkled" {
-  tab = open_kept(old_save([0, 5, 25, 45]))
+  tab = open_save(save_before_designs(0, bare_record([0, 5_000, 25_000, 45_000])))
   tab.click("Sprinkle")
   expect tab.texts(css(".time")) == ["0:00", "0:20", "0:40", "1:00"]
   expect tab.texts(css(".hard .wish")) == ["hardened"]
@@ -140,7 +135,7 @@ fn sees_a_drop(player: Player, setter: Int) -> Bool {
 test "a few drops fall on the mortar that's wet, and are soon gone" {
   set_time_limit(2m)
   player = Player()
-  player.tab.store(:unsent, "current serpent", old_save([0, 5, 25, 45]))
+  overwrite(player.tab, save_before_designs(0, bare_record([0, 5_000, 25_000, 45_000])))
   expect not sees_a_drop(player, 1)
   player.tab.press("s")
   wait(500ms)
@@ -213,10 +208,10 @@ test "a second tab gets the time and the empty can, and keeps its loose shards" 
 
 // What another tab would save if it sprinkled now.
 fn sprinkled_save(player: Player) -> Text {
-  var record = player.kept_record() else panic("the first break is kept")
+  var record = saved_record(player.tab) else panic("the first break is kept")
   record.is_sprinkled = true
   for edit patch in record.patches { patch.added_ms = 15_000 }
-  `{"record":` + json.encode(record) + "}"
+  save_of(0, record)
 }
 
 test "a tab that hasn't heard of a sprinkle gains it once, whether or not it sprinkles too" {
@@ -224,7 +219,7 @@ test "a tab that hasn't heard of a sprinkle gains it once, whether or not it spr
   var player = small_player()
   shard = player.smash(:green)[0]
   player.drag(shard.position, player.patch(0))
-  player.tab.store(:unsent, "current serpent", sprinkled_save(player), is_heard: false)
+  overwrite(player.tab, sprinkled_save(player), is_heard: false)
   if each(false, true) { player.tab.press("s") }
   wait(2s)
   expect player.times() == ["1:42", "2:02", "2:22", "2:42"] and player.tab.is_disabled("Sprinkle")
@@ -234,10 +229,10 @@ test "a tab that hasn't heard of a sprinkle gains it once, whether or not it spr
 test "a sprinkle is saved again if another tab's save of the same moment overwrites it" {
   player = small_player()
   break_a_plate(player.tab)
-  stale = player.tab.stored(:unsent, "current serpent")
+  stale = saved_text(player.tab)
   player.tab.click("Sprinkle")
-  player.tab.store(:unsent, "current serpent", stale)
-  expect player.kept_record()?.is_sprinkled == true and player.times() == sprinkled_times
+  overwrite(player.tab, stale)
+  expect saved_record(player.tab)?.is_sprinkled == true and player.times() == sprinkled_times
 }
 
 test "a stretch is only sprinkled once when nothing more can be saved" {

@@ -1,5 +1,4 @@
 // Reads back the marks on the canvas that a player goes by.
-import json
 import test_tabs { BrowserTab, TestColor, css, wait }
 import ./crew
 import ./geometry/line { Segment }
@@ -10,6 +9,7 @@ import ./rules/patch { Tile }
 import ./rules/plate { Plate }
 import ./rules/record { Record }
 import ./rules/shard { Shard }
+import ./saves { overwrite, save_of, saved_record }
 
 with test_tabs
 
@@ -23,8 +23,7 @@ fn set_elsewhere(edit player: Player, tile: Tile) {
   var patches = player.twin.patches()
   patches[0].set(tile)
   player.twin.catch_up(patches, is_sprinkled: false)
-  text = `{"record":` + json.encode(Record(player.twin)) + "}"
-  player.tab.store(:unsent, "current serpent", text)
+  overwrite(player.tab, save_of(0, Record(player.twin)))
   wait(250ms)
   player.twin.advance(250)
 }
@@ -57,7 +56,7 @@ fn place_for(player: Player, shard: Shard, setter: Int) -> Tile {
 }
 
 fn kept_footprints(player: Player, setter: Int) -> List<Footprint> {
-  record = player.kept_record() else panic("the bench should be kept")
+  record = saved_record(player.tab) else panic("the bench should be kept")
   record.patches[setter].tiles.map(tile => tile.footprint)
 }
 

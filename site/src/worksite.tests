@@ -1,13 +1,13 @@
-import json
 import test_tabs { BrowserTab, becomes_true, css, wait }
 import ./geometry/polygon { Polygon }
 import ./geometry/vector { Vector }
-import ./player { Player, open_kept, share_of_patch, small_player }
+import ./player { Player, share_of_patch, small_player }
 import ./rules/footprint { Footprint }
 import ./rules/patch { Tile }
 import ./rules/record { PatchRecord, Record }
-import ./rules/samples { strips }
+import ./rules/samples { bare_record, strips }
 import ./rules/serpent { Plot, top }
+import ./saves { open_save, overwrite, save_of, saved_record }
 import ./steps { all_bare, break_a_plate, let_harden, let_plates_land }
 
 with test_tabs
@@ -89,15 +89,15 @@ test "a shard that's tossed at hardened mortar comes back, while the others work
   expect player.covered()[0] == "0%" and player.covered()[1] != "0%"
 }
 
-fn open_stretch(patches: [PatchRecord]) -> BrowserTab {
-  tab = open_kept(`{"record":` + json.encode(Record { pace: :steady, patches }) + "}")
+fn open_stretch(record: Record) -> BrowserTab {
+  tab = open_save(save_of(0, record))
   let_plates_land()
   tab
 }
 
 test "a stretch that has hardened ends, though the player goes on tossing" {
   set_time_limit(2m)
-  tab = open_stretch([0, 0, 0, 2000].map(wet_ms => PatchRecord { tiles: [], wet_ms }))
+  tab = open_stretch(bare_record([0, 0, 0, 2000]))
   tab.press("right")
   for turn in 0..20 {
     for key in ["b", "1"] { tab.press(key) }
@@ -127,9 +127,11 @@ test "a setter who's given too much hands some back with a chalk line" {
 
 // A patch that isn't full has only a slit left, which is too narrow for any chalk line to help.
 fn open_crowded(is_full: [Bool]) -> BrowserTab {
-  open_stretch(List.filled_by(4, i => {
+  patches = List.filled_by(4, i => {
     PatchRecord { tiles: strips(Plot(i), if is_full[i] { 0.0 } else { 10.0 }), wet_ms: 60_000 }
-  }))
+  })
+
+  open_stretch(Record { pace: :steady, patches })
 }
 
 fn advice_on_handing_back(tab: BrowserTab, setter: Int) -> Text {
@@ -181,8 +183,7 @@ test "the advice follows the card, if the patch fills up just after a shard has 
   tab = open_crowded([false, false, false, false])
   break_a_plate(tab)
   expect advice_on_handing_back(tab, 3) == "Jordi can’t fit that. Try a much smaller piece."
-  var kept =
-    json.parse(tab.stored(:unsent, "current serpent") else "").at("record").decode<Record>()
+  var kept = saved_record(tab) else panic("the bench has been saved")
   edit tiles = kept.patches[3].tiles
   (x, y) = (Plot(3).middle.x, Plot(3).middle.y)
   tiles.push(Tile {
@@ -190,7 +191,7 @@ test "the advice follows the card, if the patch fills up just after a shard has 
     footprint: Footprint.under(Polygon.box(x - 4.0, y - 68.0, x + 4.0, y + 68.0)),
   })
 
-  tab.store(:unsent, "current serpent", `{"record":` + json.encode(kept) + "}")
+  overwrite(tab, save_of(0, kept))
   expect tab.texts(css(".wish"))[3] == "full!"
   expect tab.texts(css(".coach")) == ["Jordi’s patch is full."]
 }

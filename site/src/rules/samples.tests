@@ -66,6 +66,17 @@ pub fn hard_record(stretches: Int, shards: Int, glaze: Glaze = :plum) -> Record 
   Record { pace: :steady, patches }
 }
 
+// This many hard stretches, with a square in every patch.
+pub fn tiled(stretches: Int, glaze: Glaze = :plum) -> Record {
+  hard_record(stretches, stretches * crew_size, glaze: glaze)
+}
+
+// A bench with no shards, whose last stretch has these clocks.
+pub fn bare_record(wet_ms: [Size], hard_stretches: Int = 0) -> Record {
+  last = wet_ms.map(it => PatchRecord { tiles: [], wet_ms: it })
+  Record { pace: :steady, patches: hard_record(hard_stretches, 0).patches + last }
+}
+
 pub fn finished(shards: Int) -> Finished { hard_record(3, shards) }
 
 // A finished serpent in this design, with a plum square in the middle of each patch.
