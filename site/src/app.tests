@@ -3,6 +3,7 @@ import ./geometry/vector { Vector }
 import ./layout { Layout }
 import ./rules/samples { tiled }
 import ./saves { open_save, plant_old_finished, save_of }
+import ./steps { glazes_along, let_plates_land, open_game, reload }
 
 with test_tabs
 
@@ -12,6 +13,26 @@ test "a cartload of plates is on the tarp" {
   wait(2s)
   colors = List.filled_by(20, i => tab.color_at(css("#stage"), 250.0 + 50.0 * F64(i), 540.0))
   expect colors.count(color => max(color.r, max(color.g, color.b)) > 140) >= 3
+}
+
+test "a seed below zero gives the same cartload each time" {
+  tab = open_game(width: 1280, height: 800, seed: "-3")
+  for _ in 0..2 {
+    let_plates_land()
+    expect glazes_along(tab, "right", 8)
+      == ["coral", "coral", "turquoise", "saffron", "saffron", "green", "turquoise", "cobalt"]
+    reload(tab)
+  }
+}
+
+test "a seed that isn't a number gives eight plates, and no notice" {
+  tab = open_game(width: 1280, height: 800, seed: "abc")
+  let_plates_land()
+
+  // The arrow goes round, and eight glazes in a row are most unlikely to repeat by chance.
+  glazes = glazes_along(tab, "right", 16)
+  expect glazes[..8] == glazes[8..] and glazes[..4] != glazes[4..8]
+  expect tab.count(css(".toasts [data-kind]")) == 0
 }
 
 test "each setter's card says what they want, and how long they have" {

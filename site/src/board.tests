@@ -3,8 +3,8 @@ import ./player { share_of_patch, small_player }
 import ./rules/samples { all_over, bare_record, finished, finished_in, tiled }
 import ./saves { overwrite, save_before_designs, save_of, save_of_draft, saved_record }
 import ./steps {
-  break_a_plate, full_times, let_harden, let_plates_land, open_game, play_stretches, reload,
-  remove_serpent, saved_picture, start_over,
+  break_a_plate, full_times, glazes_along, let_harden, let_plates_land, open_game, play_stretches,
+  reload, remove_serpent, saved_picture, start_over,
 }
 
 with test_tabs
@@ -205,14 +205,6 @@ test "the serpent can be designed and played when nothing more can be saved" {
   expect shown(tab)[0] == "Plain plum" and fixed(tab) == 4
 }
 
-// The glaze of each piece on the tarp, from left to right, as the advice gives them.
-fn on_tarp(tab: BrowserTab, count: Int) -> List<Text> {
-  List.filled_by(count, _ => {
-    tab.press("right")
-    tab.texts(css(".coach"))[0].words().list()[1]
-  })
-}
-
 test "a patch that's used for all gets its own cartload, and outlasts a change of pace" {
   set_time_limit(2m)
   tab = open_game()
@@ -222,7 +214,7 @@ test "a patch that's used for all gets its own cartload, and outlasts a change o
   for times in [full_times, ["0:40", "0:50", "1:00", "1:10"]] {
     let_plates_land()
     expect tab.texts(css(".wish")) == List.filled(4, "plum") and tab.texts(css(".time")) == times
-    expect on_tarp(tab, 12) == List.filled(12, "plum")
+    expect glazes_along(tab, "right", 12) == List.filled(12, "plum")
     tab.click("Frantic")
   }
 }

@@ -10,7 +10,7 @@ import ./rules/record { PatchRecord, Record }
 import ./rules/samples { all_over, finished, finished_in, slab, square_tile, tiled }
 import ./rules/serpent { Plot, plot_count, spine }
 import ./saves { open_save, overwrite, save_before_designs, save_of }
-import ./steps { all_bare, full_times, let_harden, saved_picture, set_shards }
+import ./steps { all_bare, full_times, let_harden, reload, saved_picture, set_shards }
 
 with test_tabs
 
@@ -157,6 +157,16 @@ test "the view strolls from the head until the wheel or the slider takes over" {
   tab.type("Scroll along the serpent", "1")
   wait(1s)
   expect scrolled(tab).is_near(tab.bounding_box(css("#serpent")).width - 1280.0, 1.0)
+}
+
+test "the view stays at the head for a player who prefers reduced motion" {
+  set_time_limit(2m)
+  is_reduced = each(true, false)
+  tab = open_sample()
+  tab.set_reduced_motion(is_reduced)
+  reload(tab)
+  wait(5s)
+  expect if is_reduced { scrolled(tab).is_near(0.0, 1.0) } else { scrolled(tab) > 200.0 }
 }
 
 fn turn(tab: BrowserTab, width: Int, height: Int) {

@@ -9,11 +9,12 @@ pub fn open_game(
   height: Int = 500,
   has_touch: Bool = false,
   browser: Str = "tab",
+  seed: Str = "7",
 ) -> BrowserTab {
   tab = open_blank_tab(browser: browser)
   if has_touch { tab.add_touch_screen() }
   tab.resize(width, height)
-  tab.visit("/?seed=7")
+  tab.visit("/?seed={seed}")
   tab.set_frame_rate(frame_rate)
   tab
 }
@@ -77,6 +78,14 @@ pub fn saved_picture(tab: BrowserTab) -> List<u8> {
   // The browser encodes it in real time, which a wait on the page's clock skips.
   expect becomes_true(30s, () => tab.downloads().size > count)
   tab.downloads()[count].body
+}
+
+// Goes along the tarp with an arrow key, and gives each piece's glaze as the advice names it.
+pub fn glazes_along(tab: BrowserTab, arrow: Str, count: Int) -> List<Text> {
+  List.filled_by(count, _ => {
+    tab.press(arrow)
+    tab.texts(css(".coach"))[0].words().list()[1]
+  })
 }
 
 // Which serpent is on show, and how many shards it has.

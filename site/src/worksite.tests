@@ -8,7 +8,7 @@ import ./rules/record { PatchRecord, Record }
 import ./rules/samples { bare_record, strips }
 import ./rules/serpent { Plot, top }
 import ./saves { open_save, overwrite, save_of, saved_record }
-import ./steps { all_bare, break_a_plate, let_harden, let_plates_land }
+import ./steps { all_bare, break_a_plate, let_harden, let_plates_land, set_shards }
 
 with test_tabs
 
@@ -72,6 +72,56 @@ test "pausing stops the clock, and drops what was being carried" {
   player.tab.click("Carry on")
   wait(2s)
   expect player.times() != before and player.covered() == all_bare
+}
+
+test "Cancel, after Start over, goes back to the help, and then to the work as it was" {
+  player = Player()
+  tab = player.tab
+  break_a_plate(tab)
+
+  // The shards slide apart, and that decides which is nearest, and so is chosen next.
+  wait(250ms)
+  for key in ["1", "2", "3"] { tab.press(key) }
+  wait(1500ms)
+  expect player.covered() == ["7%", "4%", "3%", "0%"]
+  tab.press("p")
+  cards = tab.texts(css(".setter"))
+  for button in ["Start over", "Cancel"] {
+    tab.click(button)
+    wait(2s)
+  }
+
+  expect tab.is_visible("The mortar can wait") and tab.texts(css(".setter")) == cards
+  expect player.times() == ["1:29", "1:49", "2:09", "2:29"]
+  tab.click("Carry on")
+  wait(2s)
+  expect player.times() == ["1:27", "1:47", "2:07", "2:27"]
+  expect player.covered() == ["7%", "4%", "3%", "0%"]
+}
+
+test "the mortar waits while the tab is hidden" {
+  player = Player()
+  break_a_plate(player.tab)
+  wait(1s)
+  expect player.times() == ["1:29", "1:49", "2:09", "2:29"]
+  player.tab.hide()
+  wait(1m)
+  player.tab.show()
+  wait(500ms)
+  expect player.times() == ["1:29", "1:49", "2:09", "2:29"]
+  wait(1s)
+  expect player.times() == ["1:28", "1:48", "2:08", "2:28"]
+}
+
+test "a cart that's been called is away for four seconds" {
+  tab = Player().tab
+  break_a_plate(tab)
+  expect becomes_true(5s, () => tab.is_enabled("More plates"))
+  tab.press("c")
+  wait(3750ms)
+  expect tab.is_disabled("More plates")
+  wait(250ms)
+  expect tab.is_enabled("More plates")
 }
 
 test "a shard that's tossed at hardened mortar comes back, while the others work on" {

@@ -290,6 +290,23 @@ test "one serpent that can't be read is the only one that a save loses" {
   expect read(json.encode(whole).replace(tile_glaze, `"glaze":"mud"`)) == expected
 }
 
+test "a save's fields have the names that browsers already hold" {
+  whole = Kept {
+    record: finished(1),
+    draft: classic,
+    waiting: Map.of([1], it => (it, finished(0))),
+    earlier: finished(0),
+  }
+
+  pieces = json.encode(whole).split_text(`":`).list()
+  names = pieces[..pieces.size - 1].map(it => Text(it.cut_last('"').1 else ""))
+  expect Set.of(names).keys() == [
+    "serpent", "record", "pace", "patches", "tiles", "plate", "glaze", "design", "pose", "angle",
+    "shift", "x", "y", "footprint", "corners", "wet_ms", "added_ms", "ground_glaze", "motif",
+    "motif_glaze", "is_cracked", "is_sprinkled", "draft", "waiting", "earlier", "is_damaged",
+  ]
+}
+
 test "a record that breaks the rules doesn't stop new work from being kept" {
   var kept = Kept { record: Record { pace: :frantic, patches: [] } }
   expect kept.keep(kept.day(:steady, tarp_size, 1))
