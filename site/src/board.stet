@@ -15,10 +15,10 @@ const patch_numbers = List.filled_by(plot_count, i => i)
 
 pub view Board() {
   live design = shelf.current.design()
-  live fixed_count = shelf.current.fixed_count()
-  var chosen = min(game.day.fixed_count(), plot_count - 1)
+  live begun_count = shelf.current.begun_count()
+  var chosen = min(game.day.begun_count(), plot_count - 1)
   live patch = @design[@chosen]
-  live is_fixed = @chosen < @fixed_count
+  live is_fixed = @chosen < @begun_count
 
   <Dialog class="board" aria-label="Drawing board" on.close={game.resume()}>
     <header class="row">
@@ -35,9 +35,9 @@ pub view Board() {
       view label(number) {
         <Sketch number={number} design={@design}/>
         <span aria-hidden="true">
-          {number + 1} if number < @fixed_count { <Icon name={icons.lock}/> }
+          {number + 1} if number < @begun_count { <Icon name={icons.lock}/> }
         </span>
-        <span class="sr-only">{describe(number, @design[number], number < @fixed_count)}</span>
+        <span class="sr-only">{describe(number, @design[number], number < @begun_count)}</span>
       }
     </tabs.Tabs>
     <tabs.Panel id="patches">
@@ -68,7 +68,7 @@ pub view Board() {
         on.pick={game.redesign(:ground_glaze(@chosen, value))}
       />
     </tabs.Panel>
-    <fieldset disabled={@fixed_count == plot_count}>
+    <fieldset disabled={@begun_count == plot_count}>
       <legend>"All open patches"</legend>
       <div class="choices">
         <button on.click={game.redesign(:use_for_all(@chosen))}>"Use for all"</button>

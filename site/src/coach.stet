@@ -12,7 +12,7 @@ const too_small = "It’s too small to snap."
 pub live advice = current()
 
 fn current() -> Text {
-  if not game.day.is_open() { return between_stretches() }
+  if not game.day.is_in_play() { return between_stretches() }
   news = game.recent.filter_map(it => about_event(it.event)).last()
 
   // A card can keep the focus all through a stretch, so only a carried shard comes before the news.

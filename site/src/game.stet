@@ -56,7 +56,7 @@ pub fn resize(pixels: Vector) {
   @layout = Layout(pixels)
 
   // The first cartload is dealt again for the new tarp, as long as nobody has touched it.
-  if @day.has_begun() { @day.resize_tarp(@layout.tarp_size) } else { start(@day.pace) }
+  if @day.is_serpent_begun() { @day.resize_tarp(@layout.tarp_size) } else { start(@day.pace) }
 }
 
 pub fn advance(ms: Size) {
@@ -88,7 +88,7 @@ task keep_on_leaving {
 }
 
 fn keep() {
-  if not @day.has_begun() or shelf.keep(@day) { return }
+  if not @day.is_serpent_begun() or shelf.keep(@day) { return }
   if catch_up() { _ = shelf.keep(@day) }
 }
 
@@ -220,10 +220,10 @@ fn break_by(blow: fn(edit Day)) {
     _ = catch_up()
   }
 
-  fixed = @day.fixed_count()
+  begun = @day.begun_count()
   blow(edit @day)
-  if @day.fixed_count() == fixed { return }
-  if fixed == 0 { shelf.mark_beginning(any_seed()) }
+  if @day.begun_count() == begun { return }
+  if begun == 0 { shelf.mark_beginning(any_seed()) }
   keep()
 }
 

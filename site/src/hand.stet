@@ -59,7 +59,7 @@ task weigh_offer {
 
 // A gesture doesn't outlast a pause, or the stretch in which it began.
 task drop_everything {
-  restart on game.is_running, game.day.is_open()
+  restart on game.is_running, game.day.is_in_play()
 
   let_go()
 }

@@ -37,6 +37,6 @@ pub view Help() {
       </ol>
       <shortcuts.Sheet commands={keys.commands}/>
     </div>
-    if game.day.has_begun() { <button on.click={game.start_over()}>"Start over"</button> }
+    if game.day.is_serpent_begun() { <button on.click={game.start_over()}>"Start over"</button> }
   </Dialog>
 }

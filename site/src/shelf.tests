@@ -71,7 +71,7 @@ test "leaving before the first break keeps nothing" {
 test "the first break is kept at once, though no time has passed" {
   player = Player()
   break_a_plate(player.tab)
-  expect saved_record(player.tab)?.fixed_count() == 4
+  expect saved_record(player.tab)?.begun_count() == 4
   player.tab.reload()
   expect player.times() == full_times and not player.tab.is_visible("Frantic")
 }

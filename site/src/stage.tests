@@ -33,7 +33,7 @@ fn leave_a_strip(edit player: Player) {
   gap = player.twin.setters[0].gaps[0].outline
   footprint = Footprint.under(gap.clipped(gap.line_across(Vector(1.0, 0.0), 0.12)))
   set_elsewhere(edit player, Tile {
-    plate: Plate { glaze: :plum, design: :star },
+    plate: Plate { glaze: :plum, pattern: :star },
     pose: Pose {},
     footprint,
   })

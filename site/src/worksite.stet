@@ -45,7 +45,7 @@ pub view Worksite() {
 view Footer() {
   <footer>
     <p class="coach" role="status">{coach.advice}</p>
-    if game.day.has_begun() {
+    if game.day.is_serpent_begun() {
       <button disabled={not game.day.can_call_cart()} on.click={game.call_cart()}>
         <Icon name={icons.bell}/>"More plates"
       </button>

@@ -5,7 +5,7 @@ import ../geometry/polygon { Polygon }
 import ../geometry/pose { Pose }
 import ../geometry/vector { Vector }
 import ../rules/piece { crack_across }
-import ../rules/plate { Design, Glaze, Plate }
+import ../rules/plate { Pattern, Glaze, Plate }
 import ../rules/serpent
 import ./crockery
 import ./patterns { cream }
@@ -81,7 +81,11 @@ fn mosaic(pen: Pen, end: End, outline: Str, glaze_at: fn(Vector) -> Glaze) {
   pen.context.save()
   pen.context.clip(Path2D(outline), :nonzero)
   for chip in chips(Polygon.box(end.corner.x, end.corner.y, far_corner.x, far_corner.y), edit rng) {
-    plate = Plate { glaze: glaze_at(chip.center()), design: Design.all[rng.below(Design.all.size)] }
+    plate = Plate {
+      glaze: glaze_at(chip.center()),
+      pattern: Pattern.all[rng.below(Pattern.all.size)],
+    }
+
     on_plate = Vector.at_angle(7.0 * rng.float()) * 30.0
     crockery.glaze(
       pen,

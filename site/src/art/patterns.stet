@@ -24,7 +24,7 @@ pub table inks(glaze: Glaze) -> Inks {
 pub fn paint(pen: Pen, plate: Plate) {
   ink = inks(plate.glaze)
   pen.disc(0.0, 0.0, 90.0, ink.main)
-  match plate.design {
+  match plate.pattern {
     :rosette => rosette(pen, ink)
     :sunburst => sunburst(pen, ink)
     :scales => scales(pen, ink)

@@ -50,7 +50,7 @@ fn Scene.draw_park(self, row: Row) {
   for setter in @layout.setters_in(row) { @station(setter).draw_behind_bench(@pen) }
   bench.draw(@pen, @day.patches(), seen)
   for setter in @layout.setters_in(row) {
-    if @day.is_open() { @station(setter).draw_wish(@pen) }
+    if @day.is_in_play() { @station(setter).draw_wish(@pen) }
     @station(setter).draw_over_bench(@pen)
   }
 
@@ -109,7 +109,7 @@ fn Scene.draw_tarp(self) {
   if hand.carried is some(shard) { crockery.loose(@pen, shard, shard.position, height: 10.0) }
   if hand.stroke is some(path) {
     guides.stroke(@pen, path, lying)
-  } else if not @day.has_begun() and lying.first() is some(plate) {
+  } else if not @day.is_serpent_begun() and lying.first() is some(plate) {
     guides.demonstration(@pen, plate, @clock_ms)
   }
 }

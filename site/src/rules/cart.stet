@@ -1,7 +1,7 @@
 // The carter looks at what's still bare, and at what's on the tarp, and brings what's most lacking.
 import random { Rng }
 import ./patch { Patch }
-import ./plate { Design, Glaze, Plate }
+import ./plate { Pattern, Glaze, Plate }
 import ./tarp { Tarp, plate_area }
 
 pub const capacity = 8
@@ -14,13 +14,13 @@ pub fn load(
   tarp: Tarp,
   edit rng: Rng,
 ) -> List<Plate> {
-  designs = rng.sample(Design.all, Design.all.size)
+  patterns = rng.sample(Pattern.all, Pattern.all.size)
   var plates = List<Plate>()
   for i in 0..count {
     owed = missing.filter(glaze => plates.all(plate => plate.glaze != glaze))
     choices: [Glaze] = if owed.size >= count - i { owed } else { Glaze.all }
     glaze = scarcest(choices, patches, tarp, plates)
-    plates.push(Plate { glaze, design: designs[i % designs.size] })
+    plates.push(Plate { glaze, pattern: patterns[i % patterns.size] })
   }
 
   plates

@@ -46,8 +46,8 @@ pub type Day {
   pub readonly pace: Pace,
   pub readonly design: SerpentDesign,
   pub readonly phase: Phase = :ready,
-  // Whether anything has been broken for this stretch, in any tab. The mortar dries a moment later.
-  pub readonly is_cracked: Bool = false,
+  // A stretch is begun at its first break, in any tab. The mortar dries a moment later.
+  pub readonly is_stretch_begun: Bool = false,
   // Whether this stretch's can of water has been used, in any tab.
   pub readonly is_sprinkled: Bool = false,
   // The patches of earlier stretches.
@@ -86,15 +86,15 @@ pub type Day {
     @patches().size >= (old @patches()).size
       and every i, earlier in old @patches() { @patches()[i].follows(earlier, added_ms: added_ms) }
   }
-  // A stretch that's been sprinkled has had its first break, though its clocks may not show that.
-  claim if @is_sprinkled { @is_cracked }
+  // A stretch that's been sprinkled is begun, though its clocks may not show that.
+  claim if @is_sprinkled { @is_stretch_begun }
   // The can stays empty for the rest of its stretch, and the next one has a full can.
   claim every method {
     if @done.size > old @done.size { not @is_sprinkled } else if old @is_sprinkled { @is_sprinkled }
   }
   claim every pub method except [sprinkle, catch_up] { old @is_sprinkled or not @is_sprinkled }
-  // No patch that's fixed is ever open again, and none that's been spread gets another design.
-  claim every method { @fixed_count() >= old @fixed_count() }
+  // No stretch that's begun is ever open again, and none that's been spread gets another design.
+  claim every method { @begun_count() >= old @begun_count() }
   claim every method {
     every i in 0..(old @patches()).size { @design[i] == old @design[i] }
   }
@@ -156,7 +156,7 @@ pub fn Day.resume(
     serpent,
     pace,
     design,
-    is_cracked: is_sprinkled,
+    is_stretch_begun: is_sprinkled,
     is_sprinkled,
     done: patches[..start],
     setters,
@@ -179,29 +179,38 @@ pub fn Pace.wet_ms(self, setter: Int) -> Size { @first_ms + setter * @stagger_ms
 // Every patch that has been spread so far, from the head on.
 pub fn Day.patches(self) -> List<Patch> { @done + @setters.map(setter => setter.patch) }
 
-pub fn Day.has_begun(self) -> Bool { @fixed_count() > 0 }
+pub fn Day.is_serpent_begun(self) -> Bool { @begun_count() > 0 }
 
-// How many patches, from the head on, are in a stretch that has had its first break.
-pub fn Day.fixed_count(self) -> Int {
-  @done.size + if @is_cracked or @setters[0].patch.wet_ms < @pace.wet_ms(0) { crew_size } else { 0 }
+// How many patches, from the head on, are in a stretch that's begun, and so have a fixed design.
+// An old save doesn't say whether its last stretch is begun, so a record also goes by whether that
+// has dried. A day does the same, so that it always agrees with its own record.
+pub fn Day.begun_count(self) -> Int {
+  has_dried = @setters[0].patch.wet_ms < @pace.wet_ms(0)
+  @done.size + if @is_stretch_begun or has_dried { crew_size } else { 0 }
 }
 
 // How long it is until all of this stretch is hard.
 pub fn Day.ms_left(self) -> Int { @setters.map(setter => setter.patch.wet_ms).max() else 0 }
 
-pub fn Day.is_open(self) -> Bool { @phase is :ready | :working }
+// The crew aren't between stretches, or past the last one.
+pub fn Day.is_in_play(self) -> Bool { @phase is :ready | :working }
 
 pub fn Day.take_events(edit self) -> List<Event> { replace(edit @events, []) }
 
 pub fn Day.resize_tarp(edit self, size: Vector) { @tarp.resize(size) }
 
 pub fn Day.strike(edit self, stroke: Segment) {
-  claim if old @is_open() { @tarp.is_struck(old @tarp, stroke) } else { identical(self, old self) }
-  claim identical(@tarp.shards, old @tarp.shards) or @fixed_count() == @patches().size
+  claim if old @is_in_play() {
+    @tarp.is_struck(old @tarp, stroke)
+  } else {
+    identical(self, old self)
+  }
 
-  if not @is_open() { return }
+  claim identical(@tarp.shards, old @tarp.shards) or @begun_count() == @patches().size
+
+  if not @is_in_play() { return }
   for at, shard in @tarp.strike(stroke, edit @rng) {
-    invariant at == 0 or @is_cracked
+    invariant at == 0 or @is_stretch_begun
 
     @note_crack(shard)
   }
@@ -209,20 +218,20 @@ pub fn Day.strike(edit self, stroke: Segment) {
 
 pub fn Day.snap(edit self, id: Int) {
   claim @tarp.is_snapped(old @tarp, id) or identical(@tarp, old @tarp)
-  claim identical(@tarp, old @tarp) or @fixed_count() == @patches().size
+  claim identical(@tarp, old @tarp) or @begun_count() == @patches().size
 
-  if @is_open() and @tarp.snap(id, edit @rng) is some(shard) { @note_crack(shard) }
+  if @is_in_play() and @tarp.snap(id, edit @rng) is some(shard) { @note_crack(shard) }
 }
 
 fn Day.note_crack(edit self, shard: Shard) {
   @phase = :working
-  @is_cracked = true
+  @is_stretch_begun = true
   @events.push(:cracked(shard))
 }
 
 // Nobody will catch a whole plate, or anything once all four patches are hard, so it stays put.
 pub fn Day.toss(edit self, id: Int, setter: Int, from: Vector? = none) {
-  spec is_in_time = old @is_open() and any it in old @setters { not it.patch.is_hard() }
+  spec is_in_time = old @is_in_play() and any it in old @setters { not it.patch.is_hard() }
   claim if is_in_time and old @tarp.shard(id) is some(shard) and not shard.piece.is_whole() {
     identical(@setters[setter].line(), (old @setters)[setter].line() + [shard])
       and @tarp.is_without(shard, old @tarp)
@@ -231,7 +240,7 @@ pub fn Day.toss(edit self, id: Int, setter: Int, from: Vector? = none) {
     identical(self, old self)
   }
 
-  if not @is_open() or @is_stretch_hard() or (@tarp.shard(id)?.piece.is_whole() else true) {
+  if not @is_in_play() or @is_stretch_hard() or (@tarp.shard(id)?.piece.is_whole() else true) {
     return
   }
 
@@ -255,7 +264,7 @@ pub fn Day.move_shard(edit self, id: Int, position: Vector) {
   @tarp.put_back(Shard { ..shard, position })
 }
 
-pub fn Day.can_call_cart(self) -> Bool { @is_open() and @cart_away_ms == 0 }
+pub fn Day.can_call_cart(self) -> Bool { @is_in_play() and @cart_away_ms == 0 }
 
 // A cart that comes by itself never throws anything out, but one that's called for makes room.
 pub fn Day.call_cart(edit self) {
@@ -275,11 +284,11 @@ fn Day.unload_cart(edit self) {
 }
 
 pub fn Day.can_sprinkle(self) -> Bool {
-  spec has_had_break = @fixed_count() == @patches().size
+  spec is_begun = @begun_count() == @patches().size
   spec is_wet = any it in @setters { not it.patch.is_hard() }
-  claim result == (@phase is :ready | :working and has_had_break and is_wet and not @is_sprinkled)
+  claim result == (@phase is :ready | :working and is_begun and is_wet and not @is_sprinkled)
 
-  @is_open() and @fixed_count() > @done.size and not @is_sprinkled and not @is_stretch_hard()
+  @is_in_play() and @begun_count() > @done.size and not @is_sprinkled and not @is_stretch_hard()
 }
 
 pub fn Day.sprinkle(edit self) {
@@ -309,7 +318,7 @@ fn Day.empty_can(edit self) {
   claim @is_sprinkled
   claim every i, earlier in old @setters { @setters[i].is_sprinkled_from(earlier) }
 
-  @is_cracked = true
+  @is_stretch_begun = true
   @is_sprinkled = true
   for edit setter in @setters { setter.sprinkle() }
 }
@@ -343,9 +352,9 @@ pub fn Day.catch_up(edit self, patches: [Patch], is_sprinkled: Bool) {
   }
 }
 
-// Takes in that another tab has fixed this many patches.
-pub fn Day.fix(edit self, count: Int) {
-  if count > @done.size { @is_cracked = true }
+// Takes in a save's `begun_count`.
+pub fn Day.note_begun(edit self, count: Int) {
+  if count > @done.size { @is_stretch_begun = true }
 }
 
 // Takes up a design for the stretches that are still to come. Mortar that's spread keeps its stain.
@@ -477,7 +486,7 @@ fn Day.leave_stretch(edit self) {
 
   @done = @patches()
   @setters = crew(@done.size, @pace, @design)
-  @is_cracked = false
+  @is_stretch_begun = false
   @is_sprinkled = false
   @phase = :walking(walking_ms)
 }

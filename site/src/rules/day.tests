@@ -25,7 +25,7 @@ test "a sprinkle gives every clock 15 seconds, once, at any pace" {
   expected = wet_seconds(day).map(seconds => seconds + 15)
   for _ in 0..2 {
     day.sprinkle()
-    expect wet_seconds(day) == expected and not day.can_sprinkle() and day.fixed_count() == 4
+    expect wet_seconds(day) == expected and not day.can_sprinkle() and day.begun_count() == 4
   }
 
   expect day.take_events().count(event => event is :sprinkled) == 1
@@ -91,7 +91,7 @@ test "the cart comes by itself when a color that's asked for runs out" {
 test "a tarp that's full of an unwanted color is only cleared when the cart is called" {
   var day = new_day(:steady)
   day.tarp.clear()
-  day.tarp.unload(List.filled(11, Plate { glaze: :plum, design: :star }), edit day.rng)
+  day.tarp.unload(List.filled(11, Plate { glaze: :plum, pattern: :star }), edit day.rng)
   day.advance(cart_trip_ms)
   day.strike(stroke_through(day.tarp.shards[0]))
   day.advance(100)
@@ -122,7 +122,7 @@ test "on any tarp, a call for the cart leaves some of each color that's asked fo
   var day = at_stretch(rng.below(3), tarp_size, seed)
   for _ in 0..3 {
     play(edit day, rng.below(16))
-    while not day.can_call_cart() and day.is_open() { day.advance(500) }
+    while not day.can_call_cart() and day.is_in_play() { day.advance(500) }
     day.call_cart()
     for wish in day.setters.filter_map(setter => setter.wish()) {
       expect day.tarp.shards.any(shard => shard.piece.plate.glaze == wish.glaze)

@@ -36,11 +36,6 @@ pub spec fn has_no_place(piece: Piece, patch: Patch, gaps: [Gap]) -> Bool {
 
 // Where a setter would put this piece, or none if they'd hand it back.
 pub fn place(piece: Piece, patch: Patch, gaps: [Gap]) -> Tile? {
-  // What's put down is this very piece, only turned and moved.
-  claim if result is some(tile) {
-    patch.has_room_for(tile) and identical(tile, Tile(piece, tile.pose))
-  }
-
   claim (result is none) == has_no_place(piece, patch, gaps)
   claim if result is some(tile) { is_best_place(tile, piece, patch, gaps) }
 

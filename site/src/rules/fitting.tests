@@ -3,7 +3,7 @@ import ../geometry/line { Line }
 import ../geometry/vector { Vector }
 import ./design { Motif }
 import ./gaps { find }
-import ./plate { Design, Glaze, Plate }
+import ./plate { Pattern, Glaze, Plate }
 import ./samples { all_over, slab, square_tile }
 import ./serpent { Plot, plot_count }
 
@@ -16,7 +16,7 @@ test "a shard is put where its color is wanted" {
 
 // The shards of a plate, each broken until it's less than this far across.
 fn shards_of(glaze: Glaze, most_across: F64, edit rng: Rng) -> List<Piece> {
-  var whole: List<Piece> = [Piece.whole(Plate { glaze, design: :rosette })], shards = List<Piece>()
+  var whole: List<Piece> = [Piece.whole(Plate { glaze, pattern: :rosette })], shards = List<Piece>()
   while whole.pop() is some(piece) {
     if piece.outline.diameter().length() < most_across {
       shards.push(piece)
@@ -83,8 +83,8 @@ test "a patch fills up, and a chalk line always leaves a part that fits" {
   var rng = random.new(number)
   var patch = Patch(Plot(number), 1000)
   var chalked = 0
-  for design in Design.all {
-    whole = Piece.whole(Plate { glaze: patch.plot.design.ground_glaze, design })
+  for pattern in Pattern.all {
+    whole = Piece.whole(Plate { glaze: patch.plot.design.ground_glaze, pattern })
     for shard in whole.broken(Line { normal: Vector(1.0, 0.0), offset: 0.0 }, edit rng) {
       open = find(patch)
       if place(shard, patch, open) is some(tile) {

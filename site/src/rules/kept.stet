@@ -38,8 +38,8 @@ pub type Kept {
   // Nor does a patch get another design, or open again, once its stretch has had its first break.
   claim every method {
     if @serpent == old @serpent and old @record?.rebuilt() is not none {
-      @fixed_count() >= old @fixed_count()
-        and every i in 0..old @fixed_count() { @design()[i] == (old @design())[i] }
+      @begun_count() >= old @begun_count()
+        and every i in 0..old @begun_count() { @design()[i] == (old @design())[i] }
     }
   }
   // Neither more work nor a new start loses a finished serpent, or changes it.
@@ -99,38 +99,38 @@ pub fn Kept.forget_damage(edit self) { @is_damaged = false }
 
 pub fn Kept.design(self) -> SerpentDesign { @record?.design else @draft else classic }
 
-// How many patches, from the head on, can no longer be changed.
-pub fn Kept.fixed_count(self) -> Int { @record?.fixed_count() else 0 }
+// How many patches, from the head on, are in a stretch that's begun, and so can't be changed.
+pub fn Kept.begun_count(self) -> Int { @record?.begun_count() else 0 }
 
 // A tab may not have heard yet that another has begun a stretch, so this goes by what's kept too.
 pub fn Kept.redesign(edit self, shown: Day, change: Change) {
-  spec fixed = max(old @fixed_count(), shown.fixed_count())
+  spec fixed = max(old @begun_count(), shown.begun_count())
   claim if shown.serpent == @serpent {
     @design() == changed(old @design(), change, fixed)
   } else {
     identical(self, old self)
   }
 
-  claim @serpent == old @serpent and @fixed_count() == old @fixed_count()
+  claim @serpent == old @serpent and @begun_count() == old @begun_count()
   claim identical(@record?.patches, old @record?.patches)
 
   if shown.serpent != @serpent { return }
-  design = changed(@design(), change, max(@fixed_count(), shown.fixed_count()))
+  design = changed(@design(), change, max(@begun_count(), shown.begun_count()))
   if edit @record is some(record) { record.design = design } else { @draft = design }
 }
 
 // The serpent that was under way, once it's been finished.
-fn Kept.on_show(self) -> Finished? { Finished.of(try @record) }
+fn Kept.current_if_finished(self) -> Finished? { Finished.of(try @record) }
 
 spec fn Kept.find(self, number: Int) -> Finished? {
-  @waiting.get(number) else if number == @serpent { @on_show() } else { none }
+  @waiting.get(number) else if number == @serpent { @current_if_finished() } else { none }
 }
 
 pub fn Kept.finished(self) -> Serpents {
   claim every number: Int { identical(result.get(number), @find(number)) }
 
   var serpents = copy @waiting
-  if @on_show() is some(it) and not serpents.has(@serpent) { serpents[@serpent] = it }
+  if @current_if_finished() is some(it) and not serpents.has(@serpent) { serpents[@serpent] = it }
   serpents
 }
 
@@ -179,8 +179,8 @@ pub fn Kept.settle(edit self, cabinet: Cabinet, inherited: Serpents) {
 
   // Each tab works this out for itself, and before any save, so a surprise goes by its number.
   if cabinet.last_number() is some(last) and @serpent <= last {
-    is_on_show = @serpent == last and @is_complete() and not cabinet.removed.has(last)
-    if not is_on_show { @go_on_to(last + 1, surprise(last + 1)) }
+    is_that_one = @serpent == last and @is_complete() and not cabinet.removed.has(last)
+    if not is_that_one { @go_on_to(last + 1, surprise(last + 1)) }
   }
 
   is_lost = @is_damaged and @record is none and @draft is none
@@ -230,7 +230,7 @@ pub fn Kept.keep(edit self, day: Day) -> Bool {
   claim if day.serpent == @serpent and is_up_to_date { result }
   claim if result {
     @record is some(now)
-      and if old @on_show() is none {
+      and if old @current_if_finished() is none {
         now.describes(day.patches()) and now.is_sprinkled == day.is_sprinkled
       } else {
         identical(self, old self) and Record(day).undoes_nothing_in(now)
@@ -243,18 +243,18 @@ pub fn Kept.keep(edit self, day: Day) -> Bool {
 
   // A save fixes what the day has begun, just as the day has it, and undoes no change to the rest.
   claim if result {
-    @fixed_count() == day.fixed_count() and every i in 0..plot_count {
-      @design()[i] == if i < day.fixed_count() { day.design[i] } else { (old @design())[i] }
+    @begun_count() == day.begun_count() and every i in 0..plot_count {
+      @design()[i] == if i < day.begun_count() { day.design[i] } else { (old @design())[i] }
     }
   }
 
   claim identical(@waiting, old @waiting) and identical(@earlier, old @earlier)
 
   if not @accepts(day) { return false }
-  if @on_show() is not none { return true }
+  if @current_if_finished() is not none { return true }
 
   // Another tab may have changed the open patches since this day last heard.
-  @record = Record { ..Record(day), design: joined(day.design, @design(), day.fixed_count()) }
+  @record = Record { ..Record(day), design: joined(day.design, @design(), day.begun_count()) }
   @draft = none
   true
 }
@@ -305,7 +305,7 @@ pub fn Kept.day(self, pace: Pace, tarp_size: Vector, seed: Int) -> Day {
       is_sprinkled: record.is_sprinkled,
     )
 
-    day.fix(record.fixed_count())
+    day.note_begun(record.begun_count())
     return day
   }
 
@@ -321,15 +321,15 @@ pub fn Kept.update(self, edit day: Day) -> Bool {
   }
 
   claim if result {
-    every i in day.fixed_count()..plot_count { day.design[i] == @design()[i] }
+    every i in day.begun_count()..plot_count { day.design[i] == @design()[i] }
   }
 
   if day.serpent != @serpent { return false }
   if @record is some(record) and record.rebuilt() is some(patches) {
     day.catch_up(patches, is_sprinkled: record.is_sprinkled)
-    day.fix(record.fixed_count())
+    day.note_begun(record.begun_count())
   }
 
   day.plan_ahead(@design())
-  @accepts(day) and day.design[day.fixed_count()..] == @design()[day.fixed_count()..]
+  @accepts(day) and day.design[day.begun_count()..] == @design()[day.begun_count()..]
 }

@@ -113,11 +113,11 @@ test "the last stretch's sprinkle isn't taken for the next one's, by a reload or
 test "a stretch is fixed from its first break, before it has dried at all, for every tab" {
   var kept = Kept(), one = new_day(:steady), other = new_day(:steady, seed: 2)
   for fixed in [0, 4, 8] {
-    expect one.fixed_count() == fixed and Record(one).fixed_count() == fixed
+    expect one.begun_count() == fixed and Record(one).begun_count() == fixed
     one.strike(stroke_through(one.tarp.shards[0]))
-    expect kept.keep(one) and kept.record?.fixed_count() == fixed + 4
-    expect kept.day(:steady, tarp_size, 1).fixed_count() == fixed + 4
-    if fixed == 0 { expect kept.update(edit other) and other.fixed_count() == 4 }
+    expect kept.keep(one) and kept.record?.begun_count() == fixed + 4
+    expect kept.day(:steady, tarp_size, 1).begun_count() == fixed + 4
+    if fixed == 0 { expect kept.update(edit other) and other.begun_count() == 4 }
     one.move_on()
     one.advance(8000)
   }
@@ -170,7 +170,7 @@ test "starting over keeps the design and opens it, and a finished serpent leads 
   var kept = Kept { record: Record { ..hard_record(stretches, 2), design } }
   kept.start_anew(kept.day(:steady, tarp_size, 1), 9)
   expect kept.design() == if stretches == 3 { surprise(9) } else { design }
-  expect kept.fixed_count() == 0
+  expect kept.begun_count() == 0
 }
 
 test "a design that's damaged before any break is reported, and loses no other serpent" {
@@ -402,14 +402,14 @@ test "however three tabs design and play, a patch keeps the design that it had a
           settled.extend(day.patches()[settled.size..].map(it => it.plot.design))
         }
 
-        if day.has_begun() { expect kept.keep(day) }
+        if day.is_serpent_begun() { expect kept.keep(day) }
       }
       5 => day.move_on()
-      else => if day.has_begun() { _ = kept.keep(day) }
+      else => if day.is_serpent_begun() { _ = kept.keep(day) }
     }
 
     kept = json.decode<Kept>(json.encode(kept))
-    expect kept.fixed_count() == settled.size and kept.design()[..settled.size] == settled
+    expect kept.begun_count() == settled.size and kept.design()[..settled.size] == settled
     if step > 2 { expect kept.design() == before }
   }
 }

@@ -1,7 +1,7 @@
 import random
 import ../geometry/line { Segment }
 
-const square = Piece.whole(Plate { glaze: :cobalt, design: :lattice })
+const square = Piece.whole(Plate { glaze: :cobalt, pattern: :lattice })
 
 fn upright(x: F64) -> Line { Line { normal: Vector(1.0, 0.0), offset: x } }
 

@@ -5,17 +5,19 @@ import ./design { SerpentDesign, classic }
 import ./patch { Patch, Tile, sprinkle_ms }
 import ./serpent { Plot, drawn, plot_count }
 
-pub data Record is Json {
+pub data Record {
   pace: Pace,
   patches: List<PatchRecord>,
   // Earlier versions saved none. One that's there but damaged makes the whole record unreadable.
   design: SerpentDesign = classic,
   // Whether the last stretch has had its first break. Earlier versions only saved that it had
   // dried.
-  is_cracked: Bool = false,
+  is_stretch_begun: Bool = false,
   // Whether the last stretch's can of water has been used.
   is_sprinkled: Bool = false,
 }
+
+pub Record is Json { is_stretch_begun as "is_cracked" }
 
 // The time from a sprinkle is kept apart. An earlier version, in a tab that's still open, would
 // take a clock that's above its pace's for damage, and give up the serpent.
@@ -48,7 +50,7 @@ spec fn PatchRecord.is_convex(self) -> Bool { @tiles.all(tile => tile.footprint.
 
 pub fn Record.new(day: Day) -> Record {
   claim result.describes(day.patches()) and result.pace == day.pace and result.design == day.design
-  claim result.fixed_count() == day.fixed_count() and result.is_sprinkled == day.is_sprinkled
+  claim result.begun_count() == day.begun_count() and result.is_sprinkled == day.is_sprinkled
 
   // These are the only clocks that an earlier version accepts.
   claim every i, patch in result.patches { patch.wet_ms <= day.pace.wet_ms(i % crew_size) }
@@ -58,25 +60,25 @@ pub fn Record.new(day: Day) -> Record {
     pace: day.pace,
     patches,
     design: day.design,
-    is_cracked: day.is_cracked,
+    is_stretch_begun: day.is_stretch_begun,
     is_sprinkled: day.is_sprinkled,
   }
 }
 
 pub fn Record.is_complete(self) -> Bool { @patches.count(it => it.wet_ms == 0) == plot_count }
 
-// How many patches, from the head on, are in a stretch that has had its first break.
-pub fn Record.fixed_count(self) -> Int {
+// How many patches, from the head on, are in a stretch that's begun.
+pub fn Record.begun_count(self) -> Int {
   count = min(@patches.size, plot_count)
   if count < crew_size { return 0 }
   has_dried = @patches[count - crew_size].wet_ms < @pace.wet_ms(0)
-  if @is_cracked or has_dried { count } else { count - crew_size }
+  if @is_stretch_begun or has_dried { count } else { count - crew_size }
 }
 
 // This goes up with each first break, each tile that's set and each patch that hardens, but not as
 // the clocks run.
 pub fn Record.work_done(self) -> Int {
-  @fixed_count() + @patches.sum(it => it.tiles.size) + @patches.count(it => it.wet_ms == 0)
+  @begun_count() + @patches.sum(it => it.tiles.size) + @patches.count(it => it.wet_ms == 0)
 }
 
 // No patch has gone or lost a tile, and none that was hard has changed. None has got wetter, except
@@ -84,9 +86,9 @@ pub fn Record.work_done(self) -> Int {
 // No patch that was fixed is open again, or has another design.
 pub spec fn Record.undoes_nothing_in(self, earlier: Record) -> Bool {
   added_ms = if @is_sprinkled and not earlier.is_sprinkled { 15_000 } else { 0 }
-  @fixed_count() >= earlier.fixed_count()
+  @begun_count() >= earlier.begun_count()
     and (if earlier.is_sprinkled and @patches.size == earlier.patches.size { @is_sprinkled })
-    and (every i in 0..earlier.fixed_count() { @design[i] == earlier.design[i] })
+    and (every i in 0..earlier.begun_count() { @design[i] == earlier.design[i] })
     and every i, was in earlier.patches {
       @patches.get(i) is some(now)
         and now.ms_left() <= was.ms_left() + added_ms
@@ -99,10 +101,10 @@ pub spec fn Record.undoes_nothing_in(self, earlier: Record) -> Bool {
 pub fn Record.follows(self, earlier: Record) -> Bool {
   claim result == (@pace == earlier.pace and @undoes_nothing_in(earlier))
 
-  fixed = earlier.fixed_count()
+  fixed = earlier.begun_count()
   added_ms = if @is_sprinkled and not earlier.is_sprinkled { sprinkle_ms } else { 0 }
   @pace == earlier.pace
-    and @fixed_count() >= fixed
+    and @begun_count() >= fixed
     and @design[..fixed] == earlier.design[..fixed]
     and @patches.size >= earlier.patches.size
     and (@is_sprinkled or not earlier.is_sprinkled or @patches.size > earlier.patches.size)

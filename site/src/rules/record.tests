@@ -16,7 +16,7 @@ test "a day is read back as it was, and can be played to its end" {
   expect Record(day).is_complete() == (day.phase is :finished)
 
   var resumed = Day.resume(day.pace, patches, Vector(1000.0, 300.0), 2)
-  expect resumed.has_begun()
+  expect resumed.is_serpent_begun()
   play(edit resumed, 500)
   expect resumed.phase is :finished
 }
@@ -36,7 +36,7 @@ test "a clock can only be above its pace's after a sprinkle, and then by 15 seco
   (is_sprinkled, most_ms) = each((false, 0), (true, 15_000))
   for added_ms in [most_ms, most_ms + 1] {
     patches = List.filled(4, PatchRecord { tiles: [], wet_ms: 40_000, added_ms })
-    record = Record { pace: :frantic, patches, is_cracked: true, is_sprinkled }
+    record = Record { pace: :frantic, patches, is_stretch_begun: true, is_sprinkled }
     expect (record.rebuilt() is none) == (added_ms > most_ms)
   }
 }

@@ -15,7 +15,7 @@ import ./serpent { Plot, bottom, plot_count, plot_width, top }
 
 // A rectangle that has been snapped out of the middle of a square plate.
 pub fn slab(glaze: Glaze, width: F64, height: F64) -> Piece {
-  var piece = Piece.whole(Plate { glaze, design: :lattice })
+  var piece = Piece.whole(Plate { glaze, pattern: :lattice })
   for (x, y, size) in [
     (1.0, 0.0, width),
     (-1.0, 0.0, width),
@@ -49,7 +49,7 @@ pub fn strips(plot: Plot, slit: F64) -> List<Tile> {
     outline =
       Polygon([top(left) + joint, top(right) + joint, bottom(right) - joint, bottom(left) - joint])
     Tile {
-      plate: Plate { glaze: :plum, design: :lattice },
+      plate: Plate { glaze: :plum, pattern: :lattice },
       pose: Pose { shift: outline.center() },
       footprint: Footprint.under(outline),
     }

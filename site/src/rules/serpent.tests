@@ -19,11 +19,12 @@ test "every plot has the same area, and two colors" {
   expect plot.design.ground_glaze != plot.design.motif_glaze
 }
 
-// The motifs in the ticket's words. This is how far inside one a point is, and negative outside it.
+// How far inside a motif a point is, and negative outside it. This goes by the table of motifs in
+// README.md, and shares no code with their shapes, so that one slip can't change both.
 fn depth_in(motif: Motif, point: Vector, middle: Vector) -> F64 {
   (across, drop) = (point.x - middle.x, point.y - spine(point.x))
   match motif {
-    :diamond => panic("it's as it always was")
+    :diamond => panic("only the diamond's area is tested, below")
     :sun => 60.0 - point.distance_to(middle)
     :ribbon => 24.0 - drop.abs()
     :checks => max(min(-across, -drop), min(across, drop))

@@ -48,7 +48,7 @@ pub fn Tarp.room_for_plates(self) -> Int {
 // Throws plates from the cart, one after another, each to the emptiest of some random spots.
 pub fn Tarp.unload(edit self, plates: [Plate], edit rng: Rng) {
   for turn, plate in plates {
-    margin = plate.design.radius + 6.0
+    margin = plate.pattern.radius + 6.0
     spread = @size - 2.0 * margin
     spots = List.filled_by(30, _ => Vector(spread.x * rng.float(), spread.y * rng.float()) + margin)
     shift = spots.max_by(spot => @elbow_room(spot)) else panic("there are spots")

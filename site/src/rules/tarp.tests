@@ -3,7 +3,7 @@ import ./piece { smallest_shard }
 import ./samples { slab }
 
 const size = Vector(1000.0, 300.0)
-const blue_plate = Plate { glaze: :cobalt, design: :rosette }
+const blue_plate = Plate { glaze: :cobalt, pattern: :rosette }
 
 // Each slab is 60 wide and 40 high, and its middle is at this x and a y of 100.
 fn with_slabs(xs: [F64]) -> Tarp {
