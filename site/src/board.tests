@@ -326,7 +326,7 @@ test "the serpent after one that's removed at once is a surprise too, and the sa
   expect shown(tab) == design and tab.is_disabled("Same as last")
 }
 
-test "a serpent that an earlier version has under way is Classic, and fixed as far as it has got" {
+test "a serpent under way from before designs is Classic, and fixed as far as it has got" {
   tab = open_game()
   (wet_ms, count) = each((90_000, 8), (89_999, 12))
   overwrite(tab, save_before_designs(3, bare_record(List.filled(4, wet_ms), hard_stretches: 2)))

@@ -77,7 +77,7 @@ test "a serpent is kept as soon as its last patch hardens, and once, though two 
   expect [first, second].map(on_show) == ["Serpent 1 of 1: 0", "Serpent 1 of 1: 0"]
 }
 
-test "the last version's two serpents are kept, and one that's given up isn't added to them" {
+test "both serpents of a save from before files are kept, and one that's given up isn't added to them" {
   set_time_limit(2m)
   tab = open_save(save_before_files(3, finished(5), finished(4)))
   expect on_show(tab) == "Serpent 2 of 2: 5"
@@ -93,8 +93,8 @@ test "the last version's two serpents are kept, and one that's given up isn't ad
   expect on_show(tab) == "Serpent 1 of 2: 4"
 }
 
-// Each of three earlier versions has left serpents in a place of its own.
-fn open_inheritance() -> BrowserTab {
+// A two-slot save has left one serpent, and saves from before files have left two in each area.
+fn open_old_saves() -> BrowserTab {
   tab = open_game()
   plant_old_finished(tab, save_of(0, finished(1)), is_heard: false)
   plant_old_current(tab, save_before_files(2, finished(3), finished(2)), is_heard: false)
@@ -103,9 +103,9 @@ fn open_inheritance() -> BrowserTab {
   tab
 }
 
-test "what every earlier version still holds is kept, in its order" {
+test "what old saves of every form still hold is kept, in its order" {
   set_time_limit(2m)
-  tab = open_inheritance()
+  tab = open_old_saves()
   for place in reverse 1..=5 {
     expect on_show(tab) == "Serpent {place} of 5: {place}"
     if place > 1 { tab.click("Earlier") }
@@ -245,7 +245,7 @@ test "a serpent that's removed in one tab isn't brought back by the other, or by
 
 test "whatever copy of a removed serpent turns up, it stays removed" {
   set_time_limit(2m)
-  tab = open_inheritance()
+  tab = open_old_saves()
   for _ in 0..5 { remove_serpent(tab) }
   match each(0..3) {
     0 => overwrite(tab, save_before_files(6, finished(5), finished(4)))
@@ -350,7 +350,7 @@ test "damaged work is reported, and the finished serpents stay, with the next on
   expect on_show(tab) == "Serpent 1 of 4: 1"
 }
 
-test "damage to one of an earlier version's two serpents is reported, and doesn't lose the other" {
+test "damage to one of an old save's two serpents is reported, and doesn't lose the other" {
   set_time_limit(2m)
   sound = json.encode(finished(4))
   damaged = each(json.encode(with_first_tile_twice(finished(4))), sound.replace("plum", "mud"))

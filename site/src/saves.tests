@@ -16,7 +16,7 @@ pub fn save_of(serpent: Int, record: Record) -> Text {
 // The first serpent has been designed, and not yet begun.
 pub fn save_of_draft(design: SerpentDesign) -> Text { json.fill(`{"draft": ?}`, design) }
 
-// A two-slot save had this in each slot, until serpents were numbered.
+// rules/kept/old_saves.stet says what these three forms hold.
 pub fn save_before_numbers(record: Record) -> Text { json.fill(`{"record": ?}`, record) }
 
 pub fn save_before_files(serpent: Int, record: Record, last_finished: Record) -> Text {

@@ -43,7 +43,7 @@ live cabinet = Cabinet {
   removed: Set.of((@removals.all.keys() + @removals.unreadable).filter_map(key => key.to_int())),
 }
 
-live inherited = kept.inherited(@old_current_slot.value, @old_finished_slot.value)
+live inherited = kept.serpents_in_old_slots(@old_current_slot.value, @old_finished_slot.value)
 
 pub live current = settled(@current_slot.value)
 
@@ -138,7 +138,7 @@ fn erase(number: Int) {
 // above them all, and above any that was picked like this before.
 task number_past_cabinet {
   run while (@filed.is_unavailable or @removals.is_unavailable)
-    and @current_slot.value.is_unnumbered()
+    and @current_slot.value.may_have_lost_count()
 
   number = Clock.now().ms()
   @current_slot.change(it => it.number_from(number))

@@ -178,7 +178,7 @@ test "a serpent that was finished while storage was full isn't lost when the nex
   expect finish_while_full(1, each(2, 3)).is_visible("Last serpent")
 }
 
-test "a finished serpent that an earlier version kept can still be visited" {
+test "the finished serpent of a two-slot save can still be visited" {
   tab = open_save(save_of(1, tiled(1)))
   plant_old_finished(tab, save_of(0, tiled(3)))
   tab.reload()
@@ -197,7 +197,7 @@ test "hardened mortar is kept where it outlasts a browser that's killed" {
     == [(1, 0), (0, 0), (0, 0), (0, 0)]
 }
 
-test "a bench that an earlier version kept is taken up, and doesn't come back once it's given up" {
+test "the bench of a two-slot save is taken up, and doesn't come back once it's given up" {
   player = Player()
   plant_old_current(player.tab, save_of(4, tiled(1)))
   player.tab.reload()

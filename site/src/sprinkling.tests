@@ -100,7 +100,7 @@ test "the second stretch has one full can, whether or not the first one's was us
   expect player.times() == sprinkled_times and player.tab.is_disabled("Sprinkle")
 }
 
-test "a stretch that an earlier version saved has a full can, which doesn't start its clocks" {
+test "a stretch from before the can has a full can, which doesn't start its clocks" {
   set_time_limit(2m)
   tab = open_save(save_before_designs(0, bare_record([30_000, 50_000, 70_000, 90_000])))
   tab.click("Sprinkle")
@@ -109,7 +109,7 @@ test "a stretch that an earlier version saved has a full can, which doesn't star
   expect tab.texts(css(".time")) == ["0:45", "1:05", "1:25", "1:45"]
 }
 
-test "an earlier version's stretch is still begun once a sprinkle has taken it above its start" {
+test "a stretch from before designs is still begun once a sprinkle has taken it above its start" {
   tab = open_save(save_before_designs(0, bare_record([89_000, 109_000, 129_000, 149_000])))
   tab.click("Sprinkle")
   tab.reload()

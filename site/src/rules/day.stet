@@ -182,8 +182,8 @@ pub fn Day.patches(self) -> List<Patch> { @done + @setters.map(setter => setter.
 pub fn Day.is_serpent_begun(self) -> Bool { @begun_count() > 0 }
 
 // How many patches, from the head on, are in a stretch that's begun, and so have a fixed design.
-// An old save doesn't say whether its last stretch is begun, so a record also goes by whether that
-// has dried. A day does the same, so that it always agrees with its own record.
+// A record has to go by the clock too, for the sake of saves from before designs. A day does the
+// same, so that it always agrees with its own record.
 pub fn Day.begun_count(self) -> Int {
   has_dried = @setters[0].patch.wet_ms < @pace.wet_ms(0)
   @done.size + if @is_stretch_begun or has_dried { crew_size } else { 0 }

@@ -4,7 +4,7 @@ fn patch(motif_glaze: Glaze, motif: Motif, ground_glaze: Glaze) -> PatchDesign {
   PatchDesign { ground_glaze, motif, motif_glaze }
 }
 
-test "Classic is the design that earlier versions had" {
+test "Classic is how every serpent looked before designs" {
   expect classic.all(it => it.motif is :diamond)
   expect classic.map(it => "{it.motif_glaze.name}/{it.ground_glaze.name}").join(" ")
     == "saffron/green coral/turquoise saffron/cobalt coral/turquoise plum/green cobalt/saffron "

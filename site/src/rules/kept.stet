@@ -1,4 +1,5 @@
-// The one copy of the bench that all of a browser's tabs share.
+// The one copy of the bench that all of a browser's tabs share. This file has today's rules. Its
+// parts have what's done about a save that's damaged or lost, and about one in an older form.
 import json { Json, RawJson }
 import ../geometry/vector { Vector }
 import ./cabinet { Cabinet, Finished, Serpents }
@@ -7,16 +8,18 @@ import ./design { Change, SerpentDesign, changed, classic, joined, surprise }
 import ./record { Record }
 import ./serpent { plot_count }
 
+part kept/damage, kept/old_saves
+
 // Serpents are numbered, so that a tab which is still showing an old one can't bring it back.
 pub type Kept {
   pub readonly serpent: Int = 0,
   pub readonly record: Record? = none,
   // Its design, until there's a record to hold that. With neither, it's Classic.
   draft: SerpentDesign? = none,
-  // Earlier serpents wait here until they're safely in the cabinet, since that's saved separately.
-  waiting: Serpents = Map(),
-  // An earlier version kept the last finished serpent here, without its number.
-  earlier: Record? = none,
+  // Finished serpents wait here until they're safely in the cabinet, since that's saved separately.
+  awaiting_file: Serpents = Map(),
+  // Only a save from before files has this, as kept/old_saves.stet says.
+  numberless: Record? = none,
   // Whether a serpent had to be left out as this was read, and the player has yet to hear of it.
   pub readonly is_damaged: Bool = false,
 }
@@ -49,53 +52,12 @@ pub type Kept {
     }
   }
 
-pub Kept is Json
+pub Kept is Json {
+  awaiting_file as "waiting"
+  numberless as "earlier"
+}
 
 pub fn Kept.new() -> Kept { Kept {} }
-
-// A saved Kept, with its serpents still to be read.
-data Parts is Json {
-  serpent: Int = 0,
-  record: RawJson? = none,
-  draft: RawJson? = none,
-  waiting: Map<Int, RawJson> = Map(),
-  earlier: RawJson? = none,
-}
-
-// A serpent that can't be read, or breaks the rules, is left out. It takes no other with it.
-pub fn read(text: Str) -> Kept? {
-  var kept = json.try_decode<Kept>(text) else read_in_parts(text)
-
-  // A null reads as no design at all, and mustn't pass for Classic.
-  if kept.record is none and kept.draft is none {
-    if json.try_decode<Parts>(text)?.draft is not none { kept.is_damaged = true }
-  }
-
-  if kept.record is some(record) and record.rebuilt() is none {
-    kept = Kept { ..kept, record: none, is_damaged: true }
-  }
-
-  if kept.earlier is some(earlier) and Finished.of(earlier) is none {
-    kept = Kept { ..kept, earlier: none, is_damaged: true }
-  }
-
-  kept
-}
-
-fn read_in_parts(text: Str) -> Kept {
-  parts = json.try_decode<Parts>(text) else Parts {}
-  var kept = Kept { serpent: parts.serpent, is_damaged: true }
-  if parts.record is some(it) { kept.record = json.try_decode<Record>(it.text()) }
-  if parts.draft is some(it) { kept.draft = json.try_decode<SerpentDesign>(it.text()) }
-  if parts.earlier is some(it) { kept.earlier = json.try_decode<Record>(it.text()) }
-  for number, it in parts.waiting {
-    kept.waiting[number] = json.try_decode<Finished>(it.text()) else continue
-  }
-
-  kept
-}
-
-pub fn Kept.forget_damage(edit self) { @is_damaged = false }
 
 pub fn Kept.design(self) -> SerpentDesign { @record?.design else @draft else classic }
 
@@ -123,40 +85,20 @@ pub fn Kept.redesign(edit self, shown: Day, change: Change) {
 fn Kept.current_if_finished(self) -> Finished? { Finished.of(try @record) }
 
 spec fn Kept.find(self, number: Int) -> Finished? {
-  @waiting.get(number) else if number == @serpent { @current_if_finished() } else { none }
+  @awaiting_file.get(number) else if number == @serpent { @current_if_finished() } else { none }
 }
 
+// The finished serpents that this save has, whether or not they've been filed too.
 pub fn Kept.finished(self) -> Serpents {
   claim every number: Int { identical(result.get(number), @find(number)) }
 
-  var serpents = copy @waiting
+  var serpents = copy @awaiting_file
   if @current_if_finished() is some(it) and not serpents.has(@serpent) { serpents[@serpent] = it }
   serpents
 }
 
-// The finished serpents in the two places where the first versions of the page saved.
-pub fn inherited(take current: Kept, last_finished: Kept) -> Serpents {
-  is_a_copy = last_finished.record == current.earlier
-    or (last_finished.record == current.record and last_finished.serpent == current.serpent)
-  current.number_earlier([])
-  var serpents = current.finished()
-
-  // That's before any other number, since the very first version called every serpent 0.
-  if not is_a_copy and last_finished.record is some(record) and Finished.of(record) is some(it) {
-    serpents[-2] = it
-  }
-
-  serpents
-}
-
-fn Kept.number_earlier(edit self, known: [Serpents]) {
-  earlier = Finished.of(@earlier.take() else return) else return
-  if known.any(serpents => serpents.any((_, it) => it == earlier)) { return }
-  _ = @waiting.get_or_insert(@serpent - 1, earlier)
-}
-
-// Brings this into line with the cabinet, which is ahead of it if a save was lost or damaged.
-pub fn Kept.settle(edit self, cabinet: Cabinet, inherited: Serpents) {
+// Brings this into line with the cabinet, which is saved separately and so may be ahead of it.
+pub fn Kept.settle(edit self, cabinet: Cabinet, in_old_saves: Serpents) {
   // A finished serpent is only let go once it's filed and on disk, or the player has removed it.
   claim every number: Int {
     old @find(number) is none
@@ -172,36 +114,25 @@ pub fn Kept.settle(edit self, cabinet: Cabinet, inherited: Serpents) {
     @serpent == old @serpent and identical(@record, old @record)
   }
 
-  if @earlier is not none { @number_earlier([inherited, cabinet.filed]) }
-  if cabinet.filed.get(@serpent) is some(filed) and @record is some(record) {
-    if not record.is_complete() and filed.follows(record) { @record = filed }
-  }
-
-  // Each tab works this out for itself, and before any save, so a surprise goes by its number.
-  if cabinet.last_number() is some(last) and @serpent <= last {
-    is_that_one = @serpent == last and @is_complete() and not cabinet.removed.has(last)
-    if not is_that_one { @go_on_to(last + 1, surprise(last + 1)) }
-  }
-
-  is_lost = @is_damaged and @record is none and @draft is none
-  if is_lost and cabinet.last_number() is not none { @draft = surprise(@serpent) }
-
-  @waiting.retain((number, _) => not cabinet.is_done_with(number))
+  if @numberless is not none { @give_number(unless_in: [in_old_saves, cabinet.filed]) }
+  @restore_from_file(cabinet)
+  @skip_used_numbers(cabinet)
+  @replace_lost_design(cabinet)
+  @let_go_of_filed(cabinet)
 }
 
-// Either no serpent has ever been begun, or the save has been lost, and its count with it.
-pub fn Kept.is_unnumbered(self) -> Bool { @serpent == 0 and @record is none }
+// Only the newest finished serpent stays as the current one, and only until it's removed.
+fn Kept.skip_used_numbers(edit self, cabinet: Cabinet) {
+  last = cabinet.last_number() else return
+  if @serpent > last { return }
+  if @serpent == last and @is_complete() and not cabinet.removed.has(last) { return }
 
-pub fn Kept.number_from(edit self, first: Int) {
-  claim if old @is_unnumbered() and first > 0 {
-    @serpent == first
-  } else {
-    identical(self, old self)
-  }
+  // Each tab works this out for itself, and before any save, so the surprise goes by its number.
+  @go_on_to(last + 1, surprise(last + 1))
+}
 
-  claim @design() == old @design()
-
-  if @is_unnumbered() and first > 0 { @go_on_to(first, copy @design()) }
+fn Kept.let_go_of_filed(edit self, cabinet: Cabinet) {
+  @awaiting_file.retain((number, _) => not cabinet.is_done_with(number))
 }
 
 fn Kept.is_complete(self) -> Bool { @record?.is_complete() == true }
@@ -209,7 +140,7 @@ fn Kept.is_complete(self) -> Bool { @record?.is_complete() == true }
 fn Kept.go_on_to(edit self, serpent: Int, design: SerpentDesign) {
   proved require serpent > @serpent
 
-  @waiting = @finished()
+  @awaiting_file = @finished()
   @serpent = serpent
   @record = none
   @draft = design
@@ -248,7 +179,7 @@ pub fn Kept.keep(edit self, day: Day) -> Bool {
     }
   }
 
-  claim identical(@waiting, old @waiting) and identical(@earlier, old @earlier)
+  claim identical(@awaiting_file, old @awaiting_file) and identical(@numberless, old @numberless)
 
   if not @accepts(day) { return false }
   if @current_if_finished() is not none { return true }

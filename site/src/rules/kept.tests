@@ -173,20 +173,6 @@ test "starting over keeps the design and opens it, and a finished serpent leads 
   expect kept.begun_count() == 0
 }
 
-test "a design that's damaged before any break is reported, and loses no other serpent" {
-  whole = Kept { serpent: 2, draft: all_over(:coral, :sun, :plum), earlier: finished(1) }
-  text = json.encode(whole)
-  expect read(text) == whole
-  expect read(text.replace("lattice", "mud")) == Kept { ..whole, earlier: none, is_damaged: true }
-  draft = json.encode(whole.design())
-  damaged =
-    each(text.replace(`"sun"`, `"moon"`), text.replace(draft, "null"), text.replace(draft, "[]"))
-  var kept = read(damaged) else panic("the rest can be read")
-  expect kept == Kept { ..whole, draft: none, is_damaged: true }
-  kept.settle(cabinet_with(1, 1), Map())
-  expect kept.design() == surprise(2)
-}
-
 test "an old serpent doesn't come back, whether or not the new one has been begun" {
   var kept = Kept(), stale = new_day(:steady)
   play(edit stale, 8)
@@ -233,69 +219,12 @@ test "a finished serpent only stops waiting once the cabinet has it on disk" {
   expect kept == Kept { serpent: 1, draft: surprise(7) }
 }
 
-test "a save from before a serpent was finished can't make its mortar wet again" {
-  var kept = Kept { serpent: 4, record: hard_record(2, 5) }
-  kept.settle(cabinet_with(4, 5), Map())
-  expect kept == Kept { serpent: 4, record: finished(5) }
-}
-
-test "a save that has lost count goes on after the last serpent that was filed" {
-  var kept = Kept { serpent: each(0, 4) }
-  kept.settle(cabinet_with(4, 5), Map())
-  expect kept == Kept { serpent: 5, draft: surprise(5) }
-}
-
-test "the first versions' serpents come in their order, and each only once" {
-  last = Kept { record: finished(1) }
-  expect summary(inherited(last, last)) == [(0, 1)]
-  expect summary(inherited(Kept { record: hard_record(1, 2) }, last)) == [(-2, 1)]
-  expect summary(inherited(Kept { serpent: 3, earlier: finished(1) }, last)) == [(2, 1)]
-  expect summary(inherited(Kept { serpent: 3, record: finished(3), earlier: finished(2) }, last))
-    == [(-2, 1), (2, 2), (3, 3)]
-}
-
-test "the last version's earlier serpent isn't kept twice if an older version has it too" {
-  older = inherited(Kept { serpent: 1, record: finished(1) }, Kept())
-  shards = each(1, 2)
-  var kept = Kept { serpent: 5, earlier: finished(shards) }
-  kept.settle(Cabinet {}, older)
-  expect summary(kept.finished()) == if shards == 1 { [] } else { [(4, 2)] }
-}
-
-test "two serpents that are just alike are both kept" {
-  var kept = Kept { serpent: 1, record: finished(0), earlier: finished(0) }
-  kept.settle(Cabinet {}, Map())
-  expect summary(kept.finished()) == [(0, 0), (1, 0)]
-}
-
-test "one serpent that can't be read is the only one that a save loses" {
-  glazes = [Glaze.cobalt, Glaze.green, Glaze.coral, Glaze.plum]
-  whole = Kept {
-    serpent: 4,
-    record: hard_record(1, 1, glaze: glazes[0]),
-    waiting: Map.of([1, 2], it => (it, hard_record(3, it, glaze: glazes[it]))),
-    earlier: hard_record(3, 3, glaze: glazes[3]),
-  }
-
-  expect read(json.encode(whole)) == whole
-  damaged = each(0..4)
-  var expected = Kept { ..whole, is_damaged: true }
-  match damaged {
-    0 => expected.record = none
-    3 => expected.earlier = none
-    else => expected.waiting.retain((number, _) => number != damaged)
-  }
-
-  tile_glaze = `"glaze":` + json.encode(glazes[damaged])
-  expect read(json.encode(whole).replace(tile_glaze, `"glaze":"mud"`)) == expected
-}
-
 test "a save's fields have the names that browsers already hold" {
   whole = Kept {
     record: finished(1),
     draft: classic,
-    waiting: Map.of([1], it => (it, finished(0))),
-    earlier: finished(0),
+    awaiting_file: Map.of([1], it => (it, finished(0))),
+    numberless: finished(0),
   }
 
   pieces = json.encode(whole).split_text(`":`).list()
@@ -305,11 +234,6 @@ test "a save's fields have the names that browsers already hold" {
     "shift", "x", "y", "footprint", "corners", "wet_ms", "added_ms", "ground_glaze", "motif",
     "motif_glaze", "is_cracked", "is_sprinkled", "draft", "waiting", "earlier", "is_damaged",
   ]
-}
-
-test "a record that breaks the rules doesn't stop new work from being kept" {
-  var kept = Kept { record: Record { pace: :frantic, patches: [] } }
-  expect kept.keep(kept.day(:steady, tarp_size, 1))
 }
 
 fn expect_only_added_to(before: [Patch], after: [Patch]) {

@@ -5,13 +5,13 @@ import ./design { SerpentDesign, classic }
 import ./patch { Patch, Tile, sprinkle_ms }
 import ./serpent { Plot, drawn, plot_count }
 
+// The defaults here and in PatchRecord are for the older forms in kept/old_saves.stet.
 pub data Record {
   pace: Pace,
   patches: List<PatchRecord>,
-  // Earlier versions saved none. One that's there but damaged makes the whole record unreadable.
+  // One that's there but damaged makes the whole record unreadable, and doesn't pass for Classic.
   design: SerpentDesign = classic,
-  // Whether the last stretch has had its first break. Earlier versions only saved that it had
-  // dried.
+  // Whether the last stretch has had its first break.
   is_stretch_begun: Bool = false,
   // Whether the last stretch's can of water has been used.
   is_sprinkled: Bool = false,
@@ -19,8 +19,8 @@ pub data Record {
 
 pub Record is Json { is_stretch_begun as "is_cracked" }
 
-// The time from a sprinkle is kept apart. An earlier version, in a tab that's still open, would
-// take a clock that's above its pace's for damage, and give up the serpent.
+// The time from a sprinkle is kept apart, so that a page from before the can, in a tab that's still
+// open, doesn't give up the serpent as damaged.
 pub data PatchRecord is Json { tiles: List<Tile>, wet_ms: Size, added_ms: Size = 0 }
 
 fn PatchRecord.of(patch: Patch, is_sprinkled: Bool) -> PatchRecord {
@@ -52,7 +52,7 @@ pub fn Record.new(day: Day) -> Record {
   claim result.describes(day.patches()) and result.pace == day.pace and result.design == day.design
   claim result.begun_count() == day.begun_count() and result.is_sprinkled == day.is_sprinkled
 
-  // These are the only clocks that an earlier version accepts.
+  // These are the only clocks that a page from before the can accepts.
   claim every i, patch in result.patches { patch.wet_ms <= day.pace.wet_ms(i % crew_size) }
 
   patches = day.patches().map(it => PatchRecord.of(it, day.is_sprinkled))
@@ -71,6 +71,8 @@ pub fn Record.is_complete(self) -> Bool { @patches.count(it => it.wet_ms == 0) =
 pub fn Record.begun_count(self) -> Int {
   count = min(@patches.size, plot_count)
   if count < crew_size { return 0 }
+
+  // That's all that a save from before designs has to show for its first break.
   has_dried = @patches[count - crew_size].wet_ms < @pace.wet_ms(0)
   if @is_stretch_begun or has_dried { count } else { count - crew_size }
 }

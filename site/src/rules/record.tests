@@ -21,7 +21,7 @@ test "a day is read back as it was, and can be played to its end" {
   expect resumed.phase is :finished
 }
 
-test "a sprinkled day is read back with its time, which an earlier version sees without the sprinkle" {
+test "a sprinkled day is read back with its time, which a page from before the can leaves out" {
   var day = after_turns(4)
   day.sprinkle()
   (passed_ms, left_ms, seen_ms) =
