@@ -4,7 +4,7 @@ stet 56 sha384:658c0ceddce032c2ec93ad0d6c2df790ca35b82e3f3ce2910de0543e517042ed5
 limits site
   may connect to self
   // Finished serpents are files. The claim in app.stet on who may save has to let those off, since
-  // storage.records writes them from a task of its own, so this line keeps them to the shelf.
-  only site/src/shelf may use Storage.set_file, storage.records
+  // storage.records writes them from a task of its own, so this line keeps them to one module.
+  only site/src/shelf/files may use Storage.set_file, storage.records
 
 ui site/

@@ -5,7 +5,10 @@ import ./game
 import ./keys
 import ./rules/day { Day }
 import ./rules/kept { Kept }
-import ./shelf
+import ./shelf/files
+import ./shelf/identity
+import ./shelf/notices
+import ./shelf/save
 import ./sound
 import ./worksite { Worksite }
 
@@ -15,13 +18,13 @@ claim never uses Day.resume except [Kept.day]
 
 // package.stet says who may use Storage.set_file.
 claim never uses Storage.set except [
-  shelf.keep,
-  shelf.mark_beginning,
-  shelf.start_anew,
-  shelf.redesign,
-  shelf.remove,
-  shelf.forget_damage,
-  shelf.number_past_cabinet,
+  save.keep,
+  save.redesign,
+  identity.mark_beginning,
+  identity.start_anew,
+  identity.number_past_files,
+  files.remove,
+  notices.forget_damage,
   Storage.set_file,
   sound.toggle,
 ]
@@ -29,8 +32,8 @@ claim never uses Storage.set except [
 claim never uses Kept.start_anew except [game.make_another]
 
 // Only the action that asks first can remove a finished serpent.
-claim never uses shelf.remove except [game.remove_serpent]
-claim never uses shelf.erase except [shelf.keep_cabinet]
+claim never uses files.remove except [game.remove_serpent]
+claim never uses files.erase except [files.file_and_erase]
 
 view Page() {
   <main

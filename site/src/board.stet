@@ -9,13 +9,14 @@ import ./geometry/polygon { Polygon }
 import ./rules/design { Motif, PatchDesign, SerpentDesign, classic }
 import ./rules/plate { Glaze }
 import ./rules/serpent { Plot, plot_count, plot_width, spine }
-import ./shelf
+import ./shelf/files
+import ./shelf/save
 
 const patch_numbers = List.filled_by(plot_count, i => i)
 
 pub view Board() {
-  live design = shelf.current.design()
-  live begun_count = shelf.current.begun_count()
+  live design = save.current.design()
+  live begun_count = save.current.begun_count()
   var chosen = min(game.day.begun_count(), plot_count - 1)
   live patch = @design[@chosen]
   live is_fixed = @chosen < @begun_count
@@ -74,8 +75,8 @@ pub view Board() {
         <button on.click={game.redesign(:use_for_all(@chosen))}>"Use for all"</button>
         <button on.click={game.redesign(:same_as(classic))}>"Classic"</button>
         <button
-          disabled={shelf.last_design is none}
-          on.click={if shelf.last_design is some(last) { game.redesign(:same_as(last)) }}
+          disabled={files.last_design is none}
+          on.click={if files.last_design is some(last) { game.redesign(:same_as(last)) }}
         >
           "Same as last"
         </button>

@@ -8,7 +8,7 @@ import ./art/pen { Pen }
 import ./blank { BlankNotice }
 import ./game
 import ./rules/patch { Patch, average }
-import ./shelf
+import ./shelf/files
 import ./words
 
 // The opening stroll from head to tail would take this long.
@@ -16,8 +16,8 @@ const stroll_ms = 30_000.0
 
 // `place` counts from the oldest serpent, which is 0.
 pub view Gallery(place: Int) {
-  live count = shelf.numbers.size
-  live patches = shelf.patches(shelf.numbers[place])
+  live count = files.numbers.size
+  live patches = files.patches(files.numbers[place])
   live covered = average(@patches, it => it.covered())
   live true_to_color = average(@patches, it => it.true_to_color())
 

@@ -8,7 +8,9 @@ import ./rules/cabinet
 import ./rules/day { Day, Event, Pace }
 import ./rules/design { Change }
 import ./rules/patch { sprinkle_ms }
-import ./shelf
+import ./shelf/files
+import ./shelf/identity { Identity }
+import ./shelf/save
 import ./sound
 
 // How long something that has happened is still shown or talked about.
@@ -17,7 +19,7 @@ const news_ms = 3000
 pub data Recent { event: Event, age_ms: Int = 0 }
 
 pub var layout = Layout(Vector(1300.0, 730.0))
-pub var day = shelf.current.day(:steady, @layout.tarp_size, seed())
+pub var day = save.current.day(:steady, @layout.tarp_size, seed())
 pub var recent: List<Recent> = []
 pub var is_paused = false
 pub var is_designing = false
@@ -36,7 +38,7 @@ live wanted: Int? = @visited else if @day.phase is :finished { @day.serpent } el
 pub live is_at_work = @wanted is none
 
 // Where the one that's on show comes among those that are kept, counting from 0.
-pub live place_on_show = cabinet.nearest(shelf.numbers, try @wanted)
+pub live place_on_show = cabinet.nearest(files.numbers, try @wanted)
 
 pub live is_running =
   not @is_paused and not @is_designing and not move_on.running and @visited is none
@@ -48,7 +50,7 @@ pub fn any_seed() -> Int { Random.below(1_000_000_000) }
 
 // Takes up whatever work is kept, or else starts at this pace.
 pub fn start(pace: Pace) {
-  @day = shelf.current.day(pace, @layout.tarp_size, seed())
+  @day = save.current.day(pace, @layout.tarp_size, seed())
   @recent = []
 }
 
@@ -88,21 +90,27 @@ task keep_on_leaving {
 }
 
 fn keep() {
-  if not @day.is_serpent_begun() or shelf.keep(@day) { return }
-  if catch_up() { _ = shelf.keep(@day) }
+  if not @day.is_serpent_begun() or save.keep(@day) { return }
+  if catch_up() { _ = save.keep(@day) }
 }
 
 task follow_other_tabs {
-  restart on shelf.outside_changes, shelf.is_loading, shelf.current.serpent
+  restart on save.outside_changes, files.outside_changes, files.is_loading, save.current.serpent
 
   // Storage has no lock, so the other tab's save may have overwritten one of this tab's.
-  if catch_up() and shelf.current.lacks_work_of(@day) { keep() }
+  if catch_up() and save.current.lacks_work_of(@day) { keep() }
+}
+
+// Takes in whatever another tab has saved, and this one has yet to hear of.
+fn read_again() {
+  save.read_again()
+  identity.read_again()
 }
 
 // Returns false if this tab's day had to be given up for the one that's kept.
 fn catch_up() -> Bool {
   ms_left = unsprinkled_ms_left()
-  if not shelf.current.update(edit @day) {
+  if not save.current.update(edit @day) {
     start(@day.pace)
     return false
   }
@@ -132,7 +140,7 @@ pub action start_over() {
   skip if running
 
   // Another tab may put another serpent in its place while the player decides.
-  (asked_about, last_begun) = (copy @day, copy shelf.last_begun)
+  asked_about = identity.of(@day)
   detail = "The serpent that you’re working on will be lost."
   if await dialog.confirm(
     "Start a new serpent?",
@@ -140,8 +148,8 @@ pub action start_over() {
     accept: "Start anew",
     is_destructive: true,
   ) {
-    shelf.read_again()
-    if shelf.is_last_begun(last_begun) { make_another(asked_about) } else { back_to_bench() }
+    read_again()
+    make_another(asked_about)
   }
 }
 
@@ -152,12 +160,8 @@ task keep_question_on_top {
   @is_paused = false
 }
 
-fn make_another(after: Day) {
-  shelf.start_anew(after, any_seed())
-  back_to_bench()
-}
-
-fn back_to_bench() {
+fn make_another(ending: Identity) {
+  identity.start_anew(ending, any_seed())
   _ = catch_up()
   resume()
 }
@@ -170,17 +174,17 @@ pub fn resume() {
 }
 
 pub fn visit_last_serpent() {
-  @visited = shelf.numbers.last()
+  @visited = files.numbers.last()
   @has_left_work = true
 }
 
-pub fn show_serpent(place: Int) { @visited = shelf.numbers[place] }
+pub fn show_serpent(place: Int) { @visited = files.numbers[place] }
 
 pub action remove_serpent(place: Int) {
   skip if running
 
   // Another tab may change its place while the player decides.
-  number = shelf.numbers[place]
+  number = files.numbers[place]
   detail = "It will be gone for good. Your other serpents will stay."
   if await dialog.confirm(
     "Remove this serpent?",
@@ -189,19 +193,23 @@ pub action remove_serpent(place: Int) {
     is_destructive: true,
   ) {
     if not @is_at_work { @visited = number }
-    shelf.remove(number)
+    files.remove(number)
   }
 }
 
 task leave_empty_gallery {
-  run while not @is_at_work and not shelf.is_loading and @place_on_show is none
+  run while not @is_at_work and not files.is_loading and @place_on_show is none
 
   leave_gallery()
 }
 
 // The next serpent may have been started while the player was looking at earlier ones.
 pub fn leave_gallery() {
-  if @day.phase is :finished and not @has_left_work { make_another(copy @day) } else { resume() }
+  if @day.phase is :finished and not @has_left_work {
+    make_another(identity.of(@day))
+  } else {
+    resume()
+  }
 }
 
 pub fn open_board() { @is_designing = true }
@@ -209,21 +217,21 @@ pub fn open_board() { @is_designing = true }
 pub fn redesign(change: Change) {
   // If the day has to start again, that's then from this stretch, and not from the walk to it.
   keep()
-  shelf.redesign(@day, change)
+  save.redesign(@day, change)
   _ = catch_up()
 }
 
 // The first break of a stretch fixes its design, so it goes by the newest, and is kept at once.
 fn break_by(blow: fn(edit Day)) {
   if @day.phase is :ready {
-    shelf.read_again()
+    read_again()
     _ = catch_up()
   }
 
   begun = @day.begun_count()
   blow(edit @day)
   if @day.begun_count() == begun { return }
-  if begun == 0 { shelf.mark_beginning(any_seed()) }
+  if begun == 0 { identity.mark_beginning(any_seed()) }
   keep()
 }
 

@@ -162,7 +162,7 @@ test "pressing things at random among the finished serpents never breaks the pag
   open_three().run_random_steps(40)
 }
 
-// The compiler keeps other modules away from these files, but not a new function of the shelf's.
+// The compiler keeps other modules away from these files, but not a new function of this one.
 test "nothing but a removal changes or erases the file of a finished serpent" {
   set_time_limit(4m)
   tab = open_three()

@@ -6,7 +6,7 @@ import ./game
 import ./help { Help }
 import ./rules/day { Pace, crew_size }
 import ./rules/serpent { plot_count }
-import ./shelf
+import ./shelf/files
 import ./sound
 import ./stage { Stage }
 
@@ -19,7 +19,7 @@ pub view Worksite() {
     <button class="ghost" aria-label="Design" on.click={game.open_board()}>
       <Icon name={icons.palette}/><span class="wide-only">"Design"</span>
     </button>
-    if not shelf.numbers.is_empty() {
+    if not files.numbers.is_empty() {
       <button class="ghost" aria-label="Last serpent" on.click={game.visit_last_serpent()}>
         <Icon name={icons.image}/><span class="wide-only">"Last serpent"</span>
       </button>

@@ -26,22 +26,23 @@ pub spec fn Cabinet.is_unused(self, number: Int) -> Bool {
   (every used, _ in @filed { used < number }) and every used in @removed { used < number }
 }
 
-// `held` has the serpents that are saved elsewhere, and may not have been filed yet.
-pub fn Cabinet.find(self, number: Int, held: Serpents) -> Finished? {
-  claim (result is none) == (@removed.has(number) or not (@filed.has(number) or held.has(number)))
+// `in_saves` has the finished serpents that are in a save, and may not have been filed yet.
+pub fn Cabinet.find(self, number: Int, in_saves: Serpents) -> Finished? {
+  claim (result is none)
+    == (@removed.has(number) or not (@filed.has(number) or in_saves.has(number)))
 
   // Once a serpent is filed, no other copy can take its place.
   claim if result is not none and @filed.has(number) { identical(result, @filed.get(number)) }
 
-  if @removed.has(number) { none } else { @filed.get(number) else held.get(number) }
+  if @removed.has(number) { none } else { @filed.get(number) else in_saves.get(number) }
 }
 
 // Each serpent is there once, and the oldest comes first.
-pub fn Cabinet.numbers(self, held: Serpents) -> List<Int> {
-  claim every number: Int { result.has(number) == (@find(number, held) is not none) }
+pub fn Cabinet.numbers(self, in_saves: Serpents) -> List<Int> {
+  claim every number: Int { result.has(number) == (@find(number, in_saves) is not none) }
   claim every i in 1..result.size { result[i - 1] < result[i] }
 
-  known = @filed.keys() + held.keys()
+  known = @filed.keys() + in_saves.keys()
   var numbers = List<Int>()
   for at, number in known {
     invariant every it: Int {

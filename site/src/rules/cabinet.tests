@@ -8,9 +8,9 @@ fn serpents(sizes: [(Int, Int)]) -> Serpents {
 
 test "the serpents are in the order of their numbers, once each, without those that were removed" {
   cabinet = Cabinet { filed: serpents([(10, 1), (9, 2), (4, 3)]), removed: Set.of([4, 5]) }
-  held = serpents([(11, 4), (9, 5), (5, 6), (-1, 7)])
-  expect cabinet.numbers(held) == [-1, 9, 10, 11]
-  expect [-1, 9, 10, 11].filter_map(it => cabinet.find(it, held)).map(it => shard_count(it))
+  in_saves = serpents([(11, 4), (9, 5), (5, 6), (-1, 7)])
+  expect cabinet.numbers(in_saves) == [-1, 9, 10, 11]
+  expect [-1, 9, 10, 11].filter_map(it => cabinet.find(it, in_saves)).map(it => shard_count(it))
     == [7, 2, 1, 4]
 }
 

@@ -195,15 +195,15 @@ pub fn Kept.lacks_work_of(self, day: Day) -> Bool {
     or (day.is_sprinkled and @record?.is_sprinkled != true)
 }
 
-// A tab can only end the serpent that it showed the player, and not one that was started since.
-pub fn Kept.start_anew(edit self, shown: Day, seed: Int) {
-  claim if shown.serpent == old @serpent {
+// This only ends the serpent that has this number, and not one that was started since.
+pub fn Kept.start_anew(edit self, ending: Int, seed: Int) {
+  claim if ending == old @serpent {
     @serpent > old @serpent and @record is none
   } else {
     identical(self, old self)
   }
 
-  claim if shown.serpent == old @serpent {
+  claim if ending == old @serpent {
     if old @is_complete() {
       every i in 1..plot_count { @design()[i].is_unlike(@design()[i - 1]) }
     } else {
@@ -211,7 +211,7 @@ pub fn Kept.start_anew(edit self, shown: Day, seed: Int) {
     }
   }
 
-  if shown.serpent != @serpent { return }
+  if ending != @serpent { return }
   @go_on_to(@serpent + 1, if @is_complete() { surprise(seed) } else { copy @design() })
 }
 

@@ -168,7 +168,7 @@ test "starting over keeps the design and opens it, and a finished serpent leads 
   design = all_over(:coral, :sun, :plum)
   stretches = each(1, 2, 3)
   var kept = Kept { record: Record { ..hard_record(stretches, 2), design } }
-  kept.start_anew(kept.day(:steady, tarp_size, 1), 9)
+  kept.start_anew(kept.day(:steady, tarp_size, 1).serpent, 9)
   expect kept.design() == if stretches == 3 { surprise(9) } else { design }
   expect kept.begun_count() == 0
 }
@@ -177,7 +177,7 @@ test "an old serpent doesn't come back, whether or not the new one has been begu
   var kept = Kept(), stale = new_day(:steady)
   play(edit stale, 8)
   expect kept.keep(stale)
-  kept.start_anew(stale, 1)
+  kept.start_anew(stale.serpent, 1)
   if each(true, false) { expect kept.keep(kept.day(:steady, tarp_size, 1)) }
   expect not kept.update(edit stale) and not kept.keep(stale)
 }
@@ -196,7 +196,7 @@ test "every finished serpent outlasts those that come after it, even if none can
 
     if stretches == 3 { expected[seed] = Record(day) }
     expect kept.finished() == expected
-    kept.start_anew(day, seed)
+    kept.start_anew(day.serpent, seed)
     expect json.decode<Kept>(json.encode(kept)).finished() == expected
   }
 }
@@ -212,7 +212,7 @@ fn cabinet_with(number: Int, shards: Int) -> Cabinet {
 
 test "a finished serpent only stops waiting once the cabinet has it on disk" {
   var kept = Kept { record: finished(3) }
-  kept.start_anew(kept.day(:steady, tarp_size, 1), 7)
+  kept.start_anew(kept.day(:steady, tarp_size, 1).serpent, 7)
   kept.settle(Cabinet { ..cabinet_with(0, 3), is_saved: false }, Map())
   expect summary(kept.finished()) == [(0, 3)]
   kept.settle(cabinet_with(0, 3), Map())

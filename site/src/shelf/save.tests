@@ -1,11 +1,11 @@
 import test_tabs { BrowserTab, css, open_tab, wait }
-import ./player { Player, share_of_patch, small_player }
-import ./rules/samples { bare_record, hard_record, tiled }
-import ./saves {
+import ../player { Player, share_of_patch, small_player }
+import ../rules/samples { bare_record, hard_record, tiled }
+import ../saves {
   open_save, overwrite, plant_old_current, plant_old_finished, save_before_numbers, save_of,
   saved_record, saved_text,
 }
-import ./steps {
+import ../steps {
   all_bare, break_a_plate, damage_notice, full_times, let_harden, let_plates_land, set_shards,
   start_over,
 }
