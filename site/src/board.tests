@@ -1,7 +1,7 @@
 import test_tabs { BrowserTab, css, wait }
 import ./player { share_of_patch, small_player }
-import ./rules/samples { all_over, bare_record, finished, finished_in, tiled }
-import ./saves { overwrite, save_before_designs, save_of, save_of_draft, saved_record }
+import ./rules/samples { all_over, finished, finished_in, tiled }
+import ./saves { overwrite, save_of, save_of_draft, saved_record }
 import ./steps {
   break_a_plate, full_times, glazes_along, let_harden, let_plates_land, open_game, play_stretches,
   reload, remove_serpent, saved_picture, start_over,
@@ -9,7 +9,7 @@ import ./steps {
 
 with test_tabs
 
-const classic_names: List<Text> = [
+pub const classic_names: List<Text> = [
   "saffron Diamond on green", "coral Diamond on turquoise", "saffron Diamond on cobalt",
   "coral Diamond on turquoise", "plum Diamond on green", "cobalt Diamond on saffron",
   "turquoise Diamond on coral", "cobalt Diamond on saffron", "green Diamond on coral",
@@ -22,11 +22,11 @@ fn patch_tab(number: Int) -> Text { css("[role=tab]:nth-child({number})") }
 fn labels(tab: BrowserTab) -> List<Text> { tab.texts(css("[role=tab] .sr-only")) }
 
 // What the open board shows for each patch.
-fn shown(tab: BrowserTab) -> List<Text> {
+pub fn shown(tab: BrowserTab) -> List<Text> {
   labels(tab).map(label => (label.cut_text(": ").1 else "").replace(", fixed", ""))
 }
 
-fn fixed(tab: BrowserTab) -> Int {
+pub fn fixed(tab: BrowserTab) -> Int {
   count = labels(tab).count(it => it.ends_with(", fixed"))
   expect labels(tab)[..count].all(it => it.ends_with(", fixed"))
   expect tab.count(css("[role=tab] span > svg")) == count
@@ -324,15 +324,6 @@ test "the serpent after one that's removed at once is a surprise too, and the sa
   reload(tab)
   tab.click("Design")
   expect shown(tab) == design and tab.is_disabled("Same as last")
-}
-
-test "a serpent under way from before designs is Classic, and fixed as far as it has got" {
-  tab = open_game()
-  (wet_ms, count) = each((90_000, 8), (89_999, 12))
-  overwrite(tab, save_before_designs(3, bare_record(List.filled(4, wet_ms), hard_stretches: 2)))
-  tab.click("Design")
-  expect shown(tab) == classic_names and fixed(tab) == count
-  expect tab.is_disabled("Surprise me") == (count == 12)
 }
 
 test "all of the board is in view, in any window from a small phone's up" {

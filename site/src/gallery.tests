@@ -9,7 +9,7 @@ import ./rules/plate { Glaze }
 import ./rules/record { PatchRecord, Record }
 import ./rules/samples { all_over, finished, finished_in, slab, square_tile, tiled }
 import ./rules/serpent { Plot, plot_count, spine }
-import ./saves { open_save, overwrite, save_before_designs, save_of }
+import ./saves { open_save, open_three, overwrite, save_before_designs, save_of }
 import ./steps { all_bare, full_times, let_harden, reload, saved_picture, set_shards }
 
 with test_tabs
@@ -278,4 +278,9 @@ test "a change of size leaves alone a picture that the player has zoomed" {
   turn(tab, 1280, 600)
   expect spot(tab).is_near(start, 0.001)
   expect tab.bounding_box(css("#serpent")).width.is_near(width, 1.0)
+}
+
+test "pressing things at random among the finished serpents never breaks the page" {
+  set_time_limit(5m)
+  open_three().run_random_steps(40)
 }

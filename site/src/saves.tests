@@ -5,7 +5,8 @@ import ./rules/design { SerpentDesign }
 import ./rules/kept { Kept }
 import ./rules/patch { Tile }
 import ./rules/record { Record }
-import ./steps { reload }
+import ./rules/samples { finished }
+import ./steps { open_game, reload }
 
 pub const save_key = "current serpent"
 
@@ -48,6 +49,14 @@ pub fn open_save(text: Str) -> BrowserTab {
   tab = open_tab("/")
   overwrite(tab, text, is_heard: false)
   reload(tab)
+  tab
+}
+
+// Three finished serpents, with one, two and three shards, of which the last is on show.
+pub fn open_three() -> BrowserTab {
+  tab = open_game()
+  for serpent in 0..3 { overwrite(tab, save_of(serpent, finished(serpent + 1))) }
+
   tab
 }
 

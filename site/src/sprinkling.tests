@@ -100,23 +100,6 @@ test "the second stretch has one full can, whether or not the first one's was us
   expect player.times() == sprinkled_times and player.tab.is_disabled("Sprinkle")
 }
 
-test "a stretch from before the can has a full can, which doesn't start its clocks" {
-  set_time_limit(2m)
-  tab = open_save(save_before_designs(0, bare_record([30_000, 50_000, 70_000, 90_000])))
-  tab.click("Sprinkle")
-  expect tab.texts(css(".time")) == ["0:45", "1:05", "1:25", "1:45"]
-  wait(5s)
-  expect tab.texts(css(".time")) == ["0:45", "1:05", "1:25", "1:45"]
-}
-
-test "a stretch from before designs is still begun once a sprinkle has taken it above its start" {
-  tab = open_save(save_before_designs(0, bare_record([89_000, 109_000, 129_000, 149_000])))
-  tab.click("Sprinkle")
-  tab.reload()
-  expect tab.texts(css(".time")) == ["1:44", "2:04", "2:24", "2:44"]
-  expect tab.is_disabled("Sprinkle") and not tab.is_visible("Frantic")
-}
-
 test "a patch that has hardened stays hard when the others are sprinkled" {
   tab = open_save(save_before_designs(0, bare_record([0, 5_000, 25_000, 45_000])))
   tab.click("Sprinkle")

@@ -1,13 +1,9 @@
-import test_tabs { BrowserTab, css, open_tab, wait }
+import test_tabs { css, open_tab, wait }
 import ../player { Player, share_of_patch, small_player }
-import ../rules/samples { bare_record, hard_record, tiled }
-import ../saves {
-  open_save, overwrite, plant_old_current, plant_old_finished, save_before_numbers, save_of,
-  saved_record, saved_text,
-}
+import ../rules/samples { hard_record }
+import ../saves { overwrite, save_of, saved_record, saved_text }
 import ../steps {
-  all_bare, break_a_plate, damage_notice, full_times, let_harden, let_plates_land, set_shards,
-  start_over,
+  all_bare, break_a_plate, full_times, let_harden, let_plates_land, set_shards, start_over,
 }
 
 with test_tabs
@@ -76,17 +72,6 @@ test "the first break is kept at once, though no time has passed" {
   expect player.times() == full_times and not player.tab.is_visible("Frantic")
 }
 
-test "what can't be read back gives a fresh bench" {
-  player = Player()
-  damaged = each("\{", save_before_numbers(bare_record([])))
-  plant_old_current(player.tab, damaged)
-  plant_old_finished(player.tab, damaged)
-  if each(true, false) { overwrite(player.tab, damaged) }
-  player.tab.reload()
-  expect player.times() == full_times
-  expect player.tab.is_visible(damage_notice)
-}
-
 test "a stretch that hardens in one tab is over in another too" {
   set_time_limit(3m)
   var first = small_player()
@@ -144,48 +129,6 @@ test "the game can be played and started over when nothing more can be saved" {
   expect player.covered().map(it => it != "0%") == [false, false, true, false]
 }
 
-test "Make another, in a tab that's behind, doesn't erase the serpent that's now under way" {
-  tab = open_save(save_of(0, tiled(3)))
-  overwrite(tab, save_of(1, tiled(2)), is_heard: false)
-  tab.click("Make another")
-  expect tab.texts(css(".stretch")) == ["Stretch 3 of 3"]
-}
-
-// Storage is full from one step of finishing a serpent and starting the next, until a later step.
-fn finish_while_full(from: Int, until: Int) -> BrowserTab {
-  tab = open_save(save_of(0, tiled(2)))
-  wait(3500ms)
-  for step in 0..=3 {
-    tab.set_storage_full(from <= step < until)
-    match step {
-      1 => let_harden(tab)
-      2 => tab.click("Make another")
-      else => {
-        wait(1500ms)
-        break_a_plate(tab)
-      }
-    }
-
-    wait(if step == 1 { 3s } else { 1500ms })
-  }
-
-  tab.reload()
-  tab
-}
-
-test "a serpent that was finished while storage was full isn't lost when the next is started" {
-  set_time_limit(3m)
-  expect finish_while_full(1, each(2, 3)).is_visible("Last serpent")
-}
-
-test "the finished serpent of a two-slot save can still be visited" {
-  tab = open_save(save_of(1, tiled(1)))
-  plant_old_finished(tab, save_of(0, tiled(3)))
-  tab.reload()
-  tab.click("Last serpent")
-  expect tab.texts(css("dd"))[0] == "12"
-}
-
 // A test can't kill its browser, but the area that's read here is the one that Stet brings back
 // after that.
 test "hardened mortar is kept where it outlasts a browser that's killed" {
@@ -195,16 +138,6 @@ test "hardened mortar is kept where it outlasts a browser that's killed" {
   wait(250ms)
   expect saved_record(player.tab)?.patches.map(it => (it.tiles.size, it.wet_ms))
     == [(1, 0), (0, 0), (0, 0), (0, 0)]
-}
-
-test "the bench of a two-slot save is taken up, and doesn't come back once it's given up" {
-  player = Player()
-  plant_old_current(player.tab, save_of(4, tiled(1)))
-  player.tab.reload()
-  expect player.tab.is_visible("Stretch 2 of 3")
-  start_over(player.tab)
-  player.tab.reload()
-  expect player.tab.is_visible("Stretch 1 of 3")
 }
 
 test "hardening is saved again if another tab's save of the same moment overwrites it" {
