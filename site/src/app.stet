@@ -1,7 +1,6 @@
 import widgets/dialog { ConfirmDialog }
 import widgets/toasts { ToastList }
 import ./gallery { Gallery }
-import ./game
 import ./keys
 import ./rules/day { Day }
 import ./rules/kept { Kept }
@@ -10,6 +9,8 @@ import ./shelf/identity
 import ./shelf/notices
 import ./shelf/save
 import ./sound
+import ./state/questions
+import ./state/screen
 import ./worksite { Worksite }
 
 // No handler can get fresh mortar by going round what's kept, or by saving over it.
@@ -29,20 +30,21 @@ claim never uses Storage.set except [
   sound.toggle,
 ]
 
-claim never uses Kept.start_anew except [game.make_another]
+// A serpent is only ended once the player has been asked, or once it's finished.
+claim never uses Kept.start_anew except [questions.start_over, screen.make_another]
 
 // Only the action that asks first can remove a finished serpent.
-claim never uses files.remove except [game.remove_serpent]
+claim never uses files.remove except [questions.remove_serpent]
 claim never uses files.erase except [files.file_and_erase]
 
 view Page() {
   <main
     class="light"
-    on.keydown={if game.is_at_work and not game.is_designing { keys.press(event) }}
+    on.keydown={if screen.is_at_work and not screen.is_designing { keys.press(event) }}
   >
-    if game.is_at_work {
+    if screen.is_at_work {
       <Worksite/>
-    } else if game.place_on_show is some(place) {
+    } else if screen.place_on_show is some(place) {
       <Gallery place={place}/>
     }
     <ConfirmDialog/>

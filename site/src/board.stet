@@ -4,13 +4,14 @@ import widgets/dialog { Dialog }
 import widgets/tabs
 import ./art/ends { End }
 import ./art/patterns { inks }
-import ./game
 import ./geometry/polygon { Polygon }
 import ./rules/design { Motif, PatchDesign, SerpentDesign, classic }
 import ./rules/plate { Glaze }
 import ./rules/serpent { Plot, plot_count, plot_width, spine }
 import ./shelf/files
 import ./shelf/save
+import ./state/game
+import ./state/screen
 
 const patch_numbers = List.filled_by(plot_count, i => i)
 
@@ -21,10 +22,10 @@ pub view Board() {
   live patch = @design[@chosen]
   live is_fixed = @chosen < @begun_count
 
-  <Dialog class="board" aria-label="Drawing board" on.close={game.resume()}>
+  <Dialog class="board" aria-label="Drawing board" on.close={screen.close_all()}>
     <header class="row">
       <h2>"Design the serpent"</h2>
-      <button class="primary end" on.click={game.resume()}>"Done"</button>
+      <button class="primary end" on.click={screen.close_all()}>"Done"</button>
     </header>
     <tabs.Tabs
       id="patches"

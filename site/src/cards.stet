@@ -2,9 +2,9 @@
 import ./art/patterns { inks }
 import ./art/station { hurry_ms }
 import ./crew
-import ./game
 import ./hand
 import ./rules/day { crew_size }
+import ./state/game
 import ./words
 
 // How far below the middle of a patch its card is, and the furthest that the card's foot may be.

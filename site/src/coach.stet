@@ -1,10 +1,11 @@
 // The line at the foot of the page, which says whatever is most useful just now.
 import ./crew
-import ./game
 import ./hand { Offer }
 import ./rules/day { Event }
 import ./rules/patch
 import ./rules/shard { Shard }
+import ./state/clock
+import ./state/game
 import ./words
 
 const too_small = "It’s too small to snap."
@@ -13,7 +14,7 @@ pub live advice = current()
 
 fn current() -> Text {
   if not game.day.is_in_play() { return between_stretches() }
-  news = game.recent.filter_map(it => about_event(it.event)).last()
+  news = clock.recent.filter_map(it => about_event(it.event)).last()
 
   // A card can keep the focus all through a stretch, so only a carried shard comes before the news.
   if hand.offer is some(offer) and (hand.carried is not none or news is none) {

@@ -6,9 +6,10 @@ import widgets/toasts
 import ./art/panorama
 import ./art/pen { Pen }
 import ./blank { BlankNotice }
-import ./game
 import ./rules/patch { Patch, average }
 import ./shelf/files
+import ./state/questions
+import ./state/screen
 import ./words
 
 // The opening stroll from head to tail would take this long.
@@ -35,9 +36,9 @@ pub view Gallery(place: Int) {
       </dl>
       <div class="controls">
         <div class="row pager">
-          <button disabled={place == 0} on.click={game.show_serpent(place - 1)}>"Earlier"</button>
+          <button disabled={place == 0} on.click={screen.show_serpent(place - 1)}>"Earlier"</button>
           <span role="status">"Serpent {place + 1} of {@count}"</span>
-          <button disabled={place == @count - 1} on.click={game.show_serpent(place + 1)}>
+          <button disabled={place == @count - 1} on.click={screen.show_serpent(place + 1)}>
             "Later"
           </button>
         </div>
@@ -45,9 +46,9 @@ pub view Gallery(place: Int) {
           <button class="primary" autofocus on.click={await save_picture(@patches)}>
             <Icon name={icons.download}/>"Save the picture"
           </button>
-          <button on.click={game.remove_serpent(place)}>"Remove"</button>
-          <button on.click={game.leave_gallery()}>
-            if game.has_left_work { "Back to work" } else { "Make another" }
+          <button on.click={questions.remove_serpent(place)}>"Remove"</button>
+          <button on.click={screen.leave_gallery()}>
+            if screen.has_left_work { "Back to work" } else { "Make another" }
           </button>
         </div>
       </div>

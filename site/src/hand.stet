@@ -1,10 +1,11 @@
 // What the player is doing with the pointer. Positions here are in the tarp's coordinates.
 import extra/gestures { Flick, Motion }
-import ./game
 import ./geometry/line { Segment }
 import ./geometry/vector { Vector }
 import ./rules/patch { Tile }
 import ./rules/shard { Shard }
+import ./state/clock
+import ./state/game
 
 // A press that moves by less than this many pixels is a tap.
 const tap_pixels = 7.0
@@ -59,7 +60,7 @@ task weigh_offer {
 
 // A gesture doesn't outlast a pause, or the stretch in which it began.
 task drop_everything {
-  restart on game.is_running, game.day.is_in_play()
+  restart on clock.is_running, game.day.is_in_play()
 
   let_go()
 }

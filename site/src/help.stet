@@ -1,14 +1,16 @@
 import widgets/dialog { Dialog }
 import widgets/shortcuts
-import ./game
 import ./keys
 import ./rules/patch { sprinkle_ms }
+import ./state/game
+import ./state/questions
+import ./state/screen
 
 pub view Help() {
-  <Dialog class="help" aria-label="How to play" on.close={game.resume()}>
+  <Dialog class="help" aria-label="How to play" on.close={screen.close_all()}>
     <header class="row">
       <h2>"The mortar can wait"</h2>
-      <button class="primary end" autofocus on.click={game.resume()}>"Carry on"</button>
+      <button class="primary end" autofocus on.click={screen.close_all()}>"Carry on"</button>
     </header>
     <div class="columns">
       <ol class="wide">
@@ -37,6 +39,8 @@ pub view Help() {
       </ol>
       <shortcuts.Sheet commands={keys.commands}/>
     </div>
-    if game.day.is_serpent_begun() { <button on.click={game.start_over()}>"Start over"</button> }
+    if game.day.is_serpent_begun() {
+      <button on.click={questions.start_over()}>"Start over"</button>
+    }
   </Dialog>
 }

@@ -2,9 +2,10 @@
 import browser
 import widgets/shortcuts { Command }
 import ./crew
-import ./game
 import ./hand
 import ./rules/shard { Shard }
+import ./state/game
+import ./state/screen
 
 pub type Order = next | previous | snap | toss(Int) | cart | sprinkle | pause
 
@@ -31,7 +32,7 @@ pub fn press(event: KeyEvent) {
     :toss(setter) => use_piece(shard => game.toss(shard.id, setter, from: shard.position))
     :cart => game.call_cart()
     :sprinkle => game.sprinkle()
-    :pause => game.pause()
+    :pause => screen.pause()
   }
 }
 

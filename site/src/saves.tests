@@ -65,3 +65,6 @@ pub fn saved_text(tab: BrowserTab) -> Text? { tab.stored(:unsent, save_key) }
 pub fn saved_record(tab: BrowserTab) -> Record? {
   json.try_decode<Kept>(try saved_text(tab))?.record
 }
+
+// The first setter's clock.
+pub fn saved_wet_ms(tab: BrowserTab) -> Int? { (try saved_record(tab)).patches[0].wet_ms }

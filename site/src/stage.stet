@@ -5,9 +5,10 @@ import ./art/scene { Scene }
 import ./art/sheets
 import ./blank { BlankNotice }
 import ./cards { Cards }
-import ./game
 import ./geometry/vector { Vector }
 import ./hand
+import ./state/clock
+import ./state/game
 
 // A hidden tab gets no frames, and its mortar shouldn't dry, so a long gap counts as a short one.
 const longest_frame_ms = 250
@@ -37,7 +38,7 @@ pub view Stage() {
       ms = (now - last_frame).to_int_clamped(low: 0, high: longest_frame_ms)
 
       // The mortar waits while the bench can't be seen.
-      game.advance(if @is_blank or not pen.is_intact() { 0 } else { ms })
+      clock.advance(if @is_blank or not pen.is_intact() { 0 } else { ms })
       last_frame = now
     }
   }

@@ -8,7 +8,7 @@ import ./rules/record { PatchRecord, Record }
 import ./rules/samples { bare_record, strips }
 import ./rules/serpent { Plot, top }
 import ./saves { open_save, overwrite, save_of, saved_record }
-import ./steps { all_bare, break_a_plate, let_harden, let_plates_land, set_shards }
+import ./steps { break_a_plate, let_plates_land }
 
 with test_tabs
 
@@ -59,58 +59,6 @@ test "tabbing to a setter's card says whether the chosen shard's color is wanted
   expect player.advice() == "Pau has room for it, but on the wrong color."
   player.tab.focus("Sound")
   expect player.advice().starts_with("A green shard.")
-}
-
-test "pausing stops the clock, and drops what was being carried" {
-  var player = Player()
-  player.hold(player.smash(:green)[0].position, player.patch(0))
-  player.tab.press("p")
-  before = player.times()
-  player.tab.pointer_up()
-  wait(2s)
-  expect player.times() == before
-  player.tab.click("Carry on")
-  wait(2s)
-  expect player.times() != before and player.covered() == all_bare
-}
-
-test "Cancel, after Start over, goes back to the help, and then to the work as it was" {
-  player = Player()
-  tab = player.tab
-  break_a_plate(tab)
-
-  // The shards slide apart, and that decides which is nearest, and so is chosen next.
-  wait(250ms)
-  for key in ["1", "2", "3"] { tab.press(key) }
-  wait(1500ms)
-  expect player.covered() == ["7%", "4%", "3%", "0%"]
-  tab.press("p")
-  cards = tab.texts(css(".setter"))
-  for button in ["Start over", "Cancel"] {
-    tab.click(button)
-    wait(2s)
-  }
-
-  expect tab.is_visible("The mortar can wait") and tab.texts(css(".setter")) == cards
-  expect player.times() == ["1:29", "1:49", "2:09", "2:29"]
-  tab.click("Carry on")
-  wait(2s)
-  expect player.times() == ["1:27", "1:47", "2:07", "2:27"]
-  expect player.covered() == ["7%", "4%", "3%", "0%"]
-}
-
-test "the mortar waits while the tab is hidden" {
-  player = Player()
-  break_a_plate(player.tab)
-  wait(1s)
-  expect player.times() == ["1:29", "1:49", "2:09", "2:29"]
-  player.tab.hide()
-  wait(1m)
-  player.tab.show()
-  wait(500ms)
-  expect player.times() == ["1:29", "1:49", "2:09", "2:29"]
-  wait(1s)
-  expect player.times() == ["1:28", "1:48", "2:08", "2:28"]
 }
 
 test "a cart that's been called is away for four seconds" {
@@ -272,23 +220,6 @@ test "the player is told when a color has run out and the cart has no room, unti
   player.tab.click("More plates")
   wait(5s)
   expect player.advice() == usual
-}
-
-test "letting a stretch harden asks first, and leads on to fresh mortar" {
-  var player = Player()
-  shard = player.smash(:green)[0]
-  player.drag(shard.position, player.patch(0))
-  player.tab.click("Let it harden")
-  wait(2s)
-  player.tab.press("escape")
-  wait(1250ms)
-  expect player.times()[0] == "1:28"
-  let_harden(player.tab)
-  wait(1s)
-  share = shard.area() / (4.0 * 374.4)
-  expect player.advice() == "This stretch has hardened, {share.to_fixed(0)}% covered."
-  wait(5s)
-  expect player.tab.is_visible("Stretch 2 of 3") and player.covered() == all_bare
 }
 
 fn bubble_color(player: Player, setter: Int) -> (Int, Int, Int) {

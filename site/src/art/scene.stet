@@ -1,7 +1,6 @@
 // Draws one frame of the day's work, from the back to the front.
 import math { pi, tau }
 import ../crew { Worker }
-import ../game
 import ../geometry/polygon { Polygon }
 import ../geometry/vector { Vector }
 import ../hand
@@ -9,6 +8,7 @@ import ../layout { Layout, Row }
 import ../rules/day { Day, cart_trip_ms, crew_size, walking_ms }
 import ../rules/serpent { plot_width }
 import ../rules/shard { Shard, Thrower, flight_ms }
+import ../state/clock
 import ./bench
 import ./crockery
 import ./easing { eased, progress }
@@ -61,7 +61,7 @@ fn Scene.draw_park(self, row: Row) {
 }
 
 fn Scene.draw_news(self) {
-  for news in game.recent {
+  for news in clock.recent {
     match news.event {
       :set(_, tile) => effects.glint(@pen, tile, news.age_ms)
       :hardened(setter) => effects.polish(@pen, @day.setters[setter].patch, news.age_ms)
@@ -102,7 +102,7 @@ fn Scene.draw_tarp(self) {
   if hand.carried is none and hand.chosen is some(shard) { guides.halo(@pen, shard, 11.0) }
   lying = @day.tarp.shards.filter(shard => shard.flight is none and shard.id != hand.carried?.id)
   for shard in lying { crockery.loose(@pen, shard, shard.position) }
-  for news in game.recent {
+  for news in clock.recent {
     if news.event is :cracked(shard) { effects.dust(@pen, shard, news.age_ms) }
   }
 

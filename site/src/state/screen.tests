@@ -1,10 +1,10 @@
 import json
 import test_tabs { css, wait }
-import ./rules/design { Motif, SerpentDesign }
-import ./rules/record { PatchRecord, Record }
-import ./rules/samples { hard_record }
-import ./saves { open_three, overwrite, save_of, saved_text }
-import ./steps { begin_stretch, expect_fresh_bench, on_show, remove_serpent }
+import ../rules/design { SerpentDesign }
+import ../rules/record { Record }
+import ../rules/samples { hard_record }
+import ../saves { open_three, overwrite, save_of, saved_text }
+import ../steps { begin_stretch, expect_fresh_bench, on_show, remove_serpent }
 
 with test_tabs
 
