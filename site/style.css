@@ -9,23 +9,81 @@
 }
 
 main {
+  --header-height: 46px;
+  --footer-height: 50px;
   display: grid;
-  grid-template: 46px minmax(0, 1fr) 50px / minmax(0, 1fr);
+  grid-template: var(--header-height) minmax(0, 1fr) var(--footer-height) / minmax(0, 1fr);
   height: 100dvh;
   color: var(--ink);
   background: var(--cream);
 }
 
-main > header, main > footer { display: flex; gap: 4px 8px; align-items: center; padding: 0 8px 0 16px; }
 :where(main) button:not(.primary, .danger, .ghost, .plain, .segmented > *), .segmented { background: #eee0c0; }
 :where(main) button:not(.primary, .danger, .plain, .segmented > *):hover { background: #e4d2aa; }
 .ghost[aria-pressed] { color: inherit; background: none; }
+
+/* The header and the footer. A width that's given both in pixels and in rems is whichever is wider,
+   so a larger font gets the narrow layouts sooner, and a smaller one no later. */
+main > header, main > footer { display: flex; gap: 4px 8px; align-items: center; padding: 0 8px 0 16px; }
 h1 { margin: 0; font-size: 1.3rem; white-space: nowrap; }
 .stretch { margin: 2px auto 0 8px; white-space: nowrap; color: #74624f; }
 .coach { flex: 1; margin: 0; font-size: 1.05rem; font-weight: 500; line-height: 1.15; }
 
 /* The buttons are at the foot of the window and in the header, so a notice goes between them. */
 .toasts { --toasts-inset: 54px 1rem auto auto; }
+
+/* The footer's three buttons have to fit a small phone, and leave room for the advice. */
+@media (max-width: 900px), (max-width: 56.25rem) {
+  main > footer svg { display: none; }
+  main > footer > button { padding-inline: 8px; }
+}
+
+@media (max-width: 900px) {
+  main > footer > button { font-size: 0.875rem; }
+  .coach { font-size: 0.9rem; }
+}
+
+/* There isn't room for all four buttons' names. */
+@media (max-width: 800px), (max-width: 50rem) {
+  main > header .wide-only { display: none; }
+}
+
+/* The advice gets a row of its own. */
+@media (max-width: 640px), (max-width: 34rem) {
+  main { --header-height: 44px; --footer-height: 88px; }
+  main > header { gap: 0; padding: 0 2px 0 10px; }
+  main > header > button { padding-inline: 8px; }
+  main > footer { flex-wrap: wrap; justify-content: center; align-content: center; padding: 0 10px; }
+  h1 { font-size: 1rem; line-height: 1; white-space: normal; }
+  .stretch { flex-shrink: 9; min-width: min-content; font-size: 0.7rem; line-height: 1.1; white-space: normal; }
+  .coach { flex-basis: 100%; height: 2.3em; align-content: center; text-align: center; }
+}
+
+/* This holds when the browser's font is above the usual 16px, which makes the sum negative. The bars
+   then go by the font. They have room for the longest advice, so that the bench doesn't jump. */
+@media (min-width: calc((16.1px - 1rem) * 1000000)) {
+  main { --header-height: 2.875rem; --footer-height: 3.125rem; }
+  .toasts { --toasts-inset: 3.375rem 1rem auto auto; }
+
+  @media (max-width: 56.25rem) {
+    main { --footer-height: 3.75rem; }
+    main > footer .segmented > button { padding-inline: 8px; }
+  }
+
+  @media (max-width: 640px), (max-width: 34rem) {
+    main { --footer-height: 6.5rem; }
+    main > header > button { width: auto; min-width: 0; }
+    .coach { height: 3.45em; }
+
+    /* If the three don't fit across, their names take two lines. */
+    main > footer > button { flex: 1 1 0; max-width: max-content; line-height: 1; white-space: normal; }
+  }
+
+  @media (max-width: 18rem) {
+    main { --footer-height: 7.5rem; }
+    .coach { height: 4.6em; }
+  }
+}
 
 .help { width: min(52rem, 100% - 2rem); max-width: none; background: var(--cream); }
 .help h2 { font: 700 1.6rem var(--font-heading); }
@@ -85,63 +143,6 @@ h1 { margin: 0; font-size: 1.3rem; white-space: nowrap; }
   .board [role=tabpanel] { gap: 4px; }
   .board legend { width: 5.2rem; font-size: 0.8rem; line-height: 1; }
   .board button:not([role=tab]) { min-height: 0; height: clamp(28px, 20dvh - 36px, 44px); padding-block: 0; }
-}
-
-/* The footer's three buttons have to fit a small phone, and leave room for the advice. */
-@media (max-width: 900px) {
-  main > footer svg { display: none; }
-  main > footer > button { padding-inline: 8px; font-size: 0.875rem; }
-  .coach { font-size: 0.9rem; }
-}
-
-/* There isn't room for all four buttons' names. */
-@media (max-width: 800px) {
-  main > header .wide-only { display: none; }
-}
-
-@media (max-width: 640px) {
-  main { grid-template-rows: 44px minmax(0, 1fr) 88px; }
-  main > header { gap: 0; padding: 0 2px 0 10px; }
-  main > header > button { padding-inline: 8px; }
-  main > footer { flex-wrap: wrap; justify-content: center; align-content: center; padding: 0 10px; }
-  h1 { font-size: 1rem; line-height: 1; white-space: normal; }
-  .stretch { flex-shrink: 9; min-width: min-content; font-size: 0.7rem; line-height: 1.1; white-space: normal; }
-  .coach { flex-basis: 100%; height: 2.3em; align-content: center; text-align: center; }
-}
-
-/* This holds when the browser's font is above the usual 16px, which makes the sum negative. The bars
-   then go by the font. They have room for the longest advice, so that the bench doesn't jump. */
-@media (min-width: calc((16.1px - 1rem) * 1000000)) {
-  main { grid-template-rows: 2.875rem minmax(0, 1fr) 3.125rem; }
-  .toasts { --toasts-inset: 3.375rem 1rem auto auto; }
-
-  @media (max-width: 56.25rem) {
-    main { grid-template-rows: 2.875rem minmax(0, 1fr) 3.75rem; }
-    main > footer svg { display: none; }
-    main > footer > button, main > footer .segmented > button { padding-inline: 8px; }
-  }
-
-  @media (max-width: 50rem) {
-    main > header .wide-only { display: none; }
-  }
-
-  @media (max-width: 34rem), (max-width: 640px) {
-    main { grid-template-rows: 2.875rem minmax(0, 1fr) 6.5rem; }
-    main > header { gap: 0; padding: 0 2px 0 10px; }
-    main > header > button { width: auto; min-width: 0; padding-inline: 8px; }
-    main > footer { flex-wrap: wrap; justify-content: center; align-content: center; padding: 0 10px; }
-    h1 { font-size: 1rem; line-height: 1; white-space: normal; }
-    .stretch { flex-shrink: 9; min-width: min-content; font-size: 0.7rem; line-height: 1.1; white-space: normal; }
-    .coach { flex-basis: 100%; height: 3.45em; align-content: center; text-align: center; }
-
-    /* If the three don't fit across, their names take two lines. */
-    main > footer > button { flex: 1 1 0; max-width: max-content; line-height: 1; white-space: normal; }
-  }
-
-  @media (max-width: 18rem) {
-    main { grid-template-rows: 2.875rem minmax(0, 1fr) 7.5rem; }
-    .coach { height: 4.6em; }
-  }
 }
 
 .stage { position: relative; overflow: hidden; user-select: none; -webkit-user-select: none; }
