@@ -3,9 +3,25 @@ import ./geometry/vector { Vector }
 import ./layout { Layout }
 import ./rules/samples { tiled }
 import ./saves { open_save, plant_old_finished, save_of }
-import ./steps { glazes_along, let_plates_land, open_game, reload }
+import ./steps {
+  begin_stretch, glazes_along, let_harden, let_plates_land, on_show, open_game, play_stretches,
+  reload, saved_picture,
+}
 
 with test_tabs
+
+test "the README's example runs as it's shown" {
+  set_time_limit(3m)
+  tab = open_game(width: 1280, height: 800)
+  begin_stretch(tab, shards: 1)
+  expect tab.texts(css(".covered")) == ["7%", "0%", "0%", "0%"]
+  let_harden(tab)
+  wait(5500ms)
+  play_stretches(tab, 2)
+  expect on_show(tab) == "Serpent 1 of 1: 1"
+  _ = saved_picture(tab)
+  expect tab.downloads().map(it => it.name) == ["serpent.png"]
+}
 
 test "a cartload of plates is on the tarp" {
   tab = open_tab("/")
