@@ -34,7 +34,7 @@ the page passes on what the player does, keeps time, saves when it should, and d
 Finding gaps and placements, and reading old or damaged saves, are only tested too. Nothing proves
 that the game never panics or hangs. [Where each proof stops](#where-each-proof-stops) has the rest.
 
-These commands run the proofs and the tests. The second needs Chromium, and takes about ten minutes.
+These commands run the proofs and the tests. The second needs Chromium, and takes several minutes.
 
     stet prove
     stet test --scripts
